@@ -1,0 +1,81 @@
+// Places in a text, and how a change to the text moves them. Positions count UTF-8 bytes.
+import json { Json }
+
+// The bytes from `start` up to, but not including, `end`.
+pub data Span { start: Size, end: Size } where start <= end, "can't end before it starts"
+
+// Puts `text` in place of what `span` covers.
+pub data Edit { span: Span, text: Text }
+
+// All that has to be remembered of an edit to move positions through it.
+pub data Splice { removed: Span, added_size: Size }
+
+pub Span is Json
+pub Edit is Json
+
+pub fn Span.is_empty(self) -> Bool { @start == @end }
+
+// Whether the span is inside the text, and cuts no character in two.
+pub fn Span.fits(self, text: Str) -> Bool {
+  @end <= text.size and text.is_boundary(@start) and text.is_boundary(@end)
+}
+
+// Whether `after` is what the splice leaves of `before`, whatever bytes it added.
+pub spec fn Splice.turns(self, before: [u8], after: [u8]) -> Bool {
+  @removed.end <= before.size
+    and after.size == before.size - (@removed.end - @removed.start) + @added_size
+    and after[..@removed.start] == before[..@removed.start]
+    and after[@removed.start + @added_size..] == before[@removed.end..]
+}
+
+pub spec fn covers_same(span: Span, text: [u8], other: Span, other_text: [u8]) -> Bool {
+  span.end <= text.size
+    and other.end <= other_text.size
+    and text[span.start..span.end] == other_text[other.start..other.end]
+}
+
+// Moves a position that's at or after the end of what was removed.
+fn Splice.shift(self, position: Size) -> Size {
+  position - @removed.end + @removed.start + @added_size
+}
+
+// Returns where the span's text is after the splice, or none if the splice changed any of it. An
+// empty span has no text of its own, so any splice that touches it counts as changing it.
+pub fn Splice.carry(self, span: Span) -> Span? {
+  claim if result is some(carried) {
+    every before: List<u8>, after: List<u8> {
+      if @turns(before, after) and span.end <= before.size {
+        covers_same(span, before, carried, after)
+      }
+    }
+  }
+
+  // A splice that's somewhere else never costs a span.
+  claim if span.end < @removed.start or span.start > @removed.end { result is not none }
+
+  if span.is_empty() and @removed.start <= span.start <= @removed.end { return none }
+  if span.end <= @removed.start { return span }
+  if span.start < @removed.end { return none }
+  Span { start: @shift(span.start), end: @shift(span.end) }
+}
+
+// Like `carry`, but a span that was only partly changed stays on what's left of its text.
+pub fn Splice.follow(self, span: Span) -> Span? {
+  claim if @carry(span) is some(carried) { result == carried }
+
+  // A span is lost only if all of it was removed.
+  claim if result is none { @removed.start <= span.start and span.end <= @removed.end }
+
+  if span.start >= @removed.end {
+    return Span { start: @shift(span.start), end: @shift(span.end) }
+  }
+
+  if span.end <= @removed.start { return span }
+  keeps_start = span.start < @removed.start
+  keeps_end = span.end > @removed.end
+  if not keeps_start and not keeps_end { return none }
+  Span {
+    start: if keeps_start { span.start } else { @shift(@removed.end) },
+    end: if keeps_end { @shift(span.end) } else { @removed.start },
+  }
+}
