@@ -1,0 +1,100 @@
+// One open text, with enough of its history to move a span from any earlier revision to the latest.
+import ./spans { Edit, Span, Splice, covers_same }
+
+// Names one state of one text.
+pub type Revision = Size
+
+pub data OutsideText {}
+
+// `splices[i]` led from revision `first_revision + i` to the next. `texts` has every revision's
+// text, but only in proofs.
+pub type Document {
+  pub readonly text: Text,
+  pub readonly first_revision: Revision,
+  splices: List<Splice>,
+  sizes: List<Size>,
+  texts: ProofOnly<List<List<u8>>>,
+}
+  claim @texts.size == @sizes.size == @splices.size + 1
+  claim @texts[@splices.size] == @text.bytes
+  claim every i in 0..@sizes.size { @sizes[i] == @texts[i].size }
+  claim every i in 0..@splices.size { @splices[i].turns(@texts[i], @texts[i + 1]) }
+
+pub fn Document.new(take text: Text, first_revision: Revision) -> Document {
+  Document {
+    first_revision,
+    splices: [],
+    sizes: [text.size],
+    texts: proof_only([text.bytes]),
+    text,
+  }
+}
+
+pub fn Document.revision(self) -> Revision { @first_revision + @splices.size }
+
+pub fn Document.has_had(self, revision: Revision) -> Bool {
+  0 <= revision - @first_revision <= @splices.size
+}
+
+pub spec fn Document.text_at(self, revision: Int) -> [u8] { @texts[revision - @first_revision] }
+
+// Whether `now` covers the same bytes today that `then` covered at that revision.
+pub spec fn Document.still_covers(self, then: Span, revision: Int, now: Span) -> Bool {
+  0 <= revision - @first_revision < @texts.size
+    and covers_same(then, @text_at(revision), now, @text.bytes)
+}
+
+// Makes the next revision.
+pub fn Document.apply(edit self, change: Edit) -> Splice {
+  claim fails == not change.span.fits(old @text)
+  claim if fails { identical(self, old self) }
+  claim if succeeds {
+    @text.bytes
+        == (old @text).bytes[..change.span.start]
+          + change.text.bytes
+          + (old @text).bytes[change.span.end..]
+      and @texts == old @texts + [@text.bytes]
+  }
+
+  if not change.span.fits(@text) { fail OutsideText {} }
+  splice = Splice { removed: change.span, added_size: change.text.size }
+  @text.replace_range(change.span.start, change.span.end, change.text)
+  @splices.push(splice)
+  @sizes.push(@text.size)
+  @texts = proof_only(@texts + [@text.bytes])
+  splice
+}
+
+// Returns where the text that a span covered at that revision is now. Returns none if any of it has
+// changed, or if the span was never in this document.
+pub fn Document.carry(self, span: Span, revision: Revision) -> Span? {
+  claim if result is some(now) { @still_covers(span, revision, now) and now.fits(@text) }
+  claim if revision == @first_revision + @splices.size and span.fits(@text) { result == span }
+
+  first = try @first_splice_after(span, revision)
+  var moved = span
+  for at in first..@splices.size {
+    invariant covers_same(span, @texts[first], moved, @texts[at])
+
+    moved = try @splices[at].carry(moved)
+  }
+
+  if moved.fits(@text) { moved } else { none }
+}
+
+// Like `carry`, but returns what's left of a span that was partly changed.
+pub fn Document.follow(self, span: Span, revision: Revision) -> Span? {
+  claim if result is some(now) { now.fits(@text) }
+
+  first = try @first_splice_after(span, revision)
+  var moved = span
+  for splice in @splices[first..] { moved = try splice.follow(moved) }
+  if moved.fits(@text) { moved } else { none }
+}
+
+// Returns none unless the document has had that revision, and the span was inside it.
+fn Document.first_splice_after(self, span: Span, revision: Revision) -> Size? {
+  if not @has_had(revision) { return none }
+  first = revision - @first_revision
+  if span.end <= @sizes[first] { first } else { none }
+}
