@@ -1,5 +1,6 @@
 // Merges the helpers' answers to one question, for the text as it is now.
 import json { Json }
+import ./combining
 import ./document { Document, Revision }
 import ./spans { Edit }
 
@@ -53,7 +54,7 @@ fn substance_of(title: Str, edits: [Edit]) -> Substance {
   :fix(edits.sorted_by(each => (each.span.start, each.span.end)))
 }
 
-// Lists the suggestions in order, without duplicates or stale fixes.
+// Lists the suggestions in order, without duplicates, stale fixes or fixes that overlap themselves.
 pub fn merge(answers: [Answer], document: Document) -> List<Offer> {
   claim every offer in result { is_fresh(offer.edits, answers, document) }
 
@@ -65,6 +66,7 @@ pub fn merge(answers: [Answer], document: Document) -> List<Offer> {
       invariant every _, offer in offers { is_fresh(offer.edits, answers, document) }
 
       edits = carry(suggestion.edits, answer.revision, document) else continue
+      if not combining.is_consistent(edits) { continue }
       substance = substance_of(suggestion.title, edits)
       edit kept =
         offers.get_or_insert(substance, Offer { title: suggestion.title, edits, from: [] })

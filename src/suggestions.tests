@@ -39,3 +39,8 @@ test "a fix is dropped whole if the text under one of its edits has changed" {
   ]
   expect merge(answers, document).map(offer => offer.title) == ["rename y"]
 }
+
+test "a fix that overlaps itself is dropped" {
+  answers = [answer("a", "muddle", [put(0, 2, "x"), put(1, 3, "y")])]
+  expect merge(answers, Document.new("teh", 0)).is_empty()
+}
