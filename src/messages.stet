@@ -1,0 +1,83 @@
+// The message format. Each message is a line of JSON, whose "type" names its case.
+import json { Json }
+import ./combining { Combined }
+import ./spans { Span }
+import ./suggestions { Offer, Suggestion }
+import ./warnings { MergedWarning, Warning }
+
+pub type FromEditor = open(Open) | change(Change) | close(Close) | ask(Ask) | cancel(Cancel)
+pub type ToHelper = open(Open) | change(Change) | close(Close) | ask(Question) | cancel(Cancel)
+pub type FromHelper = hello(Hello) | warnings(Findings) | answer(Advice)
+pub type ToEditor = reply(Reply) | warnings(AllWarnings) | helper(HelperNews) | error(Complaint)
+
+pub FromEditor is Json { tag = :member("type") }
+pub ToHelper is Json { tag = :member("type") }
+pub FromHelper is Json { tag = :member("type") }
+pub ToEditor is Json { tag = :member("type") }
+
+pub data Open { doc: Text, version: Size, text: Text }
+pub data Change { doc: Text, version: Size, span: Span, text: Text }
+pub data Close { doc: Text }
+pub data Cancel { id: Int }
+
+// Without a span, these are about the whole document.
+pub data Ask { id: Int, doc: Text, topic: Text, span: Span? = none, combine: Bool = false }
+pub data Question { id: Int, doc: Text, topic: Text, span: Span? = none }
+
+pub data Hello { topics: List<Text> = [] }
+pub data Findings { doc: Text, version: Size, warnings: List<Warning> }
+pub data Advice { id: Int, suggestions: List<Suggestion> = [] }
+
+pub type Status = done | canceled | refused
+
+// A reply that's done has a result, and any other has a reason.
+pub data Reply { id: Int, status: Status, result: Results? = none, reason: Text? = none }
+
+pub data Results {
+  version: Size,
+  answered: List<Text>,
+  missing: List<Text>,
+  suggestions: List<Offer>,
+  combined: Combined? = none,
+}
+
+pub data AllWarnings { doc: Text, version: Size, warnings: List<MergedWarning> }
+
+pub type HelperEvent = ready | down | garbled
+pub data HelperNews { name: Text, event: HelperEvent, reason: Text? = none }
+
+// If it names a document, the editor has to open that again.
+pub data Complaint { doc: Text? = none, reason: Text }
+
+// What can be made of a line from the editor that isn't a valid message.
+pub type Unreadable =
+  | request(id: Int, reason: Text)
+  | new_text(doc: Text, reason: Text)
+  | other(reason: Text)
+
+pub fn read_from_editor(line: [u8]) -> FromEditor {
+  json.decode<FromEditor>(line) catch e { fail salvage(line, "{e}") }
+}
+
+fn salvage(line: [u8], reason: Str) -> Unreadable {
+  lenient = json.Options { allow_duplicates: true }
+  message = json.parse_with(line.utf8_lossy(), lenient) catch _ { return :other(reason) }
+  kind = message.at("type").as_text()
+  if kind is some("open" | "change") {
+    if message.at("doc").as_text() is some(doc) { return :new_text(doc, reason) }
+  } else if kind is not some("close" | "cancel") and message.at("id").as_int() is some(id) {
+    return :request(id, reason)
+  }
+
+  :other(reason)
+}
+
+pub fn to_lines<T: Json>(messages: [T]) -> Text {
+  var lines = ""
+  for message in messages {
+    lines.add(json.encode(message))
+    lines.push('\n')
+  }
+
+  lines
+}

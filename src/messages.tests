@@ -1,0 +1,44 @@
+import ./samples { span }
+
+test "each message from the editor is read" {
+  expect read_from_editor(`{"type":"open","doc":"a","version":1,"text":"x\ny"}`)
+    == :open(Open { doc: "a", version: 1, text: "x\ny" })
+  expect read_from_editor(
+    `{"type":"change","doc":"a","version":2,"span":{"start":0,"end":1},"text":""}`
+  ) == :change(Change { doc: "a", version: 2, span: span(0, 1), text: "" })
+  expect read_from_editor(`{"id":7,"doc":"a","topic":"fix","type":"ask","extra":[]}`)
+    == :ask(Ask { id: 7, doc: "a", topic: "fix" })
+  expect read_from_editor(`{"type":"cancel","id":7}`) == :cancel(Cancel { id: 7 })
+  expect read_from_editor(`{"type":"close","doc":"a"}`) == :close(Close { doc: "a" })
+}
+
+test "a request keeps its id however wrong the rest of it is" {
+  line = each(
+    `{"type":"ask","id":7}`,
+    `{"type":"hover","id":7}`,
+    `{"id":7}`,
+    `{"type":"ask","id":7,"doc":"a","topic":"fix","span":{"start":2,"end":1}}`,
+    `{"type":"ask","id":7,"doc":"a","doc":"b","topic":"fix"}`,
+  )
+  expect read_from_editor(line) fails :request(7, _)
+}
+
+test "a change that can't be read still names its document" {
+  line = `{"type":"change","doc":"a","version":2,"span":{"start":-1,"end":1},"text":""}`
+  expect read_from_editor(line) fails :new_text("a", _)
+}
+
+test "other lines are only complained of" {
+  line = each("", "[]", `{"id":7`, `{"type":"close","id":7}`, `{"type":"ask","id":"x"}`)
+  expect read_from_editor(line) fails :other(_)
+}
+
+test "a message is written on one line" {
+  reply = ToEditor.reply(Reply { id: 7, status: :refused, reason: "a\nb" })
+  expect to_lines([reply]) == `{"type":"reply","id":7,"status":"refused","reason":"a\nb"}` + "\n"
+}
+
+test "a request that isn't UTF-8 keeps its id" {
+  line = concat([`{"type":"ask","id":7,"topic":"fix","doc":"`, [0xff], `"}`])
+  expect read_from_editor(line) fails :request(7, _)
+}
