@@ -1,0 +1,155 @@
+// The go-between's whole state, and what each event does to it. It uses no ports: the caller hands
+// it lines and events, and takes the messages that result.
+import json
+import ./document { Document, Revision }
+import ./helpers { Helper }
+import ./messages {
+  AllWarnings, Change, Close, Complaint, Findings, FromEditor, FromHelper, HelperEvent, HelperNews,
+  Open, ToEditor, ToHelper,
+}
+import ./spans { Edit }
+import ./warnings { Board }
+
+// `version` is the editor's number for the current text.
+type OpenDoc { document: Document, version: Size, board: Board }
+
+pub type Hub {
+  helpers: List<Helper>,
+  docs: Map<Text, OpenDoc> = Map(),
+  // Helpers get these in place of the editor's versions. A name never gets one twice, so a late
+  // result can't be mistaken for one about a document that has since been opened again.
+  last_revision: Revision = 0,
+  notices: List<ToEditor> = [],
+  // The documents whose warnings are due to be sent. They're merged only when they're taken, so an
+  // editor that's slow to read gets just the latest.
+  unpublished: Set<Text> = Set(),
+}
+
+pub fn Hub.new(names: [Text]) -> Hub { Hub { helpers: names.map(name => Helper.new(name)) } }
+
+pub fn Hub.take_for_helper(edit self, helper: Size) -> List<ToHelper> {
+  @helpers[helper].take_messages()
+}
+
+pub fn Hub.take_for_editor(edit self) -> List<ToEditor> {
+  var taken = @notices.take()
+  for doc in @unpublished {
+    open = @docs[doc]
+    taken.push(:warnings(AllWarnings { doc, version: open.version, warnings: open.board.merged() }))
+  }
+
+  @unpublished.clear()
+  taken
+}
+
+pub fn Hub.hear_editor(edit self, line: [u8]) {
+  if line.trim().is_empty() { return }
+  message = messages.read_from_editor(line) catch unreadable {
+    match unreadable {
+      :new_text(doc, reason) => @lose_track(doc, reason)
+      :request(_, reason) | :other(reason) => @notices.push(:error(Complaint { reason }))
+    }
+
+    return
+  }
+
+  match message {
+    :open(open) => @open(open)
+    :change(change) => @change(change)
+    :close(close) => @close(close.doc)
+    :ask(_) | :cancel(_) =>
+      @notices.push(:error(Complaint { reason: "requests aren't handled yet" }))
+  }
+}
+
+fn Hub.open(edit self, open: Open) {
+  @close(open.doc)
+  @last_revision += 1
+  @docs[open.doc] = OpenDoc {
+    document: Document.new(open.text, @last_revision),
+    version: open.version,
+    board: Board.new(@helpers.map(helper => helper.name)),
+  }
+
+  @unpublished.add(open.doc)
+  @tell_helpers(:open(Open { ..open, version: @last_revision }))
+}
+
+fn Hub.change(edit self, change: Change) {
+  edit open = @docs.get(change.doc) else return @lose_track(change.doc, "the document isn't open")
+  if change.version - 1 != open.version {
+    return @lose_track(change.doc, "version {change.version} doesn't follow {open.version}")
+  }
+
+  splice = open.document.apply(Edit { span: change.span, text: change.text }) catch _ {
+    return @lose_track(change.doc, "the span doesn't fit the text")
+  }
+
+  open.version = change.version
+  open.board.follow(splice)
+  revision = open.document.revision()
+  @last_revision = max(@last_revision, revision)
+  @unpublished.add(change.doc)
+  @tell_helpers(:change(Change { ..change, version: revision }))
+}
+
+fn Hub.close(edit self, doc: Str) {
+  if @docs.swap_remove(doc) is none { return }
+  @unpublished.swap_remove(doc)
+  @tell_helpers(:close(Close { doc }))
+}
+
+// After a change that can't be applied, this text isn't the editor's, and advice on it would
+// mislead.
+fn Hub.lose_track(edit self, doc: Str, reason: Str) {
+  @close(doc)
+  @notices.push(:error(Complaint { doc, reason }))
+}
+
+fn Hub.tell_helpers(edit self, message: ToHelper) {
+  for edit helper in @helpers { helper.send(message) }
+}
+
+pub fn Hub.helper_started(edit self, helper: Size) { @helpers[helper].start() }
+
+pub fn Hub.helper_ended(edit self, helper: Size, reason: Str) {
+  @helpers[helper].stop()
+  @announce(helper, :down, reason)
+}
+
+pub fn Hub.helper_garbled(edit self, helper: Size, reason: Str) {
+  if @helpers[helper].note_garbled_line() { @announce(helper, :garbled, reason) }
+}
+
+fn Hub.announce(edit self, helper: Size, event: HelperEvent, reason: Str?) {
+  @notices.push(:helper(HelperNews { name: @helpers[helper].name, event, reason }))
+}
+
+pub fn Hub.hear_helper(edit self, helper: Size, line: [u8]) {
+  if line.trim().is_empty() { return }
+  message = json.decode<FromHelper>(line) catch e { return @helper_garbled(helper, "{e}") }
+  if (message is :hello(_)) != (@helpers[helper].state is :starting) {
+    return @helper_garbled(helper, "hello has to come first, and only once")
+  }
+
+  match message {
+    :hello(hello) => @welcome(helper, hello.topics)
+    :warnings(findings) => @post(helper, findings)
+    :answer(_) => {}
+  }
+}
+
+fn Hub.welcome(edit self, helper: Size, topics: [Text]) {
+  @helpers[helper].greet(topics)
+  @announce(helper, :ready, none)
+  for doc, open in @docs {
+    document = open.document
+    @helpers[helper].send(:open(Open { doc, version: document.revision(), text: document.text }))
+  }
+}
+
+fn Hub.post(edit self, helper: Size, findings: Findings) {
+  edit open = @docs.get(findings.doc) else return
+  open.board.post(helper, findings.warnings, findings.version, open.document)
+  @unpublished.add(findings.doc)
+}
