@@ -1,0 +1,68 @@
+// One of the editor's requests, and how far each helper has got with it.
+import ./combining
+import ./document { Document, Revision }
+import ./messages { Ask, Question, Results }
+import ./suggestions { Answer, Suggestion }
+
+pub type Progress =
+  | not_needed  // it doesn't know the topic
+  | held        // it will be asked after its hello
+  | asked(Revision)
+  | answered(Answer)
+  | failed  // it can no longer answer
+
+pub data Part { helper: Text, progress: Progress }
+
+// Helpers know the request by its `ticket`. Unlike the editor's id, that's never used again, so a
+// late answer can't be taken for a later request's. `revision` is the one that the editor asked at.
+pub data Poll {
+  ask: Ask,
+  ticket: Int,
+  revision: Revision,
+  deadline: MonotonicTime,
+  parts: List<Part>,
+}
+
+pub fn Progress.is_awaited(self) -> Bool { self is :held | :asked(_) }
+
+pub fn Poll.is_complete(self) -> Bool { not @parts.any(part => part.progress.is_awaited()) }
+
+// Words the question for the current text. Returns none if what it was about has been deleted.
+pub fn Poll.question(self, document: Document) -> Question? {
+  var question = Question { id: @ticket, doc: @ask.doc, topic: @ask.topic }
+  if @ask.span is some(span) { question.span = try document.follow(span, @revision) }
+  question
+}
+
+// Only the first answer from a helper that was asked counts.
+pub fn Poll.record(edit self, helper: Size, take suggested: List<Suggestion>) {
+  edit part = @parts[helper]
+  :asked(revision) = part.progress else return
+  part.progress = :answered(Answer { helper: part.helper, revision, suggestions: suggested })
+}
+
+pub fn Poll.answers(self) -> List<Answer> {
+  @parts.filter_map(part => if part.progress is :answered(answer) { answer } else { none })
+}
+
+// Merges the answers that have come so far. `version` is the editor's number for the current text.
+pub fn Poll.results(self, document: Document, version: Size) -> Results {
+  claim every offer in result.suggestions {
+    suggestions.is_fresh(offer.edits, @answers(), document)
+  }
+
+  claim if result.combined is some(all) {
+    all == combining.combine(result.suggestions.map(offer => offer.edits))
+  }
+
+  answers = @answers()
+  offers = suggestions.merge(answers, document)
+  silent = @parts.filter(part => part.progress is :held | :asked(_) | :failed)
+  Results {
+    version,
+    answered: answers.map(answer => answer.helper),
+    missing: silent.map(part => part.helper),
+    combined: if @ask.combine { combining.combine(offers.map(offer => offer.edits)) } else { none },
+    suggestions: offers,
+  }
+}

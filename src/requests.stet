@@ -1,0 +1,87 @@
+// The requests that are owed a reply. No other module makes replies.
+import ./messages { Reply, Results }
+import ./polls { Poll }
+
+// `received` has the id of every request so far, and `taken` every reply that has been handed on.
+pub type Requests {
+  pub readonly waiting: Map<Int, Poll> = Map(),
+  ids_by_ticket: Map<Int, Int> = Map(),
+  replies: List<Reply> = [],
+  pub readonly received: ProofOnly<List<Int>> = proof_only([]),
+  taken: ProofOnly<List<Reply>> = proof_only([]),
+}
+  // Each request has had one reply, or else is still waiting.
+  claim every id: Int {
+    @received.count_of(id)
+      == replies_to(id, @taken) + replies_to(id, @replies) + if @waiting.has(id) { 1 } else { 0 }
+  }
+
+spec fn replies_to(id: Int, replies: [Reply]) -> Int { replies.count(reply => reply.id == id) }
+
+pub fn Requests.new() -> Requests { Requests {} }
+
+// Starts waiting on a request. If its id is in use, refuses it instead and returns false.
+pub fn Requests.admit(edit self, take poll: Poll) -> Bool {
+  claim @received == old @received + [old poll.ask.id]
+  claim result == not (old @waiting).has(old poll.ask.id)
+
+  id = poll.ask.id
+  if @waiting.has(id) {
+    @refuse(id, "another request with this id is waiting")
+    return false
+  }
+
+  @ids_by_ticket[poll.ticket] = id
+  @waiting[id] = poll
+  @received = proof_only(@received + [id])
+  true
+}
+
+// Replies to a new request without waiting on it.
+pub fn Requests.refuse(edit self, id: Int, reason: Str) {
+  claim @received == old @received + [id]
+
+  @replies.push(Reply { id, status: :refused, reason })
+  @received = proof_only(@received + [id])
+}
+
+// Returns none if that request has had its reply.
+pub fn Requests.id_of(self, ticket: Int) -> Int? { @ids_by_ticket.get(ticket) }
+
+pub fn Requests.ids_where(self, test: fn(Poll) -> Bool) -> List<Int> {
+  @waiting.filter_map((id, poll) => if test(poll) { id } else { none })
+}
+
+pub fn Requests.update(edit self, id: Int, change: fn(edit Poll)) {
+  require @waiting.has(id)
+
+  change(edit @waiting[id])
+}
+
+pub fn Requests.finish(edit self, id: Int, take results: Results) {
+  @settle(Reply { id, status: :done, result: results })
+}
+
+pub fn Requests.cancel(edit self, id: Int, reason: Str) {
+  @settle(Reply { id, status: :canceled, reason })
+}
+
+// Drops the reply if its request has already had one.
+fn Requests.settle(edit self, take reply: Reply) {
+  claim not @waiting.has(old reply.id)
+
+  poll = @waiting.swap_remove(reply.id) else return
+  @ids_by_ticket.swap_remove(poll.ticket)
+  @replies.push(reply)
+}
+
+pub fn Requests.take_replies(edit self) -> List<Reply> {
+  claim @taken == old @taken + result and @replies.is_empty()
+
+  @taken = proof_only(@taken + @replies)
+  @replies.take()
+}
+
+pub fn Requests.next_deadline(self) -> MonotonicTime? {
+  @waiting.map((_, poll) => poll.deadline).min()
+}
