@@ -29,6 +29,11 @@ pub fn Helper.stop(edit self) {
   @outbox.clear()
 }
 
+// Until a helper has said hello, any topic might be one of its own.
+pub fn Helper.may_know(self, topic: Text) -> Bool {
+  if @topics is some(known) { known.has(topic) } else { true }
+}
+
 // Returns true only the first time in each run, so that a helper can't flood the editor.
 pub fn Helper.note_garbled_line(edit self) -> Bool { not replace(edit @has_garbled, true) }
 

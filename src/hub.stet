@@ -1,12 +1,16 @@
 // The go-between's whole state, and what each event does to it. It uses no ports: the caller hands
 // it lines and events, and takes the messages that result.
+part routing
+
 import json
 import ./document { Document, Revision }
 import ./helpers { Helper }
 import ./messages {
-  AllWarnings, Change, Close, Complaint, Findings, FromEditor, FromHelper, HelperEvent, HelperNews,
-  Open, ToEditor, ToHelper,
+  Advice, AllWarnings, Ask, Cancel, Change, Close, Complaint, Findings, FromEditor, FromHelper,
+  HelperEvent, HelperNews, Open, ToEditor, ToHelper,
 }
+import ./polls { Part, Poll, Progress }
+import ./requests { Requests }
 import ./spans { Edit }
 import ./warnings { Board }
 
@@ -15,17 +19,22 @@ type OpenDoc { document: Document, version: Size, board: Board }
 
 pub type Hub {
   helpers: List<Helper>,
+  time_to_answer: Duration,
   docs: Map<Text, OpenDoc> = Map(),
   // Helpers get these in place of the editor's versions. A name never gets one twice, so a late
   // result can't be mistaken for one about a document that has since been opened again.
   last_revision: Revision = 0,
+  requests: Requests = Requests.new(),
+  last_ticket: Int = 0,
   notices: List<ToEditor> = [],
   // The documents whose warnings are due to be sent. They're merged only when they're taken, so an
   // editor that's slow to read gets just the latest.
   unpublished: Set<Text> = Set(),
 }
 
-pub fn Hub.new(names: [Text]) -> Hub { Hub { helpers: names.map(name => Helper.new(name)) } }
+pub fn Hub.new(names: [Text], time_to_answer: Duration) -> Hub {
+  Hub { helpers: names.map(name => Helper.new(name)), time_to_answer }
+}
 
 pub fn Hub.take_for_helper(edit self, helper: Size) -> List<ToHelper> {
   @helpers[helper].take_messages()
@@ -33,6 +42,7 @@ pub fn Hub.take_for_helper(edit self, helper: Size) -> List<ToHelper> {
 
 pub fn Hub.take_for_editor(edit self) -> List<ToEditor> {
   var taken = @notices.take()
+  for reply in @requests.take_replies() { taken.push(:reply(reply)) }
   for doc in @unpublished {
     open = @docs[doc]
     taken.push(:warnings(AllWarnings { doc, version: open.version, warnings: open.board.merged() }))
@@ -42,12 +52,13 @@ pub fn Hub.take_for_editor(edit self) -> List<ToEditor> {
   taken
 }
 
-pub fn Hub.hear_editor(edit self, line: [u8]) {
+pub fn Hub.hear_editor(edit self, line: [u8], now: MonotonicTime) {
   if line.trim().is_empty() { return }
   message = messages.read_from_editor(line) catch unreadable {
     match unreadable {
       :new_text(doc, reason) => @lose_track(doc, reason)
-      :request(_, reason) | :other(reason) => @notices.push(:error(Complaint { reason }))
+      :request(id, reason) => @requests.refuse(id, reason)
+      :other(reason) => @notices.push(:error(Complaint { reason }))
     }
 
     return
@@ -57,8 +68,8 @@ pub fn Hub.hear_editor(edit self, line: [u8]) {
     :open(open) => @open(open)
     :change(change) => @change(change)
     :close(close) => @close(close.doc)
-    :ask(_) | :cancel(_) =>
-      @notices.push(:error(Complaint { reason: "requests aren't handled yet" }))
+    :ask(ask) => @ask(ask, now)
+    :cancel(cancel) => @cancel(cancel.id, "the editor canceled it")
   }
 }
 
@@ -96,6 +107,10 @@ fn Hub.change(edit self, change: Change) {
 fn Hub.close(edit self, doc: Str) {
   if @docs.swap_remove(doc) is none { return }
   @unpublished.swap_remove(doc)
+  for id in @requests.ids_where(poll => poll.ask.doc == doc) {
+    @cancel(id, "the document was closed")
+  }
+
   @tell_helpers(:close(Close { doc }))
 }
 
@@ -115,6 +130,7 @@ pub fn Hub.helper_started(edit self, helper: Size) { @helpers[helper].start() }
 pub fn Hub.helper_ended(edit self, helper: Size, reason: Str) {
   @helpers[helper].stop()
   @announce(helper, :down, reason)
+  @reroute_waiting(helper)
 }
 
 pub fn Hub.helper_garbled(edit self, helper: Size, reason: Str) {
@@ -135,7 +151,7 @@ pub fn Hub.hear_helper(edit self, helper: Size, line: [u8]) {
   match message {
     :hello(hello) => @welcome(helper, hello.topics)
     :warnings(findings) => @post(helper, findings)
-    :answer(_) => {}
+    :answer(advice) => @record(helper, advice)
   }
 }
 
@@ -146,6 +162,8 @@ fn Hub.welcome(edit self, helper: Size, topics: [Text]) {
     document = open.document
     @helpers[helper].send(:open(Open { doc, version: document.revision(), text: document.text }))
   }
+
+  @reroute_waiting(helper)
 }
 
 fn Hub.post(edit self, helper: Size, findings: Findings) {

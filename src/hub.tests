@@ -1,8 +1,11 @@
-import ./messages { Hello }
-import ./samples { span }
+import ./messages { Hello, Question, Reply, Results }
+import ./samples { put, span }
+import ./suggestions { Offer, Suggestion }
 import ./warnings { Warning }
 
-fn Hub.editor_says(edit self, message: FromEditor) { @hear_editor(json.encode(message)) }
+fn Hub.editor_says(edit self, message: FromEditor) {
+  @hear_editor(json.encode(message), Clock.monotonic())
+}
 
 fn Hub.helper_says(edit self, helper: Size, message: FromHelper) {
   @hear_helper(helper, json.encode(message))
@@ -24,7 +27,7 @@ fn Hub.discard_output(edit self) {
 
 // Two ready helpers, and the document "d" at the editor's version 10, which is revision 1.
 fn ready_hub() -> Hub {
-  var hub = Hub.new(["a", "b"])
+  var hub = Hub.new(["a", "b"], 1s)
   hub.helper_says(0, :hello(Hello { topics: ["fix", "hover"] }))
   hub.helper_says(1, :hello(Hello { topics: ["fix"] }))
   hub.editor_says(:open(Open { doc: "d", version: 10, text: "teh cat" }))
@@ -84,7 +87,7 @@ test "a change that can't be applied closes its document" {
   match each(0..3) {
     0 => hub.type_in(12, 0, 0, "a version was skipped")
     1 => hub.type_in(11, 7, 8, "past the end")
-    else => hub.hear_editor(`{"type":"change","doc":"d"}`)
+    else => hub.hear_editor(`{"type":"change","doc":"d"}`, Clock.monotonic())
   }
 
   expect hub.take_for_editor() is [:error(Complaint { doc: some("d"), .. })]
@@ -96,4 +99,114 @@ test "a helper's nonsense is reported once in each run" {
   for line in ["", "Segmentation fault", `{"type":"hello"}`] { hub.hear_helper(0, line) }
   expect hub.take_for_editor() is [:helper(HelperNews { name: "a", event: :garbled, .. })]
   expect hub.take_for_helper(0).is_empty()
+}
+
+fn Hub.request(edit self, id: Int, topic: Str) {
+  @editor_says(:ask(Ask { id, doc: "d", topic, combine: true }))
+}
+
+fn Hub.suggest(edit self, helper: Size, ticket: Int, change: Edit) {
+  fix = Suggestion { title: change.text, edits: [change] }
+  @helper_says(helper, :answer(Advice { id: ticket, suggestions: [fix] }))
+}
+
+fn Hub.take_replies(edit self) -> List<Reply> {
+  @take_for_editor().filter_map(message => if message is :reply(reply) { reply } else { none })
+}
+
+fn Hub.take_results(edit self) -> Results {
+  [reply] = @take_replies() else panic("expected one reply")
+  reply.result else panic("expected a result")
+}
+
+test "a question goes only to the helpers that know its topic" {
+  var hub = ready_hub()
+  hub.request(7, "hover")
+  expect hub.take_for_helper(0) == [:ask(Question { id: 1, doc: "d", topic: "hover" })]
+  expect hub.take_for_helper(1).is_empty()
+  hub.helper_says(0, :answer(Advice { id: 1 }))
+  expect hub.take_results().answered == ["a"]
+  hub.request(8, "weather")
+  expect hub.take_results() is Results { answered: [], missing: [], .. }
+}
+
+test "the deadline ends the wait, and an answer after it is ignored" {
+  var hub = ready_hub()
+  hub.request(7, "fix")
+  hub.discard_output()
+  hub.suggest(0, 1, put(0, 3, "the"))
+  deadline = hub.next_deadline() else panic("a request is waiting")
+  hub.expire(deadline - 1ms)
+  expect hub.take_replies().is_empty()
+  hub.expire(deadline)
+  expect hub.take_results() is Results { answered: ["a"], missing: ["b"], suggestions: [_], .. }
+  expect hub.take_for_helper(0).is_empty()
+  expect hub.take_for_helper(1) == [:cancel(Cancel { id: 1 })]
+  hub.suggest(1, 1, put(0, 3, "the"))
+  expect hub.take_replies().is_empty() and hub.next_deadline() is none
+}
+
+test "a fix that goes stale while another helper is thinking is dropped" {
+  var hub = ready_hub()
+  hub.request(7, "fix")
+  hub.suggest(0, 1, put(0, 3, "the"))
+  hub.type_in(11, 2, 2, "c")
+  hub.suggest(1, 1, put(4, 7, "dog"))
+  results = hub.take_results()
+  expect results.version == 11
+  expect results.suggestions == [Offer { title: "dog", edits: [put(5, 8, "dog")], from: ["b"] }]
+}
+
+test "the answer to a canceled request isn't taken for a new one with its id" {
+  var hub = ready_hub()
+  hub.request(7, "hover")
+  hub.editor_says(:cancel(Cancel { id: 7 }))
+  hub.request(7, "hover")
+  hub.suggest(0, 1, put(0, 3, "old"))
+  expect hub.take_replies() is [Reply { id: 7, status: :canceled, .. }]
+  hub.suggest(0, 2, put(0, 3, "new"))
+  expect hub.take_results().suggestions is [Offer { title: "new", .. }]
+}
+
+test "closing a document, or opening it again, cancels its requests" {
+  var hub = ready_hub()
+  hub.request(7, "fix")
+  hub.editor_says(each(:close(Close { doc: "d" }), :open(Open { doc: "d", version: 1, text: "" })))
+  expect hub.take_replies() is [Reply { id: 7, status: :canceled, .. }]
+}
+
+test "a request that makes no sense is refused, and no helper hears of it" {
+  var hub = ready_hub()
+  line = each(
+    `{"type":"ask","id":7}`,
+    `{"type":"ask","id":7,"doc":"other","topic":"fix"}`,
+    `{"type":"ask","id":7,"doc":"d","topic":"fix","span":{"start":0,"end":8}}`,
+  )
+  hub.hear_editor(line, Clock.monotonic())
+  expect hub.take_replies() is [Reply { id: 7, status: :refused, .. }]
+  expect hub.take_for_helper(0).is_empty()
+}
+
+test "no request waits for a helper that's down, but an answer outlives its helper" {
+  var hub = ready_hub()
+  hub.request(7, "fix")
+  hub.suggest(0, 1, put(0, 3, "the"))
+  for helper in 0..2 { hub.helper_ended(helper, "crashed") }
+  expect hub.take_results() is Results { answered: ["a"], missing: ["b"], .. }
+  hub.request(8, "hover")
+  expect hub.take_results() is Results { answered: [], missing: ["a"], .. }
+}
+
+test "a helper that's starting is asked once it has the text" {
+  var hub = Hub.new(["a", "b"], 1s)
+  hub.editor_says(:open(Open { doc: "d", version: 10, text: "teh" }))
+  hub.request(7, "fix")
+  hub.type_in(11, 0, 0, "so ")
+  hub.helper_says(0, :hello(Hello { topics: ["fix"] }))
+  expect hub.take_for_helper(0) is [:open(Open { text: "so teh", .. }), :ask(_)]
+  hub.suggest(0, 1, put(3, 6, "the"))
+  expect hub.take_replies().is_empty()
+  hub.helper_says(1, :hello(Hello {}))
+  results = hub.take_results()
+  expect results.missing.is_empty() and results.combined?.edits == [put(3, 6, "the")]
 }

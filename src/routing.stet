@@ -1,0 +1,113 @@
+// Sends each request's question to the helpers that can answer it, and decides when to reply.
+part of hub
+
+fn Hub.ask(edit self, ask: Ask, now: MonotonicTime) {
+  claim @requests.received == old @requests.received + [ask.id]
+
+  open = @docs.get(ask.doc) else return @requests.refuse(ask.id, "the document isn't open")
+  if ask.span is some(span) and not span.fits(open.document.text) {
+    return @requests.refuse(ask.id, "the span doesn't fit the text")
+  }
+
+  @last_ticket += 1
+  poll = Poll {
+    ask,
+    ticket: @last_ticket,
+    revision: open.document.revision(),
+    deadline: now + @time_to_answer,
+    parts: @helpers.map(helper => Part { helper: helper.name, progress: :held }),
+  }
+
+  if not @requests.admit(poll) { return }
+  for helper in 0..@helpers.size { @route(ask.id, helper) }
+  @finish_if_complete(ask.id)
+}
+
+// Decides a helper's part in a request, and asks it if it's ready. One that dies isn't asked again,
+// since the question may be what killed it.
+fn Hub.route(edit self, id: Int, index: Size) {
+  poll = @requests.waiting[id]
+  document = @docs[poll.ask.doc].document
+  edit helper = @helpers[index]
+  var progress = Progress.failed
+  if not helper.may_know(poll.ask.topic) {
+    progress = :not_needed
+  } else if helper.state is :starting {
+    progress = :held
+  } else if helper.state is :ready and poll.question(document) is some(question) {
+    helper.send(:ask(question))
+    progress = :asked(document.revision())
+  }
+
+  @requests.update(id, (edit same) => same.parts[index].progress = progress)
+}
+
+// Call this when a helper has become ready or gone down.
+fn Hub.reroute_waiting(edit self, helper: Size) {
+  for id in @requests.ids_where(poll => poll.parts[helper].progress.is_awaited()) {
+    @route(id, helper)
+    @finish_if_complete(id)
+  }
+}
+
+fn Hub.record(edit self, helper: Size, advice: Advice) {
+  id = @requests.id_of(advice.id) else return
+  @requests.update(id, (edit poll) => poll.record(helper, advice.suggestions))
+  @finish_if_complete(id)
+}
+
+fn Hub.finish_if_complete(edit self, id: Int) {
+  if @requests.waiting[id].is_complete() { @finish(id) }
+}
+
+fn Hub.finish(edit self, id: Int) {
+  claim not @requests.waiting.has(id)
+  claim every other: Int {
+    other == id or @requests.waiting.get(other) == (old @requests.waiting).get(other)
+  }
+
+  poll = @requests.waiting.get(id) else return
+  open = @docs[poll.ask.doc]
+  results = poll.results(open.document, open.version)
+  withdraw(poll, edit @helpers)
+  @requests.finish(id, results)
+}
+
+// A cancel may cross its request's reply, so one that finds nothing waiting isn't a mistake.
+fn Hub.cancel(edit self, id: Int, reason: Str) {
+  claim not @requests.waiting.has(id)
+
+  poll = @requests.waiting.get(id) else return
+  withdraw(poll, edit @helpers)
+  @requests.cancel(id, reason)
+}
+
+// Tells the helpers that are still working on a question that they can stop.
+fn withdraw(poll: Poll, edit team: List<Helper>) {
+  for helper, part in poll.parts {
+    if part.progress is :asked(_) { team[helper].send(:cancel(Cancel { id: poll.ticket })) }
+  }
+}
+
+// Replies to each request whose deadline has come, with the answers that it has.
+pub fn Hub.expire(edit self, now: MonotonicTime) {
+  claim every _, poll in @requests.waiting { now < poll.deadline }
+
+  overdue = @requests.ids_where(poll => poll.deadline <= now)
+  for done, id in overdue {
+    invariant every other, poll in @requests.waiting {
+      now < poll.deadline or overdue[done..].has(other)
+    }
+
+    @finish(id)
+  }
+}
+
+pub fn Hub.cancel_all(edit self, reason: Str) {
+  claim every id: Int { not @requests.waiting.has(id) }
+
+  for id in @requests.waiting.keys() { @cancel(id, reason) }
+}
+
+// Returns none if no request is waiting.
+pub fn Hub.next_deadline(self) -> MonotonicTime? { @requests.next_deadline() }
