@@ -1,0 +1,81 @@
+import exec { FakeExec, FakeStreams, Script, Scripts }
+import json
+import ./messages { FromEditor, Open }
+
+with Exec, Scripts = FakeExec.new(), Net = FakeStreams.new()
+
+const hello: Text = `{"type":"hello"}` + "\n"
+
+type Rig { advisers: Hub, supervisor: Supervisor }
+
+fn Rig.new(script: Script) -> Rig {
+  Exec.register("lint", script)
+  command = HelperCommand { name: "a", program: "lint", arguments: ["-q"] }
+  Rig { advisers: Hub.new(["a"], 1s), supervisor: Supervisor.new([command]) }
+}
+
+// Returns what the editor was told of the helper.
+fn Rig.run_for(edit self, time: Duration) -> List<Text> {
+  end = Clock.monotonic() + time
+  while Clock.monotonic() < end {
+    @supervisor.start_due(edit @advisers)
+    @supervisor.send_all(edit @advisers)
+    wake = min(@supervisor.next_start() else end, end)
+    tasks.limit_waits(wake - Clock.monotonic(), () => @supervisor.wait())
+    @supervisor.deliver(edit @advisers)
+  }
+
+  @advisers.take_for_editor().filter_map(message => {
+    if message is :helper(news) { news.reason else "{news.event}" } else { none }
+  })
+}
+
+fn Rig.open_large(edit self, doc: Str) {
+  open = FromEditor.open(Open { doc, version: 0, text: "x".repeat(max_unread_bytes) })
+  @advisers.hear_editor(json.encode(open), Clock.monotonic())
+  @supervisor.send_all(edit @advisers)
+}
+
+test "a helper that keeps crashing is restarted more and more slowly, but never given up on" {
+  var rig = Rig.new(Script { code: 3 })
+  expect rig.run_for(1s) == List.filled(4, "it exited with code 3")  // At 0, 0.1, 0.3 and 0.7 s.
+  expect Exec.calls[0] == ["lint", "-q"]
+  _ = rig.run_for(1m)
+  expect rig.run_for(1m).size == 6
+}
+
+test "a helper that ran steadily is restarted promptly" {
+  for _ in 0..6 { Exec.register_once("lint", Script { code: 1 }) }
+  var rig = Rig.new(Script { steps: [:stdout(hello), :sleep(20s)] })
+  _ = rig.run_for(26s)  // Its seventh run began at 6.3 s.
+  expect rig.run_for(500ms) == ["it exited with code 0", "ready"]
+}
+
+test "a program that can't be run is reported" {
+  var rig = Rig.new(Script { runnable: false })
+  expect rig.run_for(50ms) == ["its program can't be run"]
+}
+
+test "half a line from one run isn't joined to the next run's" {
+  Exec.register_once("lint", Script { steps: [:stdout(`{"type":"he`)] })
+  var rig = Rig.new(Script { steps: [:stdout(hello), :read_to_end] })
+  expect rig.run_for(1s) is [_, "it exited with code 0", "ready"]
+}
+
+test "a helper that stops reading is restarted" {
+  var rig = Rig.new(Script { steps: [:stdout(hello), :sleep(1h)] })
+  _ = rig.run_for(1s)
+  for doc in ["one", "two", "three"] { rig.open_large(doc) }
+  expect rig.run_for(29s).is_empty()
+  expect rig.run_for(3s) == ["it stopped reading its input", "ready"]
+}
+
+test "a helper that catches up gets every line, in order" {
+  var rig = Rig.new(Script { steps: [:stdout(hello), :sleep(20s), :read_to_end] })
+  _ = rig.run_for(1s)
+  for doc in ["one", "two", "three"] { rig.open_large(doc) }
+  expect rig.run_for(2m).is_empty()
+  rig.supervisor.shut_down()
+  docs = Exec.stdin_of(0).lines().map(line => json.parse(line).at("doc").text())
+  expect docs == ["one", "two", "three"]
+}
