@@ -1,0 +1,127 @@
+// The event loop. It waits for the editor, the helpers and the next deadline together.
+import io
+import queue
+import streams
+import system
+import tasks
+import ./hub { Hub }
+import ./messages
+import ./supervisor { HelperCommand, Supervisor }
+
+// A second task writes to the editor, so that one that isn't reading holds nothing else up. It
+// takes lines from `batches`, and puts a receipt in `receipts` for each batch that it has written.
+shared port Batches = queue.Queue<Text> { handle }
+shared port Receipts = queue.Queue<Receipt> { handle }
+
+data Receipt {}
+
+fn batches(take request: queue.Request<Text>) -> queue.Response<Text> { Batches.handle(request) }
+
+fn receipts(take request: queue.Request<Receipt>) -> queue.Response<Receipt> {
+  Receipts.handle(request)
+}
+
+type Input = open | ended | failed(system.FsError)
+
+type Session {
+  advisers: Hub,
+  supervisor: Supervisor,
+  lines: streams.LineReader = streams.LineReader.new(system.no_limit),
+  input: Input = :open,
+  is_writing: Bool = false,
+}
+
+// Serves the editor until its input ends and every request has had its reply, or until the task is
+// canceled.
+pub fn run(commands: [HelperCommand], time_to_answer: Duration) {
+  var session = Session {
+    advisers: Hub.new(commands.map(command => command.name), time_to_answer),
+    supervisor: Supervisor.new(commands),
+  }
+
+  // There's room for the batch that's being written, and for the last.
+  with Batches = queue.Queue<Text>.new(2), Receipts = queue.Queue<Receipt>.new(2) {
+    _ = tasks.all(() => session.serve(), () => tasks.uncanceled(forever, write_batches))
+  }
+
+  if session.input is :failed(cause) { fail cause }
+}
+
+fn write_batches() {
+  while queue.pop(batches) is :ok(lines) {
+    io.write_stdout(lines)
+    if not queue.try_put(receipts, Receipt {}) { panic("at most two batches are outstanding") }
+  }
+}
+
+fn Session.serve(edit self) {
+  while not tasks.is_canceled() and (@input is :open or @advisers.next_deadline() is not none) {
+    @supervisor.start_due(edit @advisers)
+    @supervisor.send_all(edit @advisers)
+    if not @is_writing { @send_to_editor() }
+
+    // The editor's changes come first, so that this round's replies are for its latest text.
+    @wait_and_hear_editor()
+    @supervisor.deliver(edit @advisers)
+    @advisers.expire(Clock.monotonic())
+  }
+
+  @advisers.cancel_all("the go-between is stopping")
+  @send_to_editor()
+  queue.close(batches)
+  @supervisor.shut_down()
+}
+
+fn Session.send_to_editor(edit self) {
+  lines = messages.to_lines(@advisers.take_for_editor())
+  if lines.is_empty() { return }
+  if not queue.try_put(batches, lines) { panic("at most two batches are outstanding") }
+  @is_writing = true
+}
+
+fn Session.wait_and_hear_editor(edit self) {
+  pause = min(time_until(@advisers.next_deadline()), time_until(@supervisor.next_start()))
+  is_open = @input is :open
+  edit children = @supervisor
+  (_, input, receipt, _) = tasks.race(
+    () => children.wait(),
+    () => read_input(is_open),
+    () => queue.pop(receipts),
+    () => tasks.sleep(pause),
+  )
+
+  if receipt is :ok(_) { @is_writing = false }
+  match take input {
+    :ok(bytes) => @hear_editor(bytes)
+    :closed => {
+      @input = :ended
+      @hear_editor([])
+    }
+    :failed(cause) => @input = :failed(cause)
+    :malformed => @input = :failed(:other)
+    :timed_out | :canceled => {}
+  }
+}
+
+fn time_until(time: MonotonicTime?) -> Duration {
+  if time is some(due) { max(due - Clock.monotonic(), 0s) } else { forever }
+}
+
+// Input that has ended would win every race.
+fn read_input(is_open: Bool) -> Stdin.read {
+  if is_open { return Stdin.read(64 << 10) }
+  _ = tasks.sleep(forever)
+  :canceled
+}
+
+fn Session.hear_editor(edit self, take bytes: List<u8>) {
+  now = Clock.monotonic()
+  loop {
+    has_line = @lines.next_from_buffer(edit bytes, @input is :ended) catch _ {
+      panic("the editor's lines have no limit")
+    }
+
+    if not has_line { return }
+    @advisers.hear_editor(@lines.line(), now)
+  }
+}
