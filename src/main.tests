@@ -1,6 +1,7 @@
 // These tests run the real main on a simulated machine.
 import exec { Script, ScriptStep }
 import server/scenarios { HostProcess, run_command, start_command, wait }
+import ./wordcheck/main as wordcheck
 
 with scenarios
 
@@ -75,5 +76,31 @@ test "a wrong command line is refused" {
   with_scripted_helpers(() => {
     run = run_command(arguments)
     expect run.exit_code == 2 and run.stderr.contains(message)
+  })
+}
+
+test "two real helpers' late fixes are moved, merged and combined" {
+  scenarios.run(main, autostart: false, other_programs: _ => wordcheck.main(), () => {
+    arguments = `--helper "a=wordcheck --replace teh=the"`
+      + ` --helper "b=wordcheck --delay 200ms --replace teh=the --replace h=H --replace cat=dog"`
+    editor = start_command(arguments)
+    wait(1s)
+    send(editor, open_line)
+    send(editor, `{"type":"ask","id":7,"doc":"d","topic":"fix","combine":true}`)
+    wait(100ms)
+    send(editor, `{"type":"change","doc":"d","version":2,"span":{"start":5,"end":6},"text":"o"}`)
+    send(editor, `{"type":"change","doc":"d","version":3,"span":{"start":0,"end":0},"text":"so "}`)
+    wait(400ms)
+    the = `{"span":{"start":3,"end":6},"text":"the"}`
+    expect replies(editor) == [
+      `{"type":"reply","id":7,"status":"done","result":{"version":3,"answered":["a","b"],`
+        + `"missing":[],"suggestions":[{"title":"write the","edits":[`
+        + the
+        + `],"from":["a","b"]},`
+        + `{"title":"write H","edits":[{"span":{"start":5,"end":6},"text":"H"}],"from":["b"]}],`
+        + `"combined":{"used":[0],"edits":[`
+        + the
+        + `]}}}`,
+    ]
   })
 }
