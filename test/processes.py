@@ -1,0 +1,155 @@
+#!/usr/bin/env python3
+"""Plays an editor against the built program, with real helpers, pipes and signals."""
+import json
+import os
+import shlex
+import signal
+import subprocess
+import time
+
+WORDCHECK = shlex.quote(os.path.join(os.environ["BIN"], "wordcheck"))
+TYPOS = f"{WORDCHECK} --replace teh=the"
+HELLO = "echo " + shlex.quote('{"type":"hello","topics":["fix"]}')
+
+
+def shell(script):
+    return "sh -c " + shlex.quote(script)
+
+
+def span(start, end):
+    return {"start": start, "end": end}
+
+
+def read_pid(path):
+    with open(path) as file:
+        return int(file.read())
+
+
+def wait_until_gone(pid):
+    while os.path.exists(f"/proc/{pid}"):
+        time.sleep(0.01)
+
+
+class Editor:
+    def __init__(self, deadline="1m", **helpers):
+        command = [os.environ["PROGRAM"], "--deadline", deadline]
+        command += [f"--helper={name}={line}" for name, line in helpers.items()]
+        self.process = subprocess.Popen(command, stdin=subprocess.PIPE, stdout=subprocess.PIPE)
+
+    def send(self, kind, **fields):
+        self.process.stdin.write(json.dumps({"type": kind, "doc": "d", **fields}).encode() + b"\n")
+        self.process.stdin.flush()
+
+    def wait_for(self, kind, test=lambda message: True):
+        for line in self.process.stdout:
+            message = json.loads(line)
+            if message["type"] == kind and test(message):
+                return message
+            assert message["type"] not in ("reply", "error"), message
+        raise AssertionError(f"the output ended with no {kind}")
+
+    def wait_for_event(self, event):
+        return self.wait_for("helper", lambda message: message["event"] == event)
+
+    def ask(self, **fields):
+        self.send("ask", id=1, topic="fix", **fields)
+        return self.wait_for("reply")["result"]
+
+    def finish(self):
+        self.process.stdin.close()
+        assert b'"type":"reply"' not in self.process.stdout.read()
+        assert self.process.wait() == 0
+
+
+def test_a_killed_helper_comes_back_with_the_current_text():
+    editor = Editor(a=shell(f"sleep 100 & echo $! > child; echo $$ > pid; exec {TYPOS}"))
+    editor.send("open", version=1, text="cat")
+    editor.wait_for_event("ready")
+    child = read_pid("child")
+    os.kill(read_pid("pid"), signal.SIGKILL)
+    assert editor.wait_for_event("down")["reason"] == "it was killed by signal 9"
+    wait_until_gone(child)
+    editor.send("change", version=2, span=span(0, 0), text="é teh ")
+    shown = editor.wait_for("warnings", lambda message: message["warnings"])
+    assert [warning["span"] for warning in shown["warnings"]] == [span(3, 6)]
+    editor.finish()
+
+
+def test_broken_helpers_hold_up_nobody():
+    editor = Editor(
+        deadline="2s",
+        good=TYPOS,
+        babbler="yes",
+        endless_line="cat /dev/zero",
+        deaf=shell(f"{HELLO}; sleep 100"),
+        closed=shell(f"exec <&-; {HELLO}; sleep 100"),
+    )
+    editor.send("open", version=1, text="teh" + " " * 2_000_000)
+    result = editor.ask()
+    assert result["answered"] == ["good"] and len(result["suggestions"]) == 1, result
+    assert result["missing"] == ["babbler", "endless_line", "deaf", "closed"]
+    editor.finish()
+
+
+def test_a_line_that_is_too_long_is_skipped():
+    editor = Editor(a=shell(f"head -c 70000000 /dev/zero; echo; exec {TYPOS}"))
+    assert editor.wait_for_event("garbled")["reason"] == "a line is longer than 64 MiB"
+    editor.send("open", version=1, text="teh")
+    assert editor.ask()["answered"] == ["a"]
+    editor.finish()
+
+
+def test_no_helper_outlives_the_program():
+    for ending in (signal.SIGTERM, signal.SIGKILL):
+        editor = Editor(a=shell(f"trap '' TERM; sleep 100 & echo $! > child; {HELLO}; wait"))
+        editor.wait_for_event("ready")
+        editor.process.send_signal(ending)
+        assert editor.process.wait() == -ending
+        wait_until_gone(read_pid("child"))
+
+
+def test_an_editor_may_write_everything_before_it_reads():
+    count = 50_000
+    editor = Editor(a=TYPOS, b=TYPOS)
+    editor.send("open", version=1, text="teh")
+    for request in range(count):
+        editor.send("ask", id=request, topic="fix")
+        if request % 3 == 0:
+            editor.send("cancel", id=request - 50)
+    assert sorted(editor.wait_for("reply")["id"] for _ in range(count)) == list(range(count))
+    editor.finish()
+
+
+def test_a_large_document_with_many_fixes():
+    count = 20_000
+    line = "cat teh".ljust(499) + "\n"
+    editor = Editor(a=TYPOS, b=f"{WORDCHECK} --replace cat=dog --replace eh=ah")
+    editor.send("open", version=1, text=line * count)
+    result = editor.ask(combine=True)
+    assert len(result["suggestions"]) == 3 * count
+    assert [edit["text"] for edit in result["combined"]["edits"]] == ["dog", "the"] * count
+    editor.finish()
+
+
+def test_warnings_that_are_many_changes_late():
+    count, changes = 1_000, 100_000
+    warnings = [{"span": span(at, at + 1), "message": "x"} for at in range(count)]
+    with open("late.json", "w") as file:
+        print(json.dumps({"type": "warnings", "doc": "d", "version": 1, "warnings": warnings}), file=file)
+    editor = Editor(a=shell(f"{HELLO}; grep -q '\"version\":{changes + 1},'; cat late.json; cat > /dev/null"))
+    editor.wait_for_event("ready")
+    editor.send("open", version=0, text="x" * count)
+    for version in range(1, changes + 1):
+        editor.send("change", version=version, span=span(0, 0), text=" ")
+    shown = editor.wait_for("warnings", lambda message: message["warnings"])
+    assert [warning["span"]["start"] - changes for warning in shown["warnings"]] == list(range(count))
+    editor.finish()
+
+
+for name, test in list(globals().items()):
+    if name.startswith("test_"):
+        signal.alarm(60)  # A test that hangs ends the script.
+        started = time.monotonic()
+        print(name, end=": ", flush=True)
+        test()
+        print(f"{time.monotonic() - started:.1f} s")
