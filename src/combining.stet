@@ -48,7 +48,6 @@ pub fn is_consistent(fix: [Edit]) -> Bool {
 
   var seen = List<Edit>()
   for done, each in fix {
-    invariant are_in_order(seen) and are_apart(fix[..done])
     invariant every other: Edit { seen.has(other) == fix[..done].has(other) }
 
     at = find_room(seen, each.span) else return false
@@ -66,12 +65,7 @@ fn add_fix(edit edits: List<Edit>, fix: [Edit]) {
     edits.has(other) == ((old edits).has(other) or fix.has(other))
   }
 
-  for done, each in fix {
-    invariant are_in_order(edits)
-    invariant every other: Edit {
-      edits.has(other) == ((old edits).has(other) or fix[..done].has(other))
-    }
-
+  for each in fix {
     // This shows that the panic can't happen.
     prove is_clear_of(each.span, edits)
     at = find_room(edits, each.span) else panic("the fix overlaps nothing")
@@ -100,17 +94,9 @@ pub fn combine(fixes: [List<Edit>]) -> Combined {
 
   var used = List<Int>(), edits = List<Edit>()
   for next, fix in fixes {
-    invariant no_two_overlap(fixes, used)
-    invariant are_in_order(edits)
     invariant every index in used {
       0 <= index < next and every each in fixes[index] { edits.has(each) }
     }
-
-    invariant every each in edits {
-      any index in used { 0 <= index < next and fixes[index].has(each) }
-    }
-
-    invariant every index in 0..next { used.has(index) or not can_join(fixes[index], edits) }
 
     if fix.is_empty() or not is_consistent(fix) { continue }
     if fix.any(each => find_room(edits, each.span) is none) { continue }

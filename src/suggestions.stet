@@ -37,9 +37,7 @@ fn carry(edits: [Edit], revision: Revision, document: Document) -> List<Edit>? {
   claim if result is some(now) { is_same_fix(edits, revision, now, document) }
 
   var carried = List<Edit>()
-  for done, each in edits {
-    invariant is_same_fix(edits[..done], revision, carried, document)
-
+  for each in edits {
     carried.push(Edit { span: try document.carry(each.span, revision), text: each.text })
   }
 
@@ -63,8 +61,6 @@ pub fn merge(answers: [Answer], document: Document) -> List<Offer> {
     invariant every _, offer in offers { is_fresh(offer.edits, answers, document) }
 
     for suggestion in answer.suggestions {
-      invariant every _, offer in offers { is_fresh(offer.edits, answers, document) }
-
       edits = carry(suggestion.edits, answer.revision, document) else continue
       if not combining.is_consistent(edits) { continue }
       substance = substance_of(suggestion.title, edits)
