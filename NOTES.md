@@ -3,6 +3,7 @@
 ## Open questions
 - Should typing right beside a fix drop it? SPEC.md drops a fix when "the text it covers has changed", so today it's kept: a fix for `teh` survives the word growing into `tehran`. A fix that only inserts covers no text, and is dropped by any change that touches its place.
 - Should a crashed helper's warnings be cleared? Today they stay, and follow the text, until the restarted helper replaces them. So one that never comes back leaves its last warnings until the document is closed.
+- Should a helper that's alive but silent count as crashed? Today it doesn't, since it may just be slow, so each request that it might answer waits until the deadline.
 
 ## Rules that must always hold
 1. Every request of mine gets exactly one reply, even if I cancel it or a helper dies.
@@ -11,3 +12,20 @@
 4. One helper's new warnings never erase another's.
 5. A late warning points at the text that it was about.
 6. A helper that crashes comes back with my current text, and no helper keeps me waiting past the deadline.
+
+## Other rules
+- Warnings are duplicates if they have the same span and message, and the gravest severity wins. Fixes are duplicates if they make the same edits, and the first title wins. Plain advice goes by its title.
+- A warning whose text is partly changed stays on what's left of it, and goes when none is left.
+- Text that's replaced counts as changed, even if the same text is put back.
+- A fix with several edits is dropped whole if one is stale, or if two of them overlap.
+- Fixes that only touch don't overlap, but two insertions at one place do.
+- A warning or a fix that's outside the text, or cuts a character in two, is dropped. So are a helper's warnings on an older version than its last.
+- A request is refused if its id is still waiting, its document isn't open or its span doesn't fit. So is any invalid message with an integer id, unless its type is open, change, close or cancel. Other invalid lines get an error, and blank ones are skipped.
+- A cancel that finds no request waiting does nothing.
+- Closing a document, or opening it again, cancels its requests and clears its warnings.
+- A request waits for a helper that's starting, but not for one that's down. One that crashes isn't asked that question again.
+- A helper that ends, or can't be started, is tried again after 0.1 s. That doubles each time, up to 10 s, and starts over after a run of 10 s. The processes that it started are killed with it.
+- A helper is also restarted if it closes its input, or falls 1 MiB behind in reading it and doesn't catch up in 30 s.
+- A helper's line that's invalid or over 64 MiB is skipped, and the editor is told of the first in each run. Helpers share the go-between's standard error.
+- When the editor's input ends, waiting requests are finished, and the helpers then have 1 s to exit before SIGTERM, and 1 s more before SIGKILL. SIGINT, SIGTERM and SIGHUP cancel the waiting requests instead, and the helpers get SIGTERM at once.
+- The exit code is 0 when the input ends, 1 if the editor can't be read from or written to, and 2 for a wrong command line.
