@@ -210,3 +210,19 @@ test "a helper that's starting is asked once it has the text" {
   results = hub.take_results()
   expect results.missing.is_empty() and results.combined?.edits == [put(3, 6, "the")]
 }
+
+test "after a close, a change gets an error and late warnings are ignored" {
+  var hub = ready_hub()
+  hub.editor_says(:close(Close { doc: "d" }))
+  hub.warn(0, 1, 0, 3, "typo")
+  hub.type_in(11, 0, 0, "x")
+  expect hub.take_for_editor()
+    == [:error(Complaint { doc: "d", reason: "the document isn't open" })]
+}
+
+test "a line that isn't JSON gets an error, and the session carries on" {
+  var hub = ready_hub()
+  for line in [" ", "hello?"] { hub.hear_editor(line, Clock.monotonic()) }
+  hub.type_in(11, 0, 0, "x")
+  expect hub.take_for_editor() is [:error(Complaint { doc: none, .. }), :warnings(_)]
+}
