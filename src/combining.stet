@@ -1,5 +1,6 @@
 // Combines fixes into one list of edits that an editor can apply together.
 import json { Json }
+import sorted
 import ./spans { Edit, Span }
 
 // `used` has the indexes of the fixes that went in, and `edits` has their edits by position.
@@ -28,48 +29,62 @@ spec fn are_in_order(edits: [Edit]) -> Bool {
 
 fn precedes(a: Span, b: Span) -> Bool { a.end <= b.start and a.start < b.end }
 
-// Returns where the span belongs among the edits, or none if it overlaps one.
-fn find_room(edits: [Edit], span: Span) -> Size? {
-  proved require are_in_order(edits)
-  claim (result is not none) == is_clear_of(span, edits)
-  claim if result is some(index) {
-    index <= edits.size
-      and (every i in 0..index { precedes(edits[i].span, span) })
-      and (every i in index..edits.size { precedes(span, edits[i].span) })
+// Edits that don't overlap. A helper may list its edits in any order, so adding one has to be quick
+// wherever it goes.
+type Layout { by_end: sorted.SortedMap<(Int, Int), Edit> = sorted.SortedMap.new() }
+  claim @by_end.is_valid()
+  claim every entry in @by_end.entries() {
+    entry.key.0 == entry.value.span.end and entry.key.1 == entry.value.span.start
+  }
+  claim are_in_order(@edits())
+
+spec fn Layout.edits(self) -> [Edit] { @by_end.entries().map(entry => entry.value) }
+
+fn Layout.has_room(self, span: Span) -> Bool {
+  claim result == is_clear_of(span, @edits())
+
+  // This skips just the edits that precede the span.
+  next = @by_end.iter().at_least((span.start, span.end)).first() else return true
+  precedes(span, next.value.span)
+}
+
+fn Layout.add(edit self, each: Edit) {
+  proved require is_clear_of(each.span, @edits())
+  claim every other: Edit {
+    @edits().has(other) == ((old self).edits().has(other) or other == each)
   }
 
-  at = edits.partition_point(other => precedes(other.span, span))
-  if at == edits.size or precedes(span, edits[at].span) { at } else { none }
+  _ = @by_end.put((each.span.end, each.span.start), each)
 }
 
 // Whether no two of a fix's own edits overlap.
 pub fn is_consistent(fix: [Edit]) -> Bool {
   claim result == are_apart(fix)
 
-  var seen = List<Edit>()
+  if fix.size <= 1 { return true }
+  var seen = Layout {}
   for done, each in fix {
-    invariant every other: Edit { seen.has(other) == fix[..done].has(other) }
+    invariant every other: Edit { seen.edits().has(other) == fix[..done].has(other) }
 
-    at = find_room(seen, each.span) else return false
-    seen.insert(at, each)
+    if not seen.has_room(each.span) { return false }
+    seen.add(each)
   }
 
   true
 }
 
-fn add_fix(edit edits: List<Edit>, fix: [Edit]) {
-  proved require are_in_order(edits) and are_apart(fix)
-  proved require every each in fix { is_clear_of(each.span, edits) }
-  claim are_in_order(edits)
+fn Layout.add_fix(edit self, fix: [Edit]) {
+  proved require are_apart(fix) and every each in fix { is_clear_of(each.span, @edits()) }
   claim every other: Edit {
-    edits.has(other) == ((old edits).has(other) or fix.has(other))
+    @edits().has(other) == ((old self).edits().has(other) or fix.has(other))
   }
 
-  for each in fix {
-    // This shows that the panic can't happen.
-    prove is_clear_of(each.span, edits)
-    at = find_room(edits, each.span) else panic("the fix overlaps nothing")
-    edits.insert(at, each)
+  for done, each in fix {
+    invariant every other: Edit {
+      @edits().has(other) == ((old self).edits().has(other) or fix[..done].has(other))
+    }
+
+    @add(each)
   }
 }
 
@@ -92,19 +107,19 @@ pub fn combine(fixes: [List<Edit>]) -> Combined {
     result.used.has(index) or not can_join(fixes[index], result.edits)
   }
 
-  var used = List<Int>(), edits = List<Edit>()
+  var used = List<Int>(), taken = Layout {}
   for next, fix in fixes {
     invariant every index in used {
-      0 <= index < next and every each in fixes[index] { edits.has(each) }
+      0 <= index < next and every each in fixes[index] { taken.edits().has(each) }
     }
 
     if fix.is_empty() or not is_consistent(fix) { continue }
-    if fix.any(each => find_room(edits, each.span) is none) { continue }
-    add_fix(edit edits, fix)
+    if fix.any(each => not taken.has_room(each.span)) { continue }
+    taken.add_fix(fix)
     used.push(next)
   }
 
-  Combined { used, edits }
+  Combined { used, edits: taken.by_end.values() }
 }
 
 spec fn can_join(fix: [Edit], edits: [Edit]) -> Bool {

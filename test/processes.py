@@ -2,6 +2,7 @@
 """Plays an editor against the built program, with real helpers, pipes and signals."""
 import json
 import os
+import random
 import shlex
 import signal
 import subprocess
@@ -18,6 +19,13 @@ def shell(script):
 
 def span(start, end):
     return {"start": start, "end": end}
+
+
+def says_after(trigger, message):
+    """A helper that sends one message, once it has read a line that contains `trigger`."""
+    with open("message.json", "w") as file:
+        print(json.dumps(message), file=file)
+    return shell(f"{HELLO}; grep -q {shlex.quote(trigger)}; cat message.json; cat > /dev/null")
 
 
 def read_pid(path):
@@ -54,6 +62,12 @@ class Editor:
     def ask(self, **fields):
         self.send("ask", id=1, topic="fix", **fields)
         return self.wait_for("reply")["result"]
+
+    def seconds_worked(self):
+        """The program's CPU time so far, which a busy machine affects less than the clock."""
+        with open(f"/proc/{self.process.pid}/stat") as file:
+            user, system = file.read().rpartition(")")[2].split()[11:13]
+        return (int(user) + int(system)) / os.sysconf("SC_CLK_TCK")
 
     def finish(self):
         self.process.stdin.close()
@@ -131,12 +145,30 @@ def test_a_large_document_with_many_fixes():
     editor.finish()
 
 
+def seconds_to_combine(fixes, expected_edits):
+    suggestions = [{"title": "fix", "edits": edits} for edits in fixes]
+    editor = Editor(a=says_after('"ask"', {"type": "answer", "id": 1, "suggestions": suggestions}))
+    editor.send("open", version=1, text="x" * len(expected_edits))
+    assert editor.ask(combine=True)["combined"]["edits"] == expected_edits
+    seconds = editor.seconds_worked()
+    editor.finish()
+    return seconds
+
+
+def test_a_large_answer_is_combined_quickly_in_any_order():
+    edits = [{"span": span(at, at + 1), "text": "y"} for at in range(100_000)]
+    limit = 4 * seconds_to_combine([[edit] for edit in edits], edits) + 0.1
+    for order in (edits[::-1], random.Random(0).sample(edits, len(edits))):
+        for fixes in ([[edit] for edit in order], [order]):
+            seconds = seconds_to_combine(fixes, edits)
+            assert seconds < limit, (seconds, limit)
+
+
 def test_warnings_that_are_many_changes_late():
     count, changes = 1_000, 100_000
     warnings = [{"span": span(at, at + 1), "message": "x"} for at in range(count)]
-    with open("late.json", "w") as file:
-        print(json.dumps({"type": "warnings", "doc": "d", "version": 1, "warnings": warnings}), file=file)
-    editor = Editor(a=shell(f"{HELLO}; grep -q '\"version\":{changes + 1},'; cat late.json; cat > /dev/null"))
+    report = {"type": "warnings", "doc": "d", "version": 1, "warnings": warnings}
+    editor = Editor(a=says_after(f'"version":{changes + 1},', report))
     editor.wait_for_event("ready")
     editor.send("open", version=0, text="x" * count)
     for version in range(1, changes + 1):
