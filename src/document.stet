@@ -1,5 +1,5 @@
 // One open text, with enough of its history to move a span from any earlier revision to the latest.
-import ./spans { Edit, Span, Splice, covers_same }
+import ./spans { Edit, Span, Splice, covers_same, is_same_place }
 
 // Names one state of one text.
 pub type Revision = Size
@@ -38,10 +38,15 @@ pub fn Document.has_had(self, revision: Revision) -> Bool {
 
 pub spec fn Document.text_at(self, revision: Int) -> [u8] { @texts[revision - @first_revision] }
 
-// Whether `now` covers the same bytes today that `then` covered at that revision.
+pub spec fn Document.splices_since(self, revision: Int) -> [Splice] {
+  @splices[revision - @first_revision..]
+}
+
+// Whether `now` is today where `then` was at that revision: on equal text, and not on another copy.
 pub spec fn Document.still_covers(self, then: Span, revision: Int, now: Span) -> Bool {
   0 <= revision - @first_revision < @texts.size
     and covers_same(then, @text_at(revision), now, @text.bytes)
+    and is_same_place(then, @splices_since(revision), now)
 }
 
 // Makes the next revision.
@@ -54,6 +59,8 @@ pub fn Document.apply(edit self, change: Edit) -> Splice {
           + change.text.bytes
           + (old @text).bytes[change.span.end..]
       and @texts == old @texts + [@text.bytes]
+      and result == Splice { removed: change.span, added_size: change.text.size }
+      and @splices == old @splices + [result]
   }
 
   if not change.span.fits(@text) { fail OutsideText {} }
@@ -75,6 +82,7 @@ pub fn Document.carry(self, span: Span, revision: Revision) -> Span? {
   var moved = span
   for at in first..@splices.size {
     invariant covers_same(span, @texts[first], moved, @texts[at])
+    invariant is_same_place(span, @splices[first..at], moved)
 
     moved = try @splices[at].carry(moved)
   }

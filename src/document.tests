@@ -12,6 +12,15 @@ test "a span moves through every change since its revision" {
   expect document.follow(span(0, 3), 10) is none
 }
 
+test "a span stays on its own copy of a word, and an empty one between its own two bytes" {
+  var document = Document.new("teh teh", 0)
+  _ = document.apply(put(0, 0, "teh "))
+  expect document.carry(span(0, 3), 0) == span(4, 7)
+  expect document.carry(span(4, 7), 0) == span(8, 11)
+  expect document.carry(span(3, 3), 0) == span(7, 7)
+  expect document.carry(span(7, 7), 0) == span(11, 11)
+}
+
 test "text that was changed and then changed back counts as changed" {
   var document = Document.new("teh", 0)
   _ = document.apply(put(1, 2, ""))

@@ -34,6 +34,36 @@ pub spec fn covers_same(span: Span, text: [u8], other: Span, other_text: [u8]) -
     and text[span.start..span.end] == other_text[other.start..other.end]
 }
 
+// Where the very same byte is after the splice, or none if it was removed. The top and the end of a
+// text count as bytes too, at -1 and at its size, and are never removed.
+pub spec fn Splice.moves(self, byte: Int) -> Int? {
+  if byte < @removed.start { return byte }
+  if byte < @removed.end { return none }
+  byte - @removed.end + @removed.start + @added_size
+}
+
+pub spec fn traced(byte: Int, splices: [Splice]) -> Int? {
+  last = splices.last() else return byte
+  last.moves(try traced(byte, splices[..splices.size - 1]))
+}
+
+// A span's anchors are the bytes that it covers, or if it's empty, the two that it lies between.
+pub spec fn Span.anchors_start(self) -> Int {
+  if @start == @end { @start - 1 } else { @start }
+}
+
+pub spec fn Span.anchors_end(self) -> Int {
+  if @start == @end { @end + 1 } else { @end }
+}
+
+// Whether the anchors of `now` are the very bytes that were those of `then` before the splices.
+pub spec fn is_same_place(then: Span, splices: [Splice], now: Span) -> Bool {
+  now.end - now.start == then.end - then.start
+    and every byte in then.anchors_start()..then.anchors_end() {
+      traced(byte, splices) == byte + now.start - then.start
+    }
+}
+
 // Moves a position that's at or after the end of what was removed.
 fn Splice.shift(self, position: Size) -> Size {
   position - @removed.end + @removed.start + @added_size

@@ -16,7 +16,7 @@ pub Offer is Json
 // What a helper suggested for the text at that revision.
 pub data Answer { helper: Text, revision: Revision, suggestions: List<Suggestion> }
 
-// Whether `now` is all of the edits in `then`, each on the same bytes that it covered then.
+// Whether `now` is all of the edits in `then`, each in the very place where it was then.
 pub spec fn is_same_fix(then: [Edit], revision: Int, now: [Edit], document: Document) -> Bool {
   now.size == then.size and every i in 0..now.size {
     now[i].text == then[i].text and document.still_covers(then[i].span, revision, now[i].span)
