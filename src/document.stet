@@ -19,6 +19,10 @@ pub type Document {
   claim @texts[@splices.size] == @text.bytes
   claim every i in 0..@sizes.size { @sizes[i] == @texts[i].size }
   claim every i in 0..@splices.size { @splices[i].turns(@texts[i], @texts[i + 1]) }
+  claim every i in 0..@splices.size {
+    is_boundary(@texts[i], @splices[i].removed.start)
+      and is_boundary(@texts[i + 1], @splices[i].removed.start)
+  }
 
 pub fn Document.new(take text: Text, first_revision: Revision) -> Document {
   Document {
@@ -49,6 +53,19 @@ pub spec fn Document.still_covers(self, then: Span, revision: Int, now: Span) ->
     and is_same_place(then, @splices_since(revision), now)
 }
 
+// Whether the span fitted the text at that revision, and no change has touched it since.
+pub spec fn Document.is_untouched(self, span: Span, revision: Int) -> Bool {
+  0 <= revision - @first_revision < @texts.size
+    and is_boundary(@text_at(revision), span.start)
+    and is_boundary(@text_at(revision), span.end)
+    and span.is_untouched_by(@splices_since(revision))
+}
+
+// In UTF-8, a byte from 0x80 to 0xbf continues a character.
+spec fn is_boundary(text: [u8], at: Int) -> Bool {
+  at == text.size or (0 <= at < text.size and not 0x80 <= text[at] <= 0xbf)
+}
+
 // Makes the next revision.
 pub fn Document.apply(edit self, change: Edit) -> Splice {
   claim fails == not change.span.fits(old @text)
@@ -77,13 +94,19 @@ pub fn Document.apply(edit self, change: Edit) -> Splice {
 pub fn Document.carry(self, span: Span, revision: Revision) -> Span? {
   claim if result is some(now) { @still_covers(span, revision, now) and now.fits(@text) }
   claim if revision == @first_revision + @splices.size and span.fits(@text) { result == span }
+  claim (result is not none) == @is_untouched(span, revision)
 
   first = try @first_splice_after(span, revision)
   var moved = span
   for at in first..@splices.size {
     invariant covers_same(span, @texts[first], moved, @texts[at])
     invariant is_same_place(span, @splices[first..at], moved)
+    invariant span.is_untouched_by(@splices[first..at])
+    invariant is_boundary(@texts[first], span.start) == is_boundary(@texts[at], moved.start)
+    invariant is_boundary(@texts[first], span.end) == is_boundary(@texts[at], moved.end)
 
+    proof spans.whole_span_is_carried(span, @splices[first..at + 1], moved)
+    prove @splices_since(revision)[..at + 1 - first] == @splices[first..at + 1]
     moved = try @splices[at].carry(moved)
   }
 

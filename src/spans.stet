@@ -64,6 +64,19 @@ pub spec fn is_same_place(then: Span, splices: [Splice], now: Span) -> Bool {
     }
 }
 
+// Whether the span's anchors are all still there, with nothing between them.
+pub spec fn Span.is_whole_after(self, splices: [Splice]) -> Bool {
+  traced(@anchors_start(), splices) is some(first)
+    and every byte in @anchors_start()..@anchors_end() {
+      traced(byte, splices) == first + byte - @anchors_start()
+    }
+}
+
+// A span that was broken up and then made whole again has still been touched.
+pub spec fn Span.is_untouched_by(self, splices: [Splice]) -> Bool {
+  every count in 0..=splices.size { @is_whole_after(splices[..count]) }
+}
+
 // Moves a position that's at or after the end of what was removed.
 fn Splice.shift(self, position: Size) -> Size {
   position - @removed.end + @removed.start + @added_size
@@ -83,10 +96,27 @@ pub fn Splice.carry(self, span: Span) -> Span? {
   // A splice that's somewhere else never costs a span.
   claim if span.end < @removed.start or span.start > @removed.end { result is not none }
 
+  if @removed.is_empty() and @added_size == 0 { return span }
   if span.is_empty() and @removed.start <= span.start <= @removed.end { return none }
   if span.end <= @removed.start { return span }
   if span.start < @removed.end { return none }
   Span { start: @shift(span.start), end: @shift(span.end) }
+}
+
+// `moved` is where the span was before the last of the splices.
+pub proof fn whole_span_is_carried(span: Span, splices: [Splice], moved: Span) {
+  require splices.size > 0 and is_same_place(span, splices[..splices.size - 1], moved)
+  claim if span.is_whole_after(splices) and splices[splices.size - 1].carry(moved) returns carried {
+    carried is not none
+  }
+
+  // If the splice hits any anchor, it removes or shifts this one.
+  spec last = splices[splices.size - 1]
+  spec hit = max(last.removed.start, moved.anchors_start())
+  prove traced(span.anchors_start(), splices) == last.moves(moved.anchors_start())
+  prove if hit < moved.anchors_end() {
+    traced(hit - moved.start + span.start, splices) == last.moves(hit)
+  }
 }
 
 // Like `carry`, but a span that was only partly changed stays on what's left of its text.

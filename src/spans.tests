@@ -17,6 +17,11 @@ test "an empty span is carried only past splices that don't touch it" {
   expect each(splice(4, 4, 1), splice(2, 4, 0), splice(4, 6, 0)).carry(span(4, 4)) is none
 }
 
+test "a change that removes nothing and adds nothing costs no span" {
+  place = each(span(4, 4), span(3, 5))
+  expect splice(4, 4, 0).carry(place) == place
+}
+
 test "an empty span is followed until the text on both sides of it goes" {
   expect splice(4, 4, 1).follow(span(4, 4)) == span(5, 5)
   expect splice(2, 4, 0).follow(span(4, 4)) == span(2, 2)
@@ -27,9 +32,7 @@ test "an empty span is followed until the text on both sides of it goes" {
 test "every small splice agrees with numbering the bytes and looking for them afterward" {
   for a in 0..=5 {
     for b in a..=5 {
-      for added in 0..=2 {
-        if a < b or added > 0 { check_against_numbered_bytes(splice(a, b, added)) }
-      }
+      for added in 0..=2 { check_against_numbered_bytes(splice(a, b, added)) }
     }
   }
 }
