@@ -1,7 +1,7 @@
 // Combines fixes into one list of edits that an editor can apply together.
 import json { Json }
 import sorted
-import ./spans { Edit, Span }
+import ./spans { Edit, Span, Splice, is_same_place }
 
 // `used` has the indexes of the fixes that went in, and `edits` has their edits by position.
 pub data Combined { used: List<Int> = [], edits: List<Edit> = [] }
@@ -11,11 +11,26 @@ pub Combined is Json
 // They share a byte, or one is a point inside the other, or both are the same point.
 pub spec fn overlap(a: Span, b: Span) -> Bool { (a.start < b.end and b.start < a.end) or a == b }
 
+pub proof fn moving_makes_no_overlap(
+  a: Span,
+  b: Span,
+  splices: [Splice],
+  a_now: Span,
+  b_now: Span,
+) {
+  require is_same_place(a, splices, a_now) and is_same_place(b, splices, b_now)
+  claim if overlap(a_now, b_now) { overlap(a, b) }
+
+  // Spans that overlap share this anchor, and no two bytes are moved to one place.
+  spec common = max(a_now.anchors_start(), b_now.anchors_start())
+  spans.bytes_keep_order(common - a_now.start + a.start, common - b_now.start + b.start, splices)
+}
+
 spec fn is_clear_of(span: Span, edits: [Edit]) -> Bool {
   every other in edits { not overlap(span, other.span) }
 }
 
-spec fn are_apart(edits: [Edit]) -> Bool {
+pub spec fn are_apart(edits: [Edit]) -> Bool {
   every j in 0..edits.size {
     every i in 0..j { not overlap(edits[i].span, edits[j].span) }
   }

@@ -51,6 +51,11 @@ pub fn Poll.results(self, document: Document, version: Size) -> Results {
     suggestions.is_fresh(offer.edits, @answers(), document)
   }
 
+  claim every part in @parts {
+    if part.progress is :answered(answer) { answer.is_offered(result.suggestions, document) }
+  }
+
+  claim (result.combined is not none) == @ask.combine and result.version == version
   claim if result.combined is some(all) {
     all == combining.combine(result.suggestions.map(offer => offer.edits))
   }

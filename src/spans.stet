@@ -47,6 +47,12 @@ pub spec fn traced(byte: Int, splices: [Splice]) -> Int? {
   last.moves(try traced(byte, splices[..splices.size - 1]))
 }
 
+pub proof fn bytes_keep_order(a: Int, b: Int, splices: [Splice]) {
+  claim if traced(a, splices) is some(a_now) and traced(b, splices) is some(b_now) {
+    (a_now < b_now) == (a < b) and (a_now == b_now) == (a == b)
+  }
+}
+
 // A span's anchors are the bytes that it covers, or if it's empty, the two that it lies between.
 pub spec fn Span.anchors_start(self) -> Int {
   if @start == @end { @start - 1 } else { @start }

@@ -18,9 +18,14 @@ pub data Answer { helper: Text, revision: Revision, suggestions: List<Suggestion
 
 // Whether `now` is all of the edits in `then`, each in the very place where it was then.
 pub spec fn is_same_fix(then: [Edit], revision: Int, now: [Edit], document: Document) -> Bool {
-  now.size == then.size and every i in 0..now.size {
-    now[i].text == then[i].text and document.still_covers(then[i].span, revision, now[i].span)
-  }
+  now.size == then.size
+    and every i in 0..now.size { is_same_edit(then[i], revision, now[i], document) }
+}
+
+spec fn is_same_edit(then: Edit, revision: Int, now: Edit, document: Document) -> Bool {
+  now.text == then.text
+    and document.is_untouched(then.span, revision)
+    and document.still_covers(then.span, revision, now.span)
 }
 
 // Whether a helper suggested this fix, for text that's still the same.
@@ -32,9 +37,41 @@ pub spec fn is_fresh(edits: [Edit], answers: [Answer], document: Document) -> Bo
   }
 }
 
+// Whether its edits were valid at that revision, and no change has touched them since.
+pub spec fn Suggestion.is_still_good(self, revision: Int, document: Document) -> Bool {
+  combining.are_apart(@edits)
+    and every each in @edits { document.is_untouched(each.span, revision) }
+}
+
+// Whether this is the helper's suggestion. A duplicate of a fix may have given it another title, or
+// put its edits in another order.
+pub spec fn Offer.presents(
+  self,
+  suggestion: Suggestion,
+  answer: Answer,
+  document: Document,
+) -> Bool {
+  @from.has(answer.helper)
+    and @edits.size == suggestion.edits.size
+    and (@edits.size > 0 or @title == suggestion.title)
+    and every then in suggestion.edits {
+      any now in @edits { is_same_edit(then, answer.revision, now, document) }
+    }
+}
+
+// Whether each of the answer's suggestions that's still good is among the offers.
+pub spec fn Answer.is_offered(self, offers: [Offer], document: Document) -> Bool {
+  every suggestion in @suggestions {
+    if suggestion.is_still_good(@revision, document) {
+      any offer in offers { offer.presents(suggestion, self, document) }
+    }
+  }
+}
+
 // Returns none if the text under any of the edits has changed, since half a fix may do harm.
 fn carry(edits: [Edit], revision: Revision, document: Document) -> List<Edit>? {
   claim if result is some(now) { is_same_fix(edits, revision, now, document) }
+  claim if every each in edits { document.is_untouched(each.span, revision) } { result is not none }
 
   var carried = List<Edit>()
   for each in edits {
@@ -55,20 +92,101 @@ fn substance_of(title: Str, edits: [Edit]) -> Substance {
 // Lists the suggestions in order, without duplicates, stale fixes or fixes that overlap themselves.
 pub fn merge(answers: [Answer], document: Document) -> List<Offer> {
   claim every offer in result { is_fresh(offer.edits, answers, document) }
+  claim every answer in answers { answer.is_offered(result, document) }
 
   var offers = Map<Substance, Offer>()
-  for answer in answers {
+  for done, answer in answers {
+    invariant are_filed_by_substance(offers)
     invariant every _, offer in offers { is_fresh(offer.edits, answers, document) }
+    invariant every earlier in answers[..done] {
+      every suggestion in earlier.suggestions {
+        is_in_if_good(suggestion, earlier, offers, document)
+      }
+    }
 
-    for suggestion in answer.suggestions {
-      edits = carry(suggestion.edits, answer.revision, document) else continue
-      if not combining.is_consistent(edits) { continue }
-      substance = substance_of(suggestion.title, edits)
-      edit kept =
-        offers.get_or_insert(substance, Offer { title: suggestion.title, edits, from: [] })
-      kept.from.push_unique(answer.helper)
+    for next, suggestion in answer.suggestions {
+      invariant are_filed_by_substance(offers)
+      invariant every _, offer in offers { is_fresh(offer.edits, answers, document) }
+      invariant every earlier in answers[..done] {
+        every other in earlier.suggestions { is_in_if_good(other, earlier, offers, document) }
+      }
+
+      invariant every other in answer.suggestions[..next] {
+        is_in_if_good(other, answer, offers, document)
+      }
+
+      add(edit offers, suggestion, answer, document)
     }
   }
 
   offers.values()
+}
+
+spec fn are_filed_by_substance(offers: Map<Substance, Offer>) -> Bool {
+  every substance, offer in offers {
+    match substance {
+      :advice(title) => offer.edits.size == 0 and offer.title == title
+      :fix(edits) => edits.size > 0 and is_permutation(edits, offer.edits)
+    }
+  }
+}
+
+spec fn is_in_if_good(
+  suggestion: Suggestion,
+  answer: Answer,
+  offers: Map<Substance, Offer>,
+  document: Document,
+) -> Bool {
+  if suggestion.is_still_good(answer.revision, document) {
+    any _, offer in offers { offer.presents(suggestion, answer, document) }
+  }
+}
+
+// Adds the suggestion, or its helper's name to a duplicate, unless it's no longer good.
+fn add(
+  edit offers: Map<Substance, Offer>,
+  suggestion: Suggestion,
+  answer: Answer,
+  document: Document,
+) {
+  proved require are_filed_by_substance(offers)
+  claim are_filed_by_substance(offers)
+  claim is_in_if_good(suggestion, answer, offers, document)
+  claim every other: Suggestion, source: Answer {
+    if is_in_if_good(other, source, old offers, document) {
+      is_in_if_good(other, source, offers, document)
+    }
+  }
+
+  claim every substance, offer in offers {
+    (old offers).get(substance)?.edits == offer.edits
+      or is_same_fix(suggestion.edits, answer.revision, offer.edits, document)
+  }
+
+  edits = carry(suggestion.edits, answer.revision, document) else return
+  prove if combining.are_apart(suggestion.edits) { combining.are_apart(edits) } by {
+    moved_edits_stay_apart(suggestion.edits, answer.revision, edits, document)
+  }
+
+  if not combining.is_consistent(edits) { return }
+  substance = substance_of(suggestion.title, edits)
+  edit kept = offers.get_or_insert(substance, Offer { title: suggestion.title, edits, from: [] })
+  kept.from.push_unique(answer.helper)
+}
+
+proof fn moved_edits_stay_apart(then: [Edit], revision: Int, now: [Edit], document: Document) {
+  require is_same_fix(then, revision, now, document) and combining.are_apart(then)
+  claim combining.are_apart(now)
+
+  prove every j in 0..now.size {
+    every i in 0..j { not combining.overlap(now[i].span, now[j].span) }
+  } by {
+    combining.moving_makes_no_overlap(
+      then[i].span,
+      then[j].span,
+      document.splices_since(revision),
+      now[i].span,
+      now[j].span,
+    )
+  }
 }

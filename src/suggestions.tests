@@ -44,3 +44,15 @@ test "a fix that overlaps itself is dropped" {
   answers = [answer("a", "muddle", [put(0, 2, "x"), put(1, 3, "y")])]
   expect merge(answers, Document.new("teh", 0)).is_empty()
 }
+
+test "fixes that end up side by side are still offered, unless one only inserts there" {
+  var document = Document.new("a - b", 0)
+  _ = document.apply(put(1, 4, ""))
+  answers = [
+    answer("a", "rename", [put(4, 5, "y"), put(0, 1, "x")]),
+    answer("b", "bracket all", [put(0, 0, "("), put(5, 5, ")")]),
+    answer("c", "bracket one", [put(0, 0, "("), put(1, 1, ")")]),
+  ]
+  expect merge(answers, document).map(offer => offer.edits)
+    == [[put(1, 2, "y"), put(0, 1, "x")], [put(0, 0, "("), put(2, 2, ")")]]
+}
