@@ -83,6 +83,31 @@ pub spec fn Span.is_untouched_by(self, splices: [Splice]) -> Bool {
   every count in 0..=splices.size { @is_whole_after(splices[..count]) }
 }
 
+pub spec fn Span.is_gone_after(self, splices: [Splice]) -> Bool {
+  every byte in @anchors_start()..@anchors_end() { traced(byte, splices) is none }
+}
+
+// Whether `low..high` reaches from the first to the last of the bytes in `start..end` that are
+// left.
+pub spec fn is_extent(start: Int, end: Int, splices: [Splice], low: Int, high: Int) -> Bool {
+  (any byte in start..end { traced(byte, splices) == low })
+    and (any byte in start..end { traced(byte, splices) == high - 1 })
+    and every byte in start..end {
+      if traced(byte, splices) is some(at) { low <= at < high }
+    }
+}
+
+// Whether `now` is what's left of `then`. An empty span stays with the byte after it, or if that
+// has gone, with the one before.
+pub spec fn is_rest_of(then: Span, splices: [Splice], now: Span) -> Bool {
+  if then.start < then.end {
+    return is_extent(then.start, then.end, splices, now.start, now.end)
+  }
+
+  if traced(then.start, splices) is some(next) { return now.start == now.end == next }
+  now.start == now.end and traced(then.start - 1, splices) == now.start - 1
+}
+
 // Moves a position that's at or after the end of what was removed.
 fn Splice.shift(self, position: Size) -> Size {
   position - @removed.end + @removed.start + @added_size
