@@ -1,5 +1,8 @@
 // One open text, with enough of its history to move a span from any earlier revision to the latest.
-import ./spans { Edit, Span, Splice, covers_same, is_same_place }
+part proofs/document
+
+import ./spans { Edit, Span, Splice, covers_same, is_same_place, traced }
+import ./survivors { Survivors }
 
 // Names one state of one text.
 pub type Revision = Size
@@ -21,6 +24,7 @@ pub type Document {
   claim every i in 0..@splices.size { @splices[i].turns(@texts[i], @texts[i + 1]) }
   claim every i in 0..@splices.size {
     is_boundary(@texts[i], @splices[i].removed.start)
+      and is_boundary(@texts[i], @splices[i].removed.end)
       and is_boundary(@texts[i + 1], @splices[i].removed.start)
   }
 
@@ -53,12 +57,27 @@ pub spec fn Document.still_covers(self, then: Span, revision: Int, now: Span) ->
     and is_same_place(then, @splices_since(revision), now)
 }
 
-// Whether the span fitted the text at that revision, and no change has touched it since.
-pub spec fn Document.is_untouched(self, span: Span, revision: Int) -> Bool {
+// Whether the span was inside the text at that revision, and cut no character in two.
+pub spec fn Document.held(self, span: Span, revision: Int) -> Bool {
   0 <= revision - @first_revision < @texts.size
     and is_boundary(@text_at(revision), span.start)
     and is_boundary(@text_at(revision), span.end)
-    and span.is_untouched_by(@splices_since(revision))
+}
+
+pub spec fn Document.is_untouched(self, span: Span, revision: Int) -> Bool {
+  @held(span, revision) and span.is_untouched_by(@splices_since(revision))
+}
+
+pub spec fn Document.has_some_of(self, span: Span, revision: Int) -> Bool {
+  @held(span, revision) and not span.is_gone_after(@splices_since(revision))
+}
+
+// Whether `now` is what's left today of the text that `then` covered at that revision.
+pub spec fn Document.has_rest_at(self, then: Span, revision: Int, now: Span) -> Bool {
+  0 <= revision - @first_revision < @texts.size
+    and then.end <= @text_at(revision).size
+    and spans.is_rest_of(then, @splices_since(revision), now)
+    and now.fits(@text)
 }
 
 // In UTF-8, a byte from 0x80 to 0xbf continues a character.
@@ -67,7 +86,7 @@ spec fn is_boundary(text: [u8], at: Int) -> Bool {
 }
 
 // Makes the next revision.
-pub fn Document.apply(edit self, change: Edit) -> Splice {
+pub fn Document.apply(edit self, change: Edit) {
   claim fails == not change.span.fits(old @text)
   claim if fails { identical(self, old self) }
   claim if succeeds {
@@ -76,8 +95,11 @@ pub fn Document.apply(edit self, change: Edit) -> Splice {
           + change.text.bytes
           + (old @text).bytes[change.span.end..]
       and @texts == old @texts + [@text.bytes]
-      and result == Splice { removed: change.span, added_size: change.text.size }
-      and @splices == old @splices + [result]
+      and @splices == old @splices + [Splice { removed: change.span, added_size: change.text.size }]
+  }
+
+  claim every trail: Trail {
+    if (old self).owns(trail) { @owns(trail) }
   }
 
   if not change.span.fits(@text) { fail OutsideText {} }
@@ -86,7 +108,6 @@ pub fn Document.apply(edit self, change: Edit) -> Splice {
   @splices.push(splice)
   @sizes.push(@text.size)
   @texts = proof_only(@texts + [@text.bytes])
-  splice
 }
 
 // Returns where the text that a span covered at that revision is now. Returns none if any of it has
@@ -113,19 +134,80 @@ pub fn Document.carry(self, span: Span, revision: Revision) -> Span? {
   if moved.fits(@text) { moved } else { none }
 }
 
-// Like `carry`, but returns what's left of a span that was partly changed.
-pub fn Document.follow(self, span: Span, revision: Revision) -> Span? {
-  claim if result is some(now) { now.fits(@text) }
-
-  first = try @first_splice_after(span, revision)
-  var moved = span
-  for splice in @splices[first..] { moved = try splice.follow(moved) }
-  if moved.fits(@text) { moved } else { none }
-}
-
 // Returns none unless the document has had that revision, and the span was inside it.
 fn Document.first_splice_after(self, span: Span, revision: Revision) -> Size? {
   if not @has_had(revision) { return none }
   first = revision - @first_revision
   if span.end <= @sizes[first] { first } else { none }
+}
+
+// What was left of the text at revision `from` by the time of revision `to`. Keeping one saves
+// going through the same changes again.
+pub type Trail { pub readonly from: Revision, pub readonly to: Revision, survivors: Survivors }
+
+pub spec fn Document.owns(self, trail: Trail) -> Bool {
+  @first_revision <= trail.from <= trail.to <= @first_revision + @splices.size
+    and @leads_to(trail.survivors, trail.from - @first_revision, trail.to - @first_revision)
+}
+
+pub spec fn Document.is_end_of(self, trail: Trail) -> Bool {
+  @owns(trail) and trail.to == @first_revision + @splices.size
+}
+
+spec fn Document.leads_to(self, survivors: Survivors, first: Int, last: Int) -> Bool {
+  survivors.splices == @splices[first..last]
+    and survivors.old_size == @sizes[first]
+    and survivors.new_size == @sizes[last]
+}
+
+pub fn Document.start_trail(self, revision: Revision) -> Trail {
+  require @has_had(revision)
+  claim @owns(result) and result.from == revision
+
+  Trail {
+    from: revision,
+    to: revision,
+    survivors: Survivors.all(@sizes[revision - @first_revision]),
+  }
+}
+
+// Brings the trail up to the latest revision.
+pub fn Document.extend(self, edit trail: Trail) {
+  proved require @owns(trail)
+  claim @is_end_of(trail) and trail.from == old trail.from
+
+  if trail.to == @revision() { return }
+  since = @survivors_between(trail.to - @first_revision, @splices.size)
+  trail = Trail { from: trail.from, to: @revision(), survivors: trail.survivors.then(since) }
+}
+
+// It goes by halves, since adding the splices one by one would take quadratic time.
+fn Document.survivors_between(self, first: Size, last: Size) -> Survivors {
+  require first < last <= @splices.size
+  claim @leads_to(result, first, last)
+
+  if last == first + 1 { return Survivors.of(@splices[first], @sizes[first]) }
+  middle = (first + last) / 2
+  @survivors_between(first, middle).then(@survivors_between(middle, last))
+}
+
+// Like `carry`, but returns what's left of a span that was partly changed.
+pub fn Document.follow(self, span: Span, revision: Revision) -> Span? {
+  claim if result is some(now) { @has_rest_at(span, revision, now) }
+  claim if @has_some_of(span, revision) { result is not none }
+
+  if not @has_had(revision) { return none }
+  var trail = @start_trail(revision)
+  @extend(edit trail)
+  @follow_along(trail, span)
+}
+
+pub fn Document.follow_along(self, trail: Trail, span: Span) -> Span? {
+  proved require @is_end_of(trail)
+  claim if result is some(now) { @has_rest_at(span, trail.from, now) }
+  claim if @has_some_of(span, trail.from) { result is not none }
+
+  now = try trail.survivors.follow(span)
+  proof rest_cuts_no_character(self, span, trail.from - @first_revision, now)
+  if now.fits(@text) { now } else { none }
 }

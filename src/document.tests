@@ -2,8 +2,8 @@ import ./samples { put, span }
 
 test "a span moves through every change since its revision" {
   var document = Document.new("one teh two", 10)
-  _ = document.apply(put(0, 0, "zero "))
-  _ = document.apply(put(5, 9, ""))
+  document.apply(put(0, 0, "zero "))
+  document.apply(put(5, 9, ""))
   expect document.text == "zero teh two" and document.revision() == 12
   expect document.carry(span(4, 7), 10) == span(5, 8)
   expect document.carry(span(9, 12), 11) == span(5, 8)
@@ -14,7 +14,7 @@ test "a span moves through every change since its revision" {
 
 test "a span stays on its own copy of a word, and an empty one between its own two bytes" {
   var document = Document.new("teh teh", 0)
-  _ = document.apply(put(0, 0, "teh "))
+  document.apply(put(0, 0, "teh "))
   expect document.carry(span(0, 3), 0) == span(4, 7)
   expect document.carry(span(4, 7), 0) == span(8, 11)
   expect document.carry(span(3, 3), 0) == span(7, 7)
@@ -23,14 +23,14 @@ test "a span stays on its own copy of a word, and an empty one between its own t
 
 test "text that was changed and then changed back counts as changed" {
   var document = Document.new("teh", 0)
-  _ = document.apply(put(1, 2, ""))
-  _ = document.apply(put(1, 1, "e"))
+  document.apply(put(1, 2, ""))
+  document.apply(put(1, 1, "e"))
   expect document.carry(span(0, 3), 0) is none
 }
 
 test "a span that was never in the document goes nowhere" {
   var document = Document.new("née", 10)
-  _ = document.apply(put(0, 0, "a much longer text "))
+  document.apply(put(0, 0, "a much longer text "))
   (place, revision) = each(
     (span(0, 1), 9),
     (span(0, 1), 12),

@@ -16,6 +16,7 @@ import ./warnings { Board }
 
 // `version` is the editor's number for the current text.
 type OpenDoc { document: Document, version: Size, board: Board }
+  claim @board.is_about(@document)
 
 pub type Hub {
   helpers: List<Helper>,
@@ -27,8 +28,8 @@ pub type Hub {
   requests: Requests = Requests.new(),
   last_ticket: Int = 0,
   notices: List<ToEditor> = [],
-  // The documents whose warnings are due to be sent. They're merged only when they're taken, so an
-  // editor that's slow to read gets just the latest.
+  // The documents whose warnings are due to be sent. They're moved and merged only when they're
+  // taken, so an editor that's slow to read gets just the latest.
   unpublished: Set<Text> = Set(),
 }
 
@@ -44,8 +45,10 @@ pub fn Hub.take_for_editor(edit self) -> List<ToEditor> {
   var taken = @notices.take()
   for reply in @requests.take_replies() { taken.push(:reply(reply)) }
   for doc in @unpublished {
-    open = @docs[doc]
-    taken.push(:warnings(AllWarnings { doc, version: open.version, warnings: open.board.merged() }))
+    edit open = @docs[doc]
+    open.board.follow(open.document)
+    merged = open.board.merged(open.document)
+    taken.push(:warnings(AllWarnings { doc, version: open.version, warnings: merged }))
   }
 
   @unpublished.clear()
@@ -76,12 +79,9 @@ pub fn Hub.hear_editor(edit self, line: [u8], now: MonotonicTime) {
 fn Hub.open(edit self, open: Open) {
   @close(open.doc)
   @last_revision += 1
-  @docs[open.doc] = OpenDoc {
-    document: Document.new(open.text, @last_revision),
-    version: open.version,
-    board: Board.new(@helpers.map(helper => helper.name)),
-  }
-
+  document = Document.new(open.text, @last_revision)
+  board = Board.new(@helpers.map(helper => helper.name), document)
+  @docs[open.doc] = OpenDoc { document, version: open.version, board }
   @unpublished.add(open.doc)
   @tell_helpers(:open(Open { ..open, version: @last_revision }))
 }
@@ -92,12 +92,11 @@ fn Hub.change(edit self, change: Change) {
     return @lose_track(change.doc, "version {change.version} doesn't follow {open.version}")
   }
 
-  splice = open.document.apply(Edit { span: change.span, text: change.text }) catch _ {
+  open.document.apply(Edit { span: change.span, text: change.text }) catch _ {
     return @lose_track(change.doc, "the span doesn't fit the text")
   }
 
   open.version = change.version
-  open.board.follow(splice)
   revision = open.document.revision()
   @last_revision = max(@last_revision, revision)
   @unpublished.add(change.doc)

@@ -12,10 +12,10 @@ fn poll_of(progress: [Progress]) -> Poll {
 
 test "a question that was held back follows its text" {
   var document = Document.new("teh cat", 0)
-  _ = document.apply(put(0, 4, ""))
+  document.apply(put(0, 4, ""))
   expect poll_of([:held]).question(document)
     == Question { id: 1, doc: "d", topic: "fix", span: span(0, 3) }
-  _ = document.apply(put(0, 3, "dog"))
+  document.apply(put(0, 3, "dog"))
   expect poll_of([:held]).question(document) is none
 }
 

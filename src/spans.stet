@@ -149,24 +149,3 @@ pub proof fn whole_span_is_carried(span: Span, splices: [Splice], moved: Span) {
     traced(hit - moved.start + span.start, splices) == last.moves(hit)
   }
 }
-
-// Like `carry`, but a span that was only partly changed stays on what's left of its text.
-pub fn Splice.follow(self, span: Span) -> Span? {
-  claim if @carry(span) is some(carried) { result == carried }
-
-  // A span is lost only if all of it was removed.
-  claim if result is none { @removed.start <= span.start and span.end <= @removed.end }
-
-  if span.start >= @removed.end {
-    return Span { start: @shift(span.start), end: @shift(span.end) }
-  }
-
-  if span.end <= @removed.start { return span }
-  keeps_start = span.start < @removed.start
-  keeps_end = span.end > @removed.end
-  if not keeps_start and not keeps_end { return none }
-  Span {
-    start: if keeps_start { span.start } else { @shift(@removed.end) },
-    end: if keeps_end { @shift(span.end) } else { @removed.start },
-  }
-}

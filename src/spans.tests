@@ -1,4 +1,5 @@
 import ./samples { between, span }
+import ./survivors { Survivors }
 
 fn splice(start: Size, end: Size, added_size: Size) -> Splice {
   Splice { removed: span(start, end), added_size }
@@ -8,7 +9,6 @@ test "typing beside a span doesn't change its text, and typing inside it does" {
   expect splice(4, 4, 2).carry(span(4, 7)) == span(6, 9)
   expect splice(7, 7, 2).carry(span(4, 7)) == span(4, 7)
   expect splice(5, 5, 2).carry(span(4, 7)) is none
-  expect splice(5, 5, 2).follow(span(4, 7)) == span(4, 9)
 }
 
 test "an empty span is carried only past splices that don't touch it" {
@@ -20,13 +20,6 @@ test "an empty span is carried only past splices that don't touch it" {
 test "a change that removes nothing and adds nothing costs no span" {
   place = each(span(4, 4), span(3, 5))
   expect splice(4, 4, 0).carry(place) == place
-}
-
-test "an empty span is followed until the text on both sides of it goes" {
-  expect splice(4, 4, 1).follow(span(4, 4)) == span(5, 5)
-  expect splice(2, 4, 0).follow(span(4, 4)) == span(2, 2)
-  expect splice(4, 6, 0).follow(span(4, 4)) == span(4, 4)
-  expect splice(3, 5, 0).follow(span(4, 4)) is none
 }
 
 test "every small splice agrees with numbering the bytes and looking for them afterward" {
@@ -55,7 +48,7 @@ fn check_against_numbered_bytes(change: Splice) {
         }
       }
 
-      expect change.follow(span(start, end)) == remains
+      expect Survivors.of(change, 5).follow(span(start, end)) == remains
       expect change.carry(span(start, end)) == intact
     }
   }

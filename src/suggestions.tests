@@ -23,7 +23,7 @@ test "plain advice is told apart by its title" {
 
 test "answers for different revisions are compared after they've been moved" {
   var document = Document.new("teh", 0)
-  _ = document.apply(put(0, 0, "so "))
+  document.apply(put(0, 0, "so "))
   later = Answer { ..answer("b", "the", [put(3, 6, "the")]), revision: 1 }
   expect merge([answer("a", "the", [put(0, 3, "the")]), later], document)
     == [Offer { title: "the", edits: [put(3, 6, "the")], from: ["a", "b"] }]
@@ -31,7 +31,7 @@ test "answers for different revisions are compared after they've been moved" {
 
 test "a fix is dropped whole if the text under one of its edits has changed" {
   var document = Document.new("x + x + y", 0)
-  _ = document.apply(put(4, 5, "z"))
+  document.apply(put(4, 5, "z"))
   answers = [
     answer("a", "rename x", [put(0, 1, "n"), put(4, 5, "n")]),
     answer("b", "rename y", [put(8, 9, "m")]),
@@ -47,7 +47,7 @@ test "a fix that overlaps itself is dropped" {
 
 test "fixes that end up side by side are still offered, unless one only inserts there" {
   var document = Document.new("a - b", 0)
-  _ = document.apply(put(1, 4, ""))
+  document.apply(put(1, 4, ""))
   answers = [
     answer("a", "rename", [put(4, 5, "y"), put(0, 1, "x")]),
     answer("b", "bracket all", [put(0, 0, "("), put(5, 5, ")")]),

@@ -1,7 +1,7 @@
 // The warnings on one document. Each helper's are kept apart, and merged only to be shown.
 import json { Json }
-import ./document { Document, Revision }
-import ./spans { Span, Splice }
+import ./document { Document, Revision, Trail }
+import ./spans { Span }
 
 // From the mildest to the gravest.
 pub type Severity = hint | warning | error
@@ -15,14 +15,27 @@ pub Severity is Json
 pub Warning is Json
 pub MergedWarning is Json
 
-// `revision` is the one that the helper checked, but the spans are always for the latest.
-pub data Report { helper: Text, revision: Revision = 0, warnings: List<Warning> = [] }
+// The warnings are as the helper gave them, for the revision that the trail is from.
+pub data Report { helper: Text, warnings: List<Warning> = [], trail: Trail }
 
 // It has a report for each helper, in the helpers' order.
 pub type Board { pub readonly reports: List<Report> }
 
-pub fn Board.new(helpers: [Text]) -> Board {
-  Board { reports: helpers.map(helper => Report { helper }) }
+pub spec fn Board.is_about(self, document: Document) -> Bool {
+  every report in @reports { document.owns(report.trail) }
+}
+
+pub spec fn Board.has_followed(self, document: Document) -> Bool {
+  every report in @reports {
+    report.warnings.size == 0 or document.is_end_of(report.trail)
+  }
+}
+
+pub fn Board.new(helpers: [Text], document: Document) -> Board {
+  claim result.is_about(document)
+
+  trail = document.start_trail(document.first_revision)
+  Board { reports: helpers.map(helper => Report { helper, trail }) }
 }
 
 // Replaces one helper's warnings with those it found at that revision, unless it has already
@@ -40,46 +53,101 @@ pub fn Board.post(
     other == helper or @reports[other] == (old @reports)[other]
   }
 
-  edit report = @reports[helper]
-  if revision < report.revision or not document.has_had(revision) { return }
-  report.revision = revision
-  report.warnings = found.filter_map(warning => {
-    Warning { ..warning, span: try document.follow(warning.span, revision) }
-  })
-}
-
-// Moves every warning through a change to the text.
-pub fn Board.follow(edit self, splice: Splice) {
-  for edit report in @reports {
-    for warning in report.warnings.take() {
-      span = splice.follow(warning.span) else continue
-      report.warnings.push(Warning { ..warning, span })
-    }
+  spec was = (old @reports)[helper]
+  claim if was.trail.from <= revision and document.has_had(revision) {
+    @reports[helper].helper == was.helper
+      and @reports[helper].warnings == found
+      and @reports[helper].trail.from == revision
+  } else {
+    @reports[helper] == was
   }
+
+  claim if (old self).is_about(document) { @is_about(document) }
+
+  edit report = @reports[helper]
+  if revision < report.trail.from or not document.has_had(revision) { return }
+  report.warnings = found
+  report.trail = document.start_trail(revision)
 }
 
-pub spec fn MergedWarning.shows(self, warning: Warning, helper: Text) -> Bool {
-  @span == warning.span
+// Catches up with the changes to the text, however many there have been, and drops the warnings
+// that have no place in it.
+pub fn Board.follow(edit self, document: Document) {
+  proved require @is_about(document)
+  claim @is_about(document) and @has_followed(document)
+  claim @reports.size == old @reports.size
+  claim every i, was in old @reports { @reports[i].is_left_of(was, document) }
+
+  for edit report in @reports { report.follow(document) }
+}
+
+// Whether this is the same report, with at least the warnings that have some text left.
+pub spec fn Report.is_left_of(self, was: Report, document: Document) -> Bool {
+  @helper == was.helper
+    and @trail.from == was.trail.from
+    and (every warning in @warnings { was.warnings.has(warning) })
+    and every warning in was.warnings {
+      if document.has_some_of(warning.span, was.trail.from) { @warnings.has(warning) }
+    }
+}
+
+fn Report.follow(edit self, document: Document) {
+  proved require document.owns(@trail)
+  claim document.owns(@trail) and (@warnings.size == 0 or document.is_end_of(@trail))
+  claim @is_left_of(old self, document)
+
+  if @warnings.is_empty() { return }
+  document.extend(edit @trail)
+  trail = @trail
+  @warnings.retain(warning => document.follow_along(trail, warning.span) is not none)
+}
+
+// Whether this is that warning of the report, on what's left of the text that it was about.
+pub spec fn MergedWarning.shows(
+  self,
+  warning: Warning,
+  report: Report,
+  document: Document,
+) -> Bool {
+  document.has_rest_at(warning.span, report.trail.from, @span)
     and @message == warning.message
     and Int(@severity) >= Int(warning.severity)
-    and @from.has(helper)
+    and @from.has(report.helper)
 }
 
 // Lists the warnings by position. Those with the same span and message become one.
-pub fn Board.merged(self) -> List<MergedWarning> {
+pub fn Board.merged(self, document: Document) -> List<MergedWarning> {
+  proved require @has_followed(document)
+
+  // A warning is shown for as long as any of its text is left.
   claim every report in @reports {
     every warning in report.warnings {
-      any shown in result { shown.shows(warning, report.helper) }
+      if document.has_some_of(warning.span, report.trail.from) {
+        any shown in result { shown.shows(warning, report, document) }
+      }
+    }
+  }
+
+  // Nothing else is shown, and nothing anywhere else.
+  claim every shown in result {
+    any report in @reports {
+      any warning in report.warnings { shown.shows(warning, report, document) }
     }
   }
 
   var merged = Map<Finding, Support>()
   for done, report in @reports {
     invariant every earlier in @reports[..done] {
-      every warning in earlier.warnings { includes(merged, warning, earlier.helper) }
+      every warning in earlier.warnings { includes(merged, warning, earlier, document) }
     }
 
-    merge_report(edit merged, report)
+    invariant every finding, support in merged {
+      any earlier in @reports {
+        any warning in earlier.warnings { finding.stands_for(support, warning, earlier, document) }
+      }
+    }
+
+    merge_report(edit merged, report, document)
   }
 
   var listed = merged.map((finding, support) => MergedWarning {
@@ -97,25 +165,61 @@ pub fn Board.merged(self) -> List<MergedWarning> {
 data Finding { span: Span, message: Text }
 data Support { severity: Severity, from: List<Text> = [] }
 
-spec fn includes(merged: Map<Finding, Support>, warning: Warning, helper: Text) -> Bool {
-  merged.get(Finding { span: warning.span, message: warning.message }) is some(support)
+spec fn Finding.stands_for(
+  self,
+  support: Support,
+  warning: Warning,
+  report: Report,
+  document: Document,
+) -> Bool {
+  document.has_rest_at(warning.span, report.trail.from, @span)
+    and @message == warning.message
     and Int(support.severity) >= Int(warning.severity)
-    and support.from.has(helper)
+    and support.from.has(report.helper)
 }
 
-fn merge_report(edit merged: Map<Finding, Support>, report: Report) {
-  claim every warning in report.warnings { includes(merged, warning, report.helper) }
-  claim every other: Warning, helper: Text {
-    if includes(old merged, other, helper) { includes(merged, other, helper) }
+spec fn includes(
+  merged: Map<Finding, Support>,
+  warning: Warning,
+  report: Report,
+  document: Document,
+) -> Bool {
+  if document.has_some_of(warning.span, report.trail.from) {
+    any finding, support in merged { finding.stands_for(support, warning, report, document) }
+  }
+}
+
+// Whether `merged` has every finding that `earlier` does, with at least the same support.
+spec fn extends(merged: Map<Finding, Support>, earlier: Map<Finding, Support>) -> Bool {
+  every finding, was in earlier {
+    merged.get(finding) is some(support)
+      and Int(support.severity) >= Int(was.severity)
+      and every helper in was.from { support.from.has(helper) }
+  }
+}
+
+fn merge_report(edit merged: Map<Finding, Support>, report: Report, document: Document) {
+  proved require report.warnings.size == 0 or document.is_end_of(report.trail)
+  claim every warning in report.warnings { includes(merged, warning, report, document) }
+  claim extends(merged, old merged)
+  claim every finding, support in merged {
+    (old merged).has(finding)
+      or any warning in report.warnings { finding.stands_for(support, warning, report, document) }
   }
 
   for done, warning in report.warnings {
-    invariant every earlier in report.warnings[..done] { includes(merged, earlier, report.helper) }
-    invariant every other: Warning, helper: Text {
-      if includes(old merged, other, helper) { includes(merged, other, helper) }
+    invariant every earlier in report.warnings[..done] {
+      includes(merged, earlier, report, document)
     }
 
-    Warning { span, message, severity } = warning
+    invariant extends(merged, old merged)
+    invariant every finding, support in merged {
+      (old merged).has(finding)
+        or any earlier in report.warnings { finding.stands_for(support, earlier, report, document) }
+    }
+
+    Warning { message, severity, .. } = warning
+    span = document.follow_along(report.trail, warning.span) else continue
     edit support = merged.get_or_insert(Finding { span, message }, Support { severity })
     if Int(severity) > Int(support.severity) { support.severity = severity }
     support.from.push_unique(report.helper)

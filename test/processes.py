@@ -45,7 +45,11 @@ class Editor:
         self.process = subprocess.Popen(command, stdin=subprocess.PIPE, stdout=subprocess.PIPE)
 
     def send(self, kind, **fields):
-        self.process.stdin.write(json.dumps({"type": kind, "doc": "d", **fields}).encode() + b"\n")
+        self.send_together([{"type": kind, **fields}])
+
+    def send_together(self, messages):
+        lines = [json.dumps({"doc": "d", **message}) + "\n" for message in messages]
+        self.process.stdin.write("".join(lines).encode())
         self.process.stdin.flush()
 
     def wait_for(self, kind, test=lambda message: True):
@@ -176,6 +180,36 @@ def test_warnings_that_are_many_changes_late():
     shown = editor.wait_for("warnings", lambda message: message["warnings"])
     assert [warning["span"]["start"] - changes for warning in shown["warnings"]] == list(range(count))
     editor.finish()
+
+
+def seconds_to_move_warnings(changes, is_late):
+    count = 100_000
+    warnings = [{"span": span(at, at + 1), "message": "x"} for at in range(count)]
+    report = {"type": "warnings", "doc": "d", "version": 1, "warnings": warnings}
+    editor = Editor(a=says_after(f'"version":{changes + 1 if is_late else 1},', report))
+    editor.wait_for_event("ready")
+    editor.send("open", version=0, text="x" * count)
+    if not is_late:
+        editor.wait_for("warnings", lambda message: message["warnings"])
+
+    # These come all at once, as they do from a "replace all".
+    places = sorted(random.Random(0).sample(range(count), changes), reverse=True)
+    editor.send_together(
+        {"type": "change", "version": done + 1, "span": span(at, at + 1), "text": "y"}
+        for done, at in enumerate(places)
+    )
+    shown = editor.wait_for("warnings", lambda message: message["warnings"] and message["version"] == changes)
+    assert [warning["span"]["start"] for warning in shown["warnings"]] == sorted(set(range(count)) - set(places))
+    seconds = editor.seconds_worked()
+    editor.finish()
+    return seconds
+
+
+def test_many_warnings_are_moved_through_many_changes_quickly():
+    limit = 4 * seconds_to_move_warnings(1, is_late=False) + 0.1
+    for is_late in (False, True):
+        seconds = seconds_to_move_warnings(20_000, is_late)
+        assert seconds < limit, (seconds, limit)
 
 
 for name, test in list(globals().items()):
