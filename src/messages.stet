@@ -60,12 +60,14 @@ pub fn read_from_editor(line: [u8]) -> FromEditor {
 }
 
 fn salvage(line: [u8], reason: Str) -> Unreadable {
-  lenient = json.Options { allow_duplicates: true }
+  lenient = json.Options { allow_duplicates: true, keep_deeper_raw: true }
   message = json.parse_with(line.utf8_lossy(), lenient) catch _ { return :other(reason) }
   kind = message.at("type").as_text()
   if kind is some("open" | "change") {
     if message.at("doc").as_text() is some(doc) { return :new_text(doc, reason) }
-  } else if kind is not some("close" | "cancel") and message.at("id").as_int() is some(id) {
+  } else if kind is not some("close" | "cancel") {
+    // Unlike `as_int`, this takes every id that a valid request may have, such as 7.0.
+    id = message.at("id").decode<Int>() catch _ { return :other(reason) }
     return :request(id, reason)
   }
 

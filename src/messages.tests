@@ -17,6 +17,9 @@ test "a request keeps its id however wrong the rest of it is" {
     `{"type":"ask","id":7}`,
     `{"type":"hover","id":7}`,
     `{"id":7}`,
+    `{"type":"ask","id":7.0}`,
+    `{"type":"ask","id":7,"doc":"\ud800"}`,
+    `{"type":"ask","id":7,"doc":` + "[".repeat(20_000) + "]".repeat(20_000) + "}",
     `{"type":"ask","id":7,"doc":"a","topic":"fix","span":{"start":2,"end":1}}`,
     `{"type":"ask","id":7,"doc":"a","doc":"b","topic":"fix"}`,
   )
@@ -41,4 +44,10 @@ test "a message is written on one line" {
 test "a request that isn't UTF-8 keeps its id" {
   line = concat([`{"type":"ask","id":7,"topic":"fix","doc":"`, [0xff], `"}`])
   expect read_from_editor(line) fails :request(7, _)
+}
+
+test "a request keeps its id whatever one of its fields holds" (id: Int, sample: json.Sample) {
+  name = each("doc", "topic", "span", "combine", "extra")
+  line = `{"type":"ask","id":` + "{id},\"{name}\":{json.encode(sample.tree())}}"
+  expect read_from_editor(line) fails :request(found, _) and found == id
 }
