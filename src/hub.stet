@@ -7,7 +7,7 @@ import ./document { Document, Revision }
 import ./helpers { Helper }
 import ./messages {
   Advice, AllWarnings, Ask, Cancel, Change, Close, Complaint, Findings, FromEditor, FromHelper,
-  HelperEvent, HelperNews, Open, ToEditor, ToHelper,
+  HelperEvent, HelperNews, Open, Reply, ToEditor, ToHelper,
 }
 import ./polls { Part, Poll, Progress }
 import ./requests { Requests }
@@ -32,6 +32,13 @@ pub type Hub {
   // taken, so an editor that's slow to read gets just the latest.
   unpublished: Set<Text> = Set(),
 }
+  // Requests come in by one method and replies leave by one, so nothing gets around their ledger.
+  claim every notice in @notices { notice is not :reply(_) }
+  claim every pub method except [hear_editor] { @requests.received == old @requests.received }
+  claim every pub method except [take_for_editor] { @requests.taken == old @requests.taken }
+
+  // Nothing can put a deadline off.
+  claim every method except [hear_editor, ask] { @requests.keeps_deadlines_of(old @requests) }
 
 pub fn Hub.new(names: [Text], time_to_answer: Duration) -> Hub {
   Hub { helpers: names.map(name => Helper.new(name)), time_to_answer }
@@ -42,6 +49,9 @@ pub fn Hub.take_for_helper(edit self, helper: Size) -> List<ToHelper> {
 }
 
 pub fn Hub.take_for_editor(edit self) -> List<ToEditor> {
+  claim replies_in(result) == old @requests.replies and @requests.replies.is_empty()
+  claim @requests.taken == old @requests.taken + replies_in(result)
+
   var taken = @notices.take()
   for reply in @requests.take_replies() { taken.push(:reply(reply)) }
   for doc in @unpublished {
@@ -55,7 +65,24 @@ pub fn Hub.take_for_editor(edit self) -> List<ToEditor> {
   taken
 }
 
+spec fn replies_in(sent: [ToEditor]) -> [Reply] {
+  sent.filter_map(message => if message is :reply(reply) { reply } else { none })
+}
+
 pub fn Hub.hear_editor(edit self, line: [u8], now: MonotonicTime) {
+  claim @requests.received == old @requests.received + messages.ids_requested(line)
+  claim if not line.trim().is_empty() and messages.read_from_editor(line) returns message {
+    match message {
+      :ask(ask) => if (old self).can_accept(ask) { @has_accepted(ask, old self) }
+      :cancel(cancel) => not @requests.waiting.has(cancel.id)
+      else => true
+    }
+  }
+
+  claim every id, poll in @requests.waiting {
+    poll.deadline == ((old @requests.waiting).get(id)?.deadline else now + @time_to_answer)
+  }
+
   if line.trim().is_empty() { return }
   message = messages.read_from_editor(line) catch unreadable {
     match unreadable {

@@ -55,6 +55,14 @@ pub type Unreadable =
   | new_text(doc: Text, reason: Text)
   | other(reason: Text)
 
+// The id that's owed a reply because of this line, whether or not it's a valid message.
+pub spec fn ids_requested(line: [u8]) -> [Int] {
+  if line.trim().is_empty() { return [] }
+  if read_from_editor(line) returns :ask(ask) { return [ask.id] }
+  if read_from_editor(line) fails :request(id, _) { return [id] }
+  []
+}
+
 pub fn read_from_editor(line: [u8]) -> FromEditor {
   json.decode<FromEditor>(line) catch e { fail salvage(line, "{e}") }
 }

@@ -6,9 +6,9 @@ import ./polls { Poll }
 pub type Requests {
   pub readonly waiting: Map<Int, Poll> = Map(),
   ids_by_ticket: Map<Int, Int> = Map(),
-  replies: List<Reply> = [],
+  pub readonly replies: List<Reply> = [],
   pub readonly received: ProofOnly<List<Int>> = proof_only([]),
-  taken: ProofOnly<List<Reply>> = proof_only([]),
+  pub readonly taken: ProofOnly<List<Reply>> = proof_only([]),
 }
   // Each request has had one reply, or else is still waiting.
   claim every id: Int {
@@ -17,6 +17,11 @@ pub type Requests {
   }
 
 spec fn replies_to(id: Int, replies: [Reply]) -> Int { replies.count(reply => reply.id == id) }
+
+// Whether each request that's waiting was waiting earlier too, with the same deadline.
+pub spec fn Requests.keeps_deadlines_of(self, earlier: Requests) -> Bool {
+  every id, poll in @waiting { earlier.waiting.get(id)?.deadline == poll.deadline }
+}
 
 pub fn Requests.new() -> Requests { Requests {} }
 
@@ -83,5 +88,8 @@ pub fn Requests.take_replies(edit self) -> List<Reply> {
 }
 
 pub fn Requests.next_deadline(self) -> MonotonicTime? {
+  claim (result is none) == @waiting.is_empty()
+  claim every _, poll in @waiting { result is some(next) and next <= poll.deadline }
+
   @waiting.map((_, poll) => poll.deadline).min()
 }

@@ -1,8 +1,22 @@
 // Sends each request's question to the helpers that can answer it, and decides when to reply.
 part of hub
 
+spec fn Hub.can_accept(self, ask: Ask) -> Bool {
+  not @requests.waiting.has(ask.id)
+    and @docs.get(ask.doc) is some(open)
+    and if ask.span is some(span) { span.fits(open.document.text) }
+}
+
+// Whether the request is waiting, or already has a result because there's nobody to wait for.
+spec fn Hub.has_accepted(self, ask: Ask, earlier: Hub) -> Bool {
+  if @requests.waiting.get(ask.id) is some(poll) { return poll.ask == ask }
+  @requests.replies[earlier.requests.replies.size..] is [Reply { id, status: :done, .. }]
+    and id == ask.id
+}
+
 fn Hub.ask(edit self, ask: Ask, now: MonotonicTime) {
   claim @requests.received == old @requests.received + [ask.id]
+  claim if (old self).can_accept(ask) { @has_accepted(ask, old self) }
 
   open = @docs.get(ask.doc) else return @requests.refuse(ask.id, "the document isn't open")
   if ask.span is some(span) and not span.fits(open.document.text) {
@@ -64,6 +78,14 @@ fn Hub.finish(edit self, id: Int) {
   claim not @requests.waiting.has(id)
   claim every other: Int {
     other == id or @requests.waiting.get(other) == (old @requests.waiting).get(other)
+  }
+
+  // The result is made from the request's own answers, for its own document as that is now.
+  claim if (old @requests.waiting).get(id) is some(poll) {
+    spec open = @docs[poll.ask.doc]
+    @requests.replies
+      == old @requests.replies
+        + [Reply { id, status: :done, result: poll.results(open.document, open.version) }]
   }
 
   poll = @requests.waiting.get(id) else return
