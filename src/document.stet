@@ -85,19 +85,22 @@ spec fn is_boundary(text: [u8], at: Int) -> Bool {
   at == text.size or (0 <= at < text.size and not 0x80 <= text[at] <= 0xbf)
 }
 
+// Whether this is the earlier document with one more revision, which that change made.
+pub spec fn Document.follows(self, earlier: Document, change: Edit) -> Bool {
+  before = earlier.text.bytes
+  change.span.end <= before.size
+    and @text.bytes == before[..change.span.start] + change.text.bytes + before[change.span.end..]
+    and @first_revision == earlier.first_revision
+    and @texts == earlier.texts + [@text.bytes]
+    and @splices
+      == earlier.splices + [Splice { removed: change.span, added_size: change.text.size }]
+}
+
 // Makes the next revision.
 pub fn Document.apply(edit self, change: Edit) {
   claim fails == not change.span.fits(old @text)
   claim if fails { identical(self, old self) }
-  claim if succeeds {
-    @text.bytes
-        == (old @text).bytes[..change.span.start]
-          + change.text.bytes
-          + (old @text).bytes[change.span.end..]
-      and @texts == old @texts + [@text.bytes]
-      and @splices == old @splices + [Splice { removed: change.span, added_size: change.text.size }]
-  }
-
+  claim if succeeds { @follows(old self, change) }
   claim every trail: Trail {
     if (old self).owns(trail) { @owns(trail) }
   }

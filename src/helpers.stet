@@ -9,7 +9,7 @@ pub type Helper {
   pub readonly state: State = :starting,
   topics: List<Text>? = none,  // from its last hello, if it has ever said one
   has_garbled: Bool = false,
-  outbox: List<ToHelper> = [],
+  pub readonly outbox: List<ToHelper> = [],
 }
 
 pub fn Helper.new(name: Str) -> Helper { Helper { name } }

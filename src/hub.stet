@@ -40,6 +40,15 @@ pub type Hub {
   // Nothing can put a deadline off.
   claim every method except [hear_editor, ask] { @requests.keeps_deadlines_of(old @requests) }
 
+  // No revision is above the last, so a document that's opened gets a new one.
+  claim every _, open in @docs { open.document.revision() <= @last_revision }
+  claim every method { @last_revision >= old @last_revision }
+
+  // No crash, restart or deadline costs anybody a warning.
+  claim every pub method except [hear_editor, hear_helper, take_for_editor] {
+    identical(@docs, old @docs)
+  }
+
 pub fn Hub.new(names: [Text], time_to_answer: Duration) -> Hub {
   Hub { helpers: names.map(name => Helper.new(name)), time_to_answer }
 }
@@ -52,9 +61,23 @@ pub fn Hub.take_for_editor(edit self) -> List<ToEditor> {
   claim replies_in(result) == old @requests.replies and @requests.replies.is_empty()
   claim @requests.taken == old @requests.taken + replies_in(result)
 
+  // The warnings that are due go out, merged, with the editor's number for the text they're on.
+  claim every doc in old @unpublished {
+    spec open = @docs[doc]
+    open.board.has_followed(open.document) and any message in result {
+      message is :warnings(all)
+        and all.doc == doc
+        and all.version == open.version
+        and all.warnings == open.board.merged(open.document)
+    }
+  }
+
   var taken = @notices.take()
   for reply in @requests.take_replies() { taken.push(:reply(reply)) }
+  prove replies_in(taken) == old @requests.replies
   for doc in @unpublished {
+    invariant replies_in(taken) == old @requests.replies
+
     edit open = @docs[doc]
     open.board.follow(open.document)
     merged = open.board.merged(open.document)
@@ -70,12 +93,17 @@ spec fn replies_in(sent: [ToEditor]) -> [Reply] {
 }
 
 pub fn Hub.hear_editor(edit self, line: [u8], now: MonotonicTime) {
+  // A request is owed a reply whether or not it's valid, and no other line is.
   claim @requests.received == old @requests.received + messages.ids_requested(line)
+
+  // A valid message has its effect.
   claim if not line.trim().is_empty() and messages.read_from_editor(line) returns message {
     match message {
       :ask(ask) => if (old self).can_accept(ask) { @has_accepted(ask, old self) }
       :cancel(cancel) => not @requests.waiting.has(cancel.id)
-      else => true
+      :open(open) => @has_opened(open, old self)
+      :change(change) => @has_applied_or_closed(change, old self)
+      :close(close) => not @docs.has(close.doc)
     }
   }
 
@@ -103,7 +131,16 @@ pub fn Hub.hear_editor(edit self, line: [u8], now: MonotonicTime) {
   }
 }
 
+spec fn Hub.has_opened(self, open: Open, earlier: Hub) -> Bool {
+  @docs.get(open.doc) is some(opened)
+    and opened.version == open.version
+    and opened.document.text == open.text
+    and opened.document.first_revision > earlier.last_revision
+}
+
 fn Hub.open(edit self, open: Open) {
+  claim @has_opened(open, old self)
+
   @close(open.doc)
   @last_revision += 1
   document = Document.new(open.text, @last_revision)
@@ -113,7 +150,24 @@ fn Hub.open(edit self, open: Open) {
   @tell_helpers(:open(Open { ..open, version: @last_revision }))
 }
 
+// Whether a change that follows on and fits has been made, and any other has closed its document.
+spec fn Hub.has_applied_or_closed(self, change: Change, earlier: Hub) -> Bool {
+  if earlier.docs.get(change.doc) is some(was)
+      and change.version == was.version + 1
+      and change.span.fits(was.document.text) {
+    return @unpublished.has(change.doc)
+      and @docs.get(change.doc) is some(open)
+      and open.version == change.version
+      and open.board == was.board
+      and open.document.follows(was.document, Edit { span: change.span, text: change.text })
+  }
+
+  not @docs.has(change.doc)
+}
+
 fn Hub.change(edit self, change: Change) {
+  claim @has_applied_or_closed(change, old self)
+
   edit open = @docs.get(change.doc) else return @lose_track(change.doc, "the document isn't open")
   if change.version - 1 != open.version {
     return @lose_track(change.doc, "version {change.version} doesn't follow {open.version}")
@@ -131,6 +185,8 @@ fn Hub.change(edit self, change: Change) {
 }
 
 fn Hub.close(edit self, doc: Str) {
+  claim not @docs.has(doc)
+
   if @docs.swap_remove(doc) is none { return }
   @unpublished.swap_remove(doc)
   for id in @requests.ids_where(poll => poll.ask.doc == doc) {
@@ -168,6 +224,20 @@ fn Hub.announce(edit self, helper: Size, event: HelperEvent, reason: Str?) {
 }
 
 pub fn Hub.hear_helper(edit self, helper: Size, line: [u8]) {
+  // Whatever a helper says, it changes no text, and no other helper's warnings.
+  claim every doc, was in old @docs {
+    @docs.get(doc) is some(open)
+      and open.document == was.document
+      and every other, report in was.board.reports {
+        other == helper or open.board.reports.get(other) == report
+      }
+  }
+
+  claim if not line.trim().is_empty()
+      and json.decode<FromHelper>(line) returns :warnings(findings) {
+    if (old self).is_news(helper, findings) { @has_stored(helper, findings) }
+  }
+
   if line.trim().is_empty() { return }
   message = json.decode<FromHelper>(line) catch e { return @helper_garbled(helper, "{e}") }
   if (message is :hello(_)) != (@helpers[helper].state is :starting) {
@@ -181,15 +251,40 @@ pub fn Hub.hear_helper(edit self, helper: Size, line: [u8]) {
   }
 }
 
+// Whether a helper that has said hello reports on an open text, and hasn't yet on a later one.
+spec fn Hub.is_news(self, helper: Size, findings: Findings) -> Bool {
+  @helpers.get(helper)?.state == :ready
+    and @docs.get(findings.doc) is some(open)
+    and open.board.reports.get(helper) is some(last)
+    and last.trail.from <= findings.version
+    and open.document.has_had(findings.version)
+}
+
+spec fn Hub.has_stored(self, helper: Size, findings: Findings) -> Bool {
+  @unpublished.has(findings.doc)
+    and @docs.get(findings.doc) is some(open)
+    and open.board.reports.get(helper) is some(report)
+    and report.warnings == findings.warnings
+    and report.trail.from == findings.version
+}
+
 fn Hub.welcome(edit self, helper: Size, topics: [Text]) {
+  claim every doc, open in @docs { @helpers[helper].outbox.has(opening(doc, open.document)) }
+
   @helpers[helper].greet(topics)
   @announce(helper, :ready, none)
-  for doc, open in @docs {
-    document = open.document
-    @helpers[helper].send(:open(Open { doc, version: document.revision(), text: document.text }))
-  }
-
+  edit greeted = @helpers[helper]
+  for doc, open in @docs { greeted.send(opening(doc, open.document)) }
   @reroute_waiting(helper)
+}
+
+fn opening(doc: Text, document: Document) -> ToHelper {
+  claim result is :open(open)
+    and open.doc == doc
+    and open.text == document.text
+    and open.version == document.revision()
+
+  :open(Open { doc, version: document.revision(), text: document.text })
 }
 
 fn Hub.post(edit self, helper: Size, findings: Findings) {

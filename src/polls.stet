@@ -36,6 +36,14 @@ pub fn Poll.question(self, document: Document) -> Question? {
 
 // Only the first answer from a helper that was asked counts.
 pub fn Poll.record(edit self, helper: Size, take suggested: List<Suggestion>) {
+  spec was = (old @parts)[helper]
+  claim if was.progress is :asked(revision) {
+    answer = Answer { helper: was.helper, revision, suggestions: old suggested }
+    @parts == (old @parts).with_item_at(helper, Part { ..was, progress: :answered(answer) })
+  } else {
+    @parts == old @parts
+  }
+
   edit part = @parts[helper]
   :asked(revision) = part.progress else return
   part.progress = :answered(Answer { helper: part.helper, revision, suggestions: suggested })

@@ -40,6 +40,17 @@ fn Hub.ask(edit self, ask: Ask, now: MonotonicTime) {
 // Decides a helper's part in a request, and asks it if it's ready. One that dies isn't asked again,
 // since the question may be what killed it.
 fn Hub.route(edit self, id: Int, index: Size) {
+  claim have_only_gained_mail(@helpers, old @helpers)
+
+  // The revision that's noted for a helper is the one that's current when it's sent the question.
+  claim if @requests.waiting.get(id) is some(routed)
+      and routed.parts[index].progress is :asked(revision) {
+    revision == @docs[routed.ask.doc].document.revision()
+      and @helpers[index].outbox[(old @helpers)[index].outbox.size..] is [:ask(question)]
+      and question.id == routed.ticket
+      and question.doc == routed.ask.doc
+  }
+
   poll = @requests.waiting[id]
   document = @docs[poll.ask.doc].document
   edit helper = @helpers[index]
@@ -56,9 +67,17 @@ fn Hub.route(edit self, id: Int, index: Size) {
   @requests.update(id, (edit same) => same.parts[index].progress = progress)
 }
 
+spec fn have_only_gained_mail(team: [Helper], earlier: [Helper]) -> Bool {
+  team.size == earlier.size and every i, was in earlier { was.outbox.is_prefix_of(team[i].outbox) }
+}
+
 // Call this when a helper has become ready or gone down.
 fn Hub.reroute_waiting(edit self, helper: Size) {
+  claim have_only_gained_mail(@helpers, old @helpers)
+
   for id in @requests.ids_where(poll => poll.parts[helper].progress.is_awaited()) {
+    invariant have_only_gained_mail(@helpers, old @helpers)
+
     @route(id, helper)
     @finish_if_complete(id)
   }
@@ -76,6 +95,7 @@ fn Hub.finish_if_complete(edit self, id: Int) {
 
 fn Hub.finish(edit self, id: Int) {
   claim not @requests.waiting.has(id)
+  claim have_only_gained_mail(@helpers, old @helpers)
   claim every other: Int {
     other == id or @requests.waiting.get(other) == (old @requests.waiting).get(other)
   }
@@ -106,6 +126,8 @@ fn Hub.cancel(edit self, id: Int, reason: Str) {
 
 // Tells the helpers that are still working on a question that they can stop.
 fn withdraw(poll: Poll, edit team: List<Helper>) {
+  claim have_only_gained_mail(team, old team)
+
   for helper, part in poll.parts {
     if part.progress is :asked(_) { team[helper].send(:cancel(Cancel { id: poll.ticket })) }
   }
