@@ -1,23 +1,26 @@
 // Plays generated sessions against the hub, in which the editor and two slow helpers act in any
 // order. A plain model works out from NOTES.md what the editor should get.
 import json
+import ./combining
 import ./hub { Hub }
 import ./marks { Mark }
 import ./messages {
   Advice, AllWarnings, Ask, Cancel, Change, Close, Findings, FromEditor, FromHelper, Hello, Open,
-  Reply, ToHelper,
+  Question, Reply, Results, ToHelper,
 }
 import ./samples { Near, between, put }
-import ./spans { Span }
-import ./suggestions { Suggestion }
+import ./spans { Edit, Span }
+import ./suggestions { Offer, Suggestion }
 import ./warnings { MergedWarning, Severity, Warning }
 
 const names: List<Text> = ["a", "b"]
+const topics: List<List<Text>> = [["fix", "hover"], ["fix"]]
 const severities: List<Severity> = [:error, :hint]
 
 type Who = Int where 0 <= it <= 1
 type Few = Int where 0 <= it <= 2
 type Doc = d | e
+type Topic = fix | hover | weather
 
 // Places are counted in characters.
 type Step =
@@ -25,11 +28,14 @@ type Step =
   | type_at(Doc, at: Near, removed: Few, added: Few)
   | open(Doc)
   | close(Doc)
-  | ask(Doc, id: Few)
+  | ask(Doc, id: Few, combine: Bool)
+  | ask_about(Doc, id: Few, Topic, place: (Near, Near)?)
   | cancel(id: Few)
   | work(Who, extra_messages: Few)
+  | catch_up(Who)
   | crash(Who)
   | half_deadline_passes
+  | editor_stops_or_resumes_reading
 
 type Steps = List<Step> where it.size <= 40
 
@@ -50,15 +56,36 @@ fn Buffer.text(self) -> Str { @history[@latest()] }
 // `sent_at` is the index in its document's history of the text that the editor had then.
 type Mail { message: ToHelper, doc: Doc, sent_at: Size }
 
-type FakeHelper { is_up: Bool = false, inbox: List<Mail> = [], texts: Map<Doc, Text> = Map() }
+type State = starting | ready | down
 
+type FakeHelper {
+  state: State = :starting,
+  has_ever_greeted: Bool = false,
+  inbox: List<Mail> = [],
+  texts: Map<Doc, Text> = Map(),
+}
+
+// One helper's share of a request. It's `due` to be asked before the step ends.
+type Share =
+  | not_needed
+  | held
+  | due
+  | asked(ticket: Int)
+  | answered(List<Suggestion>, sent_at: Size)
+  | missing
+
+type Request { ask: Ask, about: Mark?, deadline: MonotonicTime, shares: List<Share> }
+
+// `owed` has the replies that the editor should get when it next reads, without their reasons.
 type World {
   advisers: Hub,
   now: MonotonicTime,
   helpers: List<FakeHelper> = [FakeHelper {}, FakeHelper {}],
   buffers: Map<Doc, Buffer> = Map.of(Doc.all, doc => (doc, Buffer {})),
   chars_typed: Size = 0,
-  owed: List<(Int, Doc)> = [],
+  waiting: List<Request> = [],
+  owed: List<Reply> = [],
+  is_reading: Bool = true,
 }
 
 fn doc_named(name: Str) -> Doc { Doc.from_name(name) else panic("there's no such document") }
@@ -79,7 +106,7 @@ fn World.editor_says(edit self, message: FromEditor) {
 
 fn World.helper_says(edit self, who: Who, message: FromHelper) {
   @advisers.hear_helper(who, json.encode(message))
-  @collect_mail()
+  @settle()
 }
 
 fn World.play(edit self, step: Step) {
@@ -88,27 +115,40 @@ fn World.play(edit self, step: Step) {
     :type_at(doc, at, removed, added) => @change(doc, @place(doc, at, at + removed), added)
     :open(doc) => @open(doc)
     :close(doc) => {
+      @cancel_where(ask => ask.doc == doc.name)
       @buffers[doc] = Buffer { history: @buffers[doc].history }
       @editor_says(:close(Close { doc: doc.name }))
     }
-    :ask(doc, id) => {
-      @owed.push((id, doc))
-      @editor_says(:ask(Ask { id, doc: doc.name, topic: "fix", combine: true }))
+    :ask(doc, id, combine) => @ask(Ask { id, doc: doc.name, topic: "fix", combine })
+    :ask_about(doc, id, topic, place) => {
+      about = place.map(((from, to)) => @place(doc, from, to))
+      @ask(Ask { id, doc: doc.name, topic: topic.name, span: about, combine: true })
     }
-    :cancel(id) => @editor_says(:cancel(Cancel { id }))
+    :cancel(id) => {
+      @cancel_where(ask => ask.id == id)
+      @editor_says(:cancel(Cancel { id }))
+    }
     :work(who, extra_messages) => for _ in 0..=extra_messages { @work(who) }
+    :catch_up(who) => while @helpers[who].state is not :ready or @helpers[who].inbox.size > 0 {
+      @work(who)
+    }
     :crash(who) => {
-      @helpers[who] = FakeHelper {}
+      @helpers[who] = FakeHelper { state: :down, has_ever_greeted: @helpers[who].has_ever_greeted }
+      for edit request in @waiting {
+        if request.shares[who] is :held | :asked(_) { request.shares[who] = :missing }
+      }
+
       @advisers.helper_ended(who, "crashed")
     }
     :half_deadline_passes => {
       @now += 1s
       @advisers.expire(@now)
     }
+    :editor_stops_or_resumes_reading => @is_reading = not @is_reading
   }
 
-  @collect_mail()
-  @check_output()
+  @settle()
+  if @is_reading { @check_output() }
 }
 
 fn World.place(self, doc: Doc, from: Size, to: Size) -> Span {
@@ -117,6 +157,7 @@ fn World.place(self, doc: Doc, from: Size, to: Size) -> Span {
 }
 
 fn World.open(edit self, doc: Doc) {
+  @cancel_where(ask => ask.doc == doc.name)
   text = @fresh_text(if @buffers[doc].latest() == 0 { 8 } else { 3 })
   history = @buffers[doc].history + [text]
   @buffers[doc] = Buffer { is_open: true, opened_at: history.size - 1, history }
@@ -133,52 +174,196 @@ fn World.change(edit self, doc: Doc, place: Span, added: Few) {
   @editor_says(:change(Change { doc: doc.name, version: buffer.version, span: place, text }))
 }
 
-fn World.collect_mail(edit self) {
-  for who in 0..2 {
-    for message in @advisers.take_for_helper(who) {
-      doc = doc_named(match message {
-        :open(open) => open.doc
-        :change(change) => change.doc
-        :close(close) => close.doc
-        :ask(question) => question.doc
-        :cancel(_) => continue
-      })
+fn World.ask(edit self, ask: Ask) {
+  buffer = @buffers[doc_named(ask.doc)]
+  if buffer.is_open and not @waiting.any(request => request.ask.id == ask.id) {
+    about = ask.span.map(place => Mark.of(place, buffer.text()))
+    shares = [0, 1].map(who => @share(who, ask, about))
+    @waiting.push(Request { ask, about, deadline: @now + 2s, shares })
+  } else {
+    @owed.push(Reply { id: ask.id, status: :refused })
+  }
 
-      @helpers[who].inbox.push(Mail { message, doc, sent_at: @buffers[doc].latest() })
+  @editor_says(:ask(ask))
+}
+
+fn World.share(self, who: Who, ask: Ask, about: Mark?) -> Share {
+  helper = @helpers[who]
+  if helper.has_ever_greeted and not topics[who].has(ask.topic) { return :not_needed }
+  is_gone = about is some(mark) and mark.find_rest(@buffers[doc_named(ask.doc)].text()) is none
+  match helper.state {
+    :starting => :held
+    :ready => if is_gone { :missing } else { :due }
+    :down => :missing
+  }
+}
+
+fn World.cancel_where(edit self, test: fn(Ask) -> Bool) {
+  for request in @waiting {
+    if test(request.ask) { @owed.push(Reply { id: request.ask.id, status: :canceled }) }
+  }
+
+  @waiting.retain(request => not test(request.ask))
+}
+
+// Delivers the helpers' mail, and works out the replies that should have been made by now.
+fn World.settle(edit self) {
+  for who in 0..2 { @collect_mail(who) }
+  for request in @waiting.take() {
+    expect not request.shares.has(:due)
+    if @now < request.deadline and request.shares.any(share => share is :held | :asked(_)) {
+      @waiting.push(request)
+    } else {
+      @owed.push(Reply { id: request.ask.id, status: :done, result: @results(request) })
     }
+  }
+
+  expect @advisers.next_deadline() == @waiting.first()?.deadline
+}
+
+fn World.collect_mail(edit self, who: Who) {
+  var questions = List<Question>()
+  for message in @advisers.take_for_helper(who) {
+    if message is :ask(question) { questions.push(question) }
+    doc = doc_named(match message {
+      :open(open) => open.doc
+      :change(change) => change.doc
+      :close(close) => close.doc
+      :ask(question) => question.doc
+      :cancel(_) => continue
+    })
+
+    @helpers[who].inbox.push(Mail { message, doc, sent_at: @buffers[doc].latest() })
+  }
+
+  // An earlier request has a lower ticket.
+  for question in questions.sorted_by(each => each.id) {
+    edit request = @waiting.first_where(each => each.shares[who] is :due)
+      else panic("a question that wasn't due")
+    Ask { doc, topic, .. } = request.ask
+    text = @buffers[doc_named(doc)].text()
+    place = if request.about is some(mark) { mark.find_rest(text) } else { none }
+    expect question == Question { id: question.id, doc, topic, span: place }
+    request.shares[who] = :asked(question.id)
   }
 }
 
 fn World.work(edit self, who: Who) {
-  edit helper = @helpers[who]
-  if not replace(edit helper.is_up, true) {
-    @advisers.helper_started(who)
-    return @helper_says(who, :hello(Hello { topics: ["fix"] }))
+  match @helpers[who].state {
+    :down => {
+      @helpers[who].state = :starting
+      @advisers.helper_started(who)
+    }
+    :starting => @greet(who)
+    :ready => if not @helpers[who].inbox.is_empty() { @read(who, @helpers[who].inbox.remove(0)) }
+  }
+}
+
+fn World.greet(edit self, who: Who) {
+  @helpers[who] = FakeHelper { state: :ready, has_ever_greeted: true }
+  for at in 0..@waiting.size {
+    Request { ask, about, shares, .. } = @waiting[at]
+    if shares[who] is :held { @waiting[at].shares[who] = @share(who, ask, about) }
   }
 
-  if helper.inbox.is_empty() { return }
-  mail = helper.inbox.remove(0)
+  @helper_says(who, :hello(Hello { topics: topics[who] }))
+}
+
+fn World.read(edit self, who: Who, mail: Mail) {
+  edit texts = @helpers[who].texts
   match mail.message {
     :open(open) => {
-      helper.texts[mail.doc] = open.text
+      texts[mail.doc] = open.text
       @report(who, mail, open.version)
     }
     :change(change) => {
-      helper.texts[mail.doc].replace_range(change.span.start, change.span.end, change.text)
+      texts[mail.doc].replace_range(change.span.start, change.span.end, change.text)
       @report(who, mail, change.version)
     }
-    :ask(question) => {
-      text = helper.texts[mail.doc]
-      fixes = marks.spans_of(text, 2).map(pair => Suggestion {
-        title: "bracket",
-        edits: [put(pair.start, pair.end, "[{text[pair.start..pair.end]}]")],
-      })
-
-      @helper_says(who, :answer(Advice { id: question.id, suggestions: fixes }))
-    }
-    :close(_) => { helper.texts.swap_remove(mail.doc) }
+    :ask(question) => @answer(who, mail, question.id)
+    :close(_) => { texts.swap_remove(mail.doc) }
     :cancel(_) => {}
   }
+}
+
+fn World.answer(edit self, who: Who, mail: Mail, ticket: Int) {
+  text = @helpers[who].texts[mail.doc]
+  expect text == @buffers[mail.doc].history[mail.sent_at]
+  good = good_suggestions(who, text)
+  if edit @waiting.first_where(each => each.shares[who] == :asked(ticket)) is some(request) {
+    request.shares[who] = :answered(good, mail.sent_at)
+  }
+
+  @helper_says(who, :answer(Advice { id: ticket, suggestions: bad_suggestions(text) + good }))
+}
+
+// Both helpers make the same ones, but with other titles, and in the opposite order.
+fn good_suggestions(who: Who, text: Str) -> List<Suggestion> {
+  var fixes: List<List<Edit>> = [[]]
+  for three in marks.spans_of(text, 3) {
+    last = marks.spans_of(text[..three.end], 1).last() else panic("there are three")
+    fixes.push([put(three.start, three.start, "("), Edit { span: last, text: ")" }])
+  }
+
+  for pair in marks.spans_of(text, 2) { fixes.push([Edit { span: pair, text: "[]" }]) }
+  for place in marks.spans_of(text, 0) { fixes.push([Edit { span: place, text: "+" }]) }
+  if who == 0 { return fixes.map(edits => Suggestion { title: "a", edits }) }
+  fixes.reversed().map(edits => Suggestion { title: "b", edits: edits.reversed() })
+}
+
+fn bad_suggestions(text: Str) -> List<Suggestion> {
+  var bad: List<Suggestion> = [
+    Suggestion { title: "past the end", edits: [put(0, text.size + 1, "")] },
+    Suggestion { title: "overlaps itself", edits: [put(0, 0, "x"), put(0, 0, "y")] },
+  ]
+
+  for at in 0..text.size {
+    if text.is_boundary(at) { continue }
+    bad.push(Suggestion { title: "half a character", edits: [put(at, at, "x")] })
+  }
+
+  bad
+}
+
+fn World.results(self, request: Request) -> Results {
+  buffer = @buffers[doc_named(request.ask.doc)]
+  var results = Results { version: buffer.version, answered: [], missing: [], suggestions: [] }
+  for who, share in request.shares {
+    if share is :held | :asked(_) | :missing { results.missing.push(names[who]) }
+    :answered(suggested, sent_at) = share else continue
+    results.answered.push(names[who])
+    for suggestion in suggested {
+      edits = buffer.moved(suggestion.edits, sent_at) else continue
+      same = results.suggestions.find_where(offer => {
+        Set.of(offer.edits) == Set.of(edits) and (edits.size > 0 or offer.title == suggestion.title)
+      })
+
+      if same is some(at) {
+        results.suggestions[at].from.push(names[who])
+      } else {
+        results.suggestions.push(Offer { title: suggestion.title, edits, from: [names[who]] })
+      }
+    }
+  }
+
+  // combining.tests compares this with a plain version.
+  if request.ask.combine {
+    results.combined = combining.combine(results.suggestions.map(offer => offer.edits))
+  }
+
+  results
+}
+
+// Returns none unless each edit's place has been whole in every text since.
+fn Buffer.moved(self, edits: [Edit], sent_at: Size) -> List<Edit>? {
+  var moved = List<Edit>()
+  for each in edits {
+    mark = Mark.of(each.span, @history[sent_at])
+    if @history[sent_at..].any(text => mark.find_whole(text) is none) { return none }
+    moved.push(Edit { ..each, span: try mark.find_whole(@text()) })
+  }
+
+  moved
 }
 
 // A helper warns of every span of none, one or three characters.
@@ -199,13 +384,19 @@ fn World.report(edit self, who: Who, mail: Mail, version: Size) {
 }
 
 fn World.check_output(edit self) {
+  var replies = List<Reply>()
   for message in @advisers.take_for_editor() {
     match message {
-      :reply(reply) => @check_reply(reply)
+      :reply(reply) => replies.push(Reply { ..reply, reason: none })
       :warnings(all) => @buffers[doc_named(all.doc)].shown = all
       :helper(news) => if news.event is :garbled { panic("no helper garbles a line") }
       :error(_) => panic("the editor makes no mistakes")
     }
+  }
+
+  expect replies.sorted_by(reply => reply.id) == @owed.take().sorted_by(reply => reply.id)
+  for reply in replies {
+    check_no_byte_is_edited_twice(reply.result?.combined?.edits else [])
   }
 
   for _, buffer in @buffers { buffer.check_warnings() }
@@ -230,44 +421,45 @@ fn Buffer.check_warnings(self) {
     == expected.sorted_by(each => each.message[..])
 }
 
-fn World.check_reply(edit self, reply: Reply) {
-  // A refusal is for the latest request with its id, and any other reply for the first.
-  owed = if reply.status is :refused {
-    @owed.find_last_where(((id, _)) => id == reply.id)
-  } else {
-    @owed.find_where(((id, _)) => id == reply.id)
-  }
-
-  (_, doc) = @owed.remove(owed else panic("a reply that wasn't owed"))
-  buffer = @buffers[doc]
-  results = reply.result else return
-  combined = results.combined else panic("every request asks to combine")
-  expect results.version == buffer.version
-  edits = results.suggestions.flat_map(offer => offer.edits)
-  expect Set.of(edits).size == edits.size
-  for each in edits + combined.edits {
-    expect each.text == "[{buffer.text()[each.span.start..each.span.end]}]"
-  }
-
-  for at in 0..buffer.text().size {
-    expect combined.edits.count(each => each.span.start <= at < each.span.end) <= 1
+fn check_no_byte_is_edited_twice(edits: [Edit]) {
+  for at in 0..(edits.map(each => each.span.end).max() else 0) {
+    expect edits.count(each => each.span.start <= at < each.span.end) <= 1
   }
 }
 
 test "the rules hold in whatever order things happen" (steps: Steps) {
   var world = World { advisers: Hub.new(names, 2s), now: Clock.monotonic() }
-  for step in [Step.open(:d), :open(:e), :work(0, 0), :ask(:d, 0)] { world.play(step) }
+  for step in [Step.open(:d), :open(:e), :work(0, 0), :ask(:d, 0, true)] { world.play(step) }
   for step in steps { world.play(step) }
+  world.is_reading = true
   for _ in 0..2 { world.play(:half_deadline_passes) }
-  expect world.owed.is_empty()
+  expect world.waiting.is_empty() and world.owed.is_empty()
 
   for who in 0..2 {
-    while not world.helpers[who].is_up or world.helpers[who].inbox.size > 0 {
-      world.play(:work(who, 0))
-    }
-
+    world.play(:catch_up(who))
     for doc, buffer in world.buffers {
       expect world.helpers[who].texts.get(doc) == if buffer.is_open { buffer.text() } else { none }
     }
   }
+}
+
+type Typing = List<(Near, Few, Few)> where it.size <= 8
+
+fn World.type_all(edit self, typing: Typing) {
+  for (at, removed, added) in typing { @play(:type_at(:d, at, removed, added)) }
+}
+
+// Steps in any order seldom let a request last through this many changes.
+test "results are right however much is typed while they're on their way" (
+  before: Typing,
+  after: Typing,
+  place: (Near, Near)?,
+) {
+  var world = World { advisers: Hub.new(names, 2s), now: Clock.monotonic() }
+  for step in [Step.open(:d), :work(0, 0), :ask_about(:d, 0, :fix, place)] { world.play(step) }
+  world.type_all(before)
+  for step in [Step.work(0, 1), :work(1, 0)] { world.play(step) }
+  world.type_all(after)
+  world.play(:catch_up(1))
+  expect world.waiting.is_empty()
 }
