@@ -99,6 +99,10 @@ test "a helper's nonsense is reported once in each run" {
   for line in ["", "Segmentation fault", `{"type":"hello"}`] { hub.hear_helper(0, line) }
   expect hub.take_for_editor() is [:helper(HelperNews { name: "a", event: :garbled, .. })]
   expect hub.take_for_helper(0).is_empty()
+  hub.helper_ended(0, "crashed")
+  hub.helper_started(0)
+  hub.hear_helper(0, "Segmentation fault")
+  expect hub.take_for_editor() is [_, :helper(HelperNews { name: "a", event: :garbled, .. })]
 }
 
 fn Hub.request(edit self, id: Int, topic: Str) {

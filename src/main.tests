@@ -1,5 +1,7 @@
 // These tests run the real main on a simulated machine.
 import exec { Script, ScriptStep }
+import json
+import sim
 import server/scenarios { HostProcess, run_command, start_command, wait }
 import ./wordcheck/main as wordcheck
 
@@ -41,6 +43,66 @@ test "a request that's waiting when the input ends gets its reply at the deadlin
       `{"type":"reply","id":7,"status":"done","result":{"version":1,"answered":["a"],`
         + `"missing":["b"],"suggestions":[{"title":"relax","edits":[],"from":["a"]}]}}`,
     ]
+  })
+}
+
+test "each request gets its reply at its own deadline, with nothing else to wake the program" {
+  ends_input = each(false, true)
+  with_scripted_helpers(() => {
+    editor = start_command("--deadline 5s --helper b=mute")
+    send(editor, open_line)
+    for id in 0..3 {
+      send(editor, ask_line.replace("7", "{id}"))
+      wait(1s)
+    }
+
+    if ends_input { editor.close_input() }
+    wait(1900ms)
+    for count in 0..3 {
+      expect replies(editor).size == count
+      wait(200ms)
+      expect replies(editor).size == count + 1
+      wait(800ms)
+    }
+  })
+}
+
+test "a crashed helper comes back with the current text while the editor is silent" {
+  scenarios.run(main, autostart: false, () => {
+    hello = says(`{"type":"hello"}`)
+    Exec.register_once("lint", Script { steps: [hello, :read_until(`"change"`)], code: 1 })
+    Exec.register("lint", Script { steps: [hello, :read_to_end] })
+    editor = start_command("--helper a=lint")
+    send(editor, open_line)
+    wait(1s)
+    send(editor, `{"type":"change","doc":"d","version":2,"span":{"start":0,"end":3},"text":"a"}`)
+    wait(200ms)
+    expect Exec.stdin_of(1) == `{"type":"open","doc":"d","version":2,"text":"a cat"}` + "\n"
+  })
+}
+
+test "every request gets one reply, however the editor's and the helpers' work interleave" {
+  scenarios.run(main, autostart: false, other_programs: _ => wordcheck.main(), () => {
+    editor = start_command(
+      `--helper "a=wordcheck --replace teh=the" --helper "b=wordcheck --delay 150ms --replace c=r"`
+    )
+    simulate(only: [], () => {
+      send(editor, open_line)
+      for id in 0..8 {
+        send(editor, ask_line.replace("7", "{id}"))
+        if Sim.below(3) == 0 {
+          send(editor, `{"type":"cancel","id":` + "{Sim.below(id + 1)}}")
+        }
+
+        wait(50ms * Sim.below(4))
+      }
+
+      editor.close_input()
+      expect editor.wait_for_exit(1m) == 0
+    })
+
+    ids = replies(editor).map(line => json.parse(line).at("id").int())
+    expect ids.sorted() == [0, 1, 2, 3, 4, 5, 6, 7]
   })
 }
 
