@@ -94,13 +94,7 @@ fn Layout.add_fix(edit self, fix: [Edit]) {
     @edits().has(other) == ((old self).edits().has(other) or fix.has(other))
   }
 
-  for done, each in fix {
-    invariant every other: Edit {
-      @edits().has(other) == ((old self).edits().has(other) or fix[..done].has(other))
-    }
-
-    @add(each)
-  }
+  for each in fix { @add(each) }
 }
 
 // Takes each fix in turn, unless it overlaps one that's already been taken.

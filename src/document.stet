@@ -126,7 +126,6 @@ pub fn Document.carry(self, span: Span, revision: Revision) -> Span? {
     invariant covers_same(span, @texts[first], moved, @texts[at])
     invariant is_same_place(span, @splices[first..at], moved)
     invariant span.is_untouched_by(@splices[first..at])
-    invariant is_boundary(@texts[first], span.start) == is_boundary(@texts[at], moved.start)
     invariant is_boundary(@texts[first], span.end) == is_boundary(@texts[at], moved.end)
 
     proof spans.whole_span_is_carried(span, @splices[first..at + 1], moved)

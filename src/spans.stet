@@ -144,7 +144,6 @@ pub proof fn whole_span_is_carried(span: Span, splices: [Splice], moved: Span) {
   // If the splice hits any anchor, it removes or shifts this one.
   spec last = splices[splices.size - 1]
   spec hit = max(last.removed.start, moved.anchors_start())
-  prove traced(span.anchors_start(), splices) == last.moves(moved.anchors_start())
   prove if hit < moved.anchors_end() {
     traced(hit - moved.start + span.start, splices) == last.moves(hit)
   }

@@ -97,15 +97,8 @@ pub fn merge(answers: [Answer], document: Document) -> List<Offer> {
   var offers = Map<Substance, Offer>()
   for done, answer in answers {
     invariant are_filed_by_substance(offers)
-    invariant every _, offer in offers { is_fresh(offer.edits, answers, document) }
-    invariant every earlier in answers[..done] {
-      every suggestion in earlier.suggestions {
-        is_in_if_good(suggestion, earlier, offers, document)
-      }
-    }
 
     for next, suggestion in answer.suggestions {
-      invariant are_filed_by_substance(offers)
       invariant every _, offer in offers { is_fresh(offer.edits, answers, document) }
       invariant every earlier in answers[..done] {
         every other in earlier.suggestions { is_in_if_good(other, earlier, offers, document) }

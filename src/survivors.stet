@@ -78,7 +78,6 @@ pub fn Survivors.then(self, later: Survivors) -> Survivors {
 
   var runs = List<Run>(), i = 0, j = 0
   while i < @runs.size and j < later.runs.size {
-    invariant 0 <= i <= @runs.size and 0 <= j <= later.runs.size
     invariant are_in_order(runs)
     invariant every run in runs {
       -1 <= run.start < run.end <= @old_size + 1
@@ -156,6 +155,5 @@ fn Survivors.extent(self, start: Int, end: Int) -> (Int, Int)? {
   if from >= to { return none }
   (first, last) = (@runs[from], @runs[to - 1])
   prove traced(max(start, first.start), @splices) == max(start, first.start) + first.shift
-  prove traced(min(end, last.end) - 1, @splices) == min(end, last.end) - 1 + last.shift
   (max(start, first.start) + first.shift, min(end, last.end) + last.shift)
 }

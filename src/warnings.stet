@@ -213,10 +213,6 @@ fn merge_report(edit merged: Map<Finding, Support>, report: Report, document: Do
     }
 
     invariant extends(merged, old merged)
-    invariant every finding, support in merged {
-      (old merged).has(finding)
-        or any earlier in report.warnings { finding.stands_for(support, earlier, report, document) }
-    }
 
     Warning { message, severity, .. } = warning
     span = document.follow_along(report.trail, warning.span) else continue
