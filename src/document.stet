@@ -1,7 +1,7 @@
 // One open text, with enough of its history to move a span from any earlier revision to the latest.
 part proofs/document
 
-import ./spans { Edit, Span, Splice, covers_same, is_same_place, traced }
+import ./spans { Edit, Span, Splice, covers_same, is_boundary, is_same_place, traced }
 import ./survivors { Survivors }
 
 // Names one state of one text.
@@ -38,9 +38,15 @@ pub fn Document.new(take text: Text, first_revision: Revision) -> Document {
   }
 }
 
-pub fn Document.revision(self) -> Revision { @first_revision + @splices.size }
+pub fn Document.revision(self) -> Revision {
+  claim result - @first_revision == @texts.size - 1
+
+  @first_revision + @splices.size
+}
 
 pub fn Document.has_had(self, revision: Revision) -> Bool {
+  claim result == (@first_revision <= revision < @first_revision + @texts.size)
+
   0 <= revision - @first_revision <= @splices.size
 }
 
@@ -78,11 +84,6 @@ pub spec fn Document.has_rest_at(self, then: Span, revision: Int, now: Span) -> 
     and then.end <= @text_at(revision).size
     and spans.is_rest_of(then, @splices_since(revision), now)
     and now.fits(@text)
-}
-
-// In UTF-8, a byte from 0x80 to 0xbf continues a character.
-spec fn is_boundary(text: [u8], at: Int) -> Bool {
-  at == text.size or (0 <= at < text.size and not 0x80 <= text[at] <= 0xbf)
 }
 
 // Whether this is the earlier document with one more revision, which that change made.

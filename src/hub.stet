@@ -60,32 +60,43 @@ pub fn Hub.take_for_helper(edit self, helper: Size) -> List<ToHelper> {
 pub fn Hub.take_for_editor(edit self) -> List<ToEditor> {
   claim replies_in(result) == old @requests.replies and @requests.replies.is_empty()
   claim @requests.taken == old @requests.taken + replies_in(result)
-
-  // The warnings that are due go out, merged, with the editor's number for the text they're on.
   claim every doc in old @unpublished {
-    spec open = @docs[doc]
-    open.board.has_followed(open.document) and any message in result {
-      message is :warnings(all)
-        and all.doc == doc
-        and all.version == open.version
-        and all.warnings == open.board.merged(open.document)
-    }
+    any message in result { @publishes(doc, message) }
   }
 
   var taken = @notices.take()
   for reply in @requests.take_replies() { taken.push(:reply(reply)) }
-  prove replies_in(taken) == old @requests.replies
-  for doc in @unpublished {
-    invariant replies_in(taken) == old @requests.replies
+  taken.append(@publish())
+  taken
+}
 
+fn Hub.publish(edit self) -> List<ToEditor> {
+  claim every doc in old @unpublished {
+    any message in result { @publishes(doc, message) }
+  }
+
+  claim every message in result { message is :warnings(_) }
+
+  var due = List<ToEditor>()
+  for doc in @unpublished {
     edit open = @docs[doc]
     open.board.follow(open.document)
     merged = open.board.merged(open.document)
-    taken.push(:warnings(AllWarnings { doc, version: open.version, warnings: merged }))
+    due.push(:warnings(AllWarnings { doc, version: open.version, warnings: merged }))
   }
 
   @unpublished.clear()
-  taken
+  due
+}
+
+// Whether the message has the document's warnings, and the editor's number for the text they're on.
+spec fn Hub.publishes(self, doc: Text, message: ToEditor) -> Bool {
+  message is :warnings(all)
+    and @docs.get(doc) is some(open)
+    and all.doc == doc
+    and all.version == open.version
+    and open.board.has_followed(open.document)
+    and all.warnings == open.board.merged(open.document)
 }
 
 spec fn replies_in(sent: [ToEditor]) -> [Reply] {

@@ -17,7 +17,14 @@ pub fn Span.is_empty(self) -> Bool { @start == @end }
 
 // Whether the span is inside the text, and cuts no character in two.
 pub fn Span.fits(self, text: Str) -> Bool {
+  claim result == (is_boundary(text.bytes, @start) and is_boundary(text.bytes, @end))
+
   @end <= text.size and text.is_boundary(@start) and text.is_boundary(@end)
+}
+
+// In UTF-8, a byte from 0x80 to 0xbf continues a character.
+pub spec fn is_boundary(text: [u8], at: Int) -> Bool {
+  at == text.size or (0 <= at < text.size and not 0x80 <= text[at] <= 0xbf)
 }
 
 // Whether `after` is what the splice leaves of `before`, whatever bytes it added.
