@@ -77,6 +77,14 @@ fn Hub.publish(edit self) -> List<ToEditor> {
 
   claim every message in result { message is :warnings(_) }
 
+  // No text changes, and no warning is lost while it has some text left.
+  claim every doc, was in old @docs {
+    @docs.get(doc) is some(open)
+      and open.document == was.document
+      and open.version == was.version
+      and open.board.is_left_of(was.board, open.document)
+  }
+
   var due = List<ToEditor>()
   for doc in @unpublished {
     edit open = @docs[doc]
@@ -118,6 +126,11 @@ pub fn Hub.hear_editor(edit self, line: [u8], now: MonotonicTime) {
     }
   }
 
+  // Every other document keeps its text and its warnings.
+  claim every doc, was in old @docs {
+    @docs.get(doc) == was or messages.is_about_text_of(line, doc)
+  }
+
   claim every id, poll in @requests.waiting {
     poll.deadline == ((old @requests.waiting).get(id)?.deadline else now + @time_to_answer)
   }
@@ -151,6 +164,7 @@ spec fn Hub.has_opened(self, open: Open, earlier: Hub) -> Bool {
 
 fn Hub.open(edit self, open: Open) {
   claim @has_opened(open, old self)
+  claim every other, was in old @docs { other == open.doc or @docs.get(other) == was }
 
   @close(open.doc)
   @last_revision += 1
@@ -178,6 +192,7 @@ spec fn Hub.has_applied_or_closed(self, change: Change, earlier: Hub) -> Bool {
 
 fn Hub.change(edit self, change: Change) {
   claim @has_applied_or_closed(change, old self)
+  claim every other, was in old @docs { other == change.doc or @docs.get(other) == was }
 
   edit open = @docs.get(change.doc) else return @lose_track(change.doc, "the document isn't open")
   if change.version - 1 != open.version {
@@ -197,6 +212,7 @@ fn Hub.change(edit self, change: Change) {
 
 fn Hub.close(edit self, doc: Str) {
   claim not @docs.has(doc)
+  claim every other, was in old @docs { other == doc or @docs.get(other) == was }
 
   if @docs.swap_remove(doc) is none { return }
   @unpublished.swap_remove(doc)

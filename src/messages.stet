@@ -63,6 +63,20 @@ pub spec fn ids_requested(line: [u8]) -> [Int] {
   []
 }
 
+// Whether the line opens, changes or closes that document, or is a failed try at the first two.
+pub spec fn is_about_text_of(line: [u8], name: Text) -> Bool {
+  if read_from_editor(line) returns message {
+    return match message {
+      :open(open) => open.doc == name
+      :change(change) => change.doc == name
+      :close(close) => close.doc == name
+      :ask(_) | :cancel(_) => false
+    }
+  }
+
+  read_from_editor(line) fails :new_text(doc, _) and doc == name
+}
+
 pub fn read_from_editor(line: [u8]) -> FromEditor {
   json.decode<FromEditor>(line) catch e { fail salvage(line, "{e}") }
 }

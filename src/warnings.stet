@@ -75,10 +75,14 @@ pub fn Board.post(
 pub fn Board.follow(edit self, document: Document) {
   proved require @is_about(document)
   claim @is_about(document) and @has_followed(document)
-  claim @reports.size == old @reports.size
-  claim every i, was in old @reports { @reports[i].is_left_of(was, document) }
+  claim @is_left_of(old self, document)
 
   for edit report in @reports { report.follow(document) }
+}
+
+pub spec fn Board.is_left_of(self, was: Board, document: Document) -> Bool {
+  @reports.size == was.reports.size
+    and every i, report in @reports { report.is_left_of(was.reports[i], document) }
 }
 
 // Whether this is the same report, with at least the warnings that have some text left.
