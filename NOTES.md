@@ -4,6 +4,7 @@
 - Should typing right beside a fix drop it? SPEC.md drops a fix when "the text it covers has changed", so today it's kept: a fix for `teh` survives the word growing into `tehran`. A fix that only inserts covers no text, and is dropped by any change that touches its place.
 - Should a crashed helper's warnings be cleared? Today they stay, and follow the text, until the restarted helper replaces them. So one that never comes back leaves its last warnings until the document is closed.
 - Should a helper that's alive but silent count as crashed? Today it doesn't, since it may just be slow, so each request that it might answer waits until the deadline.
+- Should an answer be cut short if it's too large to merge by the deadline? Today it's used whole, so hundreds of thousands of fixes can make a reply a second or two late, against rule 6. A lower limit on a helper's line would bound that, but would lose good fixes.
 
 ## Rules that must always hold
 1. Every request of mine gets exactly one reply, even if I cancel it or a helper dies.
@@ -15,11 +16,14 @@
 
 ## Other rules
 - Warnings are duplicates if they have the same span and message, and the gravest severity wins. Fixes are duplicates if they make the same edits, and the first title wins. Plain advice goes by its title.
-- A warning whose text is partly changed stays on what's left of it, and goes when none is left.
-- Text that's replaced counts as changed, even if the same text is put back.
+- A warning whose text is partly changed stays on what's left of it, and goes when none is left. Text that's typed inside it is covered only while some of its own is on both sides.
+- A warning with an empty span stays with the character after it, or else with the one before, and goes when both have. The top and the end of the text never go.
+- The span of a question that waits for a helper to start moves as a warning does. If it goes, that helper is listed as missing.
+- Text that's replaced counts as changed, even if the same text is put back. A change that removes nothing and adds nothing touches no fix.
 - A fix with several edits is dropped whole if one is stale, or if two of them overlap.
 - Fixes that only touch don't overlap, but two insertions at one place do.
-- A warning or a fix that's outside the text, or cuts a character in two, is dropped. So are a helper's warnings on an older version than its last.
+- A warning or a fix that's outside the text, or cuts a character in two, is dropped, except that a warning stays on the rest of its text if that character has gone before it's first shown.
+- A helper's warnings on an older version than its last are ignored.
 - A request is refused if its id is still waiting, its document isn't open or its span doesn't fit. So is any invalid message with an integer id, unless its type is open, change, close or cancel. Other invalid lines get an error, and blank ones are skipped.
 - A cancel that finds no request waiting does nothing.
 - Closing a document, or opening it again, cancels its requests and clears its warnings.

@@ -55,9 +55,31 @@ A message can cross a change on its way, so **an editor should apply a fix only 
 A helper gets the same five messages that the editor sends, but with the go-between's own versions and ids. It should exit when its input ends.
 
 ## What's proved
-- A request that has been read has had exactly one reply, or is still waiting. None is left waiting once it's canceled, or once its deadline is seen to have passed.
-- When a reply is made, each fix in it is the whole of one that a helper suggested, on the same bytes that it covered at the version that the helper was asked about.
-- Combined fixes never overlap and are never taken in part, and a fix is left out only because of an overlap.
-- Storing one helper's warnings leaves every other's as they were, and the merged list shows every stored warning.
+The proofs are about the hub, which takes lines and events in and gives messages out. They're for calls that return, so they don't rule out a panic, and they say nothing of time.
 
-The rest is only tested: reading and writing messages, routing, recording which version a helper was asked about, keeping the fixes that are still good, removing duplicates, where a moved warning lands, waking up on time, and everything to do with processes. src/model.tests plays generated sessions against the rules in NOTES.md, and test/processes.py uses real pipes, signals, broken helpers and large inputs.
+**Requests**
+- Each line that's read as a request, valid or not, has had exactly one reply handed out or queued, or is still waiting. No other line gets one. Deciding which lines are requests is only tested.
+- A request isn't refused if its document is open, its span fits and its id is free.
+- Its deadline is set when it's read, and is never put off. It doesn't wait on once it's canceled, or once that deadline is seen to have passed. Waking up in time to see that is only tested.
+
+**Fixes**
+- The text that the hub keeps is the one that the editor opened, with each of its changes. A change that doesn't follow on, or doesn't fit, closes the document. A line about one document leaves the others' texts and warnings alone.
+- When a reply is made, each fix in it is the whole of one that a helper suggested, and no change has touched it since the version that the helper was asked about. It's on the very bytes that it covered then, and not on another copy of them. An insertion is between the same two bytes.
+- Every suggestion in a recorded answer is offered if it was valid and no change has touched it. Matching an answer to its request is only tested.
+- Combined fixes never overlap and are never taken in part, and a fix is left out only because of an overlap.
+
+**Warnings**
+- A helper's warnings on any version of an open document are stored, unless it hasn't said hello or has already reported on a later one. Nothing that a helper says, and no crash or restart, changes another's.
+- When warnings are sent, each stored one that was valid is shown if any of its own bytes are left, from the first of those to the last. An empty one is beside a byte that it was beside. Every warning that's shown is a stored one, placed in that way.
+
+**Restarts**
+- When a helper's hello is accepted, the current text of every document is queued for it. That it gets each later change is only tested.
+
+## What's only tested
+Besides the jobs named above: reading and writing messages, routing by topic, not replying or canceling too soon, removing duplicates, priority and order, naming the right helpers, and everything to do with the event loop and processes.
+
+- src/model.tests plays generated sessions, and compares every reply, question and list of warnings with a plain model's. They have two documents, three topics, characters of every width, empty spans, fixes with two edits, closes, cancels, crashes and an editor that stops reading.
+- src/main.tests and src/supervisor.tests run the event loop and the helpers on a simulated machine.
+- test/processes.py uses real pipes, signals, broken helpers and large inputs. It checks that 100,000 fixes are combined quickly in any order, and that 100,000 warnings are moved quickly through 20,000 changes.
+
+The deadline ends the wait for helpers, but the go-between's own work comes on top, and holds up other replies meanwhile. On one machine, an answer of 100,000 fixes took about 0.1 s, and one of 700,000, near the limit for a line, took 1.5 s. Each fix is also moved through every change made since its helper was asked, which for 100,000 fixes and 10,000 changes took about 1 s.
