@@ -79,3 +79,18 @@ test "a helper that catches up gets every line, in order" {
   docs = Exec.stdin_of(0).lines().map(line => json.parse(line).at("doc").text())
   expect docs == ["one", "two", "three"]
 }
+
+fn Rig.open_small(edit self, doc: Str) {
+  @advisers.hear_editor(
+    json.encode(FromEditor.open(Open { doc, version: 0, text: "" })),
+    Clock.monotonic(),
+  )
+}
+
+test "a helper that takes a while over the open documents isn't restarted for one more message" {
+  var rig = Rig.new(Script { steps: [:stdout(hello), :sleep(40s), :read_to_end] })
+  for doc in ["one", "two"] { rig.open_large(doc) }
+  expect rig.run_for(1s) == ["ready"]
+  rig.open_small("three")
+  expect rig.run_for(2m) == []
+}
