@@ -1,4 +1,4 @@
-import exec { FakeExec, FakeStreams, Script, Scripts }
+import exec { FakeExec, FakeStreams, Script, ScriptStep, Scripts }
 import json
 import ./messages { FromEditor, Open }
 
@@ -93,4 +93,31 @@ test "a helper that takes a while over the open documents isn't restarted for on
   expect rig.run_for(1s) == ["ready"]
   rig.open_small("three")
   expect rig.run_for(2m) == []
+}
+
+// A restart sends every document again, so one that they caused would never be the last.
+test "however much is open and however slow a helper is, it gets to read it all" {
+  (large_count, pause) = (each(1, 3), each(5s, 20s, 90s))
+  is_open_before_hello = each(true, false)
+  var steps: List<ScriptStep> = [:stdout(hello)]
+  for _ in 0..large_count { steps.extend([:sleep(pause), :read_until("\n")]) }
+  var rig = Rig.new(Script { steps: steps + [:read_to_end] })
+  if not is_open_before_hello { _ = rig.run_for(1s) }
+  var opened = List<Text>()
+  for at in 0..large_count {
+    opened.push("large {at}")
+    rig.open_large("large {at}")
+  }
+
+  // If that much comes while it's running, the first run may fall too far behind.
+  _ = rig.run_for(if is_open_before_hello { 1s } else { 35s })
+  for at in 0..15 {
+    opened.push("small {at}")
+    rig.open_small("small {at}")
+    expect rig.run_for(20s) == []
+  }
+
+  rig.supervisor.shut_down()
+  read = Exec.stdin_of(Exec.calls.size - 1)
+  expect read.lines().map(line => json.parse(line).at("doc").text()) == opened
 }
