@@ -29,7 +29,7 @@
 - Closing a document, or opening it again, cancels its requests and clears its warnings.
 - A request waits for a helper that's starting, but not for one that's down. One that crashes isn't asked that question again.
 - A helper that ends, or can't be started, is tried again after 0.1 s. That doubles each time, up to 10 s, and starts over after a run of 10 s. The processes that it started are killed with it.
-- A helper is also restarted if it closes its input, or falls 1 MiB behind in reading it and doesn't catch up in 30 s.
+- A helper is also restarted if it closes its input, or falls too far behind in reading it. It may take any time over its queue, which holds 1 MiB, or more if that's sent at once, as the open documents are after a hello. But once another 1 MiB is waiting, it has 30 s to empty the queue.
 - A helper's line that's invalid or over 64 MiB is skipped, and the editor is told of the first in each run. Helpers share the go-between's standard error.
 - When the editor's input ends, waiting requests are finished, and the helpers then have 1 s to exit before SIGTERM, and 1 s more before SIGKILL. SIGINT, SIGTERM and SIGHUP cancel the waiting requests instead, and the helpers get SIGTERM at once.
 - The exit code is 0 when the input ends, 1 if the editor can't be read from or written to, and 2 for a wrong command line.

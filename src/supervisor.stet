@@ -21,6 +21,7 @@ const grace = 1s
 // These keep a broken helper from using up the memory that the others' work needs.
 const max_line_bytes = 64 << 20
 const max_unread_bytes = 1 << 20
+const max_backlog_bytes = 1 << 20
 const time_to_catch_up = 30s
 
 type Phase = due(MonotonicTime) | running(since: MonotonicTime)
@@ -131,7 +132,7 @@ fn describe(status: exec.ExitStatus) -> Text {
     :failed(cause) => "it couldn't be started: {cause}"
     :needs_terminal => "it tried to use the terminal"
     :too_large => "it wrote too much"
-    // Only `send` sets a time limit or stops a helper.
+    // Only `hold_back` sets a time limit, and only `send` stops a helper.
     :timed_out => "it stopped reading its input"
     :canceled => "it closed its input"
   }
@@ -146,16 +147,23 @@ pub fn Supervisor.send_all(edit self, edit advisers: Hub) {
 
 fn Supervisor.send(edit self, helper: Size, lines: Str) {
   if lines.is_empty() { return }
-  edit backlog = @slots[helper].backlog
-  if not backlog.is_empty() { return backlog.add(lines) }
+  if not @slots[helper].backlog.is_empty() { return @hold_back(helper, lines) }
   match @running.send(helper, lines) {
     :queued => {}
-    :full => {
-      backlog.add(lines)
-      @running.set_time_limit(helper, time_to_catch_up)
-    }
+    :full => @hold_back(helper, lines)
     :closed => @running.stop(helper)
   }
+}
+
+// Only the backlog counts against a helper. Its queue may hold all of the open documents, which a
+// restart would just send again.
+fn Supervisor.hold_back(edit self, helper: Size, lines: Str) {
+  edit backlog = @slots[helper].backlog
+  if backlog.size <= max_backlog_bytes < backlog.size + lines.size {
+    @running.set_time_limit(helper, time_to_catch_up)
+  }
+
+  backlog.add(lines)
 }
 
 // Ends the helpers' input, which asks them to exit, and stops those that don't.

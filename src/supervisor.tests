@@ -121,3 +121,17 @@ test "however much is open and however slow a helper is, it gets to read it all"
   read = Exec.stdin_of(Exec.calls.size - 1)
   expect read.lines().map(line => json.parse(line).at("doc").text()) == opened
 }
+
+test "the time to catch up starts once the backlog is over its limit, and is never put off" {
+  var rig = Rig.new(Script { steps: [:stdout(hello), :sleep(1h)] })
+  rig.open_large("one")
+  _ = rig.run_for(1s)
+  rig.supervisor.send(0, "x".repeat(max_backlog_bytes))
+  expect rig.run_for(1m) == []
+  for _ in 0..29 {
+    rig.supervisor.send(0, "x")
+    expect rig.run_for(1s) == []
+  }
+
+  expect rig.run_for(3s) == ["it stopped reading its input", "ready"]
+}
