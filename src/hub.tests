@@ -230,3 +230,20 @@ test "a line that isn't JSON gets an error, and the session carries on" {
   hub.type_in(11, 0, 0, "x")
   expect hub.take_for_editor() is [:error(Complaint { doc: none, .. }), :warnings(_)]
 }
+
+// Python writes the bytes of a file's name or text that aren't UTF-8 as halves of surrogate pairs.
+test "two documents whose names differ only in half a character aren't taken for one" {
+  var hub = ready_hub()
+  hub.editor_says(:open(Open { doc: "caf\u{fffd}", version: 1, text: "teh" }))
+  hub.discard_output()
+  line = each(
+    `{"type":"open","doc":"caf\udce9","version":1,"text":"other"}`,
+    `{"type":"change","doc":"caf\udce9","version":2,"span":{"start":0,"end":0},"text":"x"}`,
+    `{"type":"close","doc":"caf\udce9"}`,
+    `{"type":"ask","id":7,"doc":"caf\udce9","topic":"fix"}`,
+  )
+  hub.hear_editor(line, Clock.monotonic())
+  expect hub.take_for_helper(0).is_empty()
+  expect hub.take_for_editor()
+    is [:error(Complaint { doc: none, .. }) | :reply(Reply { id: 7, status: :refused, .. })]
+}

@@ -51,3 +51,21 @@ test "a request keeps its id whatever one of its fields holds" (id: Int, sample:
   line = `{"type":"ask","id":` + "{id},\"{name}\":{json.encode(sample.tree())}}"
   expect read_from_editor(line) fails :request(found, _) and found == id
 }
+
+test "a text or a topic with half a surrogate pair is refused, and not altered" {
+  half = each(`\udce9`, `\ud83d`, `\ude00\ud83d`)
+  expect read_from_editor(
+    `{"type":"open","doc":"a","version":1,"text":"` + half + `"}`
+  ) fails :new_text("a", _)
+  change = `{"type":"change","doc":"a","version":2,"span":{"start":0,"end":0},"text":"`
+  expect read_from_editor(change + half + `"}`) fails :new_text("a", _)
+  expect read_from_editor(`{"type":"ask","id":7,"doc":"a","topic":"` + half + `"}`) fails :request(
+    7,
+    _,
+  )
+}
+
+test "every whole character is read as itself, however it's written" {
+  expect read_from_editor(`{"type":"close","doc":"\ud83d\ude00\ufffd\\udce9é"}`)
+    == :close(Close { doc: "\u{1f600}\u{fffd}\\udce9é" })
+}
