@@ -25,6 +25,7 @@
 - A warning or a fix that's outside the text, or cuts a character in two, is dropped, except that a warning stays on the rest of its text if that character has gone before it's first shown.
 - A helper's warnings on an older version than its last are ignored.
 - A request is refused if its id is still waiting, its document isn't open or its span doesn't fit. So is any invalid message with an integer id, unless its type is open, change, close or cancel. Other invalid lines get an error, and blank ones are skipped.
+- A name, topic or text from the editor is invalid unless it's all whole characters, so one with half a surrogate pair is too. From a helper, such a half is read as U+FFFD.
 - A cancel that finds no request waiting does nothing.
 - Closing a document, or opening it again, cancels its requests and clears its warnings.
 - A request waits for a helper that's starting, but not for one that's down. One that crashes isn't asked that question again.

@@ -77,8 +77,12 @@ pub spec fn is_about_text_of(line: [u8], name: Text) -> Bool {
   read_from_editor(line) fails :new_text(doc, _) and doc == name
 }
 
+// Plain `decode` reads half a surrogate pair as U+FFFD, which would make two names one, and give
+// the helpers a text that isn't the editor's.
 pub fn read_from_editor(line: [u8]) -> FromEditor {
-  json.decode<FromEditor>(line) catch e { fail salvage(line, "{e}") }
+  json.decode_strict<FromEditor>(line, ignores_unknown_names: true) catch e {
+    fail salvage(line, "{e}")
+  }
 }
 
 fn salvage(line: [u8], reason: Str) -> Unreadable {
@@ -86,7 +90,8 @@ fn salvage(line: [u8], reason: Str) -> Unreadable {
   message = json.parse_with(line.utf8_lossy(), lenient) catch _ { return :other(reason) }
   kind = message.at("type").as_text()
   if kind is some("open" | "change") {
-    if message.at("doc").as_text() is some(doc) { return :new_text(doc, reason) }
+    doc = message.at("doc").decode_strict<Text>() catch _ { return :other(reason) }
+    return :new_text(doc, reason)
   } else if kind is not some("close" | "cancel") {
     // Unlike `as_int`, this takes every id that a valid request may have, such as 7.0.
     id = message.at("id").decode<Int>() catch _ { return :other(reason) }
