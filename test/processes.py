@@ -168,6 +168,30 @@ def test_a_large_answer_is_combined_quickly_in_any_order():
             assert seconds < limit, (seconds, limit)
 
 
+def seconds_to_move_fixes(changes):
+    count = 100_000
+    fixes = [[{"span": span(at, at + 1), "text": "z"}] for at in range(count)]
+    answer = {"type": "answer", "id": 1, "suggestions": [{"title": "fix", "edits": fix} for fix in fixes]}
+    editor = Editor(a=says_after(f'"version":{changes + 1},', answer))
+    editor.wait_for_event("ready")
+    editor.send("open", version=0, text="x" * count + " " * changes)
+    editor.send("ask", id=1, topic="fix")
+    editor.send_together(
+        {"type": "change", "version": done + 1, "span": span(count + done, count + done + 1), "text": "y"}
+        for done in range(changes)
+    )
+    assert [offer["edits"] for offer in editor.wait_for("reply")["result"]["suggestions"]] == fixes
+    seconds = editor.seconds_worked()
+    editor.finish()
+    return seconds
+
+
+def test_many_fixes_are_moved_through_many_changes_quickly():
+    limit = 4 * seconds_to_move_fixes(1) + 0.1
+    seconds = seconds_to_move_fixes(40_000)
+    assert seconds < limit, (seconds, limit)
+
+
 def test_warnings_that_are_many_changes_late():
     count, changes = 1_000, 100_000
     warnings = [{"span": span(at, at + 1), "message": "x"} for at in range(count)]
