@@ -1,5 +1,6 @@
 #!/usr/bin/env python3
 """Plays an editor against the built program, with real helpers, pipes and signals."""
+import bisect
 import json
 import os
 import random
@@ -21,10 +22,10 @@ def span(start, end):
     return {"start": start, "end": end}
 
 
-def says_after(trigger, message):
-    """A helper that sends one message, once it has read a line that contains `trigger`."""
+def says_after(trigger, *messages):
+    """A helper that sends the messages, once it has read a line that contains `trigger`."""
     with open("message.json", "w") as file:
-        print(json.dumps(message), file=file)
+        file.writelines(json.dumps(message) + "\n" for message in messages)
     return shell(f"{HELLO}; grep -q {shlex.quote(trigger)}; cat message.json; cat > /dev/null")
 
 
@@ -168,28 +169,39 @@ def test_a_large_answer_is_combined_quickly_in_any_order():
             assert seconds < limit, (seconds, limit)
 
 
-def seconds_to_move_fixes(changes):
+def seconds_to_move_fixes(changes, requests, fixes_each, edits_each):
+    """The edits are on the letters of "x x x ", and each change doubles one of its spaces."""
     count = 100_000
-    fixes = [[{"span": span(at, at + 1), "text": "z"}] for at in range(count)]
-    answer = {"type": "answer", "id": 1, "suggestions": [{"title": "fix", "edits": fix} for fix in fixes]}
-    editor = Editor(a=says_after(f'"version":{changes + 1},', answer))
+    doubled = sorted(random.Random(0).sample(range(count), changes))
+
+    def fix(number, spaces_added):
+        letters = range(number * edits_each, (number + 1) * edits_each)
+        starts = [2 * letter + bisect.bisect_left(spaces_added, letter) for letter in letters]
+        return [{"span": span(start, start + 1), "text": "z"} for start in starts]
+
+    suggestions = [{"title": "fix", "edits": fix(number, [])} for number in range(fixes_each)]
+    answers = [{"type": "answer", "id": done + 1, "suggestions": suggestions} for done in range(requests)]
+    editor = Editor(a=says_after(f'"version":{changes + 1},', *answers))
     editor.wait_for_event("ready")
-    editor.send("open", version=0, text="x" * count + " " * changes)
-    editor.send("ask", id=1, topic="fix")
+    editor.send("open", version=0, text="x " * count)
+    editor.send_together({"type": "ask", "id": request, "topic": "fix"} for request in range(requests))
     editor.send_together(
-        {"type": "change", "version": done + 1, "span": span(count + done, count + done + 1), "text": "y"}
-        for done in range(changes)
+        {"type": "change", "version": done + 1, "span": span(2 * at + 1, 2 * at + 2), "text": "  "}
+        for done, at in enumerate(reversed(doubled))
     )
-    assert [offer["edits"] for offer in editor.wait_for("reply")["result"]["suggestions"]] == fixes
+    moved = [fix(number, doubled) for number in range(fixes_each)]
+    for _ in range(requests):
+        assert [offer["edits"] for offer in editor.wait_for("reply")["result"]["suggestions"]] == moved
     seconds = editor.seconds_worked()
     editor.finish()
     return seconds
 
 
-def test_many_fixes_are_moved_through_many_changes_quickly():
-    limit = 4 * seconds_to_move_fixes(1) + 0.1
-    seconds = seconds_to_move_fixes(40_000)
-    assert seconds < limit, (seconds, limit)
+def test_fixes_are_moved_through_many_changes_quickly_however_they_are_grouped():
+    limit = 4 * seconds_to_move_fixes(1, 1, 100_000, 1) + 0.1
+    for grouping in ((1, 100_000, 1), (1, 1, 100_000), (1, 400, 250), (10, 10_000, 1), (1_000, 1, 1)):
+        seconds = seconds_to_move_fixes(20_000, *grouping)
+        assert seconds < limit, (grouping, seconds, limit)
 
 
 def test_warnings_that_are_many_changes_late():
