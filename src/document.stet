@@ -9,6 +9,9 @@ pub type Revision = Size
 
 pub data OutsideText {}
 
+// Making a trail costs about as much as carrying this many spans through the same changes.
+const spans_worth_a_trail = 100
+
 // `splices[i]` led from revision `first_revision + i` to the next. `texts` has every revision's
 // text, but only in proofs.
 pub type Document {
@@ -192,6 +195,31 @@ fn Document.survivors_between(self, first: Size, last: Size) -> Survivors {
   if last == first + 1 { return Survivors.of(@splices[first], @sizes[first]) }
   middle = (first + last) / 2
   @survivors_between(first, middle).then(@survivors_between(middle, last))
+}
+
+// Like `carry`, but takes one binary search, however many changes there have been.
+pub fn Document.carry_along(self, trail: Trail, span: Span) -> Span? {
+  proved require @is_end_of(trail)
+  claim if result is some(now) { @still_covers(span, trail.from, now) and now.fits(@text) }
+  claim (result is not none) == @is_untouched(span, trail.from)
+
+  now = try trail.survivors.carry(span)
+  proof same_place_has_same_text(self, span, trail.from - @first_revision, now)
+  if now.fits(@text) { now } else { none }
+}
+
+pub spec fn Document.is_shortcut(self, shortcut: Trail?, revision: Int) -> Bool {
+  if shortcut is some(trail) { @is_end_of(trail) and trail.from == revision }
+}
+
+// Returns a trail from that revision to the latest, if it's worth making to carry that many spans.
+pub fn Document.shortcut(self, revision: Revision, span_count: Int) -> Trail? {
+  claim @is_shortcut(result, revision)
+
+  if span_count < spans_worth_a_trail or not @has_had(revision) { return none }
+  var trail = @start_trail(revision)
+  @extend(edit trail)
+  trail
 }
 
 // Like `carry`, but returns what's left of a span that was partly changed.

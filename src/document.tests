@@ -1,4 +1,4 @@
-import ./samples { put, span }
+import ./samples { Near, between, put, span }
 
 test "a span moves through every change since its revision" {
   var document = Document.new("one teh two", 10)
@@ -46,4 +46,24 @@ test "a change past the end or inside a character is refused" {
   var document = Document.new("née", 0)
   expect document.apply(each(put(4, 5, ""), put(2, 2, "x"), put(0, 2, ""))) fails OutsideText {}
   expect document.text == "née" and document.revision() == 0
+}
+
+type Typed = Int where 0 <= it <= 2
+type Changes = List<(Near, Near, Typed)> where it.size <= 6
+
+test "a span is carried along a trail just as it is through each change" (changes: Changes) {
+  var document = Document.new("née à 日本", 0)
+  size = document.text.size
+  for (from, to, typed) in changes {
+    place = between(from % (document.text.size + 1), to % (document.text.size + 1))
+    if not place.fits(document.text) { continue }
+    document.apply(Edit { span: place, text: ["", "x", "é"][typed] })
+  }
+
+  trail = document.shortcut(0, spans_worth_a_trail) else panic("that many are worth it")
+  for start in 0..=size + 1 {
+    for end in start..=size + 1 {
+      expect document.carry_along(trail, span(start, end)) == document.carry(span(start, end), 0)
+    }
+  }
 }

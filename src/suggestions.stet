@@ -1,7 +1,7 @@
 // Merges the helpers' answers to one question, for the text as it is now.
 import json { Json }
 import ./combining
-import ./document { Document, Revision }
+import ./document { Document, Revision, Trail }
 import ./spans { Edit }
 
 // With edits it's a fix, and they belong together. With none, it's plain advice.
@@ -69,13 +69,19 @@ pub spec fn Answer.is_offered(self, offers: [Offer], document: Document) -> Bool
 }
 
 // Returns none if the text under any of the edits has changed, since half a fix may do harm.
-fn carry(edits: [Edit], revision: Revision, document: Document) -> List<Edit>? {
+fn carry(edits: [Edit], revision: Revision, shortcut: Trail?, document: Document) -> List<Edit>? {
+  proved require document.is_shortcut(shortcut, revision)
   claim if result is some(now) { is_same_fix(edits, revision, now, document) }
   claim if every each in edits { document.is_untouched(each.span, revision) } { result is not none }
 
   var carried = List<Edit>()
   for each in edits {
-    carried.push(Edit { span: try document.carry(each.span, revision), text: each.text })
+    span = try match shortcut {
+      some(trail) => document.carry_along(trail, each.span)
+      none => document.carry(each.span, revision)
+    }
+
+    carried.push(Edit { span, text: each.text })
   }
 
   carried
@@ -98,6 +104,8 @@ pub fn merge(answers: [Answer], document: Document) -> List<Offer> {
   for done, answer in answers {
     invariant are_filed_by_substance(offers)
 
+    edit_count = answer.suggestions.sum(suggestion => suggestion.edits.size)
+    shortcut = document.shortcut(answer.revision, edit_count)
     for next, suggestion in answer.suggestions {
       invariant every _, offer in offers { is_fresh(offer.edits, answers, document) }
       invariant every earlier in answers[..done] {
@@ -108,7 +116,7 @@ pub fn merge(answers: [Answer], document: Document) -> List<Offer> {
         is_in_if_good(other, answer, offers, document)
       }
 
-      add(edit offers, suggestion, answer, document)
+      add(edit offers, suggestion, answer, shortcut, document)
     }
   }
 
@@ -140,9 +148,10 @@ fn add(
   edit offers: Map<Substance, Offer>,
   suggestion: Suggestion,
   answer: Answer,
+  shortcut: Trail?,
   document: Document,
 ) {
-  proved require are_filed_by_substance(offers)
+  proved require are_filed_by_substance(offers) and document.is_shortcut(shortcut, answer.revision)
   claim are_filed_by_substance(offers)
   claim is_in_if_good(suggestion, answer, offers, document)
   claim every other: Suggestion, source: Answer {
@@ -156,7 +165,7 @@ fn add(
       or is_same_fix(suggestion.edits, answer.revision, offer.edits, document)
   }
 
-  edits = carry(suggestion.edits, answer.revision, document) else return
+  edits = carry(suggestion.edits, answer.revision, shortcut, document) else return
   prove if combining.are_apart(suggestion.edits) { combining.are_apart(edits) } by {
     moved_edits_stay_apart(suggestion.edits, answer.revision, edits, document)
   }

@@ -2,7 +2,8 @@
 // worked out, following a span takes two binary searches, however many splices there were.
 import ./spans { Span, Splice, traced }
 
-// The bytes from `start` up to `end` of the earlier text, which have all moved by `shift`.
+// The bytes from `start` up to `end` of the earlier text, which have all moved by `shift`. A run
+// ends just where a splice has parted two bytes, even if a later one brought them back together.
 data Run { start: Int, end: Int, shift: Int }
 
 // The first and last runs include the text's top and end, as the bytes -1 and `old_size`.
@@ -19,6 +20,7 @@ pub type Survivors {
       and run.end + run.shift <= @new_size + 1
   }
   claim every run in @runs { run.is_true_of(@splices) }
+  claim every run in @runs { run.is_unbroken_stretch(@splices, @old_size) }
   claim every byte in -1..=@old_size { traced(byte, @splices) is none or covers(@runs, byte) }
 
 spec fn are_in_order(runs: [Run]) -> Bool {
@@ -31,6 +33,18 @@ spec fn are_in_order(runs: [Run]) -> Bool {
 
 spec fn Run.is_true_of(self, splices: [Splice]) -> Bool {
   every byte in @start..@end { traced(byte, splices) == byte + @shift }
+}
+
+spec fn Run.is_unbroken_stretch(self, splices: [Splice], old_size: Int) -> Bool {
+  every byte in @start..min(@end, old_size) { stays_by_next(byte, splices) == (byte + 1 < @end) }
+}
+
+// Whether the byte and the one after it have been side by side after every splice.
+spec fn stays_by_next(byte: Int, splices: [Splice]) -> Bool {
+  splices.size == 0
+    or (stays_by_next(byte, splices[..splices.size - 1])
+      and traced(byte, splices) is some(at)
+      and traced(byte + 1, splices) == at + 1)
 }
 
 spec fn covers(runs: [Run], byte: Int) -> Bool {
@@ -49,6 +63,10 @@ pub fn Survivors.all(size: Size) -> Survivors {
 
 pub fn Survivors.of(splice: Splice, old_size: Size) -> Survivors {
   require splice.removed.end <= old_size
+
+  if splice.removed.is_empty() and splice.added_size == 0 {
+    return Survivors { ..Survivors.all(old_size), splices: proof_only([splice]) }
+  }
 
   shift = splice.added_size - (splice.removed.end - splice.removed.start)
   Survivors {
@@ -76,6 +94,15 @@ pub fn Survivors.then(self, later: Survivors) -> Survivors {
     traced_in_two_parts(byte, @splices, later.splices)
   }
 
+  prove every byte in -1..=@old_size {
+    if traced(byte, @splices) is some(midway) {
+      stays_by_next(byte, both)
+        == (stays_by_next(byte, @splices) and stays_by_next(midway, later.splices))
+    }
+  } by {
+    stays_in_two_parts(byte, @splices, later.splices)
+  }
+
   var runs = List<Run>(), i = 0, j = 0
   while i < @runs.size and j < later.runs.size {
     invariant are_in_order(runs)
@@ -86,6 +113,7 @@ pub fn Survivors.then(self, later: Survivors) -> Survivors {
     }
 
     invariant every run in runs { run.is_true_of(both) }
+    invariant every run in runs { run.is_unbroken_stretch(both, @old_size) }
     invariant if i < @runs.size and j < later.runs.size {
       spec next = @runs[i].then(later.runs[j])
       every run in runs {
@@ -126,6 +154,61 @@ proof fn traced_in_two_parts(byte: Int, earlier: [Splice], later: [Splice]) {
     == if traced(byte, earlier) is some(midway) { traced(midway, later) } else { none }
 
   if later.size > 0 { traced_in_two_parts(byte, earlier, later[..later.size - 1]) }
+}
+
+proof fn stays_in_two_parts(byte: Int, earlier: [Splice], later: [Splice]) {
+  claim if traced(byte, earlier) is some(midway) {
+    stays_by_next(byte, earlier + later)
+      == (stays_by_next(byte, earlier) and stays_by_next(midway, later))
+  }
+
+  if later.size > 0 {
+    stays_in_two_parts(byte, earlier, later[..later.size - 1])
+    traced_in_two_parts(byte, earlier, later)
+    traced_in_two_parts(byte + 1, earlier, later)
+  }
+}
+
+// Returns where a span of the earlier text is now, or none if any splice has touched it.
+pub fn Survivors.carry(self, span: Span) -> Span? {
+  claim (result is not none) == (span.end <= @old_size and span.is_untouched_by(@splices))
+  claim if result is some(now) { spans.is_same_place(span, @splices, now) }
+
+  if span.end > @old_size { return none }
+  proof untouched_if_never_parted(span, @splices)
+  (start, end) = if span.is_empty() {
+    (span.start - 1, span.end + 1)
+  } else {
+    (span.start, span.end)
+  }
+
+  run = try @runs.get(@runs.partition_point(each => each.end <= start))
+  if start < run.start or run.end < end { return none }
+  Span { start: span.start + run.shift, end: span.end + run.shift }
+}
+
+proof fn untouched_if_never_parted(span: Span, splices: [Splice]) {
+  claim span.is_untouched_by(splices)
+    == (span.is_whole_after(splices)
+      and every byte in span.anchors_start()..span.anchors_end() - 1 {
+        stays_by_next(byte, splices)
+      })
+
+  if splices.size > 0 {
+    spec earlier = splices[..splices.size - 1]
+    untouched_if_never_parted(span, earlier)
+    neighbors_move_together(span.anchors_start(), span.anchors_end(), earlier)
+  }
+}
+
+proof fn neighbors_move_together(start: Int, end: Int, splices: [Splice]) {
+  decreases max(end - start, 0)
+  claim if traced(start, splices) is some(first)
+      and every byte in start..end - 1 { stays_by_next(byte, splices) } {
+    every byte in start..end { traced(byte, splices) == first + byte - start }
+  }
+
+  if start + 1 < end { neighbors_move_together(start, end - 1, splices) }
 }
 
 // Returns what's left of a span of the earlier text, or none if that's nothing.

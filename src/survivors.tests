@@ -57,3 +57,8 @@ test "it agrees with numbering the bytes and looking for them afterward" (
     }
   }
 }
+
+test "a span that was broken up isn't carried, even once it's whole again" {
+  expect after([splice(5, 5, 2), splice(5, 7, 0)], 9).carry(each(span(4, 7), span(5, 5))) is none
+  expect after([splice(5, 5, 0), splice(0, 1, 0)], 9).carry(span(4, 7)) == span(3, 6)
+}
