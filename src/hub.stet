@@ -33,7 +33,7 @@ pub type Hub {
   unpublished: Set<Text> = Set(),
 }
   // Requests come in by one method and replies leave by one, so nothing gets around their ledger.
-  claim every notice in @notices { notice is not :reply(_) }
+  claim every notice in @notices { notice is :helper(_) | :error(_) }
   claim every pub method except [hear_editor] { @requests.received == old @requests.received }
   claim every pub method except [take_for_editor] { @requests.taken == old @requests.taken }
 
@@ -64,6 +64,12 @@ pub fn Hub.take_for_editor(edit self) -> List<ToEditor> {
     any message in result { @publishes(doc, message) }
   }
 
+  claim every message in result {
+    if message is :warnings(all) { @publishes(all.doc, message) }
+  }
+
+  claim @keeps_docs_of(old self)
+
   var taken = @notices.take()
   for reply in @requests.take_replies() { taken.push(:reply(reply)) }
   taken.append(@publish())
@@ -75,18 +81,21 @@ fn Hub.publish(edit self) -> List<ToEditor> {
     any message in result { @publishes(doc, message) }
   }
 
-  claim every message in result { message is :warnings(_) }
-
-  // No text changes, and no warning is lost while it has some text left.
-  claim every doc, was in old @docs {
-    @docs.get(doc) is some(open)
-      and open.document == was.document
-      and open.version == was.version
-      and open.board.is_left_of(was.board, open.document)
-  }
+  claim every message in result { message is :warnings(all) and @publishes(all.doc, message) }
+  claim @keeps_docs_of(old self)
 
   var due = List<ToEditor>()
   for doc in @unpublished {
+    invariant @keeps_docs_of(old self)
+    invariant every name, was in old @docs { not _rest.has(name) or @docs.get(name) == was }
+    invariant every message in due {
+      message is :warnings(all) and not _rest.has(all.doc) and @publishes(all.doc, message)
+    }
+
+    invariant every name in old @unpublished {
+      _rest.has(name) or any message in due { message is :warnings(all) and all.doc == name }
+    }
+
     edit open = @docs[doc]
     open.board.follow(open.document)
     merged = open.board.merged(open.document)
@@ -95,6 +104,16 @@ fn Hub.publish(edit self) -> List<ToEditor> {
 
   @unpublished.clear()
   due
+}
+
+// Whether no text has changed, and no warning has been lost that has some text left.
+spec fn Hub.keeps_docs_of(self, earlier: Hub) -> Bool {
+  every doc, was in earlier.docs {
+    @docs.get(doc) is some(open)
+      and open.document == was.document
+      and open.version == was.version
+      and open.board.is_left_of(was.board, open.document)
+  }
 }
 
 // Whether the message has the document's warnings, and the editor's number for the text they're on.
@@ -124,6 +143,11 @@ pub fn Hub.hear_editor(edit self, line: [u8], now: MonotonicTime) {
       :change(change) => @has_applied_or_closed(change, old self)
       :close(close) => not @docs.has(close.doc)
     }
+  }
+
+  // An open or a change that can't be read leaves no outdated text to give advice on.
+  claim if not line.trim().is_empty() and messages.read_from_editor(line) fails :new_text(doc, _) {
+    not @docs.has(doc)
   }
 
   // Every other document keeps its text and its warnings.
@@ -255,6 +279,7 @@ pub fn Hub.hear_helper(edit self, helper: Size, line: [u8]) {
   claim every doc, was in old @docs {
     @docs.get(doc) is some(open)
       and open.document == was.document
+      and open.version == was.version
       and every other, report in was.board.reports {
         other == helper or open.board.reports.get(other) == report
       }
@@ -263,6 +288,12 @@ pub fn Hub.hear_helper(edit self, helper: Size, line: [u8]) {
   claim if not line.trim().is_empty()
       and json.decode<FromHelper>(line) returns :warnings(findings) {
     if (old self).is_news(helper, findings) { @has_stored(helper, findings) }
+  }
+
+  claim if not line.trim().is_empty() and json.decode<FromHelper>(line) returns :hello(_) {
+    if (old @helpers).get(helper)?.state == :starting {
+      every doc, open in @docs { @helpers[helper].outbox.has(opening(doc, open.document)) }
+    }
   }
 
   if line.trim().is_empty() { return }
