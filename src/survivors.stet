@@ -165,7 +165,6 @@ proof fn stays_in_two_parts(byte: Int, earlier: [Splice], later: [Splice]) {
   if later.size > 0 {
     stays_in_two_parts(byte, earlier, later[..later.size - 1])
     traced_in_two_parts(byte, earlier, later)
-    traced_in_two_parts(byte + 1, earlier, later)
   }
 }
 
