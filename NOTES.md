@@ -1,9 +1,12 @@
 # Notes
 
 ## Open questions
+- May rule 2 depend on the editor checking a reply's version? Today it does. A reply that has been made isn't revised, so one that waits for a slow editor can hold a fix for text that has changed since. A change that isn't valid JSON names no document, so requests are answered for the old text until the next change closes it. Both replies have the old version. Making replies only as they're written, and closing every document after such a line, would narrow the gap, but a reply can always cross a change in the pipe.
+- Should one malformed item cost a helper its whole line? Today a negative position, a span that ends before it starts or an unknown severity does. The request then waits until the deadline, or the helper's old warnings stay. The alternative is to drop just that item, as for one that's past the end of the text.
+- Are 64-bit signed ids enough? Today a larger id, or a string, gets an error with no id in place of a reply, so an editor that uses those would wait for ever. The alternative is to echo any id as it was written.
 - Should typing right beside a fix drop it? SPEC.md drops a fix when "the text it covers has changed", so today it's kept: a fix for `teh` survives the word growing into `tehran`. A fix that only inserts covers no text, and is dropped by any change that touches its place.
 - Should a crashed helper's warnings be cleared? Today they stay, and follow the text, until the restarted helper replaces them. So one that never comes back leaves its last warnings until the document is closed.
-- Should a helper that's alive but silent count as crashed? Today it doesn't, since it may just be slow, so each request that it might answer waits until the deadline.
+- Should a helper that's alive but silent count as crashed? Today it doesn't, since it may just be slow, so each request that it might answer waits until the deadline. That includes one that has hung, or closed its output.
 - Should an answer be cut short if it's too large to merge by the deadline? Today it's used whole, so hundreds of thousands of fixes can make a reply a second or two late, against rule 6. A lower limit on a helper's line would bound that, but would lose good fixes.
 
 ## Rules that must always hold
@@ -28,9 +31,9 @@
 - A name, topic or text from the editor is invalid unless it's all whole characters, so one with half a surrogate pair is too. From a helper, such a half is read as U+FFFD.
 - A cancel that finds no request waiting does nothing.
 - Closing a document, or opening it again, cancels its requests and clears its warnings.
-- A request waits for a helper that's starting, but not for one that's down. One that crashes isn't asked that question again.
+- A request waits for a helper that's starting, unless its last hello left the topic out, but not for one that's down. One that crashes isn't asked that question again.
 - A helper that ends, or can't be started, is tried again after 0.1 s. That doubles each time, up to 10 s, and starts over after a run of 10 s. The processes that it started are killed with it.
-- A helper is also restarted if it closes its input, or falls too far behind in reading it. It may take any time over its queue, which holds 1 MiB, or more if that's sent at once, as the open documents are after a hello. But once another 1 MiB is waiting, it has 30 s to empty the queue.
+- A helper is also restarted if a message finds that it has closed its input, or if it falls too far behind in reading it. It may take any time over its queue, which holds 1 MiB, or more if that's sent at once, as the open documents are after a hello. But once another 1 MiB is waiting, it has 30 s to empty the queue.
 - A helper's line that's invalid or over 64 MiB is skipped, and the editor is told of the first in each run. Helpers share the go-between's standard error.
 - When the editor's input ends, waiting requests are finished, and the helpers then have 1 s to exit before SIGTERM, and 1 s more before SIGKILL. SIGINT, SIGTERM and SIGHUP cancel the waiting requests instead, and the helpers get SIGTERM at once.
 - The exit code is 0 when the input ends, 1 if the editor can't be read from or written to, and 2 for a wrong command line.

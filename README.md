@@ -32,7 +32,7 @@ Each is one line of JSON, with a `type`. A `?` marks a field that may be left ou
 | `open` | `doc`, `version`, `text` | |
 | `change` | `doc`, `version`, `span`, `text` | The version is one more than the last. |
 | `close` | `doc` | |
-| `ask` | `id`, `doc`, `topic`, `span?`, `combine?` | A request. The id is an integer, and the topic is any name that helpers know. |
+| `ask` | `id`, `doc`, `topic`, `span?`, `combine?` | A request. The id is a 64-bit signed integer, and the topic is any name that helpers know. |
 | `cancel` | `id` | |
 
 | The editor gets | With | |
@@ -63,9 +63,9 @@ The proofs are about the hub, which takes lines and events in and gives messages
 - Its deadline is set when it's read, and is never put off. It doesn't wait on once it's canceled, or once that deadline is seen to have passed. Waking up in time to see that is only tested.
 
 **Fixes**
-- The text that the hub keeps is the one that the editor opened, with each of its changes. A change that doesn't follow on, or doesn't fit, closes the document. A line about one document leaves the others' texts and warnings alone.
+- The text that the hub keeps is the one that the editor opened, with each of its changes. A change that doesn't follow on, doesn't fit or is invalid closes the document that it names. A line about one document leaves the others' texts and warnings alone.
 - When a reply is made, each fix in it is the whole of one that a helper suggested, and no change has touched it since the version that the helper was asked about. It's on the very bytes that it covered then, and not on another copy of them. An insertion is between the same two bytes.
-- Every suggestion in a recorded answer is offered if it was valid and no change has touched it. Matching an answer to its request is only tested.
+- Every suggestion in a recorded answer is offered if it was valid and no change has touched it. Keeping an answer with its request, and with the version that was asked about, is only tested.
 - Combined fixes never overlap and are never taken in part, and a fix is left out only because of an overlap.
 
 **Warnings**
