@@ -72,6 +72,7 @@ pub fn Hub.take_for_editor(edit self) -> List<ToEditor> {
 
   var taken = @notices.take()
   for reply in @requests.take_replies() { taken.push(:reply(reply)) }
+  prove every message in taken { message is not :warnings(_) }  // This makes the proof quicker.
   taken.append(@publish())
   taken
 }
