@@ -247,3 +247,42 @@ test "two documents whose names differ only in half a character aren't taken for
   expect hub.take_for_editor()
     is [:error(Complaint { doc: none, .. }) | :reply(Reply { id: 7, status: :refused, .. })]
 }
+
+test "a good fix is used at once, whatever malformed items are beside it" {
+  var hub = ready_hub()
+  hub.request(7, "fix")
+  hub.helper_says(1, :answer(Advice { id: 1 }))
+  items = [
+    `{"title":"early","edits":[{"span":{"start":-1,"end":2},"text":"x"}]}`,
+    `{"title":"the","edits":[{"span":{"start":0,"end":3},"text":"the"}]}`,
+    `{"title":"half","edits":[{"span":{"start":4,"end":7},"text":"dog"},`
+      + `{"span":{"start":3,"end":2},"text":"x"}]}`,
+    "7",
+  ]
+
+  hub.hear_helper(0, `{"type":"answer","id":1,"suggestions":[` + items.join(",") + "]}")
+  expect hub.take_for_editor() is [
+    :helper(HelperNews { name: "a", event: :garbled, .. }),
+    :reply(Reply {
+      result: some(Results { answered: ["a", "b"], missing: [], suggestions: offers, .. }),
+      ..,
+    }),
+  ] and offers == [Offer { title: "the", edits: [put(0, 3, "the")], from: ["a"] }]
+}
+
+test "warnings with a malformed one among them replace their helper's last" {
+  var hub = ready_hub()
+  hub.warn(0, 1, 0, 3, "old")
+  hub.warn(1, 1, 0, 7, "other")
+  hub.discard_output()
+  start = `{"type":"warnings","doc":"d","version":1,"warnings":`
+  new = `{"span":{"start":4,"end":7},"message":"new","severity":"info"}`
+  back = `{"span":{"start":3,"end":2},"message":"back"}`
+  hub.hear_helper(0, "{start}[{new},{back}]}")
+  expect hub.take_for_editor() is [:helper(HelperNews { event: :garbled, .. }), :warnings(all)]
+    and all.warnings.map(w => "{w.message} {w.severity}") == ["other warning", "new warning"]
+  hub.hear_helper(0, start + `"none"}`)
+  expect hub.take_for_editor().is_empty()
+  hub.hear_helper(0, start + `[{"span":{"start":-1,"end":3},"message":"early"}]}`)
+  expect hub.take_warnings() == "v10 other@0-7"
+}
