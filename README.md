@@ -24,7 +24,7 @@ Each is one line of JSON, with a `type`. A `?` marks a field that may be left ou
 
 - A **span** is `{"start":0,"end":3}`, in UTF-8 bytes from the top of the text, and leaves out `end`.
 - An **edit** has a `span`, and the `text` to put in its place.
-- A **warning** has `span`, `message` and `severity?`, which is `hint`, `warning` (the default) or `error`.
+- A **warning** has `span`, `message` and `severity?`, which is `hint`, `warning` (the default) or `error`. Any other string counts as `warning`.
 - A **suggestion** has `title` and `edits?`. With edits it's a fix, and otherwise it's plain advice. All the edits in a list refer to the same text, so apply them from the bottom of the text up.
 
 | The editor sends | With | |
@@ -76,7 +76,7 @@ The proofs are about the hub, which takes lines and events in and gives messages
 - When a helper's hello is accepted, the current text of every document is queued for it. That it gets each later change is only tested.
 
 ## What's only tested
-Besides the jobs named above: reading and writing messages, routing by topic, not replying or canceling too soon, removing duplicates, priority and order, naming the right helpers, and everything to do with the event loop and processes.
+Besides the jobs named above: reading and writing messages, dropping just the malformed items of a line, routing by topic, not replying or canceling too soon, removing duplicates, priority and order, naming the right helpers, and everything to do with the event loop and processes.
 
 - src/model.tests plays generated sessions, and compares every reply, question and list of warnings with a plain model's. They have two documents, three topics, characters of every width, empty spans, fixes with two edits, closes, cancels, crashes and an editor that stops reading.
 - src/main.tests and src/supervisor.tests run the event loop and the helpers on a simulated machine.

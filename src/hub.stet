@@ -2,12 +2,11 @@
 // it lines and events, and takes the messages that result.
 part routing
 
-import json
 import ./document { Document, Revision }
 import ./helpers { Helper }
 import ./messages {
-  Advice, AllWarnings, Ask, Cancel, Change, Close, Complaint, Findings, FromEditor, FromHelper,
-  HelperEvent, HelperNews, Open, Reply, ToEditor, ToHelper,
+  Advice, AllWarnings, Ask, Cancel, Change, Close, Complaint, Findings, FromEditor, HelperEvent,
+  HelperNews, Open, Reply, ToEditor, ToHelper,
 }
 import ./polls { Part, Poll, Progress }
 import ./requests { Requests }
@@ -286,19 +285,19 @@ pub fn Hub.hear_helper(edit self, helper: Size, line: [u8]) {
       }
   }
 
-  claim if not line.trim().is_empty()
-      and json.decode<FromHelper>(line) returns :warnings(findings) {
+  claim if messages.read_from_helper(line).message is some(:warnings(findings)) {
     if (old self).is_news(helper, findings) { @has_stored(helper, findings) }
   }
 
-  claim if not line.trim().is_empty() and json.decode<FromHelper>(line) returns :hello(_) {
+  claim if messages.read_from_helper(line).message is some(:hello(_)) {
     if (old @helpers).get(helper)?.state == :starting {
       every doc, open in @docs { @helpers[helper].outbox.has(opening(doc, open.document)) }
     }
   }
 
-  if line.trim().is_empty() { return }
-  message = json.decode<FromHelper>(line) catch e { return @helper_garbled(helper, "{e}") }
+  reading = messages.read_from_helper(line)
+  if reading.flaw is some(reason) { @helper_garbled(helper, reason) }
+  message = reading.message else return
   if (message is :hello(_)) != (@helpers[helper].state is :starting) {
     return @helper_garbled(helper, "hello has to come first, and only once")
   }

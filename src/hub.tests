@@ -1,4 +1,5 @@
-import ./messages { Hello, Question, Reply, Results }
+import json
+import ./messages { FromHelper, Hello, Question, Reply, Results }
 import ./samples { put, span }
 import ./suggestions { Offer, Suggestion }
 import ./warnings { Warning }

@@ -1,5 +1,5 @@
 // The message format. Each message is a line of JSON, whose "type" names its case.
-import json { Json }
+import json { Json, RawJson }
 import ./combining { Combined }
 import ./spans { Span }
 import ./suggestions { Offer, Suggestion }
@@ -99,6 +99,56 @@ fn salvage(line: [u8], reason: Str) -> Unreadable {
   }
 
   :other(reason)
+}
+
+// What can be used of a helper's line, and what's wrong with it. A blank line has neither.
+pub data Reading { message: FromHelper? = none, flaw: Text? = none }
+
+pub fn read_from_helper(line: [u8]) -> Reading {
+  if line.trim().is_empty() { return Reading {} }
+  message = json.decode<FromHelper>(line) catch e {
+    return Reading { message: without_malformed_items(line), flaw: "{e}" }
+  }
+
+  Reading { message }
+}
+
+// A helper's message, with its list of items left unread.
+type Envelope = warnings(RawFindings) | answer(RawAdvice)
+
+Envelope is Json { tag = :member("type") }
+
+data RawFindings { doc: Text, version: Size, warnings: RawJson }
+data RawAdvice { id: Int, suggestions: RawJson }
+
+// What `utf8_lossy` puts in place of bytes that aren't UTF-8.
+const damage = "\u{fffd}"
+
+// Returns none if the line is invalid outside its items.
+fn without_malformed_items(line: [u8]) -> FromHelper? {
+  // The helper's own U+FFFD is escaped, to tell it from damage. That's only safe in valid JSON.
+  _ = json.decode<RawJson>(line.utf8_lossy()) catch _ { return none }
+  text = line.replace(damage, `\ufffd`).utf8_lossy()
+  envelope = json.decode<Envelope>(text) catch _ { return none }
+  match envelope {
+    :warnings(RawFindings { doc, version, warnings: list }) =>
+      :warnings(Findings { doc, version, warnings: try good_items<Warning>(list.text(), text) })
+    :answer(RawAdvice { id, suggestions: list }) =>
+      :answer(Advice { id, suggestions: try good_items<Suggestion>(list.text(), text) })
+  }
+}
+
+// Returns none if `list` isn't a list, or if the line that it's part of is damaged elsewhere.
+fn good_items<T: Json + Owned>(list: Str, line: Str) -> List<T>? {
+  if not list.starts_with("[") or list.count(damage) < line.count(damage) { return none }
+  var items = json.Parts.of(list), good = List<T>()
+  while items.next_item() is some(written) {
+    if not written.contains(damage) and json.try_decode<T>(written) is some(item) {
+      good.push(item)
+    }
+  }
+
+  good
 }
 
 pub fn to_lines<T: Json>(messages: [T]) -> Text {

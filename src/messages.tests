@@ -69,3 +69,10 @@ test "every whole character is read as itself, however it's written" {
   expect read_from_editor(`{"type":"close","doc":"\ud83d\ude00\ufffd\\udce9é"}`)
     == :close(Close { doc: "\u{1f600}\u{fffd}\\udce9é" })
 }
+
+test "an item is read as leniently beside a malformed one as it is alone" {
+  line =
+    `{"suggestions":[{"title":"t","edits":null}` + each("", ",7") + `],"id":1.0,"type":"answer"}`
+  expect read_from_helper(each("", "\u{feff}") + line).message
+    == :answer(Advice { id: 1, suggestions: [Suggestion { title: "t" }] })
+}

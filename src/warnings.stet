@@ -11,7 +11,12 @@ pub data Warning { span: Span, message: Text, severity: Severity = :warning }
 // A warning as the editor sees it, with the names of all the helpers that gave it.
 pub data MergedWarning { span: Span, message: Text, severity: Severity, from: List<Text> }
 
-pub Severity is Json
+// A helper may have severities of its own, such as "info".
+pub Severity is StandIn {
+  fn stand_in(self) -> Text { @name }
+  fn from_stand_in(take name: Text) -> Severity? { Severity.from_name(name) else :warning }
+}
+
 pub Warning is Json
 pub MergedWarning is Json
 

@@ -150,6 +150,14 @@ def test_a_large_document_with_many_fixes():
     editor.finish()
 
 
+def test_a_good_item_is_found_in_a_full_line_of_malformed_ones():
+    items = [7] * 22_000_000 + [{"title": "good"}]
+    editor = Editor(a=says_after('"ask"', {"type": "answer", "id": 1, "suggestions": items}))
+    editor.send("open", version=1, text="teh")
+    assert [offer["title"] for offer in editor.ask()["suggestions"]] == ["good"]
+    editor.finish()
+
+
 def seconds_to_combine(fixes, expected_edits):
     suggestions = [{"title": "fix", "edits": edits} for edits in fixes]
     editor = Editor(a=says_after('"ask"', {"type": "answer", "id": 1, "suggestions": suggestions}))
