@@ -166,3 +166,63 @@ test "two real helpers' late fixes are moved, merged and combined" {
     ]
   })
 }
+
+fn helper_news(editor: HostProcess) -> List<Text> {
+  editor.stdout()
+    .lines()
+    .filter(line => line.starts_with(`{"type":"helper","name":"a"`))
+    .map(line => {
+      news = json.parse(line)
+      news.at("reason").opt_text() else news.at("event").text()
+    })
+}
+
+const hello_line = `{"type":"hello","topics":["fix"]}`
+const hung = "it stopped answering"
+
+// Helper a runs "lint", and b answers at once.
+type Timeline { editor: HostProcess, start: MonotonicTime }
+
+fn with_timeline(first_run: Script, later_runs: Script, scene: fn(Timeline)) {
+  scenarios.run(main, autostart: false, other_programs: _ => wordcheck.main(), () => {
+    Exec.register_once("lint", first_run)
+    Exec.register("lint", later_runs)
+    editor = start_command("--helper a=lint --helper b=wordcheck")
+    send(editor, open_line)
+    scene(Timeline { editor, start: Clock.monotonic() })
+  })
+}
+
+fn Timeline.wait_until(self, time: Duration) { wait(@start + time - Clock.monotonic()) }
+
+// Asks at each of those times, and expects one reply a second later, with helper a missing.
+fn Timeline.ask_in_vain(self, times: [Duration]) {
+  for time in times {
+    @wait_until(time)
+    count = replies(@editor).size
+    send(@editor, ask_line)
+    wait(950ms)
+    expect replies(@editor).size == count
+    wait(100ms)
+    expect replies(@editor)[count..] is [reply] and reply.contains(`["b"],"missing":["a"]`)
+  }
+}
+
+fn Timeline.hangs(self) -> Int { helper_news(@editor).count(news => news == hung) }
+
+fn silent() -> Script { Script { steps: [says(hello_line), :read_to_end] } }
+
+test "a helper that says nothing is restarted with the text, after three misses over 30 s" {
+  says_hello = each(true, false)
+  first_run = if says_hello { silent() } else { Script { steps: [:read_to_end] } }
+  with_timeline(Script { ..first_run, ignores_signals: each(false, true) }, silent(), timeline => {
+    timeline.ask_in_vain([0s, 10s, 20s])
+    expect timeline.hangs() == 0
+    timeline.ask_in_vain([35s])
+    expect timeline.hangs() == 1
+    wait(2s)
+    expect helper_news(timeline.editor).join(", ")
+      == if says_hello { "ready, {hung}, ready" } else { "{hung}, ready" }
+    expect Exec.stdin_of(2) == "{open_line}\n"
+  })
+}
