@@ -226,3 +226,53 @@ test "a helper that says nothing is restarted with the text, after three misses 
     expect Exec.stdin_of(2) == "{open_line}\n"
   })
 }
+
+test "a helper that hung gets twice as long, until it answers in time" {
+  answers = each(false, true)
+  answer = says(`{"type":"answer","id":5}`)
+  answers_once = Script { steps: [says(hello_line), :read_until(`"ask"`), answer, :read_to_end] }
+  with_timeline(silent(), if answers { answers_once } else { silent() }, timeline => {
+    timeline.ask_in_vain([0s, 10s, 20s, 35s])
+    timeline.wait_until(90s)
+    if answers { send(timeline.editor, ask_line) }
+    timeline.ask_in_vain([100s, 110s, 135s])
+    expect timeline.hangs() == if answers { 2 } else { 1 }
+    timeline.ask_in_vain([165s])
+    expect timeline.hangs() == 2
+  })
+}
+
+test "a helper that writes between its misses is left running" {
+  var steps: List<ScriptStep> = [says(hello_line)]
+  if each(true, false) {
+    for id in 1..=4 {
+      steps.extend([:read_until(`"ask"`), :sleep(3s), says(`{"type":"answer","id":` + "{id}}")])
+    }
+  } else {
+    steps.extend([:sleep(15s), says(`{"type":"warnings","doc":"d","version":1,"warnings":[]}`)])
+  }
+
+  with_timeline(Script { steps: steps + [:read_to_end] }, silent(), timeline => {
+    timeline.ask_in_vain([0s, 10s, 20s, 35s])
+    wait(1m)
+    expect helper_news(timeline.editor) == ["ready"]
+  })
+}
+
+test "a silent helper is left running if its requests are canceled, or there are only two" {
+  with_timeline(silent(), silent(), timeline => {
+    if each(true, false) {
+      for time in [0s, 10s, 20s, 35s] {
+        timeline.wait_until(time)
+        send(timeline.editor, ask_line)
+        wait(500ms)
+        send(timeline.editor, `{"type":"cancel","id":7}`)
+      }
+    } else {
+      timeline.ask_in_vain([0s, 100s])
+    }
+
+    wait(1m)
+    expect helper_news(timeline.editor) == ["ready"]
+  })
+}
