@@ -2,16 +2,16 @@
 
 ## Open questions
 - Are 64-bit signed ids enough? Today a larger id, or a string, gets an error with no id in place of a reply, so an editor that uses those would wait for ever. The alternative is to echo any id as it was written.
-- Should a helper that's alive but silent count as crashed? Today it doesn't, since it may just be slow, so each request that it might answer waits until the deadline. That includes one that has hung, or closed its output.
 
 ## Rules that must always hold
-1. Every request of mine gets exactly one reply, even if I cancel it or a helper dies.
+1. Every request of mine gets exactly one reply, even if I cancel it or a helper dies or hangs.
 2. I'm never offered a fix for text that has changed since the helper saw it. A reply's fixes are right for the version that it names, and my editor must check that version.
 3. Fixes that overlap are never combined.
 4. One helper's new warnings never erase another's.
 5. A late warning points at the text that it was about.
 6. A helper that crashes comes back with my current text, and no helper keeps me waiting past the deadline. The deadline ends the wait for helpers, and merging comes on top.
 7. A helper's bad item never costs me its good ones, and I'm never offered part of a fix.
+8. A helper that's idle, or that keeps writing between its misses, is never taken for hung.
 
 ## Other rules
 - Warnings are duplicates if they have the same span and message, and the gravest severity wins. Fixes are duplicates if they make the same edits, and the first title wins. Plain advice goes by its title.
@@ -34,6 +34,9 @@
 - A request waits for a helper that's starting, unless its last hello left the topic out, but not for one that's down. One that crashes isn't asked that question again.
 - A helper that ends, or can't be started, is tried again after 0.1 s. That doubles each time, up to 10 s, and starts over after a run of 10 s. The processes that it started are killed with it.
 - A helper is also restarted if a message finds that it has closed its input, or if it falls too far behind in reading it. It may take any time over its queue, which holds 1 MiB, or more if that's sent at once, as the open documents are after a hello. But once another 1 MiB is waiting, it has 30 s to empty the queue.
+- When a request reaches its deadline, each helper that it's still waiting for has a miss, even one that hasn't said hello. A canceled request gives none. A restart clears a helper's misses, and so does any line from it, even a blank or garbled one, but not part of a line.
+- A helper is hung when it gets its third or later miss at least 30 s after its first. It's `down` at once, with "it stopped answering", and what it writes after that is ignored. It gets SIGTERM, and SIGKILL within 1 s, and is restarted as after a crash.
+- Each such restart doubles that helper's 30 s. It's 30 s again once the helper answers a request that's still waiting for it.
 - A malformed warning or suggestion is dropped, and the rest of its line is used, even if no item is left. A fix with a malformed edit goes whole. An item with bytes that aren't UTF-8 is malformed, and so is one whose severity isn't a string.
 - A helper's line is skipped if it isn't JSON, is invalid outside its items or is over 64 MiB. Such a line is garbled, as is one with a malformed item, and the editor is told of the first in each run.
 - Helpers share the go-between's standard error.

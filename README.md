@@ -1,5 +1,5 @@
 # advisers
-Presents several code-checking helpers to an editor as one. It sends every edit to all of them, asks each question of those that know its topic, and merges their answers by a deadline. Late results are moved onto the current text, and a helper that crashes is restarted with that text.
+Presents several code-checking helpers to an editor as one. It sends every edit to all of them, asks each question of those that know its topic, and merges their answers by a deadline. Late results are moved onto the current text, and a helper that crashes or hangs is restarted with that text.
 
 ## Running it
     stet build -o tmp/advisers
@@ -69,16 +69,18 @@ The proofs are about the hub, which takes lines and events in and gives messages
 - Combined fixes never overlap and are never taken in part, and a fix is left out only because of an overlap.
 
 **Warnings**
-- A helper's warnings on any version of an open document are stored, unless it hasn't said hello or has already reported on a later one. Nothing that a helper says, and no crash or restart, changes another's.
+- A helper's warnings on any version of an open document are stored, unless it hasn't said hello, is being stopped as hung, or has already reported on a later one. Nothing that a helper says, and no crash or restart, changes another's.
 - When warnings are sent, each stored one that was valid is shown if any of its own bytes are left, from the first of those to the last. An empty one is beside a byte that it was beside. Every warning that's shown is a stored one, placed in that way.
 
 **Restarts**
 - When a helper's hello is accepted, the current text of every document is queued for it. That it gets each later change is only tested.
+- A helper is taken for hung only as it misses a deadline, and only if it has a miss from 30 s or more before. Each line that the hub gets from it clears its misses. Counting to three, doubling the 30 s, and that a hung helper does get restarted are only tested.
 
 ## What's only tested
 Besides the jobs named above: reading and writing messages, dropping just the malformed items of a line, routing by topic, not replying or canceling too soon, removing duplicates, priority and order, naming the right helpers, and everything to do with the event loop and processes.
 
 - src/model.tests plays generated sessions, and compares every reply, question and list of warnings with a plain model's. They have two documents, three topics, characters of every width, empty spans, fixes with two edits, closes, cancels, crashes and an editor that stops reading.
+- src/hangs.tests compares which helpers are taken for hung, and when, with another plain model. test/hangs.py hangs real ones.
 - src/main.tests and src/supervisor.tests run the event loop and the helpers on a simulated machine.
 - test/processes.py uses real pipes, signals, broken helpers and large inputs. It checks that 100,000 fixes are combined quickly in any order, and that 100,000 fixes or warnings are moved quickly through 20,000 changes.
 

@@ -114,6 +114,7 @@ fn World.ask(edit self, topic: Topic, pause: Pause) {
 fn World.pass_a_second(edit self) {
   @now += 1s
   now = @now
+  var hung = List<Size>()
   for who in 0..2 {
     missed = @waiting.count(request => request.deadline == now and request.awaited.has(who))
     edit helper = @helpers[who]
@@ -122,13 +123,14 @@ fn World.pass_a_second(edit self) {
         and helper.misses.size >= 3
         and now - helper.misses[0] >= 30s * 2.pow(helper.hangs) {
       helper.hangs += 1
+      hung.push(who)
       @go_down(who, "it stopped answering")
     }
 
     @stop_awaiting(who, request => request.deadline == now)
   }
 
-  @advisers.expire(now)
+  expect @advisers.expire(now) == hung
   @check_output()
 }
 

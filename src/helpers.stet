@@ -4,19 +4,31 @@ import ./messages { ToHelper }
 // A helper is `starting` from when it's run until it says hello.
 pub type State = starting | ready | down
 
+// A helper is hung once it has missed this many deadlines, with its patience or more between the
+// first and the last.
+const misses_to_hang = 3
+const first_patience = 30s
+
+// The deadlines that a helper has missed in this run, since its last line.
+pub data Misses { count: Size, first: MonotonicTime }
+
 pub type Helper {
   pub readonly name: Text,
   pub readonly state: State = :starting,
   topics: List<Text>? = none,  // from its last hello, if it has ever said one
   has_garbled: Bool = false,
+  pub readonly misses: Misses? = none,
+  pub readonly patience: Duration = first_patience,
   pub readonly outbox: List<ToHelper> = [],
 }
+  claim @patience >= 30s
 
 pub fn Helper.new(name: Str) -> Helper { Helper { name } }
 
 pub fn Helper.start(edit self) {
   @state = :starting
   @has_garbled = false
+  @misses = none
 }
 
 pub fn Helper.greet(edit self, topics: [Text]) {
@@ -36,6 +48,21 @@ pub fn Helper.may_know(self, topic: Text) -> Bool {
 
 // Returns true only the first time in each run, so that a helper can't flood the editor.
 pub fn Helper.note_garbled_line(edit self) -> Bool { not replace(edit @has_garbled, true) }
+
+pub fn Helper.note_line(edit self) { @misses = none }
+
+pub fn Helper.note_answer_in_time(edit self) { @patience = first_patience }
+
+// Returns whether these misses make it hung. If so, it gets twice as long in its next run, so that
+// one that's only slow gets through in the end.
+pub fn Helper.note_misses(edit self, count: Size, now: MonotonicTime) -> Bool {
+  if count == 0 { return false }
+  misses = Misses { count: (@misses?.count else 0) + count, first: @misses?.first else now }
+  @misses = misses
+  is_hung = misses.count >= misses_to_hang and now - misses.first >= @patience
+  if is_hung { @patience *= 2 }
+  is_hung
+}
 
 // A helper that isn't ready needs no news of the text, since it gets all of that after its hello.
 pub fn Helper.send(edit self, message: ToHelper) {

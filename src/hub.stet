@@ -39,6 +39,13 @@ pub type Hub {
   // Nothing can put a deadline off.
   claim every method except [hear_editor, ask] { @requests.keeps_deadlines_of(old @requests) }
 
+  // Only a deadline gives a helper a miss.
+  claim every method except [expire, note_misses] {
+    every i, helper in @helpers {
+      helper.misses is none or helper.misses == (old @helpers).get(i)?.misses
+    }
+  }
+
   // No revision is above the last, so a document that's opened gets a new one.
   claim every _, open in @docs { open.document.revision() <= @last_revision }
   claim every method { @last_revision >= old @last_revision }
@@ -261,12 +268,14 @@ fn Hub.tell_helpers(edit self, message: ToHelper) {
 pub fn Hub.helper_started(edit self, helper: Size) { @helpers[helper].start() }
 
 pub fn Hub.helper_ended(edit self, helper: Size, reason: Str) {
+  if @helpers[helper].state is :down { return }  // One that hung is down before its process ends.
   @helpers[helper].stop()
   @announce(helper, :down, reason)
   @reroute_waiting(helper)
 }
 
 pub fn Hub.helper_garbled(edit self, helper: Size, reason: Str) {
+  @helpers[helper].note_line()
   if @helpers[helper].note_garbled_line() { @announce(helper, :garbled, reason) }
 }
 
@@ -295,6 +304,10 @@ pub fn Hub.hear_helper(edit self, helper: Size, line: [u8]) {
     }
   }
 
+  claim @helpers[helper].misses is none
+
+  @helpers[helper].note_line()
+  if @helpers[helper].state is :down { return }  // It hung, and is being stopped.
   reading = messages.read_from_helper(line)
   if reading.flaw is some(reason) { @helper_garbled(helper, reason) }
   message = reading.message else return

@@ -141,9 +141,9 @@ test "the deadline ends the wait, and an answer after it is ignored" {
   hub.discard_output()
   hub.suggest(0, 1, put(0, 3, "the"))
   deadline = hub.next_deadline() else panic("a request is waiting")
-  hub.expire(deadline - 1ms)
+  expect hub.expire(deadline - 1ms).is_empty()
   expect hub.take_replies().is_empty()
-  hub.expire(deadline)
+  expect hub.expire(deadline).is_empty()
   expect hub.take_results() is Results { answered: ["a"], missing: ["b"], suggestions: [_], .. }
   expect hub.take_for_helper(0).is_empty()
   expect hub.take_for_helper(1) == [:cancel(Cancel { id: 1 })]

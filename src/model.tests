@@ -132,23 +132,25 @@ fn World.play(edit self, step: Step) {
     :catch_up(who) => while @helpers[who].state is not :ready or @helpers[who].inbox.size > 0 {
       @work(who)
     }
-    :crash(who) => {
-      @helpers[who] = FakeHelper { state: :down, has_ever_greeted: @helpers[who].has_ever_greeted }
-      for edit request in @waiting {
-        if request.shares[who] is :held | :asked(_) { request.shares[who] = :missing }
-      }
-
-      @advisers.helper_ended(who, "crashed")
-    }
+    :crash(who) => @crash(who)
     :half_deadline_passes => {
       @now += 1s
-      @advisers.expire(@now)
+      for hung in @advisers.expire(@now) { @crash(hung) }  // hangs.tests checks which are hung.
     }
     :editor_stops_or_resumes_reading => @is_reading = not @is_reading
   }
 
   @settle()
   if @is_reading { @check_output() }
+}
+
+fn World.crash(edit self, who: Who) {
+  @helpers[who] = FakeHelper { state: :down, has_ever_greeted: @helpers[who].has_ever_greeted }
+  for edit request in @waiting {
+    if request.shares[who] is :held | :asked(_) { request.shares[who] = :missing }
+  }
+
+  @advisers.helper_ended(who, "crashed")
 }
 
 fn World.place(self, doc: Doc, from: Size, to: Size) -> Span {

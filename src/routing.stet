@@ -85,6 +85,10 @@ fn Hub.reroute_waiting(edit self, helper: Size) {
 
 fn Hub.record(edit self, helper: Size, advice: Advice) {
   id = @requests.id_of(advice.id) else return
+  if @requests.waiting[id].parts[helper].progress is :asked(_) {
+    @helpers[helper].note_answer_in_time()
+  }
+
   @requests.update(id, (edit poll) => poll.record(helper, advice.suggestions))
   @finish_if_complete(id)
 }
@@ -133,11 +137,14 @@ fn withdraw(poll: Poll, edit team: List<Helper>) {
   }
 }
 
-// Replies to each request whose deadline has come, with the answers that it has.
-pub fn Hub.expire(edit self, now: MonotonicTime) {
+// Replies to each request whose deadline has come, with the answers that it has. Returns the
+// helpers that turn out to be hung. They're down from now on, and the caller has to stop them.
+pub fn Hub.expire(edit self, now: MonotonicTime) -> List<Size> {
   claim every _, poll in @requests.waiting { now < poll.deadline }
+  claim every helper in result { (old self).is_late_and_long_silent(helper, now) }
 
   overdue = @requests.ids_where(poll => poll.deadline <= now)
+  hung = @note_misses(overdue, now)
   for done, id in overdue {
     invariant every other, poll in @requests.waiting {
       now < poll.deadline or overdue[done..].has(other)
@@ -145,6 +152,40 @@ pub fn Hub.expire(edit self, now: MonotonicTime) {
 
     @finish(id)
   }
+
+  for helper in hung {
+    invariant every _, poll in @requests.waiting { now < poll.deadline }
+
+    @helper_ended(helper, "it stopped answering")
+  }
+
+  hung
+}
+
+// Whether a request is overdue for the helper, which has had no line since a miss 30 s ago or more.
+spec fn Hub.is_late_and_long_silent(self, helper: Size, now: MonotonicTime) -> Bool {
+  @helpers.get(helper)?.misses is some(misses)
+    and now - misses.first >= 30s
+    and any _, poll in @requests.waiting {
+      poll.deadline <= now and poll.parts.get(helper)?.progress is some(:held | :asked(_))
+    }
+}
+
+// Returns the helpers that these requests' misses make hung.
+fn Hub.note_misses(edit self, overdue: [Int], now: MonotonicTime) -> List<Size> {
+  proved require every id in overdue {
+    @requests.waiting.get(id) is some(poll) and poll.deadline <= now
+  }
+
+  claim every helper in result { (old self).is_late_and_long_silent(helper, now) }
+
+  var hung = List<Size>()
+  for helper in 0..@helpers.size {
+    count = overdue.count(id => @requests.waiting[id].parts[helper].progress.is_awaited())
+    if @helpers[helper].note_misses(count, now) { hung.push(helper) }
+  }
+
+  hung
 }
 
 pub fn Hub.cancel_all(edit self, reason: Str) {

@@ -63,7 +63,7 @@ fn Session.serve(edit self) {
     // The editor's changes come first, so that this round's replies are for its latest text.
     @wait_and_hear_editor()
     @supervisor.deliver(edit @advisers)
-    @advisers.expire(Clock.monotonic())
+    for hung in @advisers.expire(Clock.monotonic()) { @supervisor.stop(hung) }
   }
 
   @advisers.cancel_all("the go-between is stopping")

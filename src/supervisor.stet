@@ -70,6 +70,9 @@ pub fn Supervisor.start_due(edit self, edit advisers: Hub) {
   }
 }
 
+// Doesn't wait for the helper to end. Once it has, it's restarted as after a crash.
+pub fn Supervisor.stop(edit self, helper: Size) { @running.stop(helper) }
+
 // Moves bytes until there's something for `deliver`. Canceling it loses nothing.
 pub fn Supervisor.wait(edit self) { @running.wait() }
 
@@ -132,7 +135,7 @@ fn describe(status: exec.ExitStatus) -> Text {
     :failed(cause) => "it couldn't be started: {cause}"
     :needs_terminal => "it tried to use the terminal"
     :too_large => "it wrote too much"
-    // Only `hold_back` sets a time limit, and only `send` stops a helper.
+    // Only `hold_back` sets a time limit, and only `send` stops a helper that isn't down already.
     :timed_out => "it stopped reading its input"
     :canceled => "it closed its input"
   }

@@ -256,10 +256,11 @@ def test_many_warnings_are_moved_through_many_changes_quickly():
         assert seconds < limit, (seconds, limit)
 
 
-for name, test in list(globals().items()):
-    if name.startswith("test_"):
-        signal.alarm(60)  # A test that hangs ends the script.
-        started = time.monotonic()
-        print(name, end=": ", flush=True)
-        test()
-        print(f"{time.monotonic() - started:.1f} s")
+if __name__ == "__main__":
+    for name, test in list(globals().items()):
+        if name.startswith("test_"):
+            signal.alarm(60)  # A test that hangs ends the script.
+            started = time.monotonic()
+            print(name, end=": ", flush=True)
+            test()
+            print(f"{time.monotonic() - started:.1f} s")
