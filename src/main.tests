@@ -276,3 +276,23 @@ test "a silent helper is left running if its requests are canceled, or there are
     expect helper_news(timeline.editor) == ["ready"]
   })
 }
+
+test "an ask whose id isn't valid is refused with that id, and disturbs no other request" {
+  with_scripted_helpers(() => {
+    editor = start_command("--helper a=mute")
+    for line in [open_line, ask_line] { send(editor, line) }
+    ids = [`"7"`, "9223372036854775808", "1.5"]
+    for id in ids { send(editor, ask_line.replace("7", id)) }
+    wait(100ms)
+    expect replies(editor).size == 3 and editor.stdout().count(`"type":"error"`) == 0
+    for at, id in ids {
+      expect replies(editor)[at].starts_with(`{"type":"reply","id":` + id + `,"status":"refused"`)
+    }
+
+    send(editor, ask_line.replace("7", "null"))
+    send(editor, `{"type":"cancel","id":"7"}`)
+    wait(2s)
+    expect editor.stdout().count(`"type":"error"`) == 2
+    expect replies(editor)[3..] is [reply] and reply.contains(`"id":7,"status":"done"`)
+  })
+}
