@@ -398,3 +398,42 @@ test "any string is a severity, and nothing else is" (sample: json.Sample) {
     expect output is [:helper(_), :warnings(AllWarnings { warnings: [], .. })]
   }
 }
+
+// The lines that the editor gets for one with these members, once any deadline has passed.
+fn answer_to(members: Str) -> List<Text> {
+  var hub = ready_hub()
+  hub.hear_editor("\{{members}}", Clock.monotonic())
+  expect hub.expire(Clock.monotonic() + 1s).is_empty()
+  hub.take_for_editor().map(message => json.encode(message))
+}
+
+test "an ask with any string or number for its id gets one reply with that very id" (
+  number: Int,
+  digits: u64,
+  text: Text,
+) {
+  id = each(
+    "{number}",
+    "{number}.{digits}1",
+    "{number}E+{digits}",
+    "9223372036854775808{digits}",
+    "-9223372036854775809",
+    json.quote("{number}"),
+    json.quote(text),
+    "\"{digits}\\ud800\"",
+  )
+  is_whole = each(true, false)
+  rest = if is_whole { `,"doc":"d","topic":"fix"` } else { "" }
+  status = if is_whole and id == "{number}" { "done" } else { "refused" }
+  expect answer_to(`"id": ` + id + ` ,"type":"ask"` + rest) is [reply]
+    and reply.starts_with(`{"type":"reply","id":` + id + `,"status":"` + status)
+}
+
+test "any other line whose id isn't valid gets just an error" (id: json.Sample) {
+  kind = each("ask", "cancel", "close", "open", "change", "hover")
+  written = json.encode(id.tree())
+  is_request = kind == "ask" and id.tree() is :number(_) | :text(_)
+  if is_request or json.try_decode<Int>(written) is not none { return }
+  expect answer_to("\"type\":\"{kind}\",\"id\":{written}") is [line]
+    and line.starts_with(`{"type":"error","reason"`)
+}
