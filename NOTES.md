@@ -1,10 +1,10 @@
 # Notes
 
 ## Open questions
-- Are 64-bit signed ids enough? Today a larger id, or a string, gets an error with no id in place of a reply, so an editor that uses those would wait for ever. The alternative is to echo any id as it was written.
+- Should a string of digits, from 2^53 up, count as an integer id on lines other than `ask`? It does today, since the JSON library reads it as one. So a cancel of `"9007199254740992"` cancels the request with that number, where a cancel of `"7"` gets an error.
 
 ## Rules that must always hold
-1. Every request of mine gets exactly one reply, even if I cancel it or a helper dies or hangs.
+1. Every request of mine gets exactly one reply, even if I cancel it, its id is refused, or a helper dies or hangs.
 2. I'm never offered a fix for text that has changed since the helper saw it. A reply's fixes are right for the version that it names, and my editor must check that version.
 3. Fixes that overlap are never combined.
 4. One helper's new warnings never erase another's.
@@ -27,7 +27,8 @@
 - A warning or a fix that's outside the text, or cuts a character in two, is dropped, except that a warning stays on the rest of its text if that character has gone before it's first shown.
 - A helper's warnings on an older version than its last are ignored.
 - A crashed helper's warnings stay, and follow the text, until it replaces them.
-- A request is refused if its id is still waiting, its document isn't open or its span doesn't fit. So is any invalid message with an integer id, unless its type is open, change, close or cancel. Other invalid lines get an error, and blank ones are skipped.
+- A request is refused if its id is still waiting, its document isn't open or its span doesn't fit. So is any invalid message with an integer id, unless its type is open, change, close or cancel.
+- An `ask` is also refused if its id is a string or any other number, such as 1.5 or 1e2. The reply has that id, with U+FFFD for any bytes that aren't UTF-8. Other invalid lines get an error, and blank ones are skipped.
 - A name, topic or text from the editor is invalid unless it's all whole characters, so one with half a surrogate pair is too. From a helper, such a half is read as U+FFFD.
 - A cancel that finds no request waiting does nothing.
 - Closing a document, or opening it again, cancels its requests and clears its warnings.

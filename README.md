@@ -32,7 +32,7 @@ Each is one line of JSON, with a `type`. A `?` marks a field that may be left ou
 | `open` | `doc`, `version`, `text` | |
 | `change` | `doc`, `version`, `span`, `text` | The version is one more than the last. |
 | `close` | `doc` | |
-| `ask` | `id`, `doc`, `topic`, `span?`, `combine?` | A request. The id is a 64-bit signed integer, and the topic is any name that helpers know. |
+| `ask` | `id`, `doc`, `topic`, `span?`, `combine?` | A request. The id is a 64-bit signed integer. A string or any other number is `refused`, in a reply with that same id. The topic is any name that helpers know. |
 | `cancel` | `id` | |
 
 | The editor gets | With | |

@@ -168,7 +168,7 @@ test "the answer to a canceled request isn't taken for a new one with its id" {
   hub.editor_says(:cancel(Cancel { id: 7 }))
   hub.request(7, "hover")
   hub.suggest(0, 1, put(0, 3, "old"))
-  expect hub.take_replies() is [Reply { id: 7, status: :canceled, .. }]
+  expect hub.take_replies() is [Reply { id: :valid(7), status: :canceled, .. }]
   hub.suggest(0, 2, put(0, 3, "new"))
   expect hub.take_results().suggestions is [Offer { title: "new", .. }]
 }
@@ -177,7 +177,7 @@ test "closing a document, or opening it again, cancels its requests" {
   var hub = ready_hub()
   hub.request(7, "fix")
   hub.editor_says(each(:close(Close { doc: "d" }), :open(Open { doc: "d", version: 1, text: "" })))
-  expect hub.take_replies() is [Reply { id: 7, status: :canceled, .. }]
+  expect hub.take_replies() is [Reply { id: :valid(7), status: :canceled, .. }]
 }
 
 test "a request that makes no sense is refused, and no helper hears of it" {
@@ -188,7 +188,7 @@ test "a request that makes no sense is refused, and no helper hears of it" {
     `{"type":"ask","id":7,"doc":"d","topic":"fix","span":{"start":0,"end":8}}`,
   )
   hub.hear_editor(line, Clock.monotonic())
-  expect hub.take_replies() is [Reply { id: 7, status: :refused, .. }]
+  expect hub.take_replies() is [Reply { id: :valid(7), status: :refused, .. }]
   expect hub.take_for_helper(0).is_empty()
 }
 
@@ -246,7 +246,7 @@ test "two documents whose names differ only in half a character aren't taken for
   hub.hear_editor(line, Clock.monotonic())
   expect hub.take_for_helper(0).is_empty()
   expect hub.take_for_editor()
-    is [:error(Complaint { doc: none, .. }) | :reply(Reply { id: 7, status: :refused, .. })]
+    is [:error(Complaint { doc: none, .. }) | :reply(Reply { id: :valid(7), status: :refused, .. })]
 }
 
 test "a good fix is used at once, whatever malformed items are beside it" {

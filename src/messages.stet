@@ -30,8 +30,30 @@ pub data Advice { id: Int, suggestions: List<Suggestion> = [] }
 
 pub type Status = done | canceled | refused
 
+// An id that isn't valid is kept as JSON, so that its refusal loses none of it.
+pub type RequestId = valid(Int) | invalid(written: Text)
+
+pub RequestId is StandIn {
+  fn stand_in(self) -> RawJson {
+    match self {
+      :valid(id) => json.encode_raw(id)
+      :invalid(written) => RawJson.read_json(written) else panic("an id is read from JSON")
+    }
+  }
+
+  fn from_stand_in(take raw: RawJson) -> RequestId? { RequestId.of(raw.text()) }
+}
+
+fn RequestId.of(written: Str) -> RequestId {
+  if not written.starts_with(`"`) and json.try_decode<Int>(written) is some(id) {
+    return :valid(id)
+  }
+
+  :invalid(written)
+}
+
 // A reply that's done has a result, and any other has a reason.
-pub data Reply { id: Int, status: Status, result: Results? = none, reason: Text? = none }
+pub data Reply { id: RequestId, status: Status, result: Results? = none, reason: Text? = none }
 
 pub data Results {
   version: Size,
@@ -51,14 +73,14 @@ pub data Complaint { doc: Text? = none, reason: Text }
 
 // What can be made of a line from the editor that isn't a valid message.
 pub type Unreadable =
-  | request(id: Int, reason: Text)
+  | request(id: RequestId, reason: Text)
   | new_text(doc: Text, reason: Text)
   | other(reason: Text)
 
 // The id that's owed a reply because of this line, whether or not it's a valid message.
-pub spec fn ids_requested(line: [u8]) -> [Int] {
+pub spec fn ids_requested(line: [u8]) -> [RequestId] {
   if line.trim().is_empty() { return [] }
-  if read_from_editor(line) returns :ask(ask) { return [ask.id] }
+  if read_from_editor(line) returns :ask(ask) { return [:valid(ask.id)] }
   if read_from_editor(line) fails :request(id, _) { return [id] }
   []
 }
@@ -80,10 +102,17 @@ pub spec fn is_about_text_of(line: [u8], name: Text) -> Bool {
 // Plain `decode` reads half a surrogate pair as U+FFFD, which would make two names one, and give
 // the helpers a text that isn't the editor's.
 pub fn read_from_editor(line: [u8]) -> FromEditor {
-  json.decode_strict<FromEditor>(line, ignores_unknown_names: true) catch e {
+  {
+    message = json.decode_strict<FromEditor>(line, ignores_unknown_names: true)
+    if message is :ask(_) { _ = json.decode<UnquotedId>(line) }
+    message
+  } catch e {
     fail salvage(line, "{e}")
   }
 }
+
+// An Int of 2^53 or more is read from a string too, and its reply would then have another id.
+data UnquotedId is Json { id: json.Number }
 
 fn salvage(line: [u8], reason: Str) -> Unreadable {
   lenient = json.Options { allow_duplicates: true, keep_deeper_raw: true }
@@ -92,10 +121,12 @@ fn salvage(line: [u8], reason: Str) -> Unreadable {
   if kind is some("open" | "change") {
     doc = message.at("doc").decode_strict<Text>() catch _ { return :other(reason) }
     return :new_text(doc, reason)
+  } else if kind is some("ask") and message.at("id").value() is :number(_) | :text(_) {
+    return :request(RequestId.of(message.at("id").json()), reason)
   } else if kind is not some("close" | "cancel") {
     // Unlike `as_int`, this takes every id that a valid request may have, such as 7.0.
     id = message.at("id").decode<Int>() catch _ { return :other(reason) }
-    return :request(id, reason)
+    return :request(:valid(id), reason)
   }
 
   :other(reason)

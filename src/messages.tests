@@ -23,7 +23,7 @@ test "a request keeps its id however wrong the rest of it is" {
     `{"type":"ask","id":7,"doc":"a","topic":"fix","span":{"start":2,"end":1}}`,
     `{"type":"ask","id":7,"doc":"a","doc":"b","topic":"fix"}`,
   )
-  expect read_from_editor(line) fails :request(7, _)
+  expect read_from_editor(line) fails :request(:valid(7), _)
 }
 
 test "a change that can't be read still names its document" {
@@ -32,24 +32,24 @@ test "a change that can't be read still names its document" {
 }
 
 test "other lines are only complained of" {
-  line = each("", "[]", `{"id":7`, `{"type":"close","id":7}`, `{"type":"ask","id":"x"}`)
+  line = each("", "[]", `{"id":7`, `{"type":"close","id":7}`, `{"type":"ask","id":null}`)
   expect read_from_editor(line) fails :other(_)
 }
 
 test "a message is written on one line" {
-  reply = ToEditor.reply(Reply { id: 7, status: :refused, reason: "a\nb" })
+  reply = ToEditor.reply(Reply { id: :valid(7), status: :refused, reason: "a\nb" })
   expect to_lines([reply]) == `{"type":"reply","id":7,"status":"refused","reason":"a\nb"}` + "\n"
 }
 
 test "a request that isn't UTF-8 keeps its id" {
   line = concat([`{"type":"ask","id":7,"topic":"fix","doc":"`, [0xff], `"}`])
-  expect read_from_editor(line) fails :request(7, _)
+  expect read_from_editor(line) fails :request(:valid(7), _)
 }
 
 test "a request keeps its id whatever one of its fields holds" (id: Int, sample: json.Sample) {
   name = each("doc", "topic", "span", "combine", "extra")
   line = `{"type":"ask","id":` + "{id},\"{name}\":{json.encode(sample.tree())}}"
-  expect read_from_editor(line) fails :request(found, _) and found == id
+  expect read_from_editor(line) fails :request(:valid(found), _) and found == id
 }
 
 test "a text or a topic with half a surrogate pair is refused, and not altered" {
@@ -60,7 +60,7 @@ test "a text or a topic with half a surrogate pair is refused, and not altered" 
   change = `{"type":"change","doc":"a","version":2,"span":{"start":0,"end":0},"text":"`
   expect read_from_editor(change + half + `"}`) fails :new_text("a", _)
   expect read_from_editor(`{"type":"ask","id":7,"doc":"a","topic":"` + half + `"}`) fails :request(
-    7,
+    :valid(7),
     _,
   )
 }
@@ -75,4 +75,10 @@ test "an item is read as leniently beside a malformed one as it is alone" {
     `{"suggestions":[{"title":"t","edits":null}` + each("", ",7") + `],"id":1.0,"type":"answer"}`
   expect read_from_helper(each("", "\u{feff}") + line).message
     == :answer(Advice { id: 1, suggestions: [Suggestion { title: "t" }] })
+}
+
+test "an ask's id isn't valid in quotes, however large it is" {
+  id = each(`"7"`, `"9007199254740992"`, `"-9223372036854775808"`)
+  line = `{"type":"ask","doc":"a","topic":"fix","id":` + id + "}"
+  expect read_from_editor(line) fails :request(:invalid(written), _) and written == id
 }

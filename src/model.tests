@@ -183,7 +183,7 @@ fn World.ask(edit self, ask: Ask) {
     shares = [0, 1].map(who => @share(who, ask, about))
     @waiting.push(Request { ask, about, deadline: @now + 2s, shares })
   } else {
-    @owed.push(Reply { id: ask.id, status: :refused })
+    @owed.push(Reply { id: :valid(ask.id), status: :refused })
   }
 
   @editor_says(:ask(ask))
@@ -202,7 +202,9 @@ fn World.share(self, who: Who, ask: Ask, about: Mark?) -> Share {
 
 fn World.cancel_where(edit self, test: fn(Ask) -> Bool) {
   for request in @waiting {
-    if test(request.ask) { @owed.push(Reply { id: request.ask.id, status: :canceled }) }
+    if test(request.ask) {
+      @owed.push(Reply { id: :valid(request.ask.id), status: :canceled })
+    }
   }
 
   @waiting.retain(request => not test(request.ask))
@@ -216,7 +218,7 @@ fn World.settle(edit self) {
     if @now < request.deadline and request.shares.any(share => share is :held | :asked(_)) {
       @waiting.push(request)
     } else {
-      @owed.push(Reply { id: request.ask.id, status: :done, result: @results(request) })
+      @owed.push(Reply { id: :valid(request.ask.id), status: :done, result: @results(request) })
     }
   }
 
@@ -396,7 +398,8 @@ fn World.check_output(edit self) {
     }
   }
 
-  expect replies.sorted_by(reply => reply.id) == @owed.take().sorted_by(reply => reply.id)
+  expect replies.sorted_by(reply => json.encode(reply.id))
+    == @owed.take().sorted_by(reply => json.encode(reply.id))
   for reply in replies {
     check_no_byte_is_edited_twice(reply.result?.combined?.edits else [])
   }

@@ -1,5 +1,5 @@
 // The requests that are owed a reply. No other module makes replies.
-import ./messages { Reply, Results }
+import ./messages { Reply, RequestId, Results }
 import ./polls { Poll }
 
 // `received` has the id of every request so far, and `taken` every reply that has been handed on.
@@ -7,16 +7,20 @@ pub type Requests {
   pub readonly waiting: Map<Int, Poll> = Map(),
   ids_by_ticket: Map<Int, Int> = Map(),
   pub readonly replies: List<Reply> = [],
-  pub readonly received: ProofOnly<List<Int>> = proof_only([]),
+  pub readonly received: ProofOnly<List<RequestId>> = proof_only([]),
   pub readonly taken: ProofOnly<List<Reply>> = proof_only([]),
 }
   // Each request has had one reply, or else is still waiting.
-  claim every id: Int {
+  claim every id: RequestId {
     @received.count_of(id)
-      == replies_to(id, @taken) + replies_to(id, @replies) + if @waiting.has(id) { 1 } else { 0 }
+      == replies_to(id, @taken)
+        + replies_to(id, @replies)
+        + if id is :valid(number) and @waiting.has(number) { 1 } else { 0 }
   }
 
-spec fn replies_to(id: Int, replies: [Reply]) -> Int { replies.count(reply => reply.id == id) }
+spec fn replies_to(id: RequestId, replies: [Reply]) -> Int {
+  replies.count(reply => reply.id == id)
+}
 
 // Whether each request that's waiting was waiting earlier too, with the same deadline.
 pub spec fn Requests.keeps_deadlines_of(self, earlier: Requests) -> Bool {
@@ -27,23 +31,23 @@ pub fn Requests.new() -> Requests { Requests {} }
 
 // Starts waiting on a request. If its id is in use, refuses it instead and returns false.
 pub fn Requests.admit(edit self, take poll: Poll) -> Bool {
-  claim @received == old @received + [old poll.ask.id]
+  claim @received == old @received + [:valid(old poll.ask.id)]
   claim result == not (old @waiting).has(old poll.ask.id)
 
   id = poll.ask.id
   if @waiting.has(id) {
-    @refuse(id, "another request with this id is waiting")
+    @refuse(:valid(id), "another request with this id is waiting")
     return false
   }
 
   @ids_by_ticket[poll.ticket] = id
   @waiting[id] = poll
-  @received = proof_only(@received + [id])
+  @received = proof_only(@received + [:valid(id)])
   true
 }
 
 // Replies to a new request without waiting on it.
-pub fn Requests.refuse(edit self, id: Int, reason: Str) {
+pub fn Requests.refuse(edit self, id: RequestId, reason: Str) {
   claim @received == old @received + [id]
 
   @replies.push(Reply { id, status: :refused, reason })
@@ -64,18 +68,19 @@ pub fn Requests.update(edit self, id: Int, change: fn(edit Poll)) {
 }
 
 pub fn Requests.finish(edit self, id: Int, take results: Results) {
-  @settle(Reply { id, status: :done, result: results })
+  @settle(id, Reply { id: :valid(id), status: :done, result: results })
 }
 
 pub fn Requests.cancel(edit self, id: Int, reason: Str) {
-  @settle(Reply { id, status: :canceled, reason })
+  @settle(id, Reply { id: :valid(id), status: :canceled, reason })
 }
 
 // Drops the reply if its request has already had one.
-fn Requests.settle(edit self, take reply: Reply) {
-  claim not @waiting.has(old reply.id)
+fn Requests.settle(edit self, id: Int, take reply: Reply) {
+  proved require reply.id == :valid(id)
+  claim not @waiting.has(id)
 
-  poll = @waiting.swap_remove(reply.id) else return
+  poll = @waiting.swap_remove(id) else return
   @ids_by_ticket.swap_remove(poll.ticket)
   @replies.push(reply)
 }

@@ -10,17 +10,18 @@ spec fn Hub.can_accept(self, ask: Ask) -> Bool {
 // Whether the request is waiting, or already has a result because there's nobody to wait for.
 spec fn Hub.has_accepted(self, ask: Ask, earlier: Hub) -> Bool {
   if @requests.waiting.get(ask.id) is some(poll) { return poll.ask == ask }
-  @requests.replies[earlier.requests.replies.size..] is [Reply { id, status: :done, .. }]
+  @requests.replies[earlier.requests.replies.size..]
+      is [Reply { id: :valid(id), status: :done, .. }]
     and id == ask.id
 }
 
 fn Hub.ask(edit self, ask: Ask, now: MonotonicTime) {
-  claim @requests.received == old @requests.received + [ask.id]
+  claim @requests.received == old @requests.received + [:valid(ask.id)]
   claim if (old self).can_accept(ask) { @has_accepted(ask, old self) }
 
-  open = @docs.get(ask.doc) else return @requests.refuse(ask.id, "the document isn't open")
+  open = @docs.get(ask.doc) else return @requests.refuse(:valid(ask.id), "the document isn't open")
   if ask.span is some(span) and not span.fits(open.document.text) {
-    return @requests.refuse(ask.id, "the span doesn't fit the text")
+    return @requests.refuse(:valid(ask.id), "the span doesn't fit the text")
   }
 
   @last_ticket += 1
@@ -108,8 +109,9 @@ fn Hub.finish(edit self, id: Int) {
   claim if (old @requests.waiting).get(id) is some(poll) {
     spec open = @docs[poll.ask.doc]
     @requests.replies
-      == old @requests.replies
-        + [Reply { id, status: :done, result: poll.results(open.document, open.version) }]
+      == old @requests.replies + [
+        Reply { id: :valid(id), status: :done, result: poll.results(open.document, open.version) },
+      ]
   }
 
   poll = @requests.waiting.get(id) else return
