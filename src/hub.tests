@@ -437,3 +437,15 @@ test "any other line whose id isn't valid gets just an error" (id: json.Sample) 
   expect answer_to("\"type\":\"{kind}\",\"id\":{written}") is [line]
     and line.starts_with(`{"type":"error","reason"`)
 }
+
+test "a warning that cuts a character in two isn't shown to an editor that's behind" {
+  var hub = ready_hub()
+  hub.editor_says(:open(Open { doc: "d", version: 1, text: "éab" }))
+  found: List<Warning> = [
+    Warning { span: span(1, 3), message: "cut" },
+    Warning { span: span(3, 4), message: "whole" },
+  ]
+  hub.helper_says(0, :warnings(Findings { doc: "d", version: 2, warnings: found }))
+  hub.type_in(2, 0, 2, "")
+  expect hub.take_warnings() == "v2 whole@1-2"
+}
