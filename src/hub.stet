@@ -298,6 +298,14 @@ pub fn Hub.hear_helper(edit self, helper: Size, line: [u8]) {
     if (old self).is_news(helper, findings) { @has_stored(helper, findings) }
   }
 
+  // A warning that doesn't fit the current text isn't kept, so no change can bring it to light.
+  claim if messages.read_from_helper(line).message is some(:warnings(findings))
+      and (old self).is_news(helper, findings)
+      and @docs.get(findings.doc) is some(open)
+      and findings.version == open.document.revision() {
+    every warning in open.board.reports[helper].warnings { warning.span.fits(open.document.text) }
+  }
+
   claim if messages.read_from_helper(line).message is some(:hello(_)) {
     if (old @helpers).get(helper)?.state == :starting {
       every doc, open in @docs { @helpers[helper].outbox.has(opening(doc, open.document)) }

@@ -370,7 +370,8 @@ fn Buffer.moved(self, edits: [Edit], sent_at: Size) -> List<Edit>? {
   moved
 }
 
-// A helper warns of every span of none, one or three characters.
+// A helper warns of every span of none, one or three characters. If its text is the editor's, it
+// also sends broken warnings, which must never be shown.
 fn World.report(edit self, who: Who, mail: Mail, version: Size) {
   text = @helpers[who].texts[mail.doc]
   edit buffer = @buffers[mail.doc]
@@ -380,11 +381,23 @@ fn World.report(edit self, who: Who, mail: Mail, version: Size) {
     buffer.reported[who] = places.map(place => Mark.of(place, text))
   }
 
-  found = places.map(place => {
+  var found = places.map(place => {
     Warning { span: place, message: "{Mark.of(place, text)}", severity: severities[who] }
   })
 
+  if mail.sent_at == buffer.latest() { found.append(broken_warnings(text)) }
   @helper_says(who, :warnings(Findings { doc: mail.doc.name, version, warnings: found }))
+}
+
+fn broken_warnings(text: Str) -> List<Warning> {
+  var places: List<Span> = [between(0, text.size + 1)]
+  for at in 0..text.size {
+    if not text.is_boundary(at) {
+      places.extend([0, at, text.size].map(end => between(at, end)))
+    }
+  }
+
+  places.map(place => Warning { span: place, message: "broken" })
 }
 
 fn World.check_output(edit self) {
@@ -467,4 +480,11 @@ test "results are right however much is typed while they're on their way" (
   world.type_all(after)
   world.play(:catch_up(1))
   expect world.waiting.is_empty()
+}
+
+test "results are right however much is typed while the editor isn't reading" (typing: Typing) {
+  var world = World { advisers: Hub.new(names, 2s), now: Clock.monotonic() }
+  for step in [Step.open(:d), :editor_stops_or_resumes_reading, :catch_up(0)] { world.play(step) }
+  world.type_all(typing)
+  world.play(:editor_stops_or_resumes_reading)
 }
