@@ -24,7 +24,7 @@
 - A large answer is used whole, however long it takes to merge.
 - A fix with several edits is dropped whole if one is stale, or if two of them overlap.
 - Fixes that only touch don't overlap, but two insertions at one place do.
-- A warning or a fix that's outside the text, or cuts a character in two, is dropped, except that a warning stays on the rest of its text if that character has gone before it's first shown.
+- A warning or a fix that's outside the text, or cuts a character in two, is dropped. A warning on the current version is checked as it arrives. One on an older version stays on the rest of its text if that character has gone before it's first shown.
 - A helper's warnings on an older version than its last are ignored.
 - A crashed helper's warnings stay, and follow the text, until it replaces them.
 - A request is refused if its id is still waiting, its document isn't open or its span doesn't fit. So is any invalid message with an integer id, unless its type is open, change, close or cancel.

@@ -69,7 +69,7 @@ The proofs are about the hub, which takes lines and events in and gives messages
 - Combined fixes never overlap and are never taken in part, and a fix is left out only because of an overlap.
 
 **Warnings**
-- A helper's warnings on any version of an open document are stored, unless it hasn't said hello, is being stopped as hung, or has already reported on a later one. Nothing that a helper says, and no crash or restart, changes another's.
+- A helper's warnings on any version of an open document are stored, unless it hasn't said hello, is being stopped as hung, or has already reported on a later one. Of those on the current version, just the ones that are inside the text and cut no character in two are stored. Nothing that a helper says, and no crash or restart, changes another's.
 - When warnings are sent, each stored one that was valid is shown if any of its own bytes are left, from the first of those to the last. An empty one is beside a byte that it was beside. Every warning that's shown is a stored one, placed in that way.
 
 **Restarts**

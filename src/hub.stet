@@ -343,7 +343,8 @@ spec fn Hub.has_stored(self, helper: Size, findings: Findings) -> Bool {
   @unpublished.has(findings.doc)
     and @docs.get(findings.doc) is some(open)
     and open.board.reports.get(helper) is some(report)
-    and report.warnings == findings.warnings
+    and report.warnings
+      == warnings.worth_keeping(findings.warnings, findings.version, open.document)
     and report.trail.from == findings.version
 }
 

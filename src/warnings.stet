@@ -43,6 +43,13 @@ pub fn Board.new(helpers: [Text], document: Document) -> Board {
   Board { reports: helpers.map(helper => Report { helper, trail }) }
 }
 
+// Only the current text is at hand, so warnings on an older one are checked once they've been
+// moved.
+pub spec fn worth_keeping(found: [Warning], revision: Int, document: Document) -> [Warning] {
+  if revision != document.revision() { return found }
+  found.filter(warning => warning.span.fits(document.text))
+}
+
 // Replaces one helper's warnings with those it found at that revision, unless it has already
 // reported on a later one.
 pub fn Board.post(
@@ -61,7 +68,7 @@ pub fn Board.post(
   spec was = (old @reports)[helper]
   claim if was.trail.from <= revision and document.has_had(revision) {
     @reports[helper].helper == was.helper
-      and @reports[helper].warnings == found
+      and @reports[helper].warnings == worth_keeping(found, revision, document)
       and @reports[helper].trail.from == revision
   } else {
     @reports[helper] == was
@@ -72,6 +79,10 @@ pub fn Board.post(
   edit report = @reports[helper]
   if revision < report.trail.from or not document.has_had(revision) { return }
   report.warnings = found
+  if revision == document.revision() {
+    report.warnings.retain(warning => warning.span.fits(document.text))
+  }
+
   report.trail = document.start_trail(revision)
 }
 
