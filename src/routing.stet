@@ -144,6 +144,7 @@ fn withdraw(poll: Poll, edit team: List<Helper>) {
 pub fn Hub.expire(edit self, now: MonotonicTime) -> List<Size> {
   claim every _, poll in @requests.waiting { now < poll.deadline }
   claim every helper in result { (old self).is_late_and_long_silent(helper, now) }
+  claim @has_true_first_misses(old self, now)
 
   overdue = @requests.ids_where(poll => poll.deadline <= now)
   hung = @note_misses(overdue, now)
@@ -164,13 +165,27 @@ pub fn Hub.expire(edit self, now: MonotonicTime) -> List<Size> {
   hung
 }
 
-// Whether a request is overdue for the helper, which has had no line since a miss 30 s ago or more.
-spec fn Hub.is_late_and_long_silent(self, helper: Size, now: MonotonicTime) -> Bool {
-  @helpers.get(helper)?.misses is some(misses)
-    and now - misses.first >= 30s
-    and any _, poll in @requests.waiting {
-      poll.deadline <= now and poll.parts.get(helper)?.progress is some(:held | :asked(_))
+spec fn Hub.is_late(self, helper: Int, now: MonotonicTime) -> Bool {
+  any _, poll in @requests.waiting {
+    poll.deadline <= now and poll.parts.get(helper)?.progress is some(:held | :asked(_))
+  }
+}
+
+spec fn Hub.first_miss(self, helper: Int) -> MonotonicTime? {
+  (try @helpers.get(helper)).misses?.first
+}
+
+spec fn Hub.is_late_and_long_silent(self, helper: Int, now: MonotonicTime) -> Bool {
+  @is_late(helper, now) and @first_miss(helper) is some(first) and now - first >= 30s
+}
+
+// Whether each helper's first miss is the one that it had, or else a real one that's dated now.
+spec fn Hub.has_true_first_misses(self, earlier: Hub, now: MonotonicTime) -> Bool {
+  every helper in 0..@helpers.size {
+    if @first_miss(helper) is some(first) {
+      earlier.first_miss(helper) == first or (first == now and earlier.is_late(helper, now))
     }
+  }
 }
 
 // Returns the helpers that these requests' misses make hung.
@@ -180,6 +195,7 @@ fn Hub.note_misses(edit self, overdue: [Int], now: MonotonicTime) -> List<Size> 
   }
 
   claim every helper in result { (old self).is_late_and_long_silent(helper, now) }
+  claim @has_true_first_misses(old self, now)
 
   var hung = List<Size>()
   for helper in 0..@helpers.size {
