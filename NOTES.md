@@ -1,17 +1,19 @@
 # Notes
 
 ## Open questions
-- Should a string of digits, from 2^53 up, count as an integer id on lines other than `ask`? It does today, since the JSON library reads it as one. So a cancel of `"9007199254740992"` cancels the request with that number, where a cancel of `"7"` gets an error.
+None.
 
 ## Rules that must always hold
-1. Every request of mine gets exactly one reply, even if I cancel it, its id is refused, or a helper dies or hangs.
+1. Every request of mine gets exactly one reply, even if I cancel it, its id is refused, or a helper dies, hangs or is reassigned.
 2. I'm never offered a fix for text that has changed since the helper saw it. A reply's fixes are right for the version that it names, and my editor must check that version.
 3. Fixes that overlap are never combined.
 4. One helper's new warnings never erase another's.
 5. A late warning points at the text that it was about.
-6. A helper that crashes comes back with my current text, and no helper keeps me waiting past the deadline. The deadline ends the wait for helpers, and merging comes on top.
+6. A helper that crashes comes back with my current text of the documents that it covers, and no helper keeps me waiting past the deadline. The deadline ends the wait for helpers, and merging comes on top.
 7. A helper's bad item never costs me its good ones, and I'm never offered part of a fix.
 8. A helper that's idle, or that keeps writing between its misses, is never taken for hung.
+9. A helper is sent a document's text, changes and questions only if it covers that document when they're queued for it. I'm given its warnings and suggestions only on documents that it covers when the list or the reply is made.
+10. Reassigning one helper never costs me another's warnings or suggestions.
 
 ## Other rules
 - Warnings are duplicates if they have the same span and message, and the gravest severity wins. Fixes are duplicates if they make the same edits, and the first title wins. Plain advice goes by its title.
@@ -25,14 +27,18 @@
 - A fix with several edits is dropped whole if one is stale, or if two of them overlap.
 - Fixes that only touch don't overlap, but two insertions at one place do.
 - A warning or a fix that's outside the text, or cuts a character in two, is dropped. A warning on the current version is checked as it arrives. One on an older version stays on the rest of its text if that character has gone before it's first shown.
-- A helper's warnings on an older version than its last are ignored.
-- A crashed helper's warnings stay, and follow the text, until it replaces them.
-- A request is refused if its id is still waiting, its document isn't open or its span doesn't fit. So is any invalid message with an integer id, unless its type is open, change, close or cancel.
+- A helper's warnings on an older version than its last are ignored, and so are those from before the version at which it gained the document.
+- A crashed helper's warnings stay, and follow the text, until it replaces them or loses the document.
+- A request is refused if its id is still waiting, its document isn't open or its span doesn't fit. So is any invalid message with an integer id, unless its type is open, change, close, cancel or assign. A string is never an integer id, on any line from the editor.
 - An `ask` is also refused if its id is a string or any other number, such as 1.5 or 1e2. The reply has that id, with U+FFFD for any bytes that aren't UTF-8. Other invalid lines get an error, and blank ones are skipped.
 - A name, topic or text from the editor is invalid unless it's all whole characters, so one with half a surrogate pair is too. From a helper, such a half is read as U+FFFD.
 - A cancel that finds no request waiting does nothing.
 - Closing a document, or opening it again, cancels its requests and clears its warnings.
 - A request waits for a helper that's starting, unless its last hello left the topic out, but not for one that's down. One that crashes isn't asked that question again.
+- A helper takes part in a request only if it has covered the document ever since the request was read. Otherwise it isn't waited for, is neither answered nor missing, gets no miss, and any answer of its is dropped.
+- An `assign` lasts through restarts, and leaves the helper's process, priority and misses alone. What's already queued for the helper is still sent.
+- Warnings on a document that their helper doesn't cover are ignored, and bring no fresh list. Their line still clears its misses, and is still garbled if it's malformed.
+- Only a pattern's first `!` is special, so `!!a` leaves out the name `!a`. A character, for `?`, is one Unicode code point.
 - A helper that ends, or can't be started, is tried again after 0.1 s. That doubles each time, up to 10 s, and starts over after a run of 10 s. The processes that it started are killed with it.
 - A helper is also restarted if a message finds that it has closed its input, or if it falls too far behind in reading it. It may take any time over its queue, which holds 1 MiB, or more if that's sent at once, as the open documents are after a hello. But once another 1 MiB is waiting, it has 30 s to empty the queue.
 - When a request reaches its deadline, each helper that it's still waiting for has a miss, even one that hasn't said hello. A canceled request gives none. A restart clears a helper's misses, and so does any line from it, even a blank or garbled one, but not part of a line.
