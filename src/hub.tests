@@ -433,9 +433,20 @@ test "any other line whose id isn't valid gets just an error" (id: json.Sample) 
   kind = each("ask", "cancel", "close", "open", "change", "hover")
   written = json.encode(id.tree())
   is_request = kind == "ask" and id.tree() is :number(_) | :text(_)
-  if is_request or json.try_decode<Int>(written) is not none { return }
+  is_integer = id.tree() is :number(_) and json.try_decode<Int>(written) is not none
+  if is_request or is_integer { return }
   expect answer_to("\"type\":\"{kind}\",\"id\":{written}") is [line]
     and line.starts_with(`{"type":"error","reason"`)
+}
+
+test "a cancel whose id is a string gets an error, and cancels nothing" {
+  var hub = ready_hub()
+  hub.request(9007199254740992, "hover")
+  hub.hear_editor(`{"type":"cancel","id":"9007199254740992"}`, Clock.monotonic())
+  expect hub.take_for_editor() is [:error(Complaint { doc: none, .. })]
+  expect hub.take_for_helper(0) is [:ask(_)]
+  hub.helper_says(0, :answer(Advice { id: 1 }))
+  expect hub.take_replies() is [Reply { id: :valid(9007199254740992), status: :done, .. }]
 }
 
 test "a warning that cuts a character in two isn't shown to an editor that's behind" {

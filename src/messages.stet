@@ -104,14 +104,14 @@ pub spec fn is_about_text_of(line: [u8], name: Text) -> Bool {
 pub fn read_from_editor(line: [u8]) -> FromEditor {
   {
     message = json.decode_strict<FromEditor>(line, ignores_unknown_names: true)
-    if message is :ask(_) { _ = json.decode<UnquotedId>(line) }
+    if message is :ask(_) | :cancel(_) { _ = json.decode<UnquotedId>(line) }
     message
   } catch e {
     fail salvage(line, "{e}")
   }
 }
 
-// An Int of 2^53 or more is read from a string too, and its reply would then have another id.
+// An Int of 2^53 or more is read from a string too, which would then pass for that number's id.
 data UnquotedId is Json { id: json.Number }
 
 fn salvage(line: [u8], reason: Str) -> Unreadable {
@@ -123,7 +123,7 @@ fn salvage(line: [u8], reason: Str) -> Unreadable {
     return :new_text(doc, reason)
   } else if kind is some("ask") and message.at("id").value() is :number(_) | :text(_) {
     return :request(RequestId.of(message.at("id").json()), reason)
-  } else if kind is not some("close" | "cancel") {
+  } else if kind is not some("close" | "cancel") and message.at("id").value() is :number(_) {
     // Unlike `as_int`, this takes every id that a valid request may have, such as 7.0.
     id = message.at("id").decode<Int>() catch _ { return :other(reason) }
     return :request(:valid(id), reason)

@@ -82,3 +82,9 @@ test "an ask's id isn't valid in quotes, however large it is" {
   line = `{"type":"ask","doc":"a","topic":"fix","id":` + id + "}"
   expect read_from_editor(line) fails :request(:invalid(written), _) and written == id
 }
+
+test "a string isn't an integer id on any other line either" {
+  id = each(`"7"`, `"9007199254740992"`, `"-9223372036854775808"`)
+  kind = each(`"type":"cancel",`, `"type":"hover",`, `"type":7,`, "")
+  expect read_from_editor(`{` + kind + `"id":` + id + "}") fails :other(_)
+}
