@@ -1,4 +1,5 @@
 // What's known of one helper, and what's waiting to be sent to it.
+import ./coverage { Coverage }
 import ./messages { ToHelper }
 
 // A helper is `starting` from when it's run until it says hello.
@@ -14,6 +15,7 @@ pub data Misses { count: Size, first: MonotonicTime }
 
 pub type Helper {
   pub readonly name: Text,
+  pub readonly coverage: Coverage,
   pub readonly state: State = :starting,
   topics: List<Text>? = none,  // from its last hello, if it has ever said one
   has_garbled: Bool = false,
@@ -23,7 +25,7 @@ pub type Helper {
 }
   claim @patience >= 30s
 
-pub fn Helper.new(name: Str) -> Helper { Helper { name } }
+pub fn Helper.new(name: Str, take coverage: Coverage) -> Helper { Helper { name, coverage } }
 
 pub fn Helper.start(edit self) {
   @state = :starting

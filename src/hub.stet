@@ -2,6 +2,7 @@
 // it lines and events, and takes the messages that result.
 part routing
 
+import ./coverage { Coverage }
 import ./document { Document, Revision }
 import ./helpers { Helper }
 import ./messages {
@@ -13,8 +14,9 @@ import ./requests { Requests }
 import ./spans { Edit }
 import ./warnings { Board }
 
-// `version` is the editor's number for the current text.
-type OpenDoc { document: Document, version: Size, board: Board }
+// `version` is the editor's number for the current text. `covered_by` says whether each helper
+// covers the document, so that no patterns are matched as the editor types.
+type OpenDoc { document: Document, version: Size, board: Board, covered_by: List<Bool> }
   claim @board.is_about(@document)
 
 pub type Hub {
@@ -50,13 +52,24 @@ pub type Hub {
   claim every _, open in @docs { open.document.revision() <= @last_revision }
   claim every method { @last_revision >= old @last_revision }
 
+  claim every doc, open in @docs {
+    open.covered_by.size == @helpers.size
+      and every i, helper in @helpers { open.covered_by[i] == helper.coverage.covers(doc) }
+  }
+
   // No crash, restart or deadline costs anybody a warning.
   claim every pub method except [hear_editor, hear_helper, take_for_editor] {
     identical(@docs, old @docs)
   }
 
-pub fn Hub.new(names: [Text], time_to_answer: Duration) -> Hub {
-  Hub { helpers: names.map(name => Helper.new(name)), time_to_answer }
+// A helper whose name isn't in `assigned` covers every document.
+pub fn Hub.new(
+  names: [Text],
+  time_to_answer: Duration,
+  assigned: Map<Text, Coverage> = Map(),
+) -> Hub {
+  team = names.map(name => Helper.new(name, assigned.get(name) else Coverage.everything()))
+  Hub { helpers: team, time_to_answer }
 }
 
 pub fn Hub.take_for_helper(edit self, helper: Size) -> List<ToHelper> {
@@ -201,9 +214,10 @@ fn Hub.open(edit self, open: Open) {
   @last_revision += 1
   document = Document.new(open.text, @last_revision)
   board = Board.new(@helpers.map(helper => helper.name), document)
-  @docs[open.doc] = OpenDoc { document, version: open.version, board }
+  covered_by = @helpers.map(helper => helper.coverage.covers(open.doc))
+  @docs[open.doc] = OpenDoc { document, version: open.version, board, covered_by }
   @unpublished.add(open.doc)
-  @tell_helpers(:open(Open { ..open, version: @last_revision }))
+  tell(edit @helpers, covered_by, :open(Open { ..open, version: @last_revision }))
 }
 
 // Whether a change that follows on and fits has been made, and any other has closed its document.
@@ -238,20 +252,20 @@ fn Hub.change(edit self, change: Change) {
   revision = open.document.revision()
   @last_revision = max(@last_revision, revision)
   @unpublished.add(change.doc)
-  @tell_helpers(:change(Change { ..change, version: revision }))
+  tell(edit @helpers, open.covered_by, :change(Change { ..change, version: revision }))
 }
 
 fn Hub.close(edit self, doc: Str) {
   claim not @docs.has(doc)
   claim every other, was in old @docs { other == doc or @docs.get(other) == was }
 
-  if @docs.swap_remove(doc) is none { return }
+  closed = @docs.swap_remove(doc) else return
   @unpublished.swap_remove(doc)
   for id in @requests.ids_where(poll => poll.ask.doc == doc) {
     @cancel(id, "the document was closed")
   }
 
-  @tell_helpers(:close(Close { doc }))
+  tell(edit @helpers, closed.covered_by, :close(Close { doc }))
 }
 
 // After a change that can't be applied, this text isn't the editor's, and advice on it would
@@ -261,8 +275,10 @@ fn Hub.lose_track(edit self, doc: Str, reason: Str) {
   @notices.push(:error(Complaint { doc, reason }))
 }
 
-fn Hub.tell_helpers(edit self, message: ToHelper) {
-  for edit helper in @helpers { helper.send(message) }
+fn tell(edit team: List<Helper>, covered_by: [Bool], message: ToHelper) {
+  for index, edit helper in team {
+    if covered_by[index] { helper.send(message) }
+  }
 }
 
 pub fn Hub.helper_started(edit self, helper: Size) { @helpers[helper].start() }
@@ -307,9 +323,7 @@ pub fn Hub.hear_helper(edit self, helper: Size, line: [u8]) {
   }
 
   claim if messages.read_from_helper(line).message is some(:hello(_)) {
-    if (old @helpers).get(helper)?.state == :starting {
-      every doc, open in @docs { @helpers[helper].outbox.has(opening(doc, open.document)) }
-    }
+    if (old @helpers).get(helper)?.state == :starting { @has_queued_texts_for(helper) }
   }
 
   claim @helpers[helper].misses is none
@@ -348,13 +362,22 @@ spec fn Hub.has_stored(self, helper: Size, findings: Findings) -> Bool {
     and report.trail.from == findings.version
 }
 
+spec fn Hub.has_queued_texts_for(self, index: Size) -> Bool {
+  @helpers.get(index) is some(helper) and every doc, open in @docs {
+    if helper.coverage.covers(doc) { helper.outbox.has(opening(doc, open.document)) }
+  }
+}
+
 fn Hub.welcome(edit self, helper: Size, topics: [Text]) {
-  claim every doc, open in @docs { @helpers[helper].outbox.has(opening(doc, open.document)) }
+  claim @has_queued_texts_for(helper)
 
   @helpers[helper].greet(topics)
   @announce(helper, :ready, none)
   edit greeted = @helpers[helper]
-  for doc, open in @docs { greeted.send(opening(doc, open.document)) }
+  for doc, open in @docs {
+    if open.covered_by[helper] { greeted.send(opening(doc, open.document)) }
+  }
+
   @reroute_waiting(helper)
 }
 
@@ -369,6 +392,7 @@ fn opening(doc: Text, document: Document) -> ToHelper {
 
 fn Hub.post(edit self, helper: Size, findings: Findings) {
   edit open = @docs.get(findings.doc) else return
+  if not open.covered_by[helper] { return }
   open.board.post(helper, findings.warnings, findings.version, open.document)
   @unpublished.add(findings.doc)
 }

@@ -460,3 +460,58 @@ test "a warning that cuts a character in two isn't shown to an editor that's beh
   hub.type_in(2, 0, 2, "")
   expect hub.take_warnings() == "v2 whole@1-2"
 }
+
+// Helper a has `--docs a=e` and is starting, and b is ready. "d" is at revision 1, and "e" at 2.
+fn divided_hub() -> Hub {
+  var hub = Hub.new(["a", "b"], 5s, Map.of_pairs([("a", Coverage.new(["e"]))]))
+  hub.say_hello(1)
+  for doc in ["d", "e"] {
+    hub.editor_says(:open(Open { doc, version: 1, text: "teh cat" }))
+  }
+
+  hub.discard_output()
+  hub
+}
+
+fn Hub.say_hello(edit self, helper: Size) {
+  @helper_says(helper, :hello(Hello { topics: ["fix"] }))
+}
+
+test "a helper is sent nothing about a document that it doesn't cover" {
+  var hub = divided_hub()
+  hub.request(7, "fix")
+  hub.say_hello(0)
+  hub.type_in(2, 0, 0, "so ")
+  hub.request(8, "fix")
+  hub.editor_says(:cancel(Cancel { id: 8 }))
+  hub.editor_says(:open(Open { doc: "d", version: 3, text: "secret" }))
+  hub.editor_says(:close(Close { doc: "d" }))
+  expect hub.take_for_helper(0) == [:open(Open { doc: "e", version: 2, text: "teh cat" })]
+}
+
+test "warnings on a document that their helper doesn't cover are silently ignored" {
+  var hub = divided_hub()
+  hub.say_hello(0)
+  hub.discard_output()
+  hub.warn(0, 1, 0, 3, "guess")
+  expect hub.take_for_editor().is_empty()
+  hub.warn(1, 1, 4, 7, "pet")
+  expect hub.take_warnings() == "v1 pet@4-7"
+}
+
+test "a request leaves out a helper that doesn't cover its document, whatever state that's in" {
+  var hub = divided_hub()
+  match each(helpers.State.all) {
+    :starting => {}
+    :ready => hub.say_hello(0)
+    :down => hub.helper_ended(0, "crashed")
+  }
+
+  hub.request(7, "fix")
+  hub.suggest(1, 1, put(0, 3, "ten"))
+  expect hub.take_results() is Results { answered: ["b"], missing: [], .. }
+  hub.request(8, "fix")
+  expect hub.expire(Clock.monotonic() + 5s).is_empty()
+  expect hub.take_results() is Results { answered: [], missing: ["b"], .. }
+  expect hub.helpers[0].misses is none
+}

@@ -134,6 +134,9 @@ test "a wrong command line is refused" {
     ("--helper a=quick --helper a=mute", "a name of its own"),
     ("--helper a=", "is empty"),
     ("--helper a=quick --deadline 0s", "more than 0s"),
+    ("--helper a=quick --docs 'c=*'", "isn't a helper"),
+    ("--helper a=quick --docs a=", "can't be empty"),
+    ("--helper a=quick --docs 'a=!'", "a lone !"),
   )
   with_scripted_helpers(() => {
     run = run_command(arguments)
@@ -294,5 +297,58 @@ test "an ask whose id isn't valid is refused with that id, and disturbs no other
     wait(2s)
     expect editor.stdout().count(`"type":"error"`) == 2
     expect replies(editor)[3..] is [reply] and reply.contains(`"id":7,"status":"done"`)
+  })
+}
+
+fn last_warnings(editor: HostProcess) -> Text {
+  editor.stdout().lines().last_where(line => line.starts_with(`{"type":"warnings"`))
+    else panic("expected warnings")
+}
+
+test "each client's helper advises on just that client's documents" {
+  scenarios.run(main, autostart: false, other_programs: _ => wordcheck.main(), () => {
+    arguments = `--deadline 5s --docs 'acme=acme/**'`
+      + ` --helper 'acme=wordcheck --delay 900ms --replace colour=color'`
+      + ` --helper 'globex=wordcheck --replace color=colour' --docs 'globex=globex/**'`
+    editor = start_command(arguments)
+    send(editor, `{"type":"open","doc":"globex/a.txt","version":1,"text":"colour and color"}`)
+    send(editor, `{"type":"ask","id":1,"doc":"globex/a.txt","topic":"fix","combine":true}`)
+    wait(500ms)
+    edits = `"edits":[{"span":{"start":11,"end":16},"text":"colour"}]`
+    expect replies(editor) == [
+      `{"type":"reply","id":1,"status":"done","result":{"version":1,"answered":["globex"],`
+        + `"missing":[],"suggestions":[{"title":"write colour",`
+        + edits
+        + `,"from":["globex"]}],"combined":{"used":[0],`
+        + edits
+        + "}}}",
+    ]
+    wait(5s)
+    expect last_warnings(editor)
+      == `{"type":"warnings","doc":"globex/a.txt","version":1,"warnings":[{"span":{"start":11,`
+        + `"end":16},"message":"prefer colour","severity":"warning","from":["globex"]}]}`
+
+    send(editor, `{"type":"open","doc":"notes.txt","version":1,"text":"colour and color"}`)
+    send(editor, `{"type":"ask","id":2,"doc":"notes.txt","topic":"fix"}`)
+    wait(10ms)
+    expect replies(editor)[1..] == [
+      `{"type":"reply","id":2,"status":"done","result":{"version":1,"answered":[],"missing":[],`
+        + `"suggestions":[]}}`,
+    ]
+    wait(5s)
+    expect last_warnings(editor)
+      == `{"type":"warnings","doc":"notes.txt","version":1,"warnings":[]}`
+  })
+}
+
+test "a helper's patterns count in the order that they're given" {
+  scenarios.run(main, autostart: false, () => {
+    Exec.register("lint", silent())
+    editor = start_command("--docs 'a=*' --helper a=lint --docs 'a=!*.env' --docs a=x=y.env")
+    opens = ["a.py", "a.env", "x=y.env", "x/a.py"].map(doc => open_line.replace(`"d"`, "\"{doc}\""))
+    for line in opens { send(editor, line) }
+    wait(1s)
+    third = opens[2].replace(`"version":1`, `"version":3`)
+    expect Exec.stdin_of(0) == "{opens[0]}\n{third}\n"
   })
 }

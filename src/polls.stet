@@ -5,7 +5,7 @@ import ./messages { Ask, Question, Results }
 import ./suggestions { Answer, Suggestion }
 
 pub type Progress =
-  | not_needed  // it doesn't know the topic
+  | not_needed  // it doesn't know the topic, or doesn't cover the document
   | held        // it will be asked after its hello
   | asked(Revision)
   | answered(Answer)

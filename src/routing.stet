@@ -30,11 +30,17 @@ fn Hub.ask(edit self, ask: Ask, now: MonotonicTime) {
     ticket: @last_ticket,
     revision: open.document.revision(),
     deadline: now + @time_to_answer,
-    parts: @helpers.map(helper => Part { helper: helper.name, progress: :held }),
+    parts: List.filled_by(@helpers.size, helper => Part {
+      helper: @helpers[helper].name,
+      progress: if open.covered_by[helper] { :held } else { :not_needed },
+    }),
   }
 
   if not @requests.admit(poll) { return }
-  for helper in 0..@helpers.size { @route(ask.id, helper) }
+  for helper in 0..@helpers.size {
+    if @requests.waiting[ask.id].parts[helper].progress is :held { @route(ask.id, helper) }
+  }
+
   @finish_if_complete(ask.id)
 }
 

@@ -4,6 +4,7 @@ import queue
 import streams
 import system
 import tasks
+import ./coverage { Coverage }
 import ./hub { Hub }
 import ./messages
 import ./supervisor { HelperCommand, Supervisor }
@@ -33,9 +34,9 @@ type Session {
 
 // Serves the editor until its input ends and every request has had its reply, or until the task is
 // canceled.
-pub fn run(commands: [HelperCommand], time_to_answer: Duration) {
+pub fn run(commands: [HelperCommand], time_to_answer: Duration, assigned: Map<Text, Coverage>) {
   var session = Session {
-    advisers: Hub.new(commands.map(command => command.name), time_to_answer),
+    advisers: Hub.new(commands.map(command => command.name), time_to_answer, assigned),
     supervisor: Supervisor.new(commands),
   }
 
