@@ -27,6 +27,8 @@ pub type Helper {
 
 pub fn Helper.new(name: Str, take coverage: Coverage) -> Helper { Helper { name, coverage } }
 
+pub fn Helper.assign(edit self, take coverage: Coverage) { @coverage = coverage }
+
 pub fn Helper.start(edit self) {
   @state = :starting
   @has_garbled = false

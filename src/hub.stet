@@ -1,13 +1,13 @@
 // The go-between's whole state, and what each event does to it. It uses no ports: the caller hands
 // it lines and events, and takes the messages that result.
-part routing
+part assigning, routing
 
 import ./coverage { Coverage }
 import ./document { Document, Revision }
 import ./helpers { Helper }
 import ./messages {
-  Advice, AllWarnings, Ask, Cancel, Change, Close, Complaint, Findings, FromEditor, HelperEvent,
-  HelperNews, Open, Reply, ToEditor, ToHelper,
+  Advice, AllWarnings, Ask, Assign, Cancel, Change, Close, Complaint, Findings, FromEditor,
+  HelperEvent, HelperNews, Open, Reply, ToEditor, ToHelper,
 }
 import ./polls { Part, Poll, Progress }
 import ./requests { Requests }
@@ -162,6 +162,7 @@ pub fn Hub.hear_editor(edit self, line: [u8], now: MonotonicTime) {
       :open(open) => @has_opened(open, old self)
       :change(change) => @has_applied_or_closed(change, old self)
       :close(close) => not @docs.has(close.doc)
+      :assign(assign) => @has_assigned(assign, old self)
     }
   }
 
@@ -170,9 +171,11 @@ pub fn Hub.hear_editor(edit self, line: [u8], now: MonotonicTime) {
     not @docs.has(doc)
   }
 
-  // Every other document keeps its text and its warnings.
+  // Every other document keeps its text and its warnings. `has_assigned` says what an assign keeps.
   claim every doc, was in old @docs {
-    @docs.get(doc) == was or messages.is_about_text_of(line, doc)
+    @docs.get(doc) == was
+      or messages.is_about_text_of(line, doc)
+      or messages.read_from_editor(line) returns :assign(_)
   }
 
   claim every id, poll in @requests.waiting {
@@ -196,6 +199,7 @@ pub fn Hub.hear_editor(edit self, line: [u8], now: MonotonicTime) {
     :close(close) => @close(close.doc)
     :ask(ask) => @ask(ask, now)
     :cancel(cancel) => @cancel(cancel.id, "the editor canceled it")
+    :assign(assign) => @assign(assign)
   }
 }
 
@@ -301,14 +305,7 @@ fn Hub.announce(edit self, helper: Size, event: HelperEvent, reason: Str?) {
 
 pub fn Hub.hear_helper(edit self, helper: Size, line: [u8]) {
   // Whatever a helper says, it changes no text, and no other helper's warnings.
-  claim every doc, was in old @docs {
-    @docs.get(doc) is some(open)
-      and open.document == was.document
-      and open.version == was.version
-      and every other, report in was.board.reports {
-        other == helper or open.board.reports.get(other) == report
-      }
-  }
+  claim @keeps_texts_and_others_warnings(helper, old self)
 
   claim if messages.read_from_helper(line).message is some(:warnings(findings)) {
     if (old self).is_news(helper, findings) { @has_stored(helper, findings) }
@@ -341,6 +338,17 @@ pub fn Hub.hear_helper(edit self, helper: Size, line: [u8]) {
     :hello(hello) => @welcome(helper, hello.topics)
     :warnings(findings) => @post(helper, findings)
     :answer(advice) => @record(helper, advice)
+  }
+}
+
+spec fn Hub.keeps_texts_and_others_warnings(self, helper: Int, earlier: Hub) -> Bool {
+  every doc, was in earlier.docs {
+    @docs.get(doc) is some(open)
+      and open.document == was.document
+      and open.version == was.version
+      and every other, report in was.board.reports {
+        other == helper or open.board.reports.get(other) == report
+      }
   }
 }
 

@@ -1,8 +1,9 @@
 import json
+import ./coverage { Pattern }
 import ./messages { FromHelper, Hello, Question, Reply, Results }
 import ./samples { put, span }
 import ./suggestions { Offer, Suggestion }
-import ./warnings { Warning }
+import ./warnings { MergedWarning, Warning }
 
 fn Hub.editor_says(edit self, message: FromEditor) {
   @hear_editor(json.encode(message), Clock.monotonic())
@@ -430,7 +431,7 @@ test "an ask with any string or number for its id gets one reply with that very 
 }
 
 test "any other line whose id isn't valid gets just an error" (id: json.Sample) {
-  kind = each("ask", "cancel", "close", "open", "change", "hover")
+  kind = each("ask", "cancel", "close", "open", "change", "assign", "hover")
   written = json.encode(id.tree())
   is_request = kind == "ask" and id.tree() is :number(_) | :text(_)
   is_integer = id.tree() is :number(_) and json.try_decode<Int>(written) is not none
@@ -514,4 +515,143 @@ test "a request leaves out a helper that doesn't cover its document, whatever st
   expect hub.expire(Clock.monotonic() + 5s).is_empty()
   expect hub.take_results() is Results { answered: [], missing: ["b"], .. }
   expect hub.helpers[0].misses is none
+}
+
+fn Hub.assign_a(edit self, docs: [Pattern]) { @editor_says(:assign(Assign { name: "a", docs })) }
+
+const a_is_assigned: ToEditor = :helper(HelperNews { name: "a", event: :assigned })
+
+test "a helper's list lasts through its restarts" {
+  var hub = divided_hub()
+  hub.say_hello(0)
+  hub.helper_ended(0, "crashed")
+  hub.helper_started(0)
+  hub.say_hello(0)
+  expect hub.take_for_helper(0) is [:open(Open { doc: "e", .. })]
+  hub.assign_a(["d"])
+  expect hub.take_for_helper(0) is [:close(Close { doc: "e" }), :open(Open { doc: "d", .. })]
+  hub.helper_ended(0, "crashed")
+  hub.helper_started(0)
+  hub.say_hello(0)
+  expect hub.take_for_helper(0) is [:open(Open { doc: "d", .. })]
+}
+
+test "a helper's warnings stay if it keeps their document, and go if it loses it" {
+  var hub = ready_hub()
+  typo = Warning { span: span(0, 3), message: "typo", severity: :hint }
+  from_a: List<Warning> = [
+    Warning { ..typo, severity: :error },
+    Warning { span: span(4, 7), message: "pet" },
+  ]
+  hub.helper_says(0, :warnings(Findings { doc: "d", version: 1, warnings: from_a }))
+  hub.helper_says(1, :warnings(Findings { doc: "d", version: 1, warnings: [typo] }))
+  hub.assign_a(["d"])
+  expect hub.take_for_helper(0).is_empty()
+  expect hub.take_for_editor() is [news, :warnings(all)]
+    and news == a_is_assigned
+    and all.warnings.map(w => "{w.message} {w.severity} {w.from.join("+")}")
+      == ["typo error a+b", "pet warning a"]
+
+  hub.assign_a([])
+  expect hub.take_for_helper(0) == [:close(Close { doc: "d" })]
+  left = MergedWarning { span: span(0, 3), message: "typo", severity: :hint, from: ["b"] }
+  expect hub.take_for_editor()
+    == [a_is_assigned, :warnings(AllWarnings { doc: "d", version: 10, warnings: [left] })]
+  hub.helper_says(0, :warnings(Findings { doc: "d", version: 1, warnings: from_a }))
+  expect hub.take_for_editor().is_empty() and hub.take_for_helper(1).is_empty()
+}
+
+test "a helper that's down loses its warnings with their document" {
+  var hub = ready_hub()
+  hub.warn(0, 1, 0, 3, "typo")
+  hub.helper_ended(0, "crashed")
+  hub.discard_output()
+  hub.assign_a([])
+  expect hub.take_for_editor() is [_, :warnings(AllWarnings { warnings: [], .. })]
+  expect hub.take_for_helper(0).is_empty()
+}
+
+test "a helper leaves the requests on a document that it loses, and takes its answer with it" {
+  var hub = ready_hub()
+  hub.request(7, "fix")
+  hub.discard_output()
+  if each(true, false) {
+    hub.suggest(0, 1, put(0, 3, "the"))
+    hub.assign_a([])
+    expect hub.take_for_editor() is [_, :warnings(_)] and hub.take_for_helper(0) is [:close(_)]
+    hub.suggest(1, 1, put(0, 3, "ten"))
+  } else {
+    hub.suggest(1, 1, put(0, 3, "ten"))
+    hub.assign_a([])
+    expect hub.take_for_helper(0) == [:cancel(Cancel { id: 1 }), :close(Close { doc: "d" })]
+  }
+
+  results = hub.take_results()
+  expect results is Results { answered: ["b"], missing: [], .. } and results.combined?.used == [0]
+  expect results.suggestions == [Offer { title: "ten", edits: [put(0, 3, "ten")], from: ["b"] }]
+}
+
+test "a reply that's already made isn't revised by an assign" {
+  var hub = ready_hub()
+  hub.request(7, "hover")
+  hub.suggest(0, 1, put(0, 3, "the"))
+  hub.assign_a([])
+  expect hub.take_results() is Results { answered: ["a"], suggestions: [_], .. }
+}
+
+test "a helper that gains a document gets its text, but only later questions" {
+  var hub = divided_hub()
+  hub.say_hello(0)
+  hub.type_in(2, 0, 0, "so ")
+  hub.request(7, "fix")
+  hub.discard_output()
+  hub.assign_a(["**"])
+  expect hub.take_for_editor() == [a_is_assigned]
+  expect hub.take_for_helper(0) == [:open(Open { doc: "d", version: 2, text: "so teh cat" })]
+  hub.suggest(1, 1, put(3, 6, "ten"))
+  expect hub.take_results() is Results { answered: ["b"], missing: [], .. }
+  hub.request(8, "fix")
+  expect hub.take_for_helper(each(0, 1)) == [:ask(Question { id: 2, doc: "d", topic: "fix" })]
+}
+
+test "a helper that gets a document back doesn't get its old work back" {
+  var hub = ready_hub()
+  hub.request(7, "fix")
+  hub.assign_a([])
+  hub.type_in(11, 0, 0, "so ")
+  hub.assign_a(["d"])
+  expect hub.take_for_helper(0)
+    is [:ask(_), :cancel(_), :close(_), :open(Open { version: 2, text: "so teh cat", .. })]
+  hub.suggest(0, 1, put(0, 3, "the"))
+  hub.warn(0, 1, 0, 3, "old")
+  expect hub.take_for_editor()
+    is [:helper(_), :helper(_), :warnings(AllWarnings { warnings: [], .. })]
+  hub.helper_says(1, :answer(Advice { id: 1 }))
+  expect hub.take_results() is Results { answered: ["b"], missing: [], suggestions: [], .. }
+  hub.warn(0, 2, 3, 6, "new")
+  expect hub.take_warnings() == "v11 new@3-6"
+}
+
+test "an invalid assign gets just an error, and changes nothing" {
+  var hub = ready_hub()
+  members = each(
+    `"name":"c","docs":[]`,
+    `"name":"c","docs":[],"id":5`,
+    `"name":"a","docs":["e",""]`,
+    `"name":"a","docs":["!"]`,
+    `"name":"a","docs":["\ud800"]`,
+    `"name":"a","docs":null`,
+    `"name":"a","docs":"e"`,
+    `"name":"a","doc":"d"`,
+    `"name":"a","id":5`,
+  )
+  hub.hear_editor(`{"type":"assign",` + members + "}", Clock.monotonic())
+  expect hub.take_for_editor() is [:error(Complaint { doc: none, .. })]
+  hub.type_in(11, 0, 0, "x")
+  expect hub.take_for_helper(0) is [:change(_)]
+}
+
+test "a valid assign with an id isn't a request either" {
+  expect answer_to(`"type":"assign","id":5,"name":"a","docs":["d"]`)
+    == [`{"type":"helper","name":"a","event":"assigned"}`]
 }

@@ -1,11 +1,19 @@
 // The message format. Each message is a line of JSON, whose "type" names its case.
 import json { Json, RawJson }
 import ./combining { Combined }
+import ./coverage { Pattern }
 import ./spans { Span }
 import ./suggestions { Offer, Suggestion }
 import ./warnings { MergedWarning, Warning }
 
-pub type FromEditor = open(Open) | change(Change) | close(Close) | ask(Ask) | cancel(Cancel)
+pub type FromEditor =
+  | open(Open)
+  | change(Change)
+  | close(Close)
+  | ask(Ask)
+  | cancel(Cancel)
+  | assign(Assign)
+
 pub type ToHelper = open(Open) | change(Change) | close(Close) | ask(Question) | cancel(Cancel)
 pub type FromHelper = hello(Hello) | warnings(Findings) | answer(Advice)
 pub type ToEditor = reply(Reply) | warnings(AllWarnings) | helper(HelperNews) | error(Complaint)
@@ -19,6 +27,7 @@ pub data Open { doc: Text, version: Size, text: Text }
 pub data Change { doc: Text, version: Size, span: Span, text: Text }
 pub data Close { doc: Text }
 pub data Cancel { id: Int }
+pub data Assign { name: Text, docs: List<Pattern> }
 
 // Without a span, these are about the whole document.
 pub data Ask { id: Int, doc: Text, topic: Text, span: Span? = none, combine: Bool = false }
@@ -65,7 +74,7 @@ pub data Results {
 
 pub data AllWarnings { doc: Text, version: Size, warnings: List<MergedWarning> }
 
-pub type HelperEvent = ready | down | garbled
+pub type HelperEvent = ready | down | garbled | assigned
 pub data HelperNews { name: Text, event: HelperEvent, reason: Text? = none }
 
 // If it names a document, the editor has to open that again.
@@ -92,7 +101,7 @@ pub spec fn is_about_text_of(line: [u8], name: Text) -> Bool {
       :open(open) => open.doc == name
       :change(change) => change.doc == name
       :close(close) => close.doc == name
-      :ask(_) | :cancel(_) => false
+      :ask(_) | :cancel(_) | :assign(_) => false
     }
   }
 
@@ -123,7 +132,8 @@ fn salvage(line: [u8], reason: Str) -> Unreadable {
     return :new_text(doc, reason)
   } else if kind is some("ask") and message.at("id").value() is :number(_) | :text(_) {
     return :request(RequestId.of(message.at("id").json()), reason)
-  } else if kind is not some("close" | "cancel") and message.at("id").value() is :number(_) {
+  } else if kind is not some("close" | "cancel" | "assign")
+      and message.at("id").value() is :number(_) {
     // Unlike `as_int`, this takes every id that a valid request may have, such as 7.0.
     id = message.at("id").decode<Int>() catch _ { return :other(reason) }
     return :request(:valid(id), reason)

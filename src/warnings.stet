@@ -86,6 +86,13 @@ pub fn Board.post(
   report.trail = document.start_trail(revision)
 }
 
+// Drops one helper's warnings, and ignores any that it has yet to post on an earlier revision.
+pub fn Board.reset(edit self, helper: Size, document: Document) {
+  edit report = @reports[helper]
+  report.warnings = []
+  report.trail = document.start_trail(document.revision())
+}
+
 // Catches up with the changes to the text, however many there have been, and drops the warnings
 // that have no place in it.
 pub fn Board.follow(edit self, document: Document) {
