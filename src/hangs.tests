@@ -2,7 +2,7 @@
 // NOTES.md when each is hung, and when each request gets its reply.
 import json
 import ./hub { Hub }
-import ./messages { Advice, Ask, Cancel, FromEditor, FromHelper, Hello, Open }
+import ./messages { Advice, Ask, Assign, Cancel, FromEditor, FromHelper, Hello, Open }
 
 const names: List<Text> = ["a", "b"]
 const topics: List<List<Text>> = [["fix", "hover"], ["fix"]]
@@ -33,6 +33,7 @@ type Step =
   | answer_last(Who)
   | chatter(Who, Chatter)
   | overlong_line(Who)
+  | assign(Who, covers: Bool)
   | crash(Who)
   | come_up(Who)
   | all_come_up
@@ -44,6 +45,7 @@ type State = starting | ready | down
 type FakeHelper {
   state: State = :starting,
   has_ever_greeted: Bool = false,
+  covers: Bool = true,
   misses: List<MonotonicTime> = [],
   hangs: Int = 0,
 }
@@ -88,6 +90,7 @@ fn World.play(edit self, step: Step) {
       @helpers[who].misses.clear()
       @advisers.helper_garbled(who, "too long")
     }
+    :assign(who, covers) => @assign(who, covers)
     :crash(who) => if @helpers[who].state is not :down {
       @go_down(who, "crashed")
       @advisers.helper_ended(who, "crashed")
@@ -103,7 +106,9 @@ fn World.ask(edit self, topic: Topic, pause: Pause) {
   @last_id += 1
   awaited = [0, 1].filter(who => {
     helper = @helpers[who]
-    helper.state is not :down and (not helper.has_ever_greeted or topics[who].has(topic.name))
+    helper.covers
+      and helper.state is not :down
+      and (not helper.has_ever_greeted or topics[who].has(topic.name))
   })
 
   @waiting.push(Request { id: @last_id, topic, deadline: @now + time_to_answer, awaited })
@@ -143,6 +148,12 @@ fn World.answer_last(edit self, who: Who) {
   }
 
   @helper_writes(who, json.encode(FromHelper.answer(Advice { id })))
+}
+
+fn World.assign(edit self, who: Who, covers: Bool) {
+  @helpers[who].covers = covers
+  if not covers { @stop_awaiting(who, _ => true) }
+  @editor_says(:assign(Assign { name: names[who], docs: if covers { ["d"] } else { [] } }))
 }
 
 fn World.go_down(edit self, who: Who, reason: Str) {
@@ -198,6 +209,7 @@ test "a helper is taken for hung just when the rule says, and every request has 
   var world = World { advisers: Hub.new(names, time_to_answer), now: Clock.monotonic() }
   world.editor_says(:open(Open { doc: "d", version: 1, text: "" }))
   for step in steps { world.play(step) }
+  for who in 0..2 { world.play(:assign(who, true)) }
 
   // Whatever came before, silence ends in a restart, and the next one takes twice as long.
   for _ in 0..2 {

@@ -2,11 +2,12 @@
 // order. A plain model works out from NOTES.md what the editor should get.
 import json
 import ./combining
+import ./coverage { Coverage, Pattern }
 import ./hub { Hub }
 import ./marks { Mark }
 import ./messages {
-  Advice, AllWarnings, Ask, Cancel, Change, Close, Findings, FromEditor, FromHelper, Hello, Open,
-  Question, Reply, Results, ToHelper,
+  Advice, AllWarnings, Ask, Assign, Cancel, Change, Close, Findings, FromEditor, FromHelper, Hello,
+  Open, Question, Reply, Results, ToHelper,
 }
 import ./samples { Near, between, put }
 import ./spans { Edit, Span }
@@ -22,6 +23,13 @@ type Few = Int where 0 <= it <= 2
 type Doc = d | e
 type Topic = fix | hover | weather
 
+table Assignment | patterns: List<Pattern> | docs: List<Doc> {
+  both           | ["**"]                  | [:d, :e]
+  just_d         | ["d"]                   | [:d]
+  just_e         | ["*", "!d"]             | [:e]
+  neither        | []                      | []
+}
+
 // Places are counted in characters.
 type Step =
   | replace(Doc, from: Near, to: Near, added: Few)
@@ -34,19 +42,22 @@ type Step =
   | work(Who, extra_messages: Few)
   | catch_up(Who)
   | crash(Who)
+  | assign(Who, Assignment)
   | half_deadline_passes
   | editor_stops_or_resumes_reading
 
 type Steps = List<Step> where it.size <= 40
 
 // `history` has every text that the name has had, and `opened_at` is an index in it. `reported` has
-// the places that each helper last warned of.
+// the places that each helper last warned of, and `gained_at` the index when it gained the
+// document.
 type Buffer {
   is_open: Bool = false,
   version: Size = 0,
   history: List<Text> = [""],
   opened_at: Size = 0,
   reported: List<List<Mark>> = [[], []],
+  gained_at: List<Size> = [0, 0],
   shown: AllWarnings? = none,
 }
 
@@ -58,11 +69,36 @@ type Mail { message: ToHelper, doc: Doc, sent_at: Size }
 
 type State = starting | ready | down
 
+// `given` and `unanswered` are as they will be once it has read all of its mail.
 type FakeHelper {
   state: State = :starting,
   has_ever_greeted: Bool = false,
   inbox: List<Mail> = [],
   texts: Map<Doc, Text> = Map(),
+  given: Set<Text> = Set(),
+  unanswered: List<Question> = [],
+}
+
+fn FakeHelper.check_in(edit self, message: ToHelper, covered: [Doc]) {
+  match message {
+    :open(Open { doc, .. }) => {
+      expect covered.has(doc_named(doc)) and not @given.has(doc)
+      @given.add(doc)
+    }
+    :change(Change { doc, .. }) => expect covered.has(doc_named(doc)) and @given.has(doc)
+    :ask(question) => {
+      expect covered.has(doc_named(question.doc)) and @given.has(question.doc)
+      @unanswered.push(question)
+    }
+    :cancel(Cancel { id }) => {
+      expect @unanswered.any(question => question.id == id)
+      @unanswered.retain(question => question.id != id)
+    }
+    :close(Close { doc }) => {
+      expect @given.has(doc) and not @unanswered.any(question => question.doc == doc)
+      @given.swap_remove(doc)
+    }
+  }
 }
 
 // One helper's share of a request. It's `due` to be asked before the step ends.
@@ -80,6 +116,7 @@ type Request { ask: Ask, about: Mark?, deadline: MonotonicTime, shares: List<Sha
 type World {
   advisers: Hub,
   now: MonotonicTime,
+  assignments: List<Assignment> = [:both, :both],
   helpers: List<FakeHelper> = [FakeHelper {}, FakeHelper {}],
   buffers: Map<Doc, Buffer> = Map.of(Doc.all, doc => (doc, Buffer {})),
   chars_typed: Size = 0,
@@ -133,6 +170,7 @@ fn World.play(edit self, step: Step) {
       @work(who)
     }
     :crash(who) => @crash(who)
+    :assign(who, assignment) => @assign(who, assignment)
     :half_deadline_passes => {
       @now += 1s
       for hung in @advisers.expire(@now) { @crash(hung) }  // hangs.tests checks which are hung.
@@ -151,6 +189,24 @@ fn World.crash(edit self, who: Who) {
   }
 
   @advisers.helper_ended(who, "crashed")
+}
+
+fn World.covers(self, who: Who, doc: Doc) -> Bool { @assignments[who].docs.has(doc) }
+
+fn World.assign(edit self, who: Who, assignment: Assignment) {
+  for doc in Doc.all {
+    if not assignment.docs.has(doc) {
+      @buffers[doc].reported[who] = []
+      for edit request in @waiting {
+        if request.ask.doc == doc.name { request.shares[who] = :not_needed }
+      }
+    } else if not @covers(who, doc) {
+      @buffers[doc].gained_at[who] = @buffers[doc].latest()
+    }
+  }
+
+  @assignments[who] = assignment
+  @editor_says(:assign(Assign { name: names[who], docs: assignment.patterns }))
 }
 
 fn World.place(self, doc: Doc, from: Size, to: Size) -> Span {
@@ -190,6 +246,7 @@ fn World.ask(edit self, ask: Ask) {
 }
 
 fn World.share(self, who: Who, ask: Ask, about: Mark?) -> Share {
+  if not @covers(who, doc_named(ask.doc)) { return :not_needed }
   helper = @helpers[who]
   if helper.has_ever_greeted and not topics[who].has(ask.topic) { return :not_needed }
   is_gone = about is some(mark) and mark.find_rest(@buffers[doc_named(ask.doc)].text()) is none
@@ -228,6 +285,7 @@ fn World.settle(edit self) {
 fn World.collect_mail(edit self, who: Who) {
   var questions = List<Question>()
   for message in @advisers.take_for_helper(who) {
+    @helpers[who].check_in(message, @assignments[who].docs)
     if message is :ask(question) { questions.push(question) }
     doc = doc_named(match message {
       :open(open) => open.doc
@@ -238,6 +296,11 @@ fn World.collect_mail(edit self, who: Who) {
     })
 
     @helpers[who].inbox.push(Mail { message, doc, sent_at: @buffers[doc].latest() })
+  }
+
+  for doc, buffer in @buffers {
+    is_due = @helpers[who].state is :ready and buffer.is_open and @covers(who, doc)
+    expect @helpers[who].given.has(doc.name) == is_due
   }
 
   // An earlier request has a lower ticket.
@@ -293,6 +356,7 @@ fn World.read(edit self, who: Who, mail: Mail) {
 fn World.answer(edit self, who: Who, mail: Mail, ticket: Int) {
   text = @helpers[who].texts[mail.doc]
   expect text == @buffers[mail.doc].history[mail.sent_at]
+  @helpers[who].unanswered.retain(question => question.id != ticket)
   good = good_suggestions(who, text)
   if edit @waiting.first_where(each => each.shares[who] == :asked(ticket)) is some(request) {
     request.shares[who] = :answered(good, mail.sent_at)
@@ -374,10 +438,13 @@ fn Buffer.moved(self, edits: [Edit], sent_at: Size) -> List<Edit>? {
 // also sends broken warnings, which must never be shown.
 fn World.report(edit self, who: Who, mail: Mail, version: Size) {
   text = @helpers[who].texts[mail.doc]
+  is_covered = @covers(who, mail.doc)
   edit buffer = @buffers[mail.doc]
   expect text == buffer.history[mail.sent_at]
   places = [0, 1, 3].flat_map(char_count => marks.spans_of(text, char_count))
-  if buffer.is_open and mail.sent_at >= buffer.opened_at {
+  if buffer.is_open
+      and is_covered
+      and mail.sent_at >= max(buffer.opened_at, buffer.gained_at[who]) {
     buffer.reported[who] = places.map(place => Mark.of(place, text))
   }
 
@@ -456,7 +523,8 @@ test "the rules hold in whatever order things happen" (steps: Steps) {
   for who in 0..2 {
     world.play(:catch_up(who))
     for doc, buffer in world.buffers {
-      expect world.helpers[who].texts.get(doc) == if buffer.is_open { buffer.text() } else { none }
+      has_it = buffer.is_open and world.covers(who, doc)
+      expect world.helpers[who].texts.get(doc) == if has_it { buffer.text() } else { none }
     }
   }
 }
@@ -487,4 +555,19 @@ test "results are right however much is typed while the editor isn't reading" (t
   for step in [Step.open(:d), :editor_stops_or_resumes_reading, :catch_up(0)] { world.play(step) }
   world.type_all(typing)
   world.play(:editor_stops_or_resumes_reading)
+}
+
+// Steps in any order seldom reassign one helper twice during a request.
+test "results are right whatever a helper does before and between two reassignments" {
+  first = each(Assignment.both, :just_e)
+  advisers = Hub.new(names, 2s, Map.of_pairs([("a", Coverage.new(first.patterns))]))
+  var world = World { advisers, now: Clock.monotonic(), assignments: [first, :both] }
+  for step in [Step.open(:d), :open(:e), :ask(:d, 0, true), :ask(:e, 1, true)] { world.play(step) }
+  for assignment in [each(Assignment.just_d, :just_e, :neither), :both] {
+    world.play(each(Step.type_at(:d, 1, 0, 1), :work(0, 0), :catch_up(0), :catch_up(1), :crash(0)))
+    world.play(:assign(0, assignment))
+  }
+
+  for who in 0..2 { world.play(:catch_up(who)) }
+  expect world.waiting.is_empty()
 }
