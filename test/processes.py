@@ -256,6 +256,43 @@ def test_many_warnings_are_moved_through_many_changes_quickly():
         assert seconds < limit, (seconds, limit)
 
 
+def test_a_helper_reads_nothing_of_a_document_while_it_does_not_cover_it():
+    editor = Editor(a=shell(f"tee heard | {TYPOS}"), b=TYPOS)
+    editor.send("open", version=1, text="teh")
+    assert editor.ask()["answered"] == ["a", "b"]
+    editor.send("assign", name="a", docs=["**", "!d"])
+    editor.send("change", version=2, span=span(0, 0), text="secret")
+    assert editor.ask()["answered"] == ["b"]
+    editor.send("change", version=3, span=span(0, 6), text="so ")
+    editor.send("assign", name="a", docs=["d"])
+    assert editor.ask()["suggestions"][0]["from"] == ["a", "b"]
+    editor.finish()
+    with open("heard") as file:
+        heard = [(message["type"], message.get("text")) for message in map(json.loads, file)]
+    assert heard == [("open", "teh"), ("ask", None), ("close", None), ("open", "so teh"), ("ask", None)]
+
+
+def seconds_to_end_requests(count, endings):
+    """Each request is on a document of its own, and waits for a helper that never answers."""
+    editor = Editor(a=shell(f"{HELLO}; cat > /dev/null"))
+    editor.wait_for_event("ready")
+    editor.send_together({"type": "open", "doc": f"x/{at}.py", "version": 1, "text": ""} for at in range(count))
+    editor.send_together({"type": "ask", "doc": f"x/{at}.py", "id": at, "topic": "fix"} for at in range(count))
+    editor.send_together(endings)
+    assert sorted(editor.wait_for("reply")["id"] for _ in range(count)) == list(range(count))
+    seconds = editor.seconds_worked()
+    editor.finish()
+    return seconds
+
+
+def test_many_documents_with_waiting_requests_are_reassigned_quickly():
+    count = 50_000
+    limit = 4 * seconds_to_end_requests(count, [{"type": "cancel", "id": at} for at in range(count)]) + 0.1
+    assigns = [{"type": "assign", "name": "a", "docs": docs} for docs in (["**/*.c"], ["**/*.py"])]
+    seconds = seconds_to_end_requests(count, assigns)
+    assert seconds < limit, (seconds, limit)
+
+
 if __name__ == "__main__":
     for name, test in list(globals().items()):
         if name.startswith("test_"):
