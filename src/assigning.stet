@@ -1,10 +1,43 @@
 // Changes which documents a helper covers, while they're open and requests are waiting.
 part of hub
 
+// Whether just that helper has the new list, at no cost to the others. If there's no such helper,
+// nothing has changed.
 spec fn Hub.has_assigned(self, assign: Assign, earlier: Hub) -> Bool {
   helper = earlier.helpers.find_where(each => each.name == assign.name)
     else return identical(self, Hub { ..earlier, notices: @notices })
-  @keeps_texts_and_others_warnings(helper, earlier)
+  @has_new_coverage(helper, Coverage.new(assign.docs), earlier)
+    and @has_handed_over(helper, earlier)
+    and every id, poll in earlier.requests.waiting {
+      if @covers(helper, poll.ask.doc) {
+        @requests.waiting.get(id) == poll
+      } else {
+        @has_excused(id, poll, helper)
+      }
+    }
+}
+
+spec fn Hub.has_new_coverage(self, helper: Int, wanted: Coverage, earlier: Hub) -> Bool {
+  @helpers.size == earlier.helpers.size and every i, was in earlier.helpers {
+    @helpers[i].coverage == if i == helper { wanted } else { was.coverage }
+  }
+}
+
+spec fn Hub.has_handed_over(self, helper: Int, earlier: Hub) -> Bool {
+  every doc, was in earlier.docs {
+    @docs.get(doc) is some(open) and open.follows(was, helper, @covers(helper, doc))
+  }
+}
+
+// Whether it's as it was, except that a helper that has lost or gained it starts afresh.
+spec fn OpenDoc.follows(self, was: OpenDoc, helper: Int, is_covered: Bool) -> Bool {
+  was_covered = was.covered_by.get(helper) else return false
+  if was_covered == is_covered { return self == was }
+  @covered_by == was.covered_by.with_item_at(helper, is_covered)
+    and @keeps_text_and_others_warnings(helper, was)
+    and @board.reports.get(helper) is some(report)
+    and report.warnings.size == 0
+    and report.trail.from == @document.revision()
 }
 
 fn Hub.assign(edit self, assign: Assign) {
@@ -15,13 +48,58 @@ fn Hub.assign(edit self, assign: Assign) {
 
   wanted = Coverage.new(assign.docs)
   covered = Set.of(@docs.keys().filter(doc => wanted.covers(doc)))
-  for id in @requests.ids_where(poll => not covered.has(poll.ask.doc)) { @excuse(id, helper) }
+  @excuse_outside(covered, helper)
   @hand_over(helper, wanted, covered)
   @announce(helper, :assigned, none)
 }
 
+// Whether the request has every other helper's part as it was, or a reply that was made from those.
+spec fn Hub.has_excused(self, id: Int, was: Poll, helper: Int) -> Bool {
+  part = was.parts.get(helper) else return false
+  rest = Poll {
+    ..was,
+    parts: was.parts.with_item_at(helper, Part { ..part, progress: :not_needed }),
+  }
+
+  if not rest.is_complete() { return @requests.waiting.get(id) == rest }
+  not @requests.waiting.has(id)
+    and @docs.get(was.ask.doc) is some(open)
+    and any reply in @requests.replies {
+      reply.id == :valid(id) and reply.result == rest.results(open.document, open.version)
+    }
+}
+
+fn Hub.excuse_outside(edit self, covered: Set<Text>, helper: Size) {
+  claim every id, poll in old @requests.waiting {
+    if covered.has(poll.ask.doc) {
+      @requests.waiting.get(id) == poll
+    } else {
+      @has_excused(id, poll, helper)
+    }
+  }
+
+  lost = Set.of(@requests.ids_where(poll => not covered.has(poll.ask.doc)))
+  for id in lost {
+    invariant every other, poll in old @requests.waiting {
+      if covered.has(poll.ask.doc) or _rest.has(other) {
+        @requests.waiting.get(other) == poll
+      } else {
+        @has_excused(other, poll, helper)
+      }
+    }
+
+    @excuse(id, helper)
+  }
+}
+
 // Takes a helper out of a request for good, along with any answer that it has given.
 fn Hub.excuse(edit self, id: Int, helper: Size) {
+  claim @has_excused(id, (old @requests.waiting)[id], helper)
+  claim (old @requests.replies).is_prefix_of(@requests.replies)
+  claim every other: Int {
+    other == id or @requests.waiting.get(other) == (old @requests.waiting).get(other)
+  }
+
   poll = @requests.waiting[id]
   if poll.parts[helper].progress is :asked(_) {
     @helpers[helper].send(:cancel(Cancel { id: poll.ticket }))
@@ -31,11 +109,28 @@ fn Hub.excuse(edit self, id: Int, helper: Size) {
   @finish_if_complete(id)
 }
 
-// `covered` has the open documents that `wanted` covers.
 fn Hub.hand_over(edit self, index: Size, wanted: Coverage, covered: Set<Text>) {
+  proved require every doc, _ in @docs { covered.has(doc) == wanted.covers(doc) }
+  proved require every _, poll in @requests.waiting {
+    wanted.covers(poll.ask.doc) or poll.parts.get(index)?.progress == :not_needed
+  }
+
+  claim @has_handed_over(index, old self)
+  claim @has_new_coverage(index, wanted, old self)
+
   edit helper = @helpers[index]
   helper.assign(wanted)
   for doc, edit open in @docs {
+    invariant helper.coverage == wanted
+    invariant every name, was in old @docs {
+      @docs.get(name) is some(now)
+        and now.follows(
+          was,
+          index,
+          was.covered_by[index] and (_rest.has(name) or covered.has(name)),
+        )
+    }
+
     if open.covered_by[index] and not covered.has(doc) {
       open.set_covered(index, false)
       @unpublished.add(doc)
@@ -44,6 +139,16 @@ fn Hub.hand_over(edit self, index: Size, wanted: Coverage, covered: Set<Text>) {
   }
 
   for doc, edit open in @docs {
+    invariant helper.coverage == wanted
+    invariant every name, was in old @docs {
+      @docs.get(name) is some(now)
+        and now.follows(
+          was,
+          index,
+          covered.has(name) and (was.covered_by[index] or not _rest.has(name)),
+        )
+    }
+
     if not open.covered_by[index] and covered.has(doc) {
       open.set_covered(index, true)
       helper.send(opening(doc, open.document))
@@ -52,6 +157,8 @@ fn Hub.hand_over(edit self, index: Size, wanted: Coverage, covered: Set<Text>) {
 }
 
 fn OpenDoc.set_covered(edit self, helper: Size, is_covered: Bool) {
+  claim (old @covered_by)[helper] == is_covered or @follows(old self, helper, is_covered)
+
   @covered_by[helper] = is_covered
   @board.reset(helper, @document)
 }

@@ -24,6 +24,7 @@ pub type Helper {
   pub readonly outbox: List<ToHelper> = [],
 }
   claim @patience >= 30s
+  claim every method except [send] { @outbox.is_empty() or @outbox == old @outbox }
 
 pub fn Helper.new(name: Str, take coverage: Coverage) -> Helper { Helper { name, coverage } }
 
@@ -68,8 +69,19 @@ pub fn Helper.note_misses(edit self, count: Size, now: MonotonicTime) -> Bool {
   is_hung
 }
 
+pub spec fn Helper.may_read(self, message: ToHelper) -> Bool {
+  match message {
+    :open(open) => @coverage.covers(open.doc)
+    :change(change) => @coverage.covers(change.doc)
+    :ask(question) => @coverage.covers(question.doc)
+    :close(_) | :cancel(_) => true
+  }
+}
+
 // A helper that isn't ready needs no news of the text, since it gets all of that after its hello.
 pub fn Helper.send(edit self, message: ToHelper) {
+  proved require @may_read(message)
+
   if @state is :ready { @outbox.push(message) }
 }
 

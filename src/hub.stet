@@ -18,6 +18,9 @@ import ./warnings { Board }
 // covers the document, so that no patterns are matched as the editor types.
 type OpenDoc { document: Document, version: Size, board: Board, covered_by: List<Bool> }
   claim @board.is_about(@document)
+  claim every i, report in @board.reports {
+    report.warnings.is_empty() or @covered_by.get(i) == true
+  }
 
 pub type Hub {
   helpers: List<Helper>,
@@ -57,6 +60,15 @@ pub type Hub {
       and every i, helper in @helpers { open.covered_by[i] == helper.coverage.covers(doc) }
   }
 
+  // A request is on an open document, and only helpers that cover that have a part in it.
+  claim every _, poll in @requests.waiting { @docs.has(poll.ask.doc) }
+  claim every _, poll in @requests.waiting {
+    every i, part in poll.parts { part.progress is :not_needed or @covers(i, poll.ask.doc) }
+  }
+
+  // Only the editor changes what a helper covers.
+  claim every method except [hear_editor, assign, hand_over] { @keeps_coverage_of(old self) }
+
   // No crash, restart or deadline costs anybody a warning.
   claim every pub method except [hear_editor, hear_helper, take_for_editor] {
     identical(@docs, old @docs)
@@ -70,6 +82,15 @@ pub fn Hub.new(
 ) -> Hub {
   team = names.map(name => Helper.new(name, assigned.get(name) else Coverage.everything()))
   Hub { helpers: team, time_to_answer }
+}
+
+spec fn Hub.covers(self, index: Int, doc: Text) -> Bool {
+  @helpers.get(index) is some(helper) and helper.coverage.covers(doc)
+}
+
+spec fn Hub.keeps_coverage_of(self, earlier: Hub) -> Bool {
+  @helpers.size == earlier.helpers.size
+    and every i, was in earlier.helpers { @helpers[i].coverage == was.coverage }
 }
 
 pub fn Hub.take_for_helper(edit self, helper: Size) -> List<ToHelper> {
@@ -178,6 +199,7 @@ pub fn Hub.hear_editor(edit self, line: [u8], now: MonotonicTime) {
       or messages.read_from_editor(line) returns :assign(_)
   }
 
+  claim @keeps_coverage_of(old self) or messages.read_from_editor(line) returns :assign(_)
   claim every id, poll in @requests.waiting {
     poll.deadline == ((old @requests.waiting).get(id)?.deadline else now + @time_to_answer)
   }
@@ -263,13 +285,19 @@ fn Hub.close(edit self, doc: Str) {
   claim not @docs.has(doc)
   claim every other, was in old @docs { other == doc or @docs.get(other) == was }
 
-  closed = @docs.swap_remove(doc) else return
-  @unpublished.swap_remove(doc)
-  for id in @requests.ids_where(poll => poll.ask.doc == doc) {
+  covered_by = @docs.get(doc)?.covered_by else return
+  orphans = @requests.ids_where(poll => poll.ask.doc == doc)
+  for done, id in orphans {
+    invariant every other, poll in @requests.waiting {
+      poll.ask.doc != doc or orphans[done..].has(other)
+    }
+
     @cancel(id, "the document was closed")
   }
 
-  tell(edit @helpers, closed.covered_by, :close(Close { doc }))
+  @docs.swap_remove(doc)
+  @unpublished.swap_remove(doc)
+  tell(edit @helpers, covered_by, :close(Close { doc }))
 }
 
 // After a change that can't be applied, this text isn't the editor's, and advice on it would
@@ -280,6 +308,10 @@ fn Hub.lose_track(edit self, doc: Str, reason: Str) {
 }
 
 fn tell(edit team: List<Helper>, covered_by: [Bool], message: ToHelper) {
+  proved require every i, helper in team {
+    if covered_by.get(i) == true { helper.may_read(message) }
+  }
+
   for index, edit helper in team {
     if covered_by[index] { helper.send(message) }
   }
@@ -305,7 +337,9 @@ fn Hub.announce(edit self, helper: Size, event: HelperEvent, reason: Str?) {
 
 pub fn Hub.hear_helper(edit self, helper: Size, line: [u8]) {
   // Whatever a helper says, it changes no text, and no other helper's warnings.
-  claim @keeps_texts_and_others_warnings(helper, old self)
+  claim every doc, was in old @docs {
+    @docs.get(doc) is some(open) and open.keeps_text_and_others_warnings(helper, was)
+  }
 
   claim if messages.read_from_helper(line).message is some(:warnings(findings)) {
     if (old self).is_news(helper, findings) { @has_stored(helper, findings) }
@@ -320,7 +354,11 @@ pub fn Hub.hear_helper(edit self, helper: Size, line: [u8]) {
   }
 
   claim if messages.read_from_helper(line).message is some(:hello(_)) {
-    if (old @helpers).get(helper)?.state == :starting { @has_queued_texts_for(helper) }
+    if (old @helpers).get(helper)?.state == :starting {
+      every doc, open in @docs {
+        if open.covered_by[helper] { @helpers[helper].outbox.has(opening(doc, open.document)) }
+      }
+    }
   }
 
   claim @helpers[helper].misses is none
@@ -341,21 +379,20 @@ pub fn Hub.hear_helper(edit self, helper: Size, line: [u8]) {
   }
 }
 
-spec fn Hub.keeps_texts_and_others_warnings(self, helper: Int, earlier: Hub) -> Bool {
-  every doc, was in earlier.docs {
-    @docs.get(doc) is some(open)
-      and open.document == was.document
-      and open.version == was.version
-      and every other, report in was.board.reports {
-        other == helper or open.board.reports.get(other) == report
-      }
-  }
+spec fn OpenDoc.keeps_text_and_others_warnings(self, helper: Int, was: OpenDoc) -> Bool {
+  @document == was.document
+    and @version == was.version
+    and every other, report in was.board.reports {
+      other == helper or @board.reports.get(other) == report
+    }
 }
 
-// Whether a helper that has said hello reports on an open text, and hasn't yet on a later one.
+// Whether a helper that has said hello reports on an open text that it covers, and hasn't yet on a
+// later one.
 spec fn Hub.is_news(self, helper: Size, findings: Findings) -> Bool {
   @helpers.get(helper)?.state == :ready
     and @docs.get(findings.doc) is some(open)
+    and open.covered_by.get(helper) == true
     and open.board.reports.get(helper) is some(last)
     and last.trail.from <= findings.version
     and open.document.has_had(findings.version)
@@ -370,19 +407,22 @@ spec fn Hub.has_stored(self, helper: Size, findings: Findings) -> Bool {
     and report.trail.from == findings.version
 }
 
-spec fn Hub.has_queued_texts_for(self, index: Size) -> Bool {
-  @helpers.get(index) is some(helper) and every doc, open in @docs {
-    if helper.coverage.covers(doc) { helper.outbox.has(opening(doc, open.document)) }
-  }
-}
-
 fn Hub.welcome(edit self, helper: Size, topics: [Text]) {
-  claim @has_queued_texts_for(helper)
+  claim every doc, open in @docs {
+    if open.covered_by[helper] { @helpers[helper].outbox.has(opening(doc, open.document)) }
+  }
 
   @helpers[helper].greet(topics)
   @announce(helper, :ready, none)
   edit greeted = @helpers[helper]
   for doc, open in @docs {
+    invariant greeted.state == :ready
+    invariant every name, each in @docs {
+      if each.covered_by[helper] and not _rest.has(name) {
+        greeted.outbox.has(opening(name, each.document))
+      }
+    }
+
     if open.covered_by[helper] { greeted.send(opening(doc, open.document)) }
   }
 

@@ -18,6 +18,9 @@ spec fn Hub.has_accepted(self, ask: Ask, earlier: Hub) -> Bool {
 fn Hub.ask(edit self, ask: Ask, now: MonotonicTime) {
   claim @requests.received == old @requests.received + [:valid(ask.id)]
   claim if (old self).can_accept(ask) { @has_accepted(ask, old self) }
+  claim every id, poll in @requests.waiting {
+    poll.deadline == ((old @requests.waiting).get(id)?.deadline else now + @time_to_answer)
+  }
 
   open = @docs.get(ask.doc) else return @requests.refuse(:valid(ask.id), "the document isn't open")
   if ask.span is some(span) and not span.fits(open.document.text) {
@@ -47,6 +50,7 @@ fn Hub.ask(edit self, ask: Ask, now: MonotonicTime) {
 // Decides a helper's part in a request, and asks it if it's ready. One that dies isn't asked again,
 // since the question may be what killed it.
 fn Hub.route(edit self, id: Int, index: Size) {
+  proved require if @requests.waiting.get(id) is some(poll) { @covers(index, poll.ask.doc) }
   claim have_only_gained_mail(@helpers, old @helpers)
 
   // The revision that's noted for a helper is the one that's current when it's sent the question.
@@ -84,6 +88,9 @@ fn Hub.reroute_waiting(edit self, helper: Size) {
 
   for id in @requests.ids_where(poll => poll.parts[helper].progress.is_awaited()) {
     invariant have_only_gained_mail(@helpers, old @helpers)
+    invariant every other, poll in @requests.waiting {
+      (old @requests.waiting).get(other)?.ask == poll.ask
+    }
 
     @route(id, helper)
     @finish_if_complete(id)

@@ -112,6 +112,7 @@ pub spec fn Board.is_left_of(self, was: Board, document: Document) -> Bool {
 pub spec fn Report.is_left_of(self, was: Report, document: Document) -> Bool {
   @helper == was.helper
     and @trail.from == was.trail.from
+    and @warnings.size <= was.warnings.size
     and (every warning in @warnings { was.warnings.has(warning) })
     and every warning in was.warnings {
       if document.has_some_of(warning.span, was.trail.from) { @warnings.has(warning) }
