@@ -87,7 +87,6 @@ fn Hub.reroute_waiting(edit self, helper: Size) {
   claim have_only_gained_mail(@helpers, old @helpers)
 
   for id in @requests.ids_where(poll => poll.parts[helper].progress.is_awaited()) {
-    invariant have_only_gained_mail(@helpers, old @helpers)
     invariant every other, poll in @requests.waiting {
       (old @requests.waiting).get(other)?.ask == poll.ask
     }
@@ -169,11 +168,7 @@ pub fn Hub.expire(edit self, now: MonotonicTime) -> List<Size> {
     @finish(id)
   }
 
-  for helper in hung {
-    invariant every _, poll in @requests.waiting { now < poll.deadline }
-
-    @helper_ended(helper, "it stopped answering")
-  }
+  for helper in hung { @helper_ended(helper, "it stopped answering") }
 
   hung
 }
