@@ -36,7 +36,7 @@ None.
 - Closing a document, or opening it again, cancels its requests and clears its warnings.
 - A request waits for a helper that's starting, unless its last hello left the topic out, but not for one that's down. One that crashes isn't asked that question again.
 - A helper takes part in a request only if it has covered the document ever since the request was read. Otherwise it isn't waited for, is neither answered nor missing, gets no miss, and any answer of its is dropped.
-- An `assign` lasts through restarts, and leaves the helper's process, priority and misses alone. What's already queued for the helper is still sent.
+- An `assign` lasts through restarts, and leaves the helper's process, priority and misses alone. What's already queued for the helper is still sent, and the text that it gains counts toward falling behind, as any `open` does.
 - Warnings on a document that their helper doesn't cover are ignored, and bring no fresh list. Their line still clears its misses, and is still garbled if it's malformed.
 - Only a pattern's first `!` is special, so `!!a` leaves out the name `!a`. A character, for `?`, is one Unicode code point.
 - A helper that ends, or can't be started, is tried again after 0.1 s. That doubles each time, up to 10 s, and starts over after a run of 10 s. The processes that it started are killed with it.

@@ -1,5 +1,5 @@
 # advisers
-Presents several code-checking helpers to an editor as one. It sends every edit to all of them, asks each question of those that know its topic, and merges their answers by a deadline. Late results are moved onto the current text, and a helper that crashes or hangs is restarted with that text.
+Presents several code-checking helpers to an editor as one. It sends every edit to all of them that cover its document, asks each question of those that also know its topic, and merges their answers by a deadline. Late results are moved onto the current text, and a helper that crashes or hangs is restarted with that text.
 
 ## Running it
     stet build -o tmp/advisers
@@ -19,6 +19,22 @@ The reply offers three fixes for "so teh cat", and combines the two that don't o
 
 A helper's command is split into words as a shell would, but no shell runs it. Helpers that are listed first have priority. The deadline is 1s by default.
 
+## Which documents a helper covers
+    tmp/advisers --helper acme=acme-lint --docs 'acme=acme/**' --docs 'acme=!**/*.env' \
+      --helper globex=globex-lint --docs 'globex=globex/**'
+
+Each `--docs NAME=PATTERN` adds a pattern to that helper's list, and a helper with none has the list `**`. The last pattern that matches a document's name decides: the document is covered, unless that pattern has `!` in front. If none matches, it isn't covered. A pattern can't be empty or a lone `!`.
+
+The pattern and the whole name are compared part by part, split at each `/`. A part that's exactly `**` matches any number of parts, even none. Within any other part, `*` matches any run of characters, even none, and `?` matches one character. Everything else matches only itself, and case matters. **Names are taken as written, without resolving `..` or links,** so `acme/**` matches `acme/../globex/x`, and not `./acme/x`.
+
+A helper is sent nothing about a document that it doesn't cover. Its warnings on it are ignored, and it has no part in requests on it. A document that nobody covers can still be opened, changed and asked about.
+
+The editor can replace a helper's list at any time, with `{"type":"assign","name":"acme","docs":["acme/**"]}`. That doesn't restart the helper, and lasts through its restarts.
+- For each open document that it **loses**, it gets a `cancel` for each unanswered question, and then a `close`. Its warnings go, and it leaves the waiting requests for good, along with any answers that it gave them.
+- For each that it **gains**, it gets an `open`. It has no part in requests that were already waiting, and its warnings on earlier versions are ignored.
+
+This only decides what the go-between sends. A helper runs with your rights, and can still read your files itself.
+
 ## Messages
 Each is one line of JSON, with a `type`. A `?` marks a field that may be left out.
 
@@ -34,12 +50,13 @@ Each is one line of JSON, with a `type`. A `?` marks a field that may be left ou
 | `close` | `doc` | |
 | `ask` | `id`, `doc`, `topic`, `span?`, `combine?` | A request. The id is a 64-bit signed integer. A string or any other number is `refused`, in a reply with that same id. The topic is any name that helpers know. |
 | `cancel` | `id` | |
+| `assign` | `name`, `docs` | Replaces that helper's patterns. An empty list covers nothing. It's never a request, even with an id. |
 
 | The editor gets | With | |
 |-|-|-|
 | `reply` | `id`, `status` | `done` comes with a `result`, and `canceled` or `refused` with a `reason`. |
 | `warnings` | `doc`, `version`, `warnings` | All the helpers' warnings, which replace the last list. |
-| `helper` | `name`, `event`, `reason?` | A helper is `ready` or `down`, or has `garbled` a line. |
+| `helper` | `name`, `event`, `reason?` | A helper is `ready` or `down`, has `garbled` a line, or has been `assigned` its documents. |
 | `error` | `doc?`, `reason` | A line couldn't be used. If a document is named, it's closed now, so open it again. |
 
 A `result` has the `version` that it's for, the helpers that `answered`, those that are `missing`, and the `suggestions`. After `"combine":true` it also has `combined`, with the indexes of the suggestions that were `used` and their `edits` by position. Each warning and suggestion lists the helpers that it's `from`.
@@ -48,11 +65,11 @@ A message can cross a change on its way, so **an editor should apply a fix only 
 
 | A helper sends | With | |
 |-|-|-|
-| `hello` | `topics?` | This comes first. It's then sent an `open` for each document. |
+| `hello` | `topics?` | This comes first. It's then sent an `open` for each document that it covers. |
 | `warnings` | `doc`, `version`, `warnings` | All of its warnings on that version, however old. |
 | `answer` | `id`, `suggestions?` | For the text that it had when it read the `ask`. |
 
-A helper gets the same five messages that the editor sends, but with the go-between's own versions and ids. It should exit when its input ends.
+A helper gets the same messages that the editor sends, apart from `assign`, but with the go-between's own versions and ids. It should exit when its input ends.
 
 ## What's proved
 The proofs are about the hub, which takes lines and events in and gives messages out. They're for calls that return, so they don't rule out a panic, and they say nothing of time.
@@ -69,19 +86,25 @@ The proofs are about the hub, which takes lines and events in and gives messages
 - Combined fixes never overlap and are never taken in part, and a fix is left out only because of an overlap.
 
 **Warnings**
-- A helper's warnings on any version of an open document are stored, unless it hasn't said hello, is being stopped as hung, or has already reported on a later one. Of those on the current version, just the ones that are inside the text and cut no character in two are stored. Nothing that a helper says, and no crash or restart, changes another's.
+- A helper's warnings on any version of an open document that it covers are stored, unless it hasn't said hello, is being stopped as hung, or has already reported on a later one or gained the document at one. Of those on the current version, just the ones that are inside the text and cut no character in two are stored. Nothing that a helper says, and no crash or restart, changes another's.
 - When warnings are sent, each stored one that was valid is shown if any of its own bytes are left, from the first of those to the last. An empty one is beside a byte that it was beside. Every warning that's shown is a stored one, placed in that way.
 
+**Covering documents**
+- A document's text, changes and questions are queued for a helper only if it covers that document then. No warning or answer of its is kept on a document that it doesn't cover, and no request on one waits for it. Which names a list of patterns covers, and reading `--docs`, are only tested.
+- Only an `assign` changes a helper's list, and just that of the helper that it names. It leaves every text, and every other helper's warnings and answers, as they were, and doesn't disturb the warnings or the requests on a document that the helper keeps.
+- A request on a document that the helper loses waits on without it, or has its reply at once if nobody else is awaited. Sending the `cancel`, `close` and `open`, the `assigned` and the fresh list of warnings is only tested.
+
 **Restarts**
-- When a helper's hello is accepted, the current text of every document is queued for it. That it gets each later change is only tested.
+- When a helper's hello is accepted, the current text of every document that it covers is queued for it. That it gets each later change is only tested.
 - A helper is taken for hung only as it misses a deadline, and only if it has a miss from 30 s or more before. Each line that the hub gets from it clears its misses. Counting to three, doubling the 30 s, and that a hung helper does get restarted are only tested.
 
 ## What's only tested
 Besides the jobs named above: reading and writing messages, dropping just the malformed items of a line, routing by topic, not replying or canceling too soon, removing duplicates, priority and order, naming the right helpers, and everything to do with the event loop and processes.
 
-- src/model.tests plays generated sessions, and compares every reply, question and list of warnings with a plain model's. They have two documents, three topics, characters of every width, empty spans, fixes with two edits, closes, cancels, crashes and an editor that stops reading.
+- src/model.tests plays generated sessions, and compares every reply, question and list of warnings with a plain model's. They have two documents, three topics, characters of every width, empty spans, fixes with two edits, closes, cancels, crashes, reassignments and an editor that stops reading.
+- src/coverage.tests compares the matching of patterns with a plain version's, on all short patterns and names made of a few pieces.
 - src/hangs.tests compares which helpers are taken for hung, and when, with another plain model. test/hangs.py hangs real ones.
 - src/main.tests and src/supervisor.tests run the event loop and the helpers on a simulated machine.
-- test/processes.py uses real pipes, signals, broken helpers and large inputs. It checks that 100,000 fixes are combined quickly in any order, and that 100,000 fixes or warnings are moved quickly through 20,000 changes.
+- test/processes.py uses real pipes, signals, broken helpers and large inputs. It checks that 100,000 fixes are combined quickly in any order, and that 100,000 fixes or warnings are moved quickly through 20,000 changes. It also reassigns 50,000 documents that have requests waiting.
 
-The deadline ends the wait for helpers, but the go-between's own work comes on top, and holds up other replies meanwhile. On one machine, an answer of 100,000 fixes took about 0.1 s, and one of 700,000, near the limit for a line, took 1.5 s. A malformed item about doubles that. A change costs more in a longer text: a "replace all" of 100,000 in 10 MB took 6 s, and a request that's sent after it isn't read until then.
+The deadline ends the wait for helpers, but the go-between's own work comes on top, and holds up other replies meanwhile. On one machine, an answer of 100,000 fixes took about 0.1 s, and one of 700,000, near the limit for a line, took 1.5 s. A malformed item about doubles that. A change costs more in a longer text: a "replace all" of 100,000 in 10 MB took 6 s, and a request that's sent after it isn't read until then. An `assign` may try each of its patterns on each open document, and 1,000 wildcard patterns on 10,000 documents took 0.9 s.

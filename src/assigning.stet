@@ -109,6 +109,7 @@ fn Hub.excuse(edit self, id: Int, helper: Size) {
   @finish_if_complete(id)
 }
 
+// The helper is told of every document that it loses before any that it gains.
 fn Hub.hand_over(edit self, index: Size, wanted: Coverage, covered: Set<Text>) {
   proved require every doc, _ in @docs { covered.has(doc) == wanted.covers(doc) }
   proved require every _, poll in @requests.waiting {
