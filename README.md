@@ -107,4 +107,4 @@ Besides the jobs named above: reading and writing messages, dropping just the ma
 - src/main.tests and src/supervisor.tests run the event loop and the helpers on a simulated machine.
 - test/processes.py uses real pipes, signals, broken helpers and large inputs. It checks that 100,000 fixes are combined quickly in any order, and that 100,000 fixes or warnings are moved quickly through 20,000 changes. It also reassigns 50,000 documents that have requests waiting.
 
-The deadline ends the wait for helpers, but the go-between's own work comes on top, and holds up other replies meanwhile. On one machine, an answer of 100,000 fixes took about 0.1 s, and one of 700,000, near the limit for a line, took 1.5 s. A malformed item about doubles that. A change costs more in a longer text: a "replace all" of 100,000 in 10 MB took 6 s, and a request that's sent after it isn't read until then. An `assign` may try each of its patterns on each open document, and 1,000 wildcard patterns on 10,000 documents took 0.9 s.
+The deadline ends the wait for helpers, but the go-between's own work comes on top, and holds up other replies meanwhile. On one machine, an answer of 100,000 fixes took about 0.1 s, and one of 700,000, near the limit for a line, took 1.5 s. A malformed item about doubles that. A change costs more in a longer text: a "replace all" of 100,000 in 10 MB took 6 s, and a request that's sent after it isn't read until then. An `assign` may try each of its patterns on each open document, and 1,000 wildcard patterns on 10,000 documents took about 1 s.
