@@ -1,10 +1,10 @@
 # Notes
 
 ## Open questions
-None.
+- Should a helper keep a document that's renamed to a name that it doesn't cover? The ticket for `rename` says that every helper gets the new `open`, and that warnings and answers stay, but it doesn't mention `--docs`. That would break rule 9, and hand one client's text to another's helper. So rule 9 wins there, and the helper loses the document, as by an `assign`.
 
 ## Rules that must always hold
-1. Every request of mine gets exactly one reply, even if I cancel it, its id is refused, or a helper dies, hangs or is reassigned.
+1. Every request of mine gets exactly one reply, even if I cancel it, its id is refused, its document is renamed, however often, or a helper dies, hangs or is reassigned.
 2. I'm never offered a fix for text that has changed since the helper saw it. A reply's fixes are right for the version that it names, and my editor must check that version.
 3. Fixes that overlap are never combined.
 4. One helper's new warnings never erase another's.
@@ -14,6 +14,7 @@ None.
 8. A helper that's idle, or that keeps writing between its misses, is never taken for hung.
 9. A helper is sent a document's text, changes and questions only if it covers that document when they're queued for it. I'm given its warnings and suggestions only on documents that it covers when the list or the reply is made.
 10. Reassigning one helper never costs me another's warnings or suggestions.
+11. A rename never alters its document's text, and disturbs no document but the two that it names.
 
 ## Other rules
 - Warnings are duplicates if they have the same span and message, and the gravest severity wins. Fixes are duplicates if they make the same edits, and the first title wins. Plain advice goes by its title.
@@ -29,7 +30,7 @@ None.
 - A warning or a fix that's outside the text, or cuts a character in two, is dropped. A warning on the current version is checked as it arrives. One on an older version stays on the rest of its text if that character has gone before it's first shown.
 - A helper's warnings on an older version than its last are ignored, and so are those from before the version at which it gained the document.
 - A crashed helper's warnings stay, and follow the text, until it replaces them or loses the document.
-- A request is refused if its id is still waiting, its document isn't open or its span doesn't fit. So is any invalid message with an integer id, unless its type is open, change, close, cancel or assign. A string is never an integer id, on any line from the editor.
+- A request is refused if its id is still waiting, its document isn't open or its span doesn't fit. So is any invalid message with an integer id, unless its type is open, change, close, cancel, assign or rename. A string is never an integer id, on any line from the editor.
 - An `ask` is also refused if its id is a string or any other number, such as 1.5 or 1e2. The reply has that id, with U+FFFD for any bytes that aren't UTF-8. Other invalid lines get an error, and blank ones are skipped.
 - A name, topic or text from the editor is invalid unless it's all whole characters, so one with half a surrogate pair is too. From a helper, such a half is read as U+FFFD.
 - A cancel that finds no request waiting does nothing.
@@ -37,6 +38,9 @@ None.
 - A request waits for a helper that's starting, unless its last hello left the topic out, but not for one that's down. One that crashes isn't asked that question again.
 - A helper takes part in a request only if it has covered the document ever since the request was read. Otherwise it isn't waited for, is neither answered nor missing, gets no miss, and any answer of its is dropped.
 - An `assign` lasts through restarts, and leaves the helper's process, priority and misses alone. What's already queued for the helper is still sent, and the text that it gains counts toward falling behind, as any `open` does.
+- A rename's `close` goes only to the helpers that cover the old name, and its `open` to those that cover the new one. All that lose the document leave its requests together, before any reply is made.
+- A rename's `open` has a version above any that a helper has had. Warnings on an earlier one are ignored, even if the document has since got its old name back.
+- A question that's already queued for a helper keeps the old name, and comes before the rename's `close`. The `open` counts toward falling behind, as any does.
 - Warnings on a document that their helper doesn't cover are ignored, and bring no fresh list. Their line still clears its misses, and is still garbled if it's malformed.
 - Only a pattern's first `!` is special, so `!!a` leaves out the name `!a`. A character, for `?`, is one Unicode code point.
 - A helper that ends, or can't be started, is tried again after 0.1 s. That doubles each time, up to 10 s, and starts over after a run of 10 s. The processes that it started are killed with it.
