@@ -12,7 +12,7 @@ spec fn Hub.has_assigned(self, assign: Assign, earlier: Hub) -> Bool {
       if @covers(helper, poll.ask.doc) {
         @requests.waiting.get(id) == poll
       } else {
-        @has_excused(id, poll, helper)
+        @has_excused(id, poll, [helper])
       }
     }
 }
@@ -48,19 +48,22 @@ fn Hub.assign(edit self, assign: Assign) {
 
   wanted = Coverage.new(assign.docs)
   covered = Set.of(@docs.keys().filter(doc => wanted.covers(doc)))
-  @excuse_outside(covered, helper)
+  @excuse_all(Set.of(@requests.ids_where(poll => not covered.has(poll.ask.doc))), [helper])
   @hand_over(helper, wanted, covered)
   @announce(helper, :assigned, none)
 }
 
-// Whether the request has every other helper's part as it was, or a reply that was made from those.
-spec fn Hub.has_excused(self, id: Int, was: Poll, helper: Int) -> Bool {
-  part = was.parts.get(helper) else return false
-  rest = Poll {
-    ..was,
-    parts: was.parts.with_item_at(helper, Part { ..part, progress: :not_needed }),
-  }
+spec fn without(poll: Poll, leaving: [Size]) -> Poll {
+  parts = List.filled_by(poll.parts.size, i => {
+    if leaving.has(i) { Part { ..poll.parts[i], progress: :not_needed } } else { poll.parts[i] }
+  })
 
+  Poll { ..poll, parts }
+}
+
+// Whether the request has every other helper's part as it was, or a reply that was made from those.
+spec fn Hub.has_excused(self, id: Int, was: Poll, leaving: [Size]) -> Bool {
+  rest = without(was, leaving)
   if not rest.is_complete() { return @requests.waiting.get(id) == rest }
   not @requests.waiting.has(id)
     and @docs.get(was.ask.doc) is some(open)
@@ -69,43 +72,42 @@ spec fn Hub.has_excused(self, id: Int, was: Poll, helper: Int) -> Bool {
     }
 }
 
-fn Hub.excuse_outside(edit self, covered: Set<Text>, helper: Size) {
+fn Hub.excuse_all(edit self, ids: Set<Int>, leaving: [Size]) {
   claim every id, poll in old @requests.waiting {
-    if covered.has(poll.ask.doc) {
-      @requests.waiting.get(id) == poll
-    } else {
-      @has_excused(id, poll, helper)
-    }
+    if ids.has(id) { @has_excused(id, poll, leaving) } else { @requests.waiting.get(id) == poll }
   }
 
-  lost = Set.of(@requests.ids_where(poll => not covered.has(poll.ask.doc)))
-  for id in lost {
+  for id in ids {
     invariant every other, poll in old @requests.waiting {
-      if covered.has(poll.ask.doc) or _rest.has(other) {
-        @requests.waiting.get(other) == poll
+      if ids.has(other) and not _rest.has(other) {
+        @has_excused(other, poll, leaving)
       } else {
-        @has_excused(other, poll, helper)
+        @requests.waiting.get(other) == poll
       }
     }
 
-    @excuse(id, helper)
+    @excuse(id, leaving)
   }
 }
 
-// Takes a helper out of a request for good, along with any answer that it has given.
-fn Hub.excuse(edit self, id: Int, helper: Size) {
-  claim @has_excused(id, (old @requests.waiting)[id], helper)
+// Takes helpers out of a request for good, along with any answers that they've given. They all
+// leave before it can finish, or its reply could have an answer from the last of them.
+fn Hub.excuse(edit self, id: Int, leaving: [Size]) {
+  claim @has_excused(id, (old @requests.waiting)[id], leaving)
   claim (old @requests.replies).is_prefix_of(@requests.replies)
   claim every other: Int {
     other == id or @requests.waiting.get(other) == (old @requests.waiting).get(other)
   }
 
-  poll = @requests.waiting[id]
-  if poll.parts[helper].progress is :asked(_) {
-    @helpers[helper].send(:cancel(Cancel { id: poll.ticket }))
+  for helper in leaving {
+    poll = @requests.waiting[id]
+    if poll.parts[helper].progress is :asked(_) {
+      @helpers[helper].send(:cancel(Cancel { id: poll.ticket }))
+    }
+
+    @requests.update(id, (edit same) => same.parts[helper].progress = :not_needed)
   }
 
-  @requests.update(id, (edit same) => same.parts[helper].progress = :not_needed)
   @finish_if_complete(id)
 }
 
