@@ -154,7 +154,7 @@ fn Hub.hand_over(edit self, index: Size, wanted: Coverage, covered: Set<Text>) {
 
     if not open.covered_by[index] and covered.has(doc) {
       open.set_covered(index, true)
-      helper.send(opening(doc, open.document))
+      helper.send(opening(doc, open))
     }
   }
 }

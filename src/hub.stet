@@ -1,9 +1,9 @@
 // The go-between's whole state, and what each event does to it. It uses no ports: the caller hands
 // it lines and events, and takes the messages that result.
-part assigning, routing
+part assigning, renaming, routing
 
 import ./coverage { Coverage }
-import ./document { Document, Revision }
+import ./document { Document }
 import ./helpers { Helper }
 import ./messages {
   Advice, AllWarnings, Ask, Assign, Cancel, Change, Close, Complaint, Findings, FromEditor,
@@ -14,21 +14,32 @@ import ./requests { Requests }
 import ./spans { Edit }
 import ./warnings { Board }
 
+// Helpers get these in place of the editor's versions. A name never gets one twice, so a late
+// result can't be mistaken for one about a document that has been given that name since.
+type Stamp = Size
+
 // `version` is the editor's number for the current text. `covered_by` says whether each helper
 // covers the document, so that no patterns are matched as the editor types.
-type OpenDoc { document: Document, version: Size, board: Board, covered_by: List<Bool> }
+type OpenDoc {
+  document: Document,
+  version: Size,
+  board: Board,
+  covered_by: List<Bool>,
+  first_stamp: Stamp,        // the one that it got along with its name
+  stamps_skipped: Size = 0,  // how far renames have put its stamps ahead of its revisions
+}
   claim @board.is_about(@document)
   claim every i, report in @board.reports {
     report.warnings.is_empty() or @covered_by.get(i) == true
   }
 
+fn OpenDoc.stamp(self) -> Stamp { @document.revision() + @stamps_skipped }
+
 pub type Hub {
   helpers: List<Helper>,
   time_to_answer: Duration,
   docs: Map<Text, OpenDoc> = Map(),
-  // Helpers get these in place of the editor's versions. A name never gets one twice, so a late
-  // result can't be mistaken for one about a document that has since been opened again.
-  last_revision: Revision = 0,
+  last_stamp: Stamp = 0,
   requests: Requests = Requests.new(),
   last_ticket: Int = 0,
   notices: List<ToEditor> = [],
@@ -51,9 +62,9 @@ pub type Hub {
     }
   }
 
-  // No revision is above the last, so a document that's opened gets a new one.
-  claim every _, open in @docs { open.document.revision() <= @last_revision }
-  claim every method { @last_revision >= old @last_revision }
+  // No stamp is above the last, so a document that's opened or renamed gets a new one.
+  claim every _, open in @docs { open.stamp() <= @last_stamp }
+  claim every method { @last_stamp >= old @last_stamp }
 
   claim every doc, open in @docs {
     open.covered_by.size == @helpers.size
@@ -183,6 +194,7 @@ pub fn Hub.hear_editor(edit self, line: [u8], now: MonotonicTime) {
       :open(open) => @has_opened(open, old self)
       :change(change) => @has_applied_or_closed(change, old self)
       :close(close) => not @docs.has(close.doc)
+      :rename(rename) => rename.doc == rename.to or not @docs.has(rename.doc)
       :assign(assign) => @has_assigned(assign, old self)
     }
   }
@@ -219,6 +231,7 @@ pub fn Hub.hear_editor(edit self, line: [u8], now: MonotonicTime) {
     :open(open) => @open(open)
     :change(change) => @change(change)
     :close(close) => @close(close.doc)
+    :rename(rename) => @rename(rename.doc, rename.to)
     :ask(ask) => @ask(ask, now)
     :cancel(cancel) => @cancel(cancel.id, "the editor canceled it")
     :assign(assign) => @assign(assign)
@@ -229,7 +242,7 @@ spec fn Hub.has_opened(self, open: Open, earlier: Hub) -> Bool {
   @docs.get(open.doc) is some(opened)
     and opened.version == open.version
     and opened.document.text == open.text
-    and opened.document.first_revision > earlier.last_revision
+    and opened.first_stamp > earlier.last_stamp
 }
 
 fn Hub.open(edit self, open: Open) {
@@ -237,13 +250,20 @@ fn Hub.open(edit self, open: Open) {
   claim every other, was in old @docs { other == open.doc or @docs.get(other) == was }
 
   @close(open.doc)
-  @last_revision += 1
-  document = Document.new(open.text, @last_revision)
+  @last_stamp += 1
+  document = Document.new(open.text, @last_stamp)
   board = Board.new(@helpers.map(helper => helper.name), document)
   covered_by = @helpers.map(helper => helper.coverage.covers(open.doc))
-  @docs[open.doc] = OpenDoc { document, version: open.version, board, covered_by }
+  @docs[open.doc] = OpenDoc {
+    document,
+    version: open.version,
+    board,
+    covered_by,
+    first_stamp: @last_stamp,
+  }
+
   @unpublished.add(open.doc)
-  tell(edit @helpers, covered_by, :open(Open { ..open, version: @last_revision }))
+  tell(edit @helpers, covered_by, :open(Open { ..open, version: @last_stamp }))
 }
 
 // Whether a change that follows on and fits has been made, and any other has closed its document.
@@ -275,10 +295,10 @@ fn Hub.change(edit self, change: Change) {
   }
 
   open.version = change.version
-  revision = open.document.revision()
-  @last_revision = max(@last_revision, revision)
+  stamp = open.stamp()
+  @last_stamp = max(@last_stamp, stamp)
   @unpublished.add(change.doc)
-  tell(edit @helpers, open.covered_by, :change(Change { ..change, version: revision }))
+  tell(edit @helpers, open.covered_by, :change(Change { ..change, version: stamp }))
 }
 
 fn Hub.close(edit self, doc: Str) {
@@ -349,14 +369,14 @@ pub fn Hub.hear_helper(edit self, helper: Size, line: [u8]) {
   claim if messages.read_from_helper(line).message is some(:warnings(findings))
       and (old self).is_news(helper, findings)
       and @docs.get(findings.doc) is some(open)
-      and findings.version == open.document.revision() {
+      and findings.version == open.stamp() {
     every warning in open.board.reports[helper].warnings { warning.span.fits(open.document.text) }
   }
 
   claim if messages.read_from_helper(line).message is some(:hello(_)) {
     if (old @helpers).get(helper)?.state == :starting {
       every doc, open in @docs {
-        if open.covered_by[helper] { @helpers[helper].outbox.has(opening(doc, open.document)) }
+        if open.covered_by[helper] { @helpers[helper].outbox.has(opening(doc, open)) }
       }
     }
   }
@@ -387,15 +407,15 @@ spec fn OpenDoc.keeps_text_and_others_warnings(self, helper: Int, was: OpenDoc) 
     }
 }
 
-// Whether a helper that has said hello reports on an open text that it covers, and hasn't yet on a
-// later one.
+// Whether a helper that has said hello reports on a text that an open document has had since it got
+// its name, covers that, and hasn't yet reported on a later one.
 spec fn Hub.is_news(self, helper: Size, findings: Findings) -> Bool {
   @helpers.get(helper)?.state == :ready
     and @docs.get(findings.doc) is some(open)
     and open.covered_by.get(helper) == true
     and open.board.reports.get(helper) is some(last)
-    and last.trail.from <= findings.version
-    and open.document.has_had(findings.version)
+    and open.first_stamp <= findings.version <= open.stamp()
+    and last.trail.from + open.stamps_skipped <= findings.version
 }
 
 spec fn Hub.has_stored(self, helper: Size, findings: Findings) -> Bool {
@@ -403,13 +423,13 @@ spec fn Hub.has_stored(self, helper: Size, findings: Findings) -> Bool {
     and @docs.get(findings.doc) is some(open)
     and open.board.reports.get(helper) is some(report)
     and report.warnings
-      == warnings.worth_keeping(findings.warnings, findings.version, open.document)
-    and report.trail.from == findings.version
+      == warnings.worth_keeping(findings.warnings, report.trail.from, open.document)
+    and report.trail.from + open.stamps_skipped == findings.version
 }
 
 fn Hub.welcome(edit self, helper: Size, topics: [Text]) {
   claim every doc, open in @docs {
-    if open.covered_by[helper] { @helpers[helper].outbox.has(opening(doc, open.document)) }
+    if open.covered_by[helper] { @helpers[helper].outbox.has(opening(doc, open)) }
   }
 
   @helpers[helper].greet(topics)
@@ -418,29 +438,31 @@ fn Hub.welcome(edit self, helper: Size, topics: [Text]) {
   for doc, open in @docs {
     invariant greeted.state == :ready
     invariant every name, each in @docs {
-      if each.covered_by[helper] and not _rest.has(name) {
-        greeted.outbox.has(opening(name, each.document))
-      }
+      if each.covered_by[helper] and not _rest.has(name) { greeted.outbox.has(opening(name, each)) }
     }
 
-    if open.covered_by[helper] { greeted.send(opening(doc, open.document)) }
+    if open.covered_by[helper] { greeted.send(opening(doc, open)) }
   }
 
   @reroute_waiting(helper)
 }
 
-fn opening(doc: Text, document: Document) -> ToHelper {
-  claim result is :open(open)
-    and open.doc == doc
-    and open.text == document.text
-    and open.version == document.revision()
+fn opening(doc: Text, open: OpenDoc) -> ToHelper {
+  claim result is :open(sent)
+    and sent.doc == doc
+    and sent.text == open.document.text
+    and sent.version == open.stamp()
 
-  :open(Open { doc, version: document.revision(), text: document.text })
+  :open(Open { doc, version: open.stamp(), text: open.document.text })
 }
 
 fn Hub.post(edit self, helper: Size, findings: Findings) {
   edit open = @docs.get(findings.doc) else return
   if not open.covered_by[helper] { return }
-  open.board.post(helper, findings.warnings, findings.version, open.document)
+  if findings.version >= open.first_stamp {
+    revision = findings.version - open.stamps_skipped
+    open.board.post(helper, findings.warnings, revision, open.document)
+  }
+
   @unpublished.add(findings.doc)
 }

@@ -1,6 +1,6 @@
 import json
 import ./coverage { Pattern }
-import ./messages { FromHelper, Hello, Question, Reply, Results }
+import ./messages { FromHelper, Hello, Question, Rename, Reply, Results }
 import ./samples { put, span }
 import ./suggestions { Offer, Suggestion }
 import ./warnings { MergedWarning, Warning }
@@ -654,4 +654,217 @@ test "an invalid assign gets just an error, and changes nothing" {
 test "a valid assign with an id isn't a request either" {
   expect answer_to(`"type":"assign","id":5,"name":"a","docs":["d"]`)
     == [`{"type":"helper","name":"a","event":"assigned"}`]
+}
+
+fn Hub.editor_renames(edit self, doc: Str, to: Str) { @editor_says(:rename(Rename { doc, to })) }
+
+fn Hub.put_so_at_top(edit self, doc: Str, version: Size) {
+  @editor_says(:change(Change { doc, version, span: span(0, 0), text: "so " }))
+}
+
+fn Hub.warn_of_first_word(edit self, helper: Size, doc: Str, version: Size, message: Str) {
+  found: List<Warning> = [Warning { span: span(0, 3), message }]
+  @helper_says(helper, :warnings(Findings { doc, version, warnings: found }))
+}
+
+// What the editor gets, in short.
+fn Hub.take_summaries(edit self) -> List<Text> {
+  @take_for_editor().map(message => match message {
+    :warnings(all) => "{all.doc} v{all.version}"
+      + all.warnings.map(w => " {w.message}@{w.span.start}-{w.span.end}").join("")
+    :reply(reply) => "{json.encode(reply.id)} {reply.status}"
+    :helper(_) | :error(_) => json.encode(message)
+  })
+}
+
+// Two ready helpers, each with a warning on "d", which is at version 1.
+fn warned_hub(deadline: Duration = 5s) -> Hub {
+  var hub = Hub.new(["a", "b"], deadline)
+  for helper in 0..2 { hub.say_hello(helper) }
+  hub.editor_says(:open(Open { doc: "d", version: 1, text: "teh cat" }))
+  hub.warn(0, 1, 0, 3, "typo")
+  hub.warn(1, 1, 4, 7, "pet")
+  hub.discard_output()
+  hub
+}
+
+test "a renamed document's warnings follow its text until they're replaced" {
+  var hub = warned_hub()
+  hub.editor_renames("d", "e")
+  expect hub.take_for_helper(each(0, 1))
+    == [:close(Close { doc: "d" }), :open(Open { doc: "e", version: 2, text: "teh cat" })]
+  expect hub.take_summaries() == ["e v1 typo@0-3 pet@4-7"]
+  hub.put_so_at_top("e", 2)
+  expect hub.take_summaries() == ["e v2 typo@3-6 pet@7-10"]
+  hub.helper_says(0, :warnings(Findings { doc: "e", version: 2, warnings: [] }))
+  expect hub.take_summaries() == ["e v2 pet@7-10"]
+  hub.warn_of_first_word(0, "e", 2, "teh")
+  hub.warn_of_first_word(1, "e", 3, "so")
+  expect hub.take_summaries() == ["e v2 so@0-3 teh@3-6"]
+}
+
+test "answers from before and after a rename make one reply" {
+  var hub = warned_hub()
+  hub.request(7, "fix")
+  hub.suggest(0, 1, put(0, 3, "the"))
+  hub.editor_renames("d", "e")
+  hub.put_so_at_top("e", 2)
+  expect hub.take_for_helper(1)
+    is [:ask(Question { doc: "d", .. }), :close(_), :open(_), :change(_)]
+  hub.suggest(1, 1, put(4, 7, "dog"))
+  results = hub.take_results()
+  expect results is Results { version: 2, answered: ["a", "b"], missing: [], .. }
+  expect results.combined?.edits == [put(3, 6, "the"), put(7, 10, "dog")]
+}
+
+test "a renamed document's old name is closed, and free for another" {
+  var hub = warned_hub()
+  hub.editor_renames("d", "e")
+  hub.discard_output()
+  hub.warn(0, each(1, 2), 0, 3, "late")
+  hub.request(7, "fix")
+  hub.editor_says(:open(Open { doc: "d", version: 1, text: "new" }))
+  expect hub.take_summaries() == ["7 refused", "d v1"]
+  expect hub.docs["e"].document.text == "teh cat"
+  hub.put_so_at_top("e", 2)
+  expect hub.take_summaries() == ["e v2 typo@3-6 pet@7-10"]
+}
+
+test "a rename first closes the document that has the new name" {
+  var hub = warned_hub()
+  hub.editor_says(:open(Open { doc: "e", version: 7, text: "dog" }))
+  hub.warn_of_first_word(1, "e", 2, "bark")
+  hub.editor_says(:ask(Ask { id: 1, doc: "e", topic: "fix" }))
+  hub.request(2, "fix")
+  hub.discard_output()
+  hub.editor_renames("d", "e")
+  expect hub.take_summaries() == ["1 canceled", "e v1 typo@0-3 pet@4-7"]
+  expect hub.take_for_helper(each(0, 1)) == [
+    :cancel(Cancel { id: 1 }),
+    :close(Close { doc: "e" }),
+    :close(Close { doc: "d" }),
+    :open(Open { doc: "e", version: 3, text: "teh cat" }),
+  ]
+  hub.editor_says(:close(Close { doc: "e" }))
+  expect hub.take_summaries() == ["2 canceled"]
+}
+
+test "a helper that says hello after a rename hears only of the new name" {
+  var hub = Hub.new(["a", "b"], 5s)
+  hub.say_hello(0)
+  hub.editor_says(:open(Open { doc: "d", version: 1, text: "teh cat" }))
+  hub.editor_says(:ask(Ask { id: 7, doc: "d", topic: "fix", span: span(4, 7) }))
+  hub.editor_renames("d", "e")
+  hub.say_hello(1)
+  expect hub.take_for_helper(1) == [
+    :open(Open { doc: "e", version: 2, text: "teh cat" }),
+    :ask(Question { id: 1, doc: "e", topic: "fix", span: span(4, 7) }),
+  ]
+}
+
+test "a request keeps its deadline through renames" {
+  var hub = warned_hub(1s)
+  start = Clock.monotonic()
+  hub.hear_editor(`{"type":"ask","id":7,"doc":"d","topic":"fix"}`, start)
+  hub.suggest(0, 1, put(0, 3, "the"))
+  hub.hear_editor(`{"type":"rename","doc":"d","to":"e"}`, start + 600ms)
+  hub.hear_editor(`{"type":"rename","doc":"e","to":"f"}`, start + 600ms)
+  expect hub.expire(start + 999ms).is_empty() and hub.take_replies().is_empty()
+  expect hub.expire(start + 1s).is_empty()
+  expect hub.take_results() is Results { answered: ["a"], missing: ["b"], suggestions: [_], .. }
+}
+
+test "renaming a document to its own name sends nothing to anybody" {
+  var hub = warned_hub()
+  hub.request(7, "fix")
+  hub.discard_output()
+  hub.editor_renames("d", "d")
+  expect hub.take_for_editor().is_empty() and hub.take_for_helper(each(0, 1)).is_empty()
+  hub.put_so_at_top("d", 2)
+  expect hub.take_summaries() == ["d v2 typo@3-6 pet@7-10"]
+}
+
+test "an invalid rename gets just an error, and changes nothing" {
+  var hub = warned_hub()
+  members = each(
+    `"doc":"x","to":"d"`,
+    `"doc":"x","to":"x"`,
+    `"doc":"x","to":"d","id":5`,
+    `"doc":"d","to":3`,
+    `"doc":"d","to":null`,
+    `"doc":"d","to":"\ud800"`,
+    `"doc":"d","to":"e","to":"f"`,
+    `"doc":"d","id":5`,
+    `"to":"d"`,
+  )
+  hub.hear_editor(`{"type":"rename",` + members + "}", Clock.monotonic())
+  expect hub.take_for_editor() is [:error(Complaint { doc: none, .. })]
+  expect hub.take_for_helper(each(0, 1)).is_empty()
+  hub.put_so_at_top("d", 2)
+  expect hub.take_summaries() == ["d v2 typo@3-6 pet@7-10"]
+}
+
+test "a valid rename with an id isn't a request either" {
+  expect answer_to(`"type":"rename","id":5,"doc":"d","to":"e"`)
+    == [`{"type":"warnings","doc":"e","version":10,"warnings":[]}`]
+}
+
+test "a list that's due when its document is renamed is sent only under the new name" {
+  var hub = warned_hub()
+  hub.put_so_at_top("d", 2)
+  hub.editor_renames("d", "e")
+  expect hub.take_summaries() == ["e v2 typo@3-6 pet@7-10"]
+}
+
+test "late warnings on a document that a rename replaced don't land on the renamed one" {
+  var hub = warned_hub()
+  hub.editor_says(:open(Open { doc: "e", version: 1, text: "dog" }))
+  for doc in ["d", "e"] { hub.put_so_at_top(doc, 2) }  // Both have now had the stamp 2.
+  hub.editor_renames("d", "e")
+  hub.warn_of_first_word(1, "e", each(0..=3), "bark")
+  expect hub.take_summaries() == ["e v2 typo@3-6 pet@7-10"]
+}
+
+test "late warnings are ignored even if their document has its old name back" {
+  var hub = warned_hub()
+  hub.editor_renames("d", "e")
+  hub.editor_renames("e", "d")
+  hub.warn(0, 1, 0, 3, "late")
+  expect hub.take_summaries() == ["d v1 typo@0-3 pet@4-7"]
+}
+
+test "a helper loses a document that's renamed to a name that it doesn't cover" {
+  var hub = warned_hub()
+  hub.assign_a(["d"])
+  hub.request(7, "fix")
+  hub.discard_output()
+  hub.editor_renames("d", "e")
+  hub.put_so_at_top("e", 2)
+  expect hub.take_for_helper(0) == [:cancel(Cancel { id: 1 }), :close(Close { doc: "d" })]
+  expect hub.take_summaries() == ["e v2 pet@7-10"]
+  hub.suggest(0, 1, put(0, 3, "the"))
+  hub.suggest(1, 1, put(4, 7, "dog"))
+  expect hub.take_results() is Results { answered: ["b"], missing: [], suggestions: [_], .. }
+}
+
+test "if a rename takes a document from two helpers, the reply has neither one's answer" {
+  var hub = warned_hub()
+  for name in ["a", "b"] { hub.editor_says(:assign(Assign { name, docs: ["d"] })) }
+  hub.request(7, "fix")
+  hub.suggest(each(0, 1), 1, put(0, 3, "the"))
+  hub.editor_renames("d", "e")
+  expect hub.take_results() is Results { answered: [], missing: [], suggestions: [], .. }
+}
+
+test "a helper that gains a document by a rename gets its text, but not its waiting requests" {
+  var hub = warned_hub()
+  hub.assign_a(["e"])
+  hub.request(7, "fix")
+  hub.discard_output()
+  hub.editor_renames("d", "e")
+  expect hub.take_for_helper(0) == [:open(Open { doc: "e", version: 2, text: "teh cat" })]
+  hub.warn_of_first_word(0, "e", 2, "new")
+  expect hub.take_summaries() == ["e v1 new@0-3 pet@4-7"]
+  hub.suggest(1, 1, put(4, 7, "dog"))
+  expect hub.take_results() is Results { answered: ["b"], missing: [], .. }
 }

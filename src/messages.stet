@@ -10,6 +10,7 @@ pub type FromEditor =
   | open(Open)
   | change(Change)
   | close(Close)
+  | rename(Rename)
   | ask(Ask)
   | cancel(Cancel)
   | assign(Assign)
@@ -26,6 +27,7 @@ pub ToEditor is Json { tag = :member("type") }
 pub data Open { doc: Text, version: Size, text: Text }
 pub data Change { doc: Text, version: Size, span: Span, text: Text }
 pub data Close { doc: Text }
+pub data Rename { doc: Text, to: Text }
 pub data Cancel { id: Int }
 pub data Assign { name: Text, docs: List<Pattern> }
 
@@ -94,13 +96,15 @@ pub spec fn ids_requested(line: [u8]) -> [RequestId] {
   []
 }
 
-// Whether the line opens, changes or closes that document, or is a failed try at the first two.
+// Whether the line opens, changes or closes that document, is a failed try at the first two, or is
+// a rename from or to that name.
 pub spec fn is_about_text_of(line: [u8], name: Text) -> Bool {
   if read_from_editor(line) returns message {
     return match message {
       :open(open) => open.doc == name
       :change(change) => change.doc == name
       :close(close) => close.doc == name
+      :rename(rename) => rename.doc == name or rename.to == name
       :ask(_) | :cancel(_) | :assign(_) => false
     }
   }
@@ -132,7 +136,7 @@ fn salvage(line: [u8], reason: Str) -> Unreadable {
     return :new_text(doc, reason)
   } else if kind is some("ask") and message.at("id").value() is :number(_) | :text(_) {
     return :request(RequestId.of(message.at("id").json()), reason)
-  } else if kind is not some("close" | "cancel" | "assign")
+  } else if kind is not some("close" | "rename" | "cancel" | "assign")
       and message.at("id").value() is :number(_) {
     // Unlike `as_int`, this takes every id that a valid request may have, such as 7.0.
     id = message.at("id").decode<Int>() catch _ { return :other(reason) }

@@ -67,6 +67,12 @@ pub fn Requests.update(edit self, id: Int, change: fn(edit Poll)) {
   change(edit @waiting[id])
 }
 
+pub fn Requests.rename_doc(edit self, from: Text, to: Text) {
+  for _, edit poll in @waiting {
+    if poll.ask.doc == from { poll.ask.doc = to }
+  }
+}
+
 pub fn Requests.finish(edit self, id: Int, take results: Results) {
   @settle(id, Reply { id: :valid(id), status: :done, result: results })
 }
