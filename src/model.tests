@@ -7,7 +7,7 @@ import ./hub { Hub }
 import ./marks { Mark }
 import ./messages {
   Advice, AllWarnings, Ask, Assign, Cancel, Change, Close, Findings, FromEditor, FromHelper, Hello,
-  Open, Question, Reply, Results, ToHelper,
+  Open, Question, Rename, Reply, Results, ToHelper,
 }
 import ./samples { Near, between, put }
 import ./spans { Edit, Span }
@@ -36,6 +36,7 @@ type Step =
   | type_at(Doc, at: Near, removed: Few, added: Few)
   | open(Doc)
   | close(Doc)
+  | rename(Doc)  // to the other name
   | ask(Doc, id: Few, combine: Bool)
   | ask_about(Doc, id: Few, Topic, place: (Near, Near)?)
   | cancel(id: Few)
@@ -106,11 +107,19 @@ type Share =
   | not_needed
   | held
   | due
-  | asked(ticket: Int)
+  | asked(ticket: Int, sent_at: Size)
   | answered(List<Suggestion>, sent_at: Size)
   | missing
 
-type Request { ask: Ask, about: Mark?, deadline: MonotonicTime, shares: List<Share> }
+// `texts` has each text that its document has had while it waited, under any name. A share's
+// `sent_at` is an index in it.
+type Request {
+  ask: Ask,
+  about: Mark?,
+  deadline: MonotonicTime,
+  shares: List<Share>,
+  texts: List<Text>,
+}
 
 // `owed` has the replies that the editor should get when it next reads, without their reasons.
 type World {
@@ -156,6 +165,7 @@ fn World.play(edit self, step: Step) {
       @buffers[doc] = Buffer { history: @buffers[doc].history }
       @editor_says(:close(Close { doc: doc.name }))
     }
+    :rename(doc) => @rename(doc, if doc is :d { :e } else { :d })
     :ask(doc, id, combine) => @ask(Ask { id, doc: doc.name, topic: "fix", combine })
     :ask_about(doc, id, topic, place) => {
       about = place.map(((from, to)) => @place(doc, from, to))
@@ -185,7 +195,7 @@ fn World.play(edit self, step: Step) {
 fn World.crash(edit self, who: Who) {
   @helpers[who] = FakeHelper { state: :down, has_ever_greeted: @helpers[who].has_ever_greeted }
   for edit request in @waiting {
-    if request.shares[who] is :held | :asked(_) { request.shares[who] = :missing }
+    if request.shares[who] is :held | :asked(_, _) { request.shares[who] = :missing }
   }
 
   @advisers.helper_ended(who, "crashed")
@@ -196,10 +206,7 @@ fn World.covers(self, who: Who, doc: Doc) -> Bool { @assignments[who].docs.has(d
 fn World.assign(edit self, who: Who, assignment: Assignment) {
   for doc in Doc.all {
     if not assignment.docs.has(doc) {
-      @buffers[doc].reported[who] = []
-      for edit request in @waiting {
-        if request.ask.doc == doc.name { request.shares[who] = :not_needed }
-      }
+      @lose(who, doc)
     } else if not @covers(who, doc) {
       @buffers[doc].gained_at[who] = @buffers[doc].latest()
     }
@@ -207,6 +214,13 @@ fn World.assign(edit self, who: Who, assignment: Assignment) {
 
   @assignments[who] = assignment
   @editor_says(:assign(Assign { name: names[who], docs: assignment.patterns }))
+}
+
+fn World.lose(edit self, who: Who, doc: Doc) {
+  @buffers[doc].reported[who] = []
+  for edit request in @waiting {
+    if request.ask.doc == doc.name { request.shares[who] = :not_needed }
+  }
 }
 
 fn World.place(self, doc: Doc, from: Size, to: Size) -> Span {
@@ -222,6 +236,42 @@ fn World.open(edit self, doc: Doc) {
   @editor_says(:open(Open { doc: doc.name, version: 0, text }))
 }
 
+fn World.rename(edit self, doc: Doc, to: Doc) {
+  was = @buffers[doc]
+  if not was.is_open { return @open(doc) }
+  @cancel_where(ask => ask.doc == to.name)
+  history = @buffers[to].history + [was.text()]
+  @buffers[doc] = Buffer { history: was.history }
+  @buffers[to] = Buffer {
+    is_open: true,
+    version: was.version,
+    opened_at: history.size - 1,
+    history,
+  }
+
+  for edit request in @waiting {
+    if request.ask.doc == doc.name { request.ask.doc = to.name }
+  }
+
+  // The questions that outlast the close are set aside, so that canceling one fails the test.
+  var carried: List<List<Question>> = [[], []]
+  for who in 0..2 {
+    if @covers(who, to) {
+      @buffers[to].reported[who] = was.reported[who]
+      carried[who] = @helpers[who].unanswered.filter(question => question.doc == doc.name)
+      @helpers[who].unanswered.retain(question => question.doc != doc.name)
+    } else {
+      @lose(who, to)
+    }
+  }
+
+  @editor_says(:rename(Rename { doc: doc.name, to: to.name }))
+  for who in 0..2 {
+    @collect_mail(who)
+    @helpers[who].unanswered.append(carried[who].map(each => Question { ..each, doc: to.name }))
+  }
+}
+
 // Typing in a document that's closed opens it instead, so that most of a session has text.
 fn World.change(edit self, doc: Doc, place: Span, added: Few) {
   if not @buffers[doc].is_open { return @open(doc) }
@@ -229,6 +279,10 @@ fn World.change(edit self, doc: Doc, place: Span, added: Few) {
   edit buffer = @buffers[doc]
   buffer.history.push("{buffer.text()[..place.start]}{text}{buffer.text()[place.end..]}")
   buffer.version += 1
+  for edit request in @waiting {
+    if request.ask.doc == doc.name { request.texts.push(buffer.text()) }
+  }
+
   @editor_says(:change(Change { doc: doc.name, version: buffer.version, span: place, text }))
 }
 
@@ -237,7 +291,7 @@ fn World.ask(edit self, ask: Ask) {
   if buffer.is_open and not @waiting.any(request => request.ask.id == ask.id) {
     about = ask.span.map(place => Mark.of(place, buffer.text()))
     shares = [0, 1].map(who => @share(who, ask, about))
-    @waiting.push(Request { ask, about, deadline: @now + 2s, shares })
+    @waiting.push(Request { ask, about, deadline: @now + 2s, shares, texts: [buffer.text()] })
   } else {
     @owed.push(Reply { id: :valid(ask.id), status: :refused })
   }
@@ -272,7 +326,7 @@ fn World.settle(edit self) {
   for who in 0..2 { @collect_mail(who) }
   for request in @waiting.take() {
     expect not request.shares.has(:due)
-    if @now < request.deadline and request.shares.any(share => share is :held | :asked(_)) {
+    if @now < request.deadline and request.shares.any(share => share is :held | :asked(_, _)) {
       @waiting.push(request)
     } else {
       @owed.push(Reply { id: :valid(request.ask.id), status: :done, result: @results(request) })
@@ -311,7 +365,7 @@ fn World.collect_mail(edit self, who: Who) {
     text = @buffers[doc_named(doc)].text()
     place = if request.about is some(mark) { mark.find_rest(text) } else { none }
     expect question == Question { id: question.id, doc, topic, span: place }
-    request.shares[who] = :asked(question.id)
+    request.shares[who] = :asked(question.id, request.texts.size - 1)
   }
 }
 
@@ -358,8 +412,10 @@ fn World.answer(edit self, who: Who, mail: Mail, ticket: Int) {
   expect text == @buffers[mail.doc].history[mail.sent_at]
   @helpers[who].unanswered.retain(question => question.id != ticket)
   good = good_suggestions(who, text)
-  if edit @waiting.first_where(each => each.shares[who] == :asked(ticket)) is some(request) {
-    request.shares[who] = :answered(good, mail.sent_at)
+  for edit request in @waiting {
+    if request.shares[who] is :asked(asked, sent_at) and asked == ticket {
+      request.shares[who] = :answered(good, sent_at)
+    }
   }
 
   @helper_says(who, :answer(Advice { id: ticket, suggestions: bad_suggestions(text) + good }))
@@ -397,11 +453,11 @@ fn World.results(self, request: Request) -> Results {
   buffer = @buffers[doc_named(request.ask.doc)]
   var results = Results { version: buffer.version, answered: [], missing: [], suggestions: [] }
   for who, share in request.shares {
-    if share is :held | :asked(_) | :missing { results.missing.push(names[who]) }
+    if share is :held | :asked(_, _) | :missing { results.missing.push(names[who]) }
     :answered(suggested, sent_at) = share else continue
     results.answered.push(names[who])
     for suggestion in suggested {
-      edits = buffer.moved(suggestion.edits, sent_at) else continue
+      edits = request.moved(suggestion.edits, sent_at) else continue
       same = results.suggestions.find_where(offer => {
         Set.of(offer.edits) == Set.of(edits) and (edits.size > 0 or offer.title == suggestion.title)
       })
@@ -423,12 +479,12 @@ fn World.results(self, request: Request) -> Results {
 }
 
 // Returns none unless each edit's place has been whole in every text since.
-fn Buffer.moved(self, edits: [Edit], sent_at: Size) -> List<Edit>? {
+fn Request.moved(self, edits: [Edit], sent_at: Size) -> List<Edit>? {
   var moved = List<Edit>()
   for each in edits {
-    mark = Mark.of(each.span, @history[sent_at])
-    if @history[sent_at..].any(text => mark.find_whole(text) is none) { return none }
-    moved.push(Edit { ..each, span: try mark.find_whole(@text()) })
+    mark = Mark.of(each.span, @texts[sent_at])
+    if @texts[sent_at..].any(text => mark.find_whole(text) is none) { return none }
+    moved.push(Edit { ..each, span: try mark.find_whole(@texts[@texts.size - 1]) })
   }
 
   moved
@@ -566,6 +622,25 @@ test "results are right whatever a helper does before and between two reassignme
   for assignment in [each(Assignment.just_d, :just_e, :neither), :both] {
     world.play(each(Step.type_at(:d, 1, 0, 1), :work(0, 0), :catch_up(0), :catch_up(1), :crash(0)))
     world.play(:assign(0, assignment))
+  }
+
+  for who in 0..2 { world.play(:catch_up(who)) }
+  expect world.waiting.is_empty()
+}
+
+// Steps in any order seldom rename a document twice during a request.
+test "results are right whatever happens before and between two renames" {
+  var world = World { advisers: Hub.new(names, 2s), now: Clock.monotonic() }
+  world.play(:assign(0, each(Assignment.both, :just_d, :just_e)))
+  world.play(:assign(1, each(Assignment.both, :just_d)))
+  for step in [Step.open(:d), :open(:e), :work(0, 0), :ask(:d, 0, true), :ask(:e, 1, true)] {
+    world.play(step)
+  }
+
+  for doc in Doc.all {
+    world.play(each(Step.work(1, 0), :catch_up(0), :catch_up(1), :crash(0)))
+    world.play(:type_at(doc, 1, 0, 1))
+    world.play(:rename(doc))
   }
 
   for who in 0..2 { world.play(:catch_up(who)) }
