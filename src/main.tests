@@ -352,3 +352,27 @@ test "a helper's patterns count in the order that they're given" {
     expect Exec.stdin_of(0) == "{opens[0]}\n{third}\n"
   })
 }
+
+test "every request gets all of its answers, however its document's renames interleave with them" {
+  scenarios.run(main, autostart: false, other_programs: _ => wordcheck.main(), () => {
+    arguments = `--deadline 30s --helper "a=wordcheck --replace teh=the"`
+      + ` --helper "b=wordcheck --delay 150ms --replace cat=dog"`
+    editor = start_command(arguments)
+    simulate(only: [], () => {
+      send(editor, open_line)
+      for id in 0..4 {
+        send(editor, ask_line.replace("7", "{id}"))
+        for names in [`"doc":"d","to":"e"}`, `"doc":"e","to":"d"}`] {
+          wait(50ms * Sim.below(4))
+          send(editor, `{"type":"rename",` + names)
+        }
+      }
+
+      editor.close_input()
+      expect editor.wait_for_exit(1m) == 0
+    })
+
+    expect replies(editor).map(line => json.parse(line).at("id").int()).sorted() == [0, 1, 2, 3]
+    expect replies(editor).all(line => line.contains("write the") and line.contains("write dog"))
+  })
+}

@@ -293,6 +293,52 @@ def test_many_documents_with_waiting_requests_are_reassigned_quickly():
     assert seconds < limit, (seconds, limit)
 
 
+def test_a_helper_reads_nothing_of_a_document_under_a_name_that_it_does_not_cover():
+    editor = Editor(a=shell(f"tee heard | {TYPOS}"), b=TYPOS)
+    editor.send("assign", name="a", docs=["d", "e"])
+    editor.send("open", version=1, text="teh")
+    assert editor.ask()["answered"] == ["a", "b"]
+    editor.send("rename", to="private")
+    editor.send("change", doc="private", version=2, span=span(0, 0), text="secret")
+    assert editor.ask(doc="private")["answered"] == ["b"]
+    editor.send("change", doc="private", version=3, span=span(0, 6), text="so ")
+    editor.send("rename", doc="private", to="e")
+    assert editor.ask(doc="e")["suggestions"][0]["from"] == ["a", "b"]
+    editor.finish()
+    with open("heard") as file:
+        heard = [(message["type"], message["doc"], message.get("text")) for message in map(json.loads, file)]
+    assert heard[2:] == [("close", "d", None), ("open", "e", "so teh"), ("ask", "e", None)]
+
+
+def seconds_to_rename(renames):
+    """The document has a long history, many warnings and a request that's never answered."""
+    count = 100_000
+    warnings = [{"span": span(0, 1), "message": str(at)} for at in range(count)]
+    report = {"type": "warnings", "doc": "0", "version": 1, "warnings": warnings}
+    editor = Editor(a=says_after('"ask"', report))
+    editor.wait_for_event("ready")
+    editor.send("open", doc="0", version=0, text="xy")
+    editor.send_together(
+        {"type": "change", "doc": "0", "version": done + 1, "span": span(1, 2), "text": "z"} for done in range(count)
+    )
+    editor.send("ask", doc="0", id=1, topic="fix")
+    before = editor.wait_for("warnings", lambda message: message["warnings"])
+    editor.send_together({"type": "rename", "doc": str(at), "to": str(at + 1)} for at in range(renames))
+    name = str(renames)
+    assert editor.wait_for("warnings", lambda message: message["doc"] == name) == {**before, "doc": name}
+    editor.send("close", doc=name)
+    assert editor.wait_for("reply")["status"] == "canceled"
+    seconds = editor.seconds_worked()
+    editor.finish()
+    return seconds
+
+
+def test_a_document_with_a_long_history_is_renamed_quickly():
+    limit = 4 * seconds_to_rename(1) + 0.1
+    seconds = seconds_to_rename(20_000)
+    assert seconds < limit, (seconds, limit)
+
+
 if __name__ == "__main__":
     for name, test in list(globals().items()):
         if name.startswith("test_"):
