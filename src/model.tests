@@ -80,6 +80,8 @@ type FakeHelper {
   unanswered: List<Question> = [],
 }
 
+fn FakeHelper.has_work(self) -> Bool { @state is not :ready or @inbox.size > 0 }
+
 fn FakeHelper.check_in(edit self, message: ToHelper, covered: [Doc]) {
   match message {
     :open(Open { doc, .. }) => {
@@ -176,9 +178,7 @@ fn World.play(edit self, step: Step) {
       @editor_says(:cancel(Cancel { id }))
     }
     :work(who, extra_messages) => for _ in 0..=extra_messages { @work(who) }
-    :catch_up(who) => while @helpers[who].state is not :ready or @helpers[who].inbox.size > 0 {
-      @work(who)
-    }
+    :catch_up(who) => while @helpers[who].has_work() { @work(who) }
     :crash(who) => @crash(who)
     :assign(who, assignment) => @assign(who, assignment)
     :half_deadline_passes => {
@@ -639,10 +639,14 @@ test "results are right whatever happens before and between two renames" {
 
   for doc in Doc.all {
     world.play(each(Step.work(1, 0), :catch_up(0), :catch_up(1), :crash(0)))
-    world.play(:type_at(doc, 1, 0, 1))
+    for _ in 0..3 { world.play(:type_at(doc, 1, 0, 1)) }
     world.play(:rename(doc))
   }
 
-  for who in 0..2 { world.play(:catch_up(who)) }
+  // They read one message at a time, or a late list would be replaced before the editor saw it.
+  for who in 0..2 {
+    while world.helpers[who].has_work() { world.play(:work(who, 0)) }
+  }
+
   expect world.waiting.is_empty()
 }
