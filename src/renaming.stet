@@ -10,11 +10,13 @@ fn Hub.rename(edit self, from: Text, to: Text) {
   @close(to)
   covered_by = @helpers.map(helper => helper.coverage.covers(to))
   leaving = List.filled_by(@helpers.size, i => Size(i)).filter(helper => not covered_by[helper])
-  @excuse_all(Set.of(@requests.ids_where(poll => poll.ask.doc == from)), leaving)
-  @move_doc(from, to, covered_by)
+  ids = Set.of(@requests.ids_where(poll => poll.ask.doc == from))
+  @excuse_all(ids, leaving)
+  @move_doc(from, to, covered_by, ids)
 }
 
-fn Hub.move_doc(edit self, from: Text, to: Text, covered_by: [Bool]) {
+// `covered_by` is for the new name, and `ids` has the document's requests.
+fn Hub.move_doc(edit self, from: Text, to: Text, covered_by: [Bool], ids: Set<Int>) {
   var open = @docs.swap_remove(from) else panic("only an open document is renamed")
   @unpublished.swap_remove(from)
   tell(edit @helpers, open.covered_by, :close(Close { doc: from }))
@@ -25,7 +27,7 @@ fn Hub.move_doc(edit self, from: Text, to: Text, covered_by: [Bool]) {
   tell(edit @helpers, open.covered_by, opening(to, open))
   @docs[to] = open
   @unpublished.add(to)
-  @requests.rename_doc(from, to)
+  @requests.set_doc(ids, to)
 }
 
 // Gives the current text that stamp, and puts all of the earlier ones out of use.

@@ -67,9 +67,10 @@ pub fn Requests.update(edit self, id: Int, change: fn(edit Poll)) {
   change(edit @waiting[id])
 }
 
-pub fn Requests.rename_doc(edit self, from: Text, to: Text) {
-  for _, edit poll in @waiting {
-    if poll.ask.doc == from { poll.ask.doc = to }
+// Skips any of them that has had its reply.
+pub fn Requests.set_doc(edit self, ids: Set<Int>, doc: Text) {
+  for id in ids {
+    if edit @waiting.get(id) is some(poll) { poll.ask.doc = doc }
   }
 }
 
