@@ -48,7 +48,9 @@ fn Hub.assign(edit self, assign: Assign) {
 
   wanted = Coverage.new(assign.docs)
   covered = Set.of(@docs.keys().filter(doc => wanted.covers(doc)))
-  @excuse_all(Set.of(@requests.ids_where(poll => not covered.has(poll.ask.doc))), [helper])
+  lost = Set.of(@requests.ids_where(poll => not covered.has(poll.ask.doc)))
+  prove every id, poll in @requests.waiting { lost.has(id) == not wanted.covers(poll.ask.doc) }
+  @excuse_all(lost, [helper])
   @hand_over(helper, wanted, covered)
   @announce(helper, :assigned, none)
 }
@@ -65,16 +67,24 @@ spec fn without(poll: Poll, leaving: [Size]) -> Poll {
 spec fn Hub.has_excused(self, id: Int, was: Poll, leaving: [Size]) -> Bool {
   rest = without(was, leaving)
   if not rest.is_complete() { return @requests.waiting.get(id) == rest }
-  not @requests.waiting.has(id)
-    and @docs.get(was.ask.doc) is some(open)
-    and any reply in @requests.replies {
-      reply.id == :valid(id) and reply.result == rest.results(open.document, open.version)
-    }
+  @docs.get(was.ask.doc) is some(open) and @has_finished(id, rest, open)
+}
+
+spec fn Hub.has_finished(self, id: Int, poll: Poll, open: OpenDoc) -> Bool {
+  not @requests.waiting.has(id) and any reply in @requests.replies {
+    reply.id == :valid(id) and reply.result == poll.results(open.document, open.version)
+  }
 }
 
 fn Hub.excuse_all(edit self, ids: Set<Int>, leaving: [Size]) {
   claim every id, poll in old @requests.waiting {
     if ids.has(id) { @has_excused(id, poll, leaving) } else { @requests.waiting.get(id) == poll }
+  }
+
+  claim every id, poll in @requests.waiting {
+    (old @requests.waiting).get(id)?.ask == poll.ask and every i, part in poll.parts {
+      if ids.has(id) and leaving.has(i) { part.progress is :not_needed }
+    }
   }
 
   for id in ids {
@@ -99,7 +109,14 @@ fn Hub.excuse(edit self, id: Int, leaving: [Size]) {
     other == id or @requests.waiting.get(other) == (old @requests.waiting).get(other)
   }
 
-  for helper in leaving {
+  for done, helper in leaving {
+    invariant @requests.replies == old @requests.replies
+    invariant @requests.waiting.get(id)
+      == (old @requests.waiting).get(id).map(was => without(was, leaving[..done]))
+    invariant every other: Int {
+      other == id or @requests.waiting.get(other) == (old @requests.waiting).get(other)
+    }
+
     poll = @requests.waiting[id]
     if poll.parts[helper].progress is :asked(_) {
       @helpers[helper].send(:cancel(Cancel { id: poll.ticket }))
@@ -115,7 +132,7 @@ fn Hub.excuse(edit self, id: Int, leaving: [Size]) {
 fn Hub.hand_over(edit self, index: Size, wanted: Coverage, covered: Set<Text>) {
   proved require every doc, _ in @docs { covered.has(doc) == wanted.covers(doc) }
   proved require every _, poll in @requests.waiting {
-    wanted.covers(poll.ask.doc) or poll.parts.get(index)?.progress == :not_needed
+    wanted.covers(poll.ask.doc) or poll.parts.get(index)?.progress is none | some(:not_needed)
   }
 
   claim @has_handed_over(index, old self)

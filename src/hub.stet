@@ -194,7 +194,7 @@ pub fn Hub.hear_editor(edit self, line: [u8], now: MonotonicTime) {
       :open(open) => @has_opened(open, old self)
       :change(change) => @has_applied_or_closed(change, old self)
       :close(close) => not @docs.has(close.doc)
-      :rename(rename) => rename.doc == rename.to or not @docs.has(rename.doc)
+      :rename(rename) => @has_renamed(rename.doc, rename.to, old self)
       :assign(assign) => @has_assigned(assign, old self)
     }
   }
@@ -304,12 +304,24 @@ fn Hub.change(edit self, change: Change) {
 fn Hub.close(edit self, doc: Str) {
   claim not @docs.has(doc)
   claim every other, was in old @docs { other == doc or @docs.get(other) == was }
+  claim every id, poll in old @requests.waiting {
+    if poll.ask.doc == doc {
+      not @requests.waiting.has(id)
+    } else {
+      @requests.waiting.get(id) == poll
+    }
+  }
 
   covered_by = @docs.get(doc)?.covered_by else return
   orphans = @requests.ids_where(poll => poll.ask.doc == doc)
   for done, id in orphans {
     invariant every other, poll in @requests.waiting {
       poll.ask.doc != doc or orphans[done..].has(other)
+    }
+
+    invariant every other: Int {
+      @requests.waiting.get(other)
+        == if orphans[..done].has(other) { none } else { (old @requests.waiting).get(other) }
     }
 
     @cancel(id, "the document was closed")

@@ -27,6 +27,8 @@ pub fn Progress.is_awaited(self) -> Bool { self is :held | :asked(_) }
 
 pub fn Poll.is_complete(self) -> Bool { not @parts.any(part => part.progress.is_awaited()) }
 
+pub spec fn Poll.moved_to(self, doc: Text) -> Poll { Poll { ..self, ask: Ask { ..@ask, doc } } }
+
 // Words the question for the current text. Returns none if what it was about has been deleted.
 pub fn Poll.question(self, document: Document) -> Question? {
   var question = Question { id: @ticket, doc: @ask.doc, topic: @ask.topic }

@@ -1,7 +1,53 @@
 // Gives an open document a new name, which its warnings and waiting requests go along to.
 part of hub
 
+// Whether the document has moved with its requests, and only those on the one that it replaced
+// have been dropped. If it isn't open, or already has that name, nothing has changed.
+spec fn Hub.has_renamed(self, from: Text, to: Text, earlier: Hub) -> Bool {
+  if not earlier.docs.has(from) { return identical(self, Hub { ..earlier, notices: @notices }) }
+  if from == to { return identical(self, earlier) }
+  @has_moved(from, to, earlier) and every id, poll in earlier.requests.waiting {
+    if poll.ask.doc == from {
+      @has_carried(id, poll, to)
+    } else if poll.ask.doc == to {
+      not @requests.waiting.has(id)
+    } else {
+      @requests.waiting.get(id) == poll
+    }
+  }
+}
+
+spec fn Hub.has_moved(self, from: Text, to: Text, earlier: Hub) -> Bool {
+  not @docs.has(from)
+    and @unpublished.has(to)
+    and earlier.docs.get(from) is some(was)
+    and @docs.get(to) is some(open)
+    and open.carries_on_from(was)
+    and open.first_stamp == open.stamp() > earlier.last_stamp
+}
+
+// Whether it has the same text and version, and the warnings of each helper that still covers it.
+spec fn OpenDoc.carries_on_from(self, was: OpenDoc) -> Bool {
+  @document == was.document and @version == was.version and every i, report in was.board.reports {
+    if was.covered_by.get(i) == true and @covered_by.get(i) == true {
+      @board.reports.get(i) == report
+    }
+  }
+}
+
+// Whether the request waits on under the new name, less the helpers that don't cover that. If
+// there's nobody left to wait for, it has a reply from the others' parts instead.
+spec fn Hub.has_carried(self, id: Int, was: Poll, to: Text) -> Bool {
+  open = @docs.get(to) else return false
+  rest = without(was, helpers_outside(open.covered_by))
+  if not rest.is_complete() { return @requests.waiting.get(id) == rest.moved_to(to) }
+  @has_finished(id, rest, open)
+}
+
 fn Hub.rename(edit self, from: Text, to: Text) {
+  claim @has_renamed(from, to, old self)
+  claim every other, was in old @docs { other == from or other == to or @docs.get(other) == was }
+
   if not @docs.has(from) {
     return @notices.push(:error(Complaint { reason: "the document to rename isn't open" }))
   }
@@ -9,14 +55,33 @@ fn Hub.rename(edit self, from: Text, to: Text) {
   if from == to { return }
   @close(to)
   covered_by = @helpers.map(helper => helper.coverage.covers(to))
-  leaving = List.filled_by(@helpers.size, i => Size(i)).filter(helper => not covered_by[helper])
   ids = Set.of(@requests.ids_where(poll => poll.ask.doc == from))
-  @excuse_all(ids, leaving)
+  prove every id, poll in @requests.waiting { ids.has(id) == (poll.ask.doc == from) }
+  @excuse_all(ids, helpers_outside(covered_by))
   @move_doc(from, to, covered_by, ids)
 }
 
-// `covered_by` is for the new name, and `ids` has the document's requests.
+fn helpers_outside(covered_by: [Bool]) -> List<Size> {
+  claim every helper: Size { result.has(helper) == (covered_by.get(helper) == false) }
+
+  List.filled_by(covered_by.size, i => Size(i)).filter(helper => not covered_by[helper])
+}
+
 fn Hub.move_doc(edit self, from: Text, to: Text, covered_by: [Bool], ids: Set<Int>) {
+  proved require from != to and covered_by == @helpers.map(helper => helper.coverage.covers(to))
+  proved require every id, poll in @requests.waiting { ids.has(id) == (poll.ask.doc == from) }
+  proved require every id, poll in @requests.waiting {
+    every i, part in poll.parts {
+      not ids.has(id) or part.progress is :not_needed or covered_by.get(i) == true
+    }
+  }
+
+  claim @has_moved(from, to, old self) and @docs[to].covered_by == covered_by
+  claim every other, was in old @docs { other == from or other == to or @docs.get(other) == was }
+  claim every id, poll in old @requests.waiting {
+    @requests.waiting.get(id) == if poll.ask.doc == from { poll.moved_to(to) } else { poll }
+  }
+
   var open = @docs.swap_remove(from) else panic("only an open document is renamed")
   @unpublished.swap_remove(from)
   tell(edit @helpers, open.covered_by, :close(Close { doc: from }))
@@ -37,7 +102,13 @@ fn OpenDoc.restamp(edit self, stamp: Stamp) {
 }
 
 fn OpenDoc.set_all_covered(edit self, covered_by: [Bool]) {
+  proved require covered_by.size == @covered_by.size
+  claim @covered_by == covered_by and @carries_on_from(old self)
+
   for helper, is_covered in covered_by {
+    invariant @covered_by == covered_by[..helper] + (old @covered_by)[helper..]
+    invariant @carries_on_from(old self)
+
     if @covered_by[helper] != is_covered { @set_covered(helper, is_covered) }
   }
 }

@@ -69,7 +69,18 @@ pub fn Requests.update(edit self, id: Int, change: fn(edit Poll)) {
 
 // Skips any of them that has had its reply.
 pub fn Requests.set_doc(edit self, ids: Set<Int>, doc: Text) {
+  claim every id: Int {
+    @waiting.get(id)
+      == (old @waiting).get(id).map(was => if ids.has(id) { was.moved_to(doc) } else { was })
+  }
+
   for id in ids {
+    invariant every other: Int {
+      @waiting.get(other)
+        == (old @waiting).get(other)
+          .map(was => if ids.has(other) and not _rest.has(other) { was.moved_to(doc) } else { was })
+    }
+
     if edit @waiting.get(id) is some(poll) { poll.ask.doc = doc }
   }
 }
