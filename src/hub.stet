@@ -35,6 +35,10 @@ type OpenDoc {
 
 fn OpenDoc.stamp(self) -> Stamp { @document.revision() + @stamps_skipped }
 
+spec fn OpenDoc.is_stamped_like(self, was: OpenDoc) -> Bool {
+  @first_stamp == was.first_stamp and @stamps_skipped == was.stamps_skipped
+}
+
 pub type Hub {
   helpers: List<Helper>,
   time_to_answer: Duration,
@@ -164,6 +168,7 @@ spec fn Hub.keeps_docs_of(self, earlier: Hub) -> Bool {
     @docs.get(doc) is some(open)
       and open.document == was.document
       and open.version == was.version
+      and open.is_stamped_like(was)
       and open.board.is_left_of(was.board, open.document)
   }
 }
@@ -242,7 +247,7 @@ spec fn Hub.has_opened(self, open: Open, earlier: Hub) -> Bool {
   @docs.get(open.doc) is some(opened)
     and opened.version == open.version
     and opened.document.text == open.text
-    and opened.first_stamp > earlier.last_stamp
+    and opened.first_stamp == opened.stamp() > earlier.last_stamp
 }
 
 fn Hub.open(edit self, open: Open) {
@@ -274,6 +279,7 @@ spec fn Hub.has_applied_or_closed(self, change: Change, earlier: Hub) -> Bool {
     return @unpublished.has(change.doc)
       and @docs.get(change.doc) is some(open)
       and open.version == change.version
+      and open.is_stamped_like(was)
       and open.board == was.board
       and open.document.follows(was.document, Edit { span: change.span, text: change.text })
   }
@@ -377,6 +383,13 @@ pub fn Hub.hear_helper(edit self, helper: Size, line: [u8]) {
     if (old self).is_news(helper, findings) { @has_stored(helper, findings) }
   }
 
+  // Warnings on whatever had a document's name before it never land on its text.
+  claim if messages.read_from_helper(line).message is some(:warnings(findings))
+      and (old @docs).get(findings.doc) is some(was)
+      and findings.version < was.first_stamp {
+    @docs.get(findings.doc) == was
+  }
+
   // A warning that doesn't fit the current text isn't kept, so no change can bring it to light.
   claim if messages.read_from_helper(line).message is some(:warnings(findings))
       and (old self).is_news(helper, findings)
@@ -414,6 +427,7 @@ pub fn Hub.hear_helper(edit self, helper: Size, line: [u8]) {
 spec fn OpenDoc.keeps_text_and_others_warnings(self, helper: Int, was: OpenDoc) -> Bool {
   @document == was.document
     and @version == was.version
+    and @is_stamped_like(was)
     and every other, report in was.board.reports {
       other == helper or @board.reports.get(other) == report
     }
