@@ -107,7 +107,6 @@ fn OpenDoc.set_all_covered(edit self, covered_by: [Bool]) {
 
   for helper, is_covered in covered_by {
     invariant @covered_by == covered_by[..helper] + (old @covered_by)[helper..]
-    invariant @carries_on_from(old self)
 
     if @covered_by[helper] != is_covered { @set_covered(helper, is_covered) }
   }
