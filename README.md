@@ -35,6 +35,16 @@ The editor can replace a helper's list at any time, with `{"type":"assign","name
 
 This only decides what the go-between sends. A helper runs with your rights, and can still read your files itself.
 
+## Renaming a document
+`{"type":"rename","doc":"a.txt","to":"b.txt"}` gives an open document a new name. It keeps its text and its version, and the old name is no longer open.
+- Its warnings stay, and follow the text, until their helper replaces them under the new name. The editor gets a fresh list under the new name, and none under the old. Late warnings under the old name are ignored.
+- Its requests wait on, with their deadlines and the answers that they have. A question that a helper already has isn't canceled or asked again.
+- Each helper that's ready gets a `close` for the old name, and then an `open` for the new one. The others get that `open` after their hello.
+- **The new name decides which helpers cover it.** One that covers just the old name loses the document, and one that covers just the new name gains it, as by an `assign`.
+- If another document is open under the new name, it's closed first, as by a `close`.
+
+Renaming an open document to its own name does nothing. If the document isn't open, or the message is invalid, the editor gets an `error` that names no document, and nothing changes.
+
 ## Messages
 Each is one line of JSON, with a `type`. A `?` marks a field that may be left out.
 
@@ -48,6 +58,7 @@ Each is one line of JSON, with a `type`. A `?` marks a field that may be left ou
 | `open` | `doc`, `version`, `text` | |
 | `change` | `doc`, `version`, `span`, `text` | The version is one more than the last. |
 | `close` | `doc` | |
+| `rename` | `doc`, `to` | Gives an open document the name `to`. It's never a request, even with an id. |
 | `ask` | `id`, `doc`, `topic`, `span?`, `combine?` | A request. The id is a 64-bit signed integer. A string or any other number is `refused`, in a reply with that same id. The topic is any name that helpers know. |
 | `cancel` | `id` | |
 | `assign` | `name`, `docs` | Replaces that helper's patterns. An empty list covers nothing. It's never a request, even with an id. |
@@ -69,7 +80,9 @@ A message can cross a change on its way, so **an editor should apply a fix only 
 | `warnings` | `doc`, `version`, `warnings` | All of its warnings on that version, however old. |
 | `answer` | `id`, `suggestions?` | For the text that it had when it read the `ask`. |
 
-A helper gets the same messages that the editor sends, apart from `assign`, but with the go-between's own versions and ids. It should exit when its input ends.
+A helper gets the same messages that the editor sends, apart from `assign` and `rename`, but with the go-between's own versions and ids. It should exit when its input ends.
+
+**A question is still wanted after its document's `close`, unless it was canceled,** because the document may only have been renamed. Answer it for the text that you had when you read it. Warnings under the new name need the version in the new `open`, or a later one.
 
 ## What's proved
 The proofs are about the hub, which takes lines and events in and gives messages out. They're for calls that return, so they don't rule out a panic, and they say nothing of time.
@@ -86,13 +99,19 @@ The proofs are about the hub, which takes lines and events in and gives messages
 - Combined fixes never overlap and are never taken in part, and a fix is left out only because of an overlap.
 
 **Warnings**
-- A helper's warnings on any version of an open document that it covers are stored, unless it hasn't said hello, is being stopped as hung, or has already reported on a later one or gained the document at one. Of those on the current version, just the ones that are inside the text and cut no character in two are stored. Nothing that a helper says, and no crash or restart, changes another's.
+- A helper's warnings on any version that an open document has had since it got its name are stored, unless it doesn't cover that, hasn't said hello, is being stopped as hung, or has already reported on a later one or gained the document at one. Of those on the current version, just the ones that are inside the text and cut no character in two are stored. Nothing that a helper says, and no crash or restart, changes another's.
 - When warnings are sent, each stored one that was valid is shown if any of its own bytes are left, from the first of those to the last. An empty one is beside a byte that it was beside. Every warning that's shown is a stored one, placed in that way.
 
 **Covering documents**
 - A document's text, changes and questions are queued for a helper only if it covers that document then. No warning or answer of its is kept on a document that it doesn't cover, and no request on one waits for it. Which names a list of patterns covers, and reading `--docs`, are only tested.
 - Only an `assign` changes a helper's list, and just that of the helper that it names. It leaves every text, and every other helper's warnings and answers, as they were, and doesn't disturb the warnings or the requests on a document that the helper keeps.
 - A request on a document that the helper loses waits on without it, or has its reply at once if nobody else is awaited. Sending the `cancel`, `close` and `open`, the `assigned` and the fresh list of warnings is only tested.
+
+**Renames**
+- A renamed document has the same text and version, and the same warnings from each helper that covers both names. The old name is no longer open. Every document that the rename doesn't name keeps its text, warnings and requests.
+- Each of its requests waits on under the new name, with the same deadline and answers, less the helpers that don't cover that name. If that leaves nobody to wait for, it has its reply at once. No request waits on the document that it replaced.
+- The helpers' version for it is above any that a document has had, and warnings on a lower one are ignored. So late warnings on whatever had the name before never land on its text.
+- Renaming a document to its own name changes nothing, and renaming one that isn't open changes no document, request or helper. Sending the error, the `cancel`, the `close` and the `open` is only tested.
 
 **Restarts**
 - When a helper's hello is accepted, the current text of every document that it covers is queued for it. That it gets each later change is only tested.
@@ -101,10 +120,10 @@ The proofs are about the hub, which takes lines and events in and gives messages
 ## What's only tested
 Besides the jobs named above: reading and writing messages, dropping just the malformed items of a line, routing by topic, not replying or canceling too soon, removing duplicates, priority and order, naming the right helpers, and everything to do with the event loop and processes.
 
-- src/model.tests plays generated sessions, and compares every reply, question and list of warnings with a plain model's. They have two documents, three topics, characters of every width, empty spans, fixes with two edits, closes, cancels, crashes, reassignments and an editor that stops reading.
+- src/model.tests plays generated sessions, and compares every reply, question and list of warnings with a plain model's. They have two documents, three topics, characters of every width, empty spans, fixes with two edits, closes, renames, cancels, crashes, reassignments and an editor that stops reading.
 - src/coverage.tests compares the matching of patterns with a plain version's, on all short patterns and names made of a few pieces.
 - src/hangs.tests compares which helpers are taken for hung, and when, with another plain model. test/hangs.py hangs real ones.
 - src/main.tests and src/supervisor.tests run the event loop and the helpers on a simulated machine.
-- test/processes.py uses real pipes, signals, broken helpers and large inputs. It checks that 100,000 fixes are combined quickly in any order, and that 100,000 fixes or warnings are moved quickly through 20,000 changes. It also reassigns 50,000 documents that have requests waiting.
+- test/processes.py uses real pipes, signals, broken helpers and large inputs. It checks that 100,000 fixes are combined quickly in any order, and that 100,000 fixes or warnings are moved quickly through 20,000 changes. It also reassigns 50,000 documents that have requests waiting, and renames a document with 100,000 warnings 20,000 times.
 
-The deadline ends the wait for helpers, but the go-between's own work comes on top, and holds up other replies meanwhile. On one machine, an answer of 100,000 fixes took about 0.1 s, and one of 700,000, near the limit for a line, took 1.5 s. A malformed item about doubles that. A change costs more in a longer text: a "replace all" of 100,000 in 10 MB took 6 s, and a request that's sent after it isn't read until then. An `assign` may try each of its patterns on each open document, and 1,000 wildcard patterns on 10,000 documents took about 1 s.
+The deadline ends the wait for helpers, but the go-between's own work comes on top, and holds up other replies meanwhile. On one machine, an answer of 100,000 fixes took about 0.1 s, and one of 700,000, near the limit for a line, took 1.5 s. A malformed item about doubles that. A change costs more in a longer text: a "replace all" of 100,000 in 10 MB took 6 s, and a request that's sent after it isn't read until then. An `assign` may try each of its patterns on each open document, and 1,000 wildcard patterns on 10,000 documents took about 1 s. A `rename`, like a `close`, looks through all the waiting requests: renaming 10,000 documents that each had one took 0.4 s, and 50,000 took 18 s.
