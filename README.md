@@ -87,35 +87,38 @@ A helper gets the same messages that the editor sends, apart from `assign` and `
 ## What's proved
 The proofs are about the hub, which takes lines and events in and gives messages out. They're for calls that return, so they don't rule out a panic, and they say nothing of time.
 
+A fix or a warning is in the right place only if its helper had the right text. **That each `open` and `change` is passed on to the helpers, with the right text and version, is only tested.**
+
 **Requests**
 - Each line that's read as a request, valid or not, has had exactly one reply handed out or queued, or is still waiting. No other line gets one. Deciding which lines are requests is only tested.
 - A request isn't refused if its document is open, its span fits and its id is free.
 - Its deadline is set when it's read, and is never put off. It doesn't wait on once it's canceled, or once that deadline is seen to have passed. Waking up in time to see that is only tested.
 
 **Fixes**
-- The text that the hub keeps is the one that the editor opened, with each of its changes. A change that doesn't follow on, doesn't fit or is invalid closes the document that it names. A line about one document leaves the others' texts and warnings alone.
+- The text that the hub keeps is the one that the editor opened, with each of its changes. A change that doesn't follow on, doesn't fit or is invalid closes its document, if the name can be read. A line about one document leaves the others' texts and warnings alone.
 - When a reply is made, each fix in it is the whole of one that a helper suggested, and no change has touched it since the version that the helper was asked about. It's on the very bytes that it covered then, and not on another copy of them. An insertion is between the same two bytes.
 - Every suggestion in a recorded answer is offered if it was valid and no change has touched it. Keeping an answer with its request, and with the version that was asked about, is only tested.
 - Combined fixes never overlap and are never taken in part, and a fix is left out only because of an overlap.
 
 **Warnings**
-- A helper's warnings on any version that an open document has had since it got its name are stored, unless it doesn't cover that, hasn't said hello, is being stopped as hung, or has already reported on a later one or gained the document at one. Of those on the current version, just the ones that are inside the text and cut no character in two are stored. Nothing that a helper says, and no crash or restart, changes another's.
+- A ready helper's warnings on a document that it covers are stored, even if they're late. Their version can't be older than that of its last warnings, or from before it gained the document or the document got its name. A warning on the current version is dropped if it's outside the text or cuts a character in two.
+- Nothing that a helper says, and no crash or restart, changes another's warnings.
 - When warnings are sent, each stored one that was valid is shown if any of its own bytes are left, from the first of those to the last. An empty one is beside a byte that it was beside. Every warning that's shown is a stored one, placed in that way.
 
 **Covering documents**
-- A document's text, changes and questions are queued for a helper only if it covers that document then. No warning or answer of its is kept on a document that it doesn't cover, and no request on one waits for it. Which names a list of patterns covers, and reading `--docs`, are only tested.
+- A document's text, changes and questions are queued for a helper only if it covers that document then. What's already queued is still sent after it loses the document. No warning or answer of its is kept on a document that it doesn't cover, and no request on one waits for it. Which names a list of patterns covers, and reading `--docs`, are only tested.
 - Only an `assign` changes a helper's list, and just that of the helper that it names. It leaves every text, and every other helper's warnings and answers, as they were, and doesn't disturb the warnings or the requests on a document that the helper keeps.
 - A request on a document that the helper loses waits on without it, or has its reply at once if nobody else is awaited. Sending the `cancel`, `close` and `open`, the `assigned` and the fresh list of warnings is only tested.
 
 **Renames**
 - A renamed document has the same text and version, and the same warnings from each helper that covers both names. The old name is no longer open. Every document that the rename doesn't name keeps its text, warnings and requests.
-- Each of its requests waits on under the new name, with the same deadline and answers, less the helpers that don't cover that name. If that leaves nobody to wait for, it has its reply at once. No request waits on the document that it replaced.
-- The helpers' version for it is above any that a document has had, and warnings on a lower one are ignored. So late warnings on whatever had the name before never land on its text.
+- Each of its requests waits on under the new name, with the same deadline and answers, less the helpers that don't cover that name. If that leaves nobody to wait for, it has its reply at once. No request waits on the document that it replaced, though that their replies say `canceled` is only tested.
+- The go-between's own version for a renamed document is above any that a document has had. Warnings on a lower one are ignored, since they're about whatever had the name before.
 - Renaming a document to its own name changes nothing, and renaming one that isn't open changes no document, request or helper. Sending the error, the `cancel`, the `close` and the `open` is only tested.
 
 **Restarts**
-- When a helper's hello is accepted, the current text of every document that it covers is queued for it. That it gets each later change is only tested.
-- A helper is taken for hung only as it misses a deadline, and only if it has a miss from 30 s or more before. Each line that the hub gets from it clears its misses. Counting to three, doubling the 30 s, and that a hung helper does get restarted are only tested.
+- When a helper's hello is accepted, the current text of every document that it covers is queued for it.
+- A helper is taken for hung only as it misses a deadline, and only if it has a miss from 30 s or more before. Each line that the hub gets from it clears its misses, but a line that's still unread doesn't, so a busy go-between can give a miss to a helper that answered in time (see REVIEWS.md). Counting to three, doubling the 30 s, and that a hung helper does get restarted are only tested.
 
 ## What's only tested
 Besides the jobs named above: reading and writing messages, dropping just the malformed items of a line, routing by topic, not replying or canceling too soon, removing duplicates, priority and order, naming the right helpers, and everything to do with the event loop and processes.
