@@ -44,3 +44,41 @@ These follow README.md and NOTES.md, but could hurt a user. Each was seen.
 
 ### What's called proved
 In a scratch copy, all 226 claims still held with two slips planted: sending helpers the editor's versions in `open` and `change`, and replying `done` in place of `canceled` when a document is closed or replaced. The first would let late warnings land on the wrong text, which README.md called proved never to happen. README.md now names both as only tested.
+
+## 2027-01-08, second review, at 5c758c2
+This looked where the first didn't. It found one bug, which needs a rare pair of names. The code hasn't changed, so the first review's bug is still open.
+
+### Bug: a name that isn't UTF-8 closes a different document
+**Input.** A document with U+FFFD in its name is open, and has a request waiting. The editor then opens another file, whose name has a Latin-1 `é`, and writes that byte as it is.
+
+    printf '%b\n' '{"type":"open","doc":"caf\\ufffd","version":1,"text":"teh"}' \
+      '{"type":"ask","id":1,"doc":"caf\\ufffd","topic":"fix"}' \
+      '{"type":"open","doc":"caf\0351","version":1,"text":"other"}' |
+      tmp/advisers --helper 'a=tmp/wordcheck --delay 200ms --replace teh=the'
+
+**The right answer.** An error that names no document, and then `done`, with "the" on 0..3. That's what happens if the bad name is written `caf\udce9`. NOTES.md says that such a name is invalid, and README.md that "a line about one document leaves the others' texts and warnings alone".
+
+**What it did.** The error named the first document, which was closed, and the request was `canceled`. A `change` with the bad name does the same. If no such document is open, the error still tells the editor to open that name "again", though it never used it.
+
+### The first review's bug, with no load
+Stopping the go-between, as Ctrl-Z in a terminal editor would, also gets a healthy helper blamed.
+- It was stopped for 1.5 s, while a helper began an answer of 2,000 fixes at 0.2 s. That helper was missing. An answer of 500 fixes, which fits in the pipe, was used.
+- It was stopped for 33 s, just after two opens of 2 MB. A helper that had read all that it was given was then restarted, with "it stopped reading its input".
+
+### For the owner to decide
+These follow README.md and NOTES.md, but could hurt a user. Each was seen.
+1. **A rename that's refused leaves the wrong text under the new name.** `d` is "keep this", and `e` is "teh cat" at version 2. The editor changes `d` with half a surrogate pair, which closes it, and renames it to `e` before it reads the error. Neither error names `e`, so its version 3 was applied to "teh cat", and "the" was offered on 0..3 of the current version. Should README.md tell an editor to open `to` again after such an error?
+2. **A pattern that's written as for .gitignore leaves nothing out.** After `**`, each of `!acme/secret/`, `!acme/secret` and `!*.env` still gave the helper `acme/secret/k.env`. And `!**/*.env` by itself covers nothing at all. There's no warning of either.
+3. **Two forms of one fix are both combined.** On `f()`, one helper replaces 0..3 with `f();`, and another inserts `;` at 3. They only touch, so the combined edits make `f();;`.
+4. **One document can keep a helper down for all of them.** A helper that crashed on one open text was restarted ten times in 40 s, and answered none of 40 requests on another. Nothing tells the editor which document it is.
+5. **The rule for hung helpers can err both ways.** A frozen helper was never restarted in 64 s of typing, since the editor canceled each of 80 requests at 0.8 s, and its warnings just stopped being updated. A healthy one that needs 1.2 s and obeys `cancel` was killed on the third of three requests, though it was idle between them. Should README.md tell a helper's author to answer even a canceled question?
+6. **The same list of warnings is sent over and over.** After a "replace all" of 12,000 words in 96 KB, two `wordcheck`s reported on every version. The editor got 17,996 lists, or 19 GB, and all but 14 repeated the one before. For those 108 s the go-between used a whole core, and every request on another document had a helper missing. Much of that is due to `wordcheck`, which doesn't skip outdated versions, and is offered as the helper to copy.
+7. **`assigned` can overtake an older reply.** After two `assign`s in one write, the editor was told that `a` had its new list, `[]`, and then got a reply with `a`'s fix.
+
+### Tried, with nothing found
+- 4,000 random lists of patterns against a separate matcher, on 456 names with wide characters, backslashes and line breaks.
+- Sockets in place of pipes, non-blocking streams, inherited signals that are blocked or ignored, few descriptors, and the program's file and folder deleted while it runs.
+- A helper that runs `kill 0`, one's daemon while another crashes, eight that ignore SIGTERM, one that closes its input behind a backlog, and one that answers and crashes during typing.
+- In real time, a helper that catches up after 25 s, and the doubling of a hung one's 30 s.
+- 53 odd JSON values, in and beside a helper's items and in requests. Each good item was kept, unless bytes outside the items weren't UTF-8, and each request had one reply. The limit of 64 MiB counts the line break, and a version can't be over 2^56.
+- 60,000 rounds of open, change, ask and close, and 100 helpers in crash loops, with no growth in memory or descriptors. A text of 130 MiB, and a helper that's 300,000 changes behind.
