@@ -384,6 +384,11 @@ test "a line that's invalid outside its items is skipped" {
   expect output_after(line) is [:helper(HelperNews { event: :garbled, .. })]
 }
 
+test "a null list of warnings clears its helper's last" {
+  expect output_after(`{"type":"warnings","doc":"d","version":1,"warnings":null}`)
+    == [:warnings(AllWarnings { doc: "d", version: 10, warnings: [] })]
+}
+
 test "any string is a severity, and nothing else is" (sample: json.Sample) {
   severity = each(sample, :text("hint"), :text("error"), :text("Error"), :text(""))
   output = output_after(
