@@ -1,4 +1,4 @@
-import ./samples { span }
+import ./samples { put, span }
 
 test "each message from the editor is read" {
   expect read_from_editor(`{"type":"open","doc":"a","version":1,"text":"x\ny"}`)
@@ -87,4 +87,26 @@ test "a string isn't an integer id on any other line either" {
   id = each(`"7"`, `"9007199254740992"`, `"-9223372036854775808"`)
   kind = each(`"type":"cancel",`, `"type":"hover",`, `"type":7,`, "")
   expect read_from_editor(`{` + kind + `"id":` + id + "}") fails :other(_)
+}
+
+// A title, and whether it's a fix.
+type Idea = (Text, Bool)
+
+test "a helper may write any empty list as null" (words: List<Text>, ideas: List<Idea>, id: Size) {
+  found = words.map(word => Warning { span: span(0, 1), message: word })
+  suggested = ideas.map(((title, is_fix)) => {
+    Suggestion { title, edits: if is_fix { [put(0, 1, title)] } else { [] } }
+  })
+
+  message = each(
+    FromHelper.hello(Hello { topics: words }),
+    :warnings(Findings { doc: "d\u{fffd}", version: id, warnings: found }),
+    :answer(Advice { id, suggestions: suggested }),
+  )
+  var line = json.encode(message)
+  for name in ["topics", "warnings", "suggestions", "edits"] {
+    line = line.replace("\"{name}\":[]", "\"{name}\":" + each("null", " null "))
+  }
+
+  expect read_from_helper(line) == Reading { message }
 }
