@@ -80,7 +80,7 @@ A message can cross a change on its way, so **an editor should apply a fix only 
 | `warnings` | `doc`, `version`, `warnings` | All of its warnings on that version, however old. |
 | `answer` | `id`, `suggestions?` | For the text that it had when it read the `ask`. |
 
-A helper gets the same messages that the editor sends, apart from `assign` and `rename`, but with the go-between's own versions and ids. It should exit when its input ends.
+A helper may write any empty list as `null`, but can't leave `warnings` out. It gets the same messages that the editor sends, apart from `assign` and `rename`, but with the go-between's own versions and ids. It should exit when its input ends.
 
 **A question is still wanted after its document's `close`, unless it was canceled,** because the document may only have been renamed. Answer it for the text that you had when you read it. Warnings under the new name need the version in the new `open`, or a later one.
 

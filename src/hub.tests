@@ -378,7 +378,11 @@ test "a line that's invalid outside its items is skipped" {
     concat([`{"type":"answer","id":1,"suggestions":[{"title":"`, "\\\u{fffd}", `"}]}`]),
     concat([`{"type":"answer","id":1,"extra":"`, [0xff], `","suggestions":`, items, "}"]),
     concat([`{"type":"warnings","doc":"d","version":-1,"warnings":`, items, "}"]),
-    concat([`{"type":"warnings","doc":"d","version":1,"warnings":null}`]),
+    concat([`{"type":"warnings","doc":"d","version":1,"warnings":"none"}`]),
+    concat([`{"type":"warnings","doc":"d","version":1,"warnings":"null"}`]),
+    concat([`{"type":"warnings","doc":"d","version":1,"warnings":{}}`]),
+    concat([`{"type":"warnings","doc":"d","version":1,"warnings":null,"warnings":null}`]),
+    concat([`{"type":"warnings","doc":"d`, [0xff], `","version":1,"warnings":null}`]),
     concat([`{"type":"warnings","doc":"d","version":1}`]),
   )
   expect output_after(line) is [:helper(HelperNews { event: :garbled, .. })]

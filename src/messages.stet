@@ -36,7 +36,7 @@ pub data Ask { id: Int, doc: Text, topic: Text, span: Span? = none, combine: Boo
 pub data Question { id: Int, doc: Text, topic: Text, span: Span? = none }
 
 pub data Hello { topics: List<Text> = [] }
-pub data Findings { doc: Text, version: Size, warnings: List<Warning> }
+pub data Findings { doc: Text, version: Size, warnings: List<Warning> = [] }
 pub data Advice { id: Int, suggestions: List<Suggestion> = [] }
 
 pub type Status = done | canceled | refused
@@ -151,12 +151,17 @@ pub data Reading { message: FromHelper? = none, flaw: Text? = none }
 
 pub fn read_from_helper(line: [u8]) -> Reading {
   if line.trim().is_empty() { return Reading {} }
-  message = json.decode<FromHelper>(line) catch e {
-    return Reading { message: without_malformed_items(line), flaw: "{e}" }
+  {
+    message = json.decode<FromHelper>(line)
+    if message is :warnings(Findings { warnings: [], .. }) { _ = json.decode<WithWarnings>(line) }
+    Reading { message }
+  } catch e {
+    Reading { message: without_malformed_items(line), flaw: "{e}" }
   }
-
-  Reading { message }
 }
+
+// The default that lets a list of warnings be null would also let it be left out.
+data WithWarnings is Json { warnings: RawJson }
 
 // A helper's message, with its list of items left unread.
 type Envelope = warnings(RawFindings) | answer(RawAdvice)
