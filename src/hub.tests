@@ -813,6 +813,55 @@ test "an invalid rename gets just an error, and changes nothing" {
   expect hub.take_summaries() == ["d v2 typo@3-6 pet@7-10"]
 }
 
+// "d" is "keep this", and "e" is "teh cat" at version 2, with request 7 waiting.
+fn hub_with_name_in_use() -> Hub {
+  var hub = Hub.new(["a"], 1s)
+  hub.say_hello(0)
+  hub.editor_says(:open(Open { doc: "d", version: 1, text: "keep this" }))
+  hub.editor_says(:open(Open { doc: "e", version: 2, text: "teh cat" }))
+  hub.editor_says(:ask(Ask { id: 7, doc: "e", topic: "fix" }))
+  hub.discard_output()
+  hub
+}
+
+test "a rename of a document that a bad change has closed closes the one that it would replace" {
+  var hub = hub_with_name_in_use()
+  hub.hear_editor(
+    `{"type":"change","doc":"d","version":2,"span":{"start":0,"end":0},"text":"\ud83d"}`,
+    Clock.monotonic(),
+  )
+  hub.editor_renames("d", "e")
+  hub.editor_says(:ask(Ask { id: 8, doc: "e", topic: "fix" }))
+  expect hub.take_for_editor() is [
+    :error(Complaint { doc: some("d"), .. }),
+    :error(Complaint { doc: some("e"), .. }),
+    :reply(Reply { id: :valid(7), status: :canceled, .. }),
+    :reply(Reply { id: :valid(8), status: :refused, .. }),
+  ]
+  expect hub.take_for_helper(0)
+    == [:close(Close { doc: "d" }), :cancel(Cancel { id: 1 }), :close(Close { doc: "e" })]
+}
+
+test "a rename that fails closes just the document that it would replace" {
+  var hub = hub_with_name_in_use()
+  members = each(
+    `"doc":3,"to":"e"`,
+    `"doc":"x","to":"e"`,
+    `"doc":"x","to":"e","id":5`,
+    `"doc":"\ud800","to":"e"`,
+    `"doc":"d","doc":"d","to":"e","id":5`,
+    `"to":"e"`,
+  )
+  hub.hear_editor(`{"type":"rename",` + members + "}", Clock.monotonic())
+  expect hub.take_for_editor() is [
+    :error(Complaint { doc: some("e"), .. }),
+    :reply(Reply { id: :valid(7), status: :canceled, .. }),
+  ]
+  expect hub.take_for_helper(0) == [:cancel(Cancel { id: 1 }), :close(Close { doc: "e" })]
+  hub.put_so_at_top("d", 2)
+  expect hub.take_summaries() == ["d v2"]
+}
+
 test "a valid rename with an id isn't a request either" {
   expect answer_to(`"type":"rename","id":5,"doc":"d","to":"e"`)
     == [`{"type":"warnings","doc":"e","version":10,"warnings":[]}`]
