@@ -30,6 +30,9 @@ table Assignment | patterns: List<Pattern> | docs: List<Doc> {
   neither        | []                      | []
 }
 
+// A rename is to the other name.
+type Mistake = bad_change | bad_rename | rename_after_bad_change
+
 // Places are counted in characters.
 type Step =
   | replace(Doc, from: Near, to: Near, added: Few)
@@ -37,6 +40,7 @@ type Step =
   | open(Doc)
   | close(Doc)
   | rename(Doc)  // to the other name
+  | mistake(Doc, Mistake)
   | ask(Doc, id: Few, combine: Bool)
   | ask_about(Doc, id: Few, Topic, place: (Near, Near)?)
   | cancel(id: Few)
@@ -123,7 +127,8 @@ type Request {
   texts: List<Text>,
 }
 
-// `owed` has the replies that the editor should get when it next reads, without their reasons.
+// `owed` has the replies that the editor should get when it next reads, without their reasons, and
+// `owed_errors` the document that each error should name.
 type World {
   advisers: Hub,
   now: MonotonicTime,
@@ -133,10 +138,15 @@ type World {
   chars_typed: Size = 0,
   waiting: List<Request> = [],
   owed: List<Reply> = [],
+  owed_errors: List<Text?> = [],
   is_reading: Bool = true,
 }
 
 fn doc_named(name: Str) -> Doc { Doc.from_name(name) else panic("there's no such document") }
+
+fn Doc.other(self) -> Doc {
+  if self is :d { :e } else { :d }
+}
 
 fn World.fresh_text(edit self, char_count: Size) -> Text {
   var text = ""
@@ -163,11 +173,11 @@ fn World.play(edit self, step: Step) {
     :type_at(doc, at, removed, added) => @change(doc, @place(doc, at, at + removed), added)
     :open(doc) => @open(doc)
     :close(doc) => {
-      @cancel_where(ask => ask.doc == doc.name)
-      @buffers[doc] = Buffer { history: @buffers[doc].history }
+      @forget(doc)
       @editor_says(:close(Close { doc: doc.name }))
     }
-    :rename(doc) => @rename(doc, if doc is :d { :e } else { :d })
+    :rename(doc) => @rename(doc, doc.other())
+    :mistake(doc, mistake) => @make_mistake(doc, mistake)
     :ask(doc, id, combine) => @ask(Ask { id, doc: doc.name, topic: "fix", combine })
     :ask_about(doc, id, topic, place) => {
       about = place.map(((from, to)) => @place(doc, from, to))
@@ -190,6 +200,31 @@ fn World.play(edit self, step: Step) {
 
   @settle()
   if @is_reading { @check_output() }
+}
+
+fn World.forget(edit self, doc: Doc) {
+  @cancel_where(ask => ask.doc == doc.name)
+  @buffers[doc] = Buffer { history: @buffers[doc].history }
+}
+
+// The editor takes each of these to have worked. So the name that it meant to give a new text can't
+// keep the old one, and the error has to say so.
+fn World.make_mistake(edit self, doc: Doc, mistake: Mistake) {
+  if mistake is not :bad_rename {
+    @owed_errors.push(doc.name)
+    @forget(doc)
+    @advisers.hear_editor(json.object().text("type", "change").text("doc", doc.name).finish(), @now)
+    if mistake is :bad_change { return }
+  }
+
+  to = doc.other()
+  @owed_errors.push(if @buffers[to].is_open { to.name } else { none })
+  @forget(to)
+  if mistake is :bad_rename {
+    @advisers.hear_editor(json.object().text("type", "rename").text("to", to.name).finish(), @now)
+  } else {
+    @editor_says(:rename(Rename { doc: doc.name, to: to.name }))
+  }
 }
 
 fn World.crash(edit self, who: Who) {
@@ -524,16 +559,17 @@ fn broken_warnings(text: Str) -> List<Warning> {
 }
 
 fn World.check_output(edit self) {
-  var replies = List<Reply>()
+  var replies = List<Reply>(), errors = List<Text?>()
   for message in @advisers.take_for_editor() {
     match message {
       :reply(reply) => replies.push(Reply { ..reply, reason: none })
       :warnings(all) => @buffers[doc_named(all.doc)].shown = all
       :helper(news) => if news.event is :garbled { panic("no helper garbles a line") }
-      :error(_) => panic("the editor makes no mistakes")
+      :error(complaint) => errors.push(complaint.doc)
     }
   }
 
+  expect errors == @owed_errors.take()
   expect replies.sorted_by(reply => json.encode(reply.id))
     == @owed.take().sorted_by(reply => json.encode(reply.id))
   for reply in replies {
