@@ -14,7 +14,7 @@
 8. A helper that's idle, or that keeps writing between its misses, is never taken for hung.
 9. A helper is sent a document's text, changes and questions only if it covers that document when they're queued for it. I'm given its warnings and suggestions only on documents that it covers when the list or the reply is made.
 10. Reassigning one helper never costs me another's warnings or suggestions.
-11. A rename never alters its document's text, and disturbs no document but the two that it names.
+11. A rename never alters its document's text, and disturbs no document but the two that it names. Even if it fails, I get no more fixes for the text that it was to replace.
 
 ## Other rules
 - Warnings are duplicates if they have the same span and message, and the gravest severity wins. Fixes are duplicates if they make the same edits, and the first title wins. Plain advice goes by its title.

@@ -43,7 +43,7 @@ This only decides what the go-between sends. A helper runs with your rights, and
 - **The new name decides which helpers cover it.** One that covers just the old name loses the document, and one that covers just the new name gains it, as by an `assign`.
 - If another document is open under the new name, it's closed first, as by a `close`.
 
-Renaming an open document to its own name does nothing. If the document isn't open, or the message is invalid, the editor gets an `error` that names no document, and nothing changes.
+Renaming an open document to its own name does nothing. If the document isn't open, or the message is invalid, the editor gets one `error`. If `to` can be read and names an open document, **that one is closed,** since the editor has replaced its text, and the error names it. Otherwise the error names no document, and nothing changes.
 
 ## Messages
 Each is one line of JSON, with a `type`. A `?` marks a field that may be left out.
@@ -72,7 +72,7 @@ Each is one line of JSON, with a `type`. A `?` marks a field that may be left ou
 
 A `result` has the `version` that it's for, the helpers that `answered`, those that are `missing`, and the `suggestions`. After `"combine":true` it also has `combined`, with the indexes of the suggestions that were `used` and their `edits` by position. Each warning and suggestion lists the helpers that it's `from`.
 
-A message can cross a change on its way, so **an editor should apply a fix only if the reply's version is its current one,** and should count on upward when it opens a document again. Fresh warnings follow every change.
+A message can cross a change on its way, so **an editor should apply a fix only if the reply's version is its current one,** and should count on upward when it opens a document again. **It should also ignore a reply whose document it has closed, opened again or replaced since it asked,** because after a rename onto that name, a reply on the old text can carry the current version. Fresh warnings follow every change.
 
 | A helper sends | With | |
 |-|-|-|
@@ -114,7 +114,7 @@ A fix or a warning is in the right place only if its helper had the right text. 
 - A renamed document has the same text and version, and the same warnings from each helper that covers both names. The old name is no longer open. Every document that the rename doesn't name keeps its text, warnings and requests.
 - Each of its requests waits on under the new name, with the same deadline and answers, less the helpers that don't cover that name. If that leaves nobody to wait for, it has its reply at once. No request waits on the document that it replaced, though that their replies say `canceled` is only tested.
 - The go-between's own version for a renamed document is above any that a document has had. Warnings on a lower one are ignored, since they're about whatever had the name before.
-- Renaming a document to its own name changes nothing, and renaming one that isn't open changes no document, request or helper. Sending the error, the `cancel`, the `close` and the `open` is only tested.
+- Renaming a document to its own name changes nothing. A rename that's invalid, or whose document isn't open, closes any document under the `to` that was read, and queues one error that names it. It leaves every other document and its requests alone. Reading the `to` of an invalid line, and sending the `cancel`, the `close` and the `open`, are only tested.
 
 **Restarts**
 - When a helper's hello is accepted, the current text of every document that it covers is queued for it.

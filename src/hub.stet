@@ -204,9 +204,13 @@ pub fn Hub.hear_editor(edit self, line: [u8], now: MonotonicTime) {
     }
   }
 
-  // An open or a change that can't be read leaves no outdated text to give advice on.
+  // An open, a change or a rename that can't be read leaves no outdated text to give advice on.
   claim if not line.trim().is_empty() and messages.read_from_editor(line) fails :new_text(doc, _) {
     not @docs.has(doc)
+  }
+
+  claim if not line.trim().is_empty() and messages.read_from_editor(line) fails :new_name(to, _) {
+    @has_refused_rename(to, old self)
   }
 
   // Every other document keeps its text and its warnings. `has_assigned` says what an assign keeps.
@@ -225,6 +229,7 @@ pub fn Hub.hear_editor(edit self, line: [u8], now: MonotonicTime) {
   message = messages.read_from_editor(line) catch unreadable {
     match unreadable {
       :new_text(doc, reason) => @lose_track(doc, reason)
+      :new_name(to, reason) => @refuse_rename(to, reason)
       :request(id, reason) => @requests.refuse(id, reason)
       :other(reason) => @notices.push(:error(Complaint { reason }))
     }

@@ -793,26 +793,6 @@ test "renaming a document to its own name sends nothing to anybody" {
   expect hub.take_summaries() == ["d v2 typo@3-6 pet@7-10"]
 }
 
-test "an invalid rename gets just an error, and changes nothing" {
-  var hub = warned_hub()
-  members = each(
-    `"doc":"x","to":"d"`,
-    `"doc":"x","to":"x"`,
-    `"doc":"x","to":"d","id":5`,
-    `"doc":"d","to":3`,
-    `"doc":"d","to":null`,
-    `"doc":"d","to":"\ud800"`,
-    `"doc":"d","to":"e","to":"f"`,
-    `"doc":"d","id":5`,
-    `"to":"d"`,
-  )
-  hub.hear_editor(`{"type":"rename",` + members + "}", Clock.monotonic())
-  expect hub.take_for_editor() is [:error(Complaint { doc: none, .. })]
-  expect hub.take_for_helper(each(0, 1)).is_empty()
-  hub.put_so_at_top("d", 2)
-  expect hub.take_summaries() == ["d v2 typo@3-6 pet@7-10"]
-}
-
 // "d" is "keep this", and "e" is "teh cat" at version 2, with request 7 waiting.
 fn hub_with_name_in_use() -> Hub {
   var hub = Hub.new(["a"], 1s)
@@ -860,6 +840,26 @@ test "a rename that fails closes just the document that it would replace" {
   expect hub.take_for_helper(0) == [:cancel(Cancel { id: 1 }), :close(Close { doc: "e" })]
   hub.put_so_at_top("d", 2)
   expect hub.take_summaries() == ["d v2"]
+}
+
+test "any other rename that fails gets just an error, and changes nothing" {
+  var hub = warned_hub()
+  members = each(
+    `"doc":"x","to":"y"`,
+    `"doc":"x","to":"x"`,
+    `"doc":"x","to":"y","id":5`,
+    `"doc":"d","to":3`,
+    `"doc":"d","to":null`,
+    `"doc":"d","to":"\ud800"`,
+    `"doc":"d","to":"e","to":"f"`,
+    `"doc":"d","id":5`,
+    `"to":"y"`,
+  )
+  hub.hear_editor(`{"type":"rename",` + members + "}", Clock.monotonic())
+  expect hub.take_for_editor() is [:error(Complaint { doc: none, .. })]
+  expect hub.take_for_helper(each(0, 1)).is_empty()
+  hub.put_so_at_top("d", 2)
+  expect hub.take_summaries() == ["d v2 typo@3-6 pet@7-10"]
 }
 
 test "a valid rename with an id isn't a request either" {

@@ -86,6 +86,7 @@ pub data Complaint { doc: Text? = none, reason: Text }
 pub type Unreadable =
   | request(id: RequestId, reason: Text)
   | new_text(doc: Text, reason: Text)
+  | new_name(to: Text, reason: Text)
   | other(reason: Text)
 
 // The id that's owed a reply because of this line, whether or not it's a valid message.
@@ -96,8 +97,8 @@ pub spec fn ids_requested(line: [u8]) -> [RequestId] {
   []
 }
 
-// Whether the line opens, changes or closes that document, is a failed try at the first two, or is
-// a rename from or to that name.
+// Whether the line opens, changes or closes that document, is a failed try at the first two, is a
+// rename from or to that name, or is a failed try at one to it.
 pub spec fn is_about_text_of(line: [u8], name: Text) -> Bool {
   if read_from_editor(line) returns message {
     return match message {
@@ -109,7 +110,7 @@ pub spec fn is_about_text_of(line: [u8], name: Text) -> Bool {
     }
   }
 
-  read_from_editor(line) fails :new_text(doc, _) and doc == name
+  read_from_editor(line) fails :new_text(doc, _) | :new_name(doc, _) and doc == name
 }
 
 // Plain `decode` reads half a surrogate pair as U+FFFD, which would make two names one, and give
@@ -134,9 +135,12 @@ fn salvage(line: [u8], reason: Str) -> Unreadable {
   if kind is some("open" | "change") {
     doc = message.at("doc").decode_strict<Text>() catch _ { return :other(reason) }
     return :new_text(doc, reason)
+  } else if kind is some("rename") {
+    to = message.at("to").decode_strict<Text>() catch _ { return :other(reason) }
+    return :new_name(to, reason)
   } else if kind is some("ask") and message.at("id").value() is :number(_) | :text(_) {
     return :request(RequestId.of(message.at("id").json()), reason)
-  } else if kind is not some("close" | "rename" | "cancel" | "assign")
+  } else if kind is not some("close" | "cancel" | "assign")
       and message.at("id").value() is :number(_) {
     // Unlike `as_int`, this takes every id that a valid request may have, such as 7.0.
     id = message.at("id").decode<Int>() catch _ { return :other(reason) }

@@ -2,9 +2,9 @@
 part of hub
 
 // Whether the document has moved with its requests, and only those on the one that it replaced
-// have been dropped. If it isn't open, or already has that name, nothing has changed.
+// have been dropped. If it already has that name, nothing has changed.
 spec fn Hub.has_renamed(self, from: Text, to: Text, earlier: Hub) -> Bool {
-  if not earlier.docs.has(from) { return identical(self, Hub { ..earlier, notices: @notices }) }
+  if not earlier.docs.has(from) { return @has_refused_rename(to, earlier) }
   if from == to { return identical(self, earlier) }
   @has_moved(from, to, earlier) and every id, poll in earlier.requests.waiting {
     if poll.ask.doc == from {
@@ -15,6 +15,22 @@ spec fn Hub.has_renamed(self, from: Text, to: Text, earlier: Hub) -> Bool {
       @requests.waiting.get(id) == poll
     }
   }
+}
+
+// Whether there's one error, and the document that was to be replaced is closed and named in it. If
+// there's no such document, nothing else has changed.
+spec fn Hub.has_refused_rename(self, to: Text, earlier: Hub) -> Bool {
+  [:error(complaint)] = @notices[earlier.notices.size..] else return false
+  if not earlier.docs.has(to) {
+    return complaint.doc is none and identical(self, Hub { ..earlier, notices: @notices })
+  }
+
+  complaint.doc == to
+    and not @docs.has(to)
+    and (every other, was in earlier.docs { other == to or @docs.get(other) == was })
+    and every id, poll in earlier.requests.waiting {
+      poll.ask.doc == to or @requests.waiting.get(id) == poll
+    }
 }
 
 spec fn Hub.has_moved(self, from: Text, to: Text, earlier: Hub) -> Bool {
@@ -49,7 +65,7 @@ fn Hub.rename(edit self, from: Text, to: Text) {
   claim every other, was in old @docs { other == from or other == to or @docs.get(other) == was }
 
   if not @docs.has(from) {
-    return @notices.push(:error(Complaint { reason: "the document to rename isn't open" }))
+    return @refuse_rename(to, "the document to rename isn't open")
   }
 
   if from == to { return }
@@ -59,6 +75,13 @@ fn Hub.rename(edit self, from: Text, to: Text) {
   prove every id, poll in @requests.waiting { ids.has(id) == (poll.ask.doc == from) }
   @excuse_all(ids, helpers_outside(covered_by))
   @move_doc(from, to, covered_by, ids)
+}
+
+// The editor now has another text under that name, so advice on the one that's here would mislead.
+fn Hub.refuse_rename(edit self, to: Text, reason: Str) {
+  claim @has_refused_rename(to, old self)
+
+  if @docs.has(to) { @lose_track(to, reason) } else { @notices.push(:error(Complaint { reason })) }
 }
 
 fn helpers_outside(covered_by: [Bool]) -> List<Size> {
