@@ -926,3 +926,29 @@ test "a helper that gains a document by a rename gets its text, but not its wait
   hub.suggest(1, 1, put(4, 7, "dog"))
   expect hub.take_results() is Results { answered: ["b"], missing: [], .. }
 }
+
+test "a name that isn't UTF-8 closes nothing, but a text that isn't closes its document" {
+  var hub = ready_hub()
+  hub.editor_says(:open(Open { doc: "caf\u{fffd}", version: 1, text: "teh" }))
+  hub.editor_says(:ask(Ask { id: 7, doc: "caf\u{fffd}", topic: "hover" }))
+  hub.discard_output()
+  change = `{"type":"change","version":2,"span":{"start":0,"end":0},`
+  starts = [
+    `{"type":"open","version":1,"text":"other","doc":`,
+    change + `"text":"x","doc":`,
+    `{"type":"rename","doc":"d","to":`,
+  ]
+
+  for start in starts {
+    hub.hear_editor(concat([start, `"caf`, [0xe9], `"}`]), Clock.monotonic())
+    expect hub.take_for_editor() is [:error(Complaint { doc: none, .. })]
+    expect hub.take_for_helper(0).is_empty()
+  }
+
+  hub.helper_says(0, :answer(Advice { id: 1 }))
+  expect hub.take_summaries() == ["7 done"]
+  name = each(`"caf\ufffd"`, "\"caf\u{fffd}\"")
+  hub.hear_editor(concat([change, `"doc":`, name, `,"text":"`, [0xe9], `"}`]), Clock.monotonic())
+  expect hub.take_for_editor() is [:error(Complaint { doc: some("caf\u{fffd}"), .. })]
+  expect hub.take_for_helper(0) == [:close(Close { doc: "caf\u{fffd}" })]
+}
