@@ -952,3 +952,45 @@ test "a name that isn't UTF-8 closes nothing, but a text that isn't closes its d
   expect hub.take_for_editor() is [:error(Complaint { doc: some("caf\u{fffd}"), .. })]
   expect hub.take_for_helper(0) == [:close(Close { doc: "caf\u{fffd}" })]
 }
+
+// A piece of a name, as it's written and as a careless reader takes it. None of the broken ones
+// begins with a byte that could mend another.
+table Piece       | written: List<u8>    | read: Str  | is_whole: Bool {
+  letter          | concat(["é"])        | "é"        | true
+  backslash       | concat([`\\`])       | "\\"       | true
+  replacement     | concat(["\u{fffd}"]) | "\u{fffd}" | true
+  escaped         | concat([`\ufffd`])   | "\u{fffd}" | true
+  latin1          | [0xe9]               | "\u{fffd}" | false
+  cut_replacement | [0xef, 0xbf]         | "\u{fffd}" | false
+  never_utf8      | [0xff]               | "\u{fffd}" | false
+  half_pair       | concat([`\udce9`])   | "\u{fffd}" | false
+}
+
+type Pieces = List<Piece> where it.size <= 4
+
+test "a bad line closes a document just if it has a new text for that very name" (
+  pieces: Pieces,
+  is_damaged_elsewhere: Bool,
+) {
+  lookalike = pieces.map(piece => piece.read).join("")
+  var hub = ready_hub()
+  hub.editor_says(:open(Open { doc: lookalike, version: 1, text: "teh" }))
+  hub.discard_output()
+
+  // None of these can succeed, since each lacks a field or is about a document that isn't open.
+  (start, gives_new_text) = each(
+    (`{"type":"open","doc":"`, true),
+    (`{"type":"change","doc":"`, true),
+    (`{"type":"rename","doc":"x","to":"`, true),
+    (`{"type":"rename","doc":"`, false),
+    (`{"type":"ask","doc":"`, false),
+  )
+  extra = if is_damaged_elsewhere { Piece.latin1 } else { :replacement }
+  name = pieces.flat_map(piece => piece.written)
+  hub.hear_editor(concat([start, name, `","text":"`, extra.written, `"}`]), Clock.monotonic())
+
+  is_named = gives_new_text and pieces.all(piece => piece.is_whole)
+  expect hub.docs.has("d") and hub.docs.has(lookalike) != is_named
+  expect hub.take_for_editor() is [:error(complaint)]
+    and complaint.doc == if is_named { lookalike } else { none }
+}
