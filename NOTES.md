@@ -15,6 +15,7 @@
 9. A helper is sent a document's text, changes and questions only if it covers that document when they're queued for it. I'm given its warnings and suggestions only on documents that it covers when the list or the reply is made.
 10. Reassigning one helper never costs me another's warnings or suggestions.
 11. A rename never alters its document's text, and disturbs no document but the two that it names. Even if it fails, I get no more fixes for the text that it was to replace.
+12. A line of mine never closes a document that it doesn't name.
 
 ## Other rules
 - Warnings are duplicates if they have the same span and message, and the gravest severity wins. Fixes are duplicates if they make the same edits, and the first title wins. Plain advice goes by its title.
@@ -33,6 +34,7 @@
 - A request is refused if its id is still waiting, its document isn't open or its span doesn't fit. So is any invalid message with an integer id, unless its type is open, change, close, cancel, assign or rename. A string is never an integer id, on any line from the editor.
 - An `ask` is also refused if its id is a string or any other number, such as 1.5 or 1e2. The reply has that id, with U+FFFD for any bytes that aren't UTF-8. Other invalid lines get an error, and blank ones are skipped.
 - A name, topic or text from the editor is invalid unless it's all whole characters, so one with half a surrogate pair is too. From a helper, such a half is read as U+FFFD.
+- An invalid name names no document, so nothing is closed under it, and the error has no `doc`. A valid one counts whatever is wrong with the rest of its line, and if a line repeats `doc` or `to`, the last counts.
 - A cancel that finds no request waiting does nothing.
 - Closing a document, or opening it again, cancels its requests and clears its warnings.
 - A request waits for a helper that's starting, unless its last hello left the topic out, but not for one that's down. One that crashes isn't asked that question again.

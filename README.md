@@ -95,7 +95,7 @@ A fix or a warning is in the right place only if its helper had the right text. 
 - Its deadline is set when it's read, and is never put off. It doesn't wait on once it's canceled, or once that deadline is seen to have passed. Waking up in time to see that is only tested.
 
 **Fixes**
-- The text that the hub keeps is the one that the editor opened, with each of its changes. A change that doesn't follow on, doesn't fit or is invalid closes its document, if the name can be read. A line about one document leaves the others' texts and warnings alone.
+- The text that the hub keeps is the one that the editor opened, with each of its changes. A change that doesn't follow on, doesn't fit or is invalid closes its document, if the name can be read. A line about one document leaves the others' texts and warnings alone. Reading which document a line names is only tested.
 - When a reply is made, each fix in it is the whole of one that a helper suggested, and no change has touched it since the version that the helper was asked about. It's on the very bytes that it covered then, and not on another copy of them. An insertion is between the same two bytes.
 - Every suggestion in a recorded answer is offered if it was valid and no change has touched it. Keeping an answer with its request, and with the version that was asked about, is only tested.
 - Combined fixes never overlap and are never taken in part, and a fix is left out only because of an overlap.

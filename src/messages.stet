@@ -133,11 +133,9 @@ fn salvage(line: [u8], reason: Str) -> Unreadable {
   message = json.parse_with(line.utf8_lossy(), lenient) catch _ { return :other(reason) }
   kind = message.at("type").as_text()
   if kind is some("open" | "change") {
-    doc = message.at("doc").decode_strict<Text>() catch _ { return :other(reason) }
-    return :new_text(doc, reason)
+    if read_name(line, "doc") is some(doc) { return :new_text(doc, reason) }
   } else if kind is some("rename") {
-    to = message.at("to").decode_strict<Text>() catch _ { return :other(reason) }
-    return :new_name(to, reason)
+    if read_name(line, "to") is some(to) { return :new_name(to, reason) }
   } else if kind is some("ask") and message.at("id").value() is :number(_) | :text(_) {
     return :request(RequestId.of(message.at("id").json()), reason)
   } else if kind is not some("close" | "cancel" | "assign")
@@ -148,6 +146,24 @@ fn salvage(line: [u8], reason: Str) -> Unreadable {
   }
 
   :other(reason)
+}
+
+// What `utf8_lossy` puts in place of bytes that aren't UTF-8.
+const damage = "\u{fffd}"
+
+// The sender's own U+FFFD is escaped, to tell it from damage. That's only safe in valid JSON.
+fn with_damage_marked(line: [u8]) -> Text { line.replace(damage, `\ufffd`).utf8_lossy() }
+
+// Reads the last such member of a JSON object. Returns none unless it's all whole characters.
+fn read_name(line: [u8], member: Str) -> Text? {
+  text = with_damage_marked(line[line.find_or_end('{')..])
+  var members = json.Parts.of(text), written: Str = ""
+  while members.next_member() is some((name, value)) {
+    if name == member { written = value }
+  }
+
+  if written.contains(damage) { return none }
+  json.decode_strict<Text>(written) catch _ { none }
 }
 
 // What can be used of a helper's line, and what's wrong with it. A blank line has neither.
@@ -175,14 +191,10 @@ Envelope is Json { tag = :member("type") }
 data RawFindings { doc: Text, version: Size, warnings: RawJson }
 data RawAdvice { id: Int, suggestions: RawJson }
 
-// What `utf8_lossy` puts in place of bytes that aren't UTF-8.
-const damage = "\u{fffd}"
-
 // Returns none if the line is invalid outside its items.
 fn without_malformed_items(line: [u8]) -> FromHelper? {
-  // The helper's own U+FFFD is escaped, to tell it from damage. That's only safe in valid JSON.
   _ = json.decode<RawJson>(line.utf8_lossy()) catch _ { return none }
-  text = line.replace(damage, `\ufffd`).utf8_lossy()
+  text = with_damage_marked(line)
   envelope = json.decode<Envelope>(text) catch _ { return none }
   match envelope {
     :warnings(RawFindings { doc, version, warnings: list }) =>

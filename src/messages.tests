@@ -31,6 +31,17 @@ test "a change that can't be read still names its document" {
   expect read_from_editor(line) fails :new_text("a", _)
 }
 
+test "a name is found in an invalid line, however that's laid out" {
+  members = each(
+    ` "doc" : "a" , "type" : "open" `,
+    `"type":"open","d\u006fc":"\u0061"`,
+    `"type":"open","doc":"b","doc":"a"`,
+    `"type":"open","\ud800":{"doc":"b"},"doc":"a","text":"\"doc\":\"b\""`,
+    `"type":"open","text":` + "[".repeat(20_000) + "]".repeat(20_000) + `,"doc":"a"`,
+  )
+  expect read_from_editor(each("", " ", "\u{feff}") + "\{{members}} ") fails :new_text("a", _)
+}
+
 test "other lines are only complained of" {
   line = each("", "[]", `{"id":7`, `{"type":"close","id":7}`, `{"type":"ask","id":null}`)
   expect read_from_editor(line) fails :other(_)
