@@ -70,6 +70,36 @@ test "warnings from before a document was opened again are ignored" {
   expect hub.take_warnings() == "v10"
 }
 
+test "a helper's line brings no list if the editor has just that one" {
+  var hub = ready_hub()
+  hub.warn(0, 1, 0, 3, "typo")
+  expect hub.take_summaries() == ["d v10 typo@0-3"]
+  hub.warn(0, 1, 0, 3, "typo")
+  expect hub.take_summaries() == []
+  hub.type_in(11, 7, 7, "s")
+  expect hub.take_summaries() == ["d v11 typo@0-3"]
+  hub.warn(0, 2, 0, 3, "typo")
+  expect hub.take_summaries() == []
+  hub.hear_helper(0, `{"type":"warnings","doc":"d","version":2,"warnings":null}`)
+  expect hub.take_summaries() == ["d v11"]
+}
+
+test "the editor's own messages bring a fresh list, even if it has just that one" {
+  var hub = ready_hub()
+  match each(0..4) {
+    0 => hub.editor_says(:open(Open { doc: "d", version: 10, text: "teh cat" }))
+    1 => hub.assign_a([])
+    2 => for (doc, to) in [("d", "e"), ("e", "d")] { hub.editor_renames(doc, to) }
+    else => {
+      hub.editor_says(:open(Open { doc: "e", version: 10, text: "dog" }))
+      _ = hub.take_for_editor()
+      hub.editor_renames("e", "d")
+    }
+  }
+
+  expect hub.take_summaries().last() == "d v10"
+}
+
 test "a restarted helper gets the current text, and its warnings last until it sends new ones" {
   var hub = ready_hub()
   hub.warn(0, 1, 0, 3, "typo")
