@@ -55,7 +55,7 @@ type Steps = List<Step> where it.size <= 40
 
 // `history` has every text that the name has had, and `opened_at` is an index in it. `reported` has
 // the places that each helper last warned of, and `gained_at` the index when it gained the
-// document.
+// document. A list is owed for each of the editor's messages that's meant to bring a fresh one.
 type Buffer {
   is_open: Bool = false,
   version: Size = 0,
@@ -64,6 +64,7 @@ type Buffer {
   reported: List<List<Mark>> = [[], []],
   gained_at: List<Size> = [0, 0],
   shown: AllWarnings? = none,
+  is_list_owed: Bool = true,
 }
 
 fn Buffer.latest(self) -> Size { @history.size - 1 }
@@ -241,6 +242,7 @@ fn World.covers(self, who: Who, doc: Doc) -> Bool { @assignments[who].docs.has(d
 fn World.assign(edit self, who: Who, assignment: Assignment) {
   for doc in Doc.all {
     if not assignment.docs.has(doc) {
+      if @covers(who, doc) { @buffers[doc].is_list_owed = true }
       @lose(who, doc)
     } else if not @covers(who, doc) {
       @buffers[doc].gained_at[who] = @buffers[doc].latest()
@@ -314,6 +316,7 @@ fn World.change(edit self, doc: Doc, place: Span, added: Few) {
   edit buffer = @buffers[doc]
   buffer.history.push("{buffer.text()[..place.start]}{text}{buffer.text()[place.end..]}")
   buffer.version += 1
+  buffer.is_list_owed = true
   for edit request in @waiting {
     if request.ask.doc == doc.name { request.texts.push(buffer.text()) }
   }
@@ -563,7 +566,7 @@ fn World.check_output(edit self) {
   for message in @advisers.take_for_editor() {
     match message {
       :reply(reply) => replies.push(Reply { ..reply, reason: none })
-      :warnings(all) => @buffers[doc_named(all.doc)].shown = all
+      :warnings(all) => @buffers[doc_named(all.doc)].show(all)
       :helper(news) => if news.event is :garbled { panic("no helper garbles a line") }
       :error(complaint) => errors.push(complaint.doc)
     }
@@ -579,6 +582,12 @@ fn World.check_output(edit self) {
   for _, buffer in @buffers { buffer.check_warnings() }
 }
 
+fn Buffer.show(edit self, all: AllWarnings) {
+  expect @is_list_owed or @shown != all
+  @shown = all
+  @is_list_owed = false
+}
+
 fn Buffer.check_warnings(self) {
   expect (@shown is not none) == @is_open
   shown = @shown else return
@@ -592,7 +601,7 @@ fn Buffer.check_warnings(self) {
     }
   })
 
-  expect shown.version == @version
+  expect shown.version == @version and not @is_list_owed
   expect shown.warnings.map(each => (each.span.start, each.span.end)).is_sorted()
   expect shown.warnings.sorted_by(each => each.message[..])
     == expected.sorted_by(each => each.message[..])
