@@ -16,6 +16,7 @@
 10. Reassigning one helper never costs me another's warnings or suggestions.
 11. A rename never alters its document's text, and disturbs no document but the two that it names. Even if it fails, I get no more fixes for the text that it was to replace.
 12. A line of mine never closes a document that it doesn't name.
+13. Once things are quiet, my last list of warnings for each open document is the right one.
 
 ## Other rules
 - Warnings are duplicates if they have the same span and message, and the gravest severity wins. Fixes are duplicates if they make the same edits, and the first title wins. Plain advice goes by its title.

@@ -72,7 +72,9 @@ Each is one line of JSON, with a `type`. A `?` marks a field that may be left ou
 
 A `result` has the `version` that it's for, the helpers that `answered`, those that are `missing`, and the `suggestions`. After `"combine":true` it also has `combined`, with the indexes of the suggestions that were `used` and their `edits` by position. Each warning and suggestion lists the helpers that it's `from`.
 
-A message can cross a change on its way, so **an editor should apply a fix only if the reply's version is its current one,** and should count on upward when it opens a document again. **It should also ignore a reply whose document it has closed, opened again or replaced since it asked,** because after a rename onto that name, a reply on the old text can carry the current version. Fresh warnings follow every change.
+A message can cross a change on its way, so **an editor should apply a fix only if the reply's version is its current one,** and should count on upward when it opens a document again. **It should also ignore a reply whose document it has closed, opened again or replaced since it asked,** because after a rename onto that name, a reply on the old text can carry the current version.
+
+A fresh list of warnings follows every `open`, `change` and `rename`, and an `assign` that takes the document from a helper. A helper's line brings none if that would be just the last one for that document, version included.
 
 | A helper sends | With | |
 |-|-|-|
@@ -104,6 +106,7 @@ A fix or a warning is in the right place only if its helper had the right text. 
 - A ready helper's warnings on a document that it covers are stored, even if they're late. Their version can't be older than that of its last warnings, or from before it gained the document or the document got its name. A warning on the current version is dropped if it's outside the text or cuts a character in two.
 - Nothing that a helper says, and no crash or restart, changes another's warnings.
 - When warnings are sent, each stored one that was valid is shown if any of its own bytes are left, from the first of those to the last. An empty one is beside a byte that it was beside. Every warning that's shown is a stored one, placed in that way.
+- A list that's due is handed out unless it's just the one that's recorded as the last for its document, and a list is recorded only as it's handed out. That the editor's own messages bring one even so, and that its last list is right once things are quiet, are only tested.
 
 **Covering documents**
 - A document's text, changes and questions are queued for a helper only if it covers that document then. What's already queued is still sent after it loses the document. No warning or answer of its is kept on a document that it doesn't cover, and no request on one waits for it. Which names a list of patterns covers, and reading `--docs`, are only tested.

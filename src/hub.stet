@@ -50,11 +50,18 @@ pub type Hub {
   // The documents whose warnings are due to be sent. They're moved and merged only when they're
   // taken, so an editor that's slow to read gets just the latest.
   unpublished: Set<Text> = Set(),
+  // The last list that was taken for each document, which isn't sent again while it's here.
+  published: Map<Text, AllWarnings> = Map(),
 }
   // Requests come in by one method and replies leave by one, so nothing gets around their ledger.
   claim every notice in @notices { notice is :helper(_) | :error(_) }
   claim every pub method except [hear_editor] { @requests.received == old @requests.received }
   claim every pub method except [take_for_editor] { @requests.taken == old @requests.taken }
+
+  // A list counts as the editor's last only once it has been taken.
+  claim every method except [take_for_editor, publish] {
+    every doc, last in @published { (old @published).get(doc) == last }
+  }
 
   // Nothing can put a deadline off.
   claim every method except [hear_editor, ask] { @requests.keeps_deadlines_of(old @requests) }
@@ -115,12 +122,13 @@ pub fn Hub.take_for_helper(edit self, helper: Size) -> List<ToHelper> {
 pub fn Hub.take_for_editor(edit self) -> List<ToEditor> {
   claim replies_in(result) == old @requests.replies and @requests.replies.is_empty()
   claim @requests.taken == old @requests.taken + replies_in(result)
-  claim every doc in old @unpublished {
-    any message in result { @publishes(doc, message) }
+  claim every doc in old @unpublished { @is_last_list_right(doc) }
+  claim every doc, last in @published {
+    (old @published).get(doc) == last or result.has(:warnings(last))
   }
 
   claim every message in result {
-    if message is :warnings(all) { @publishes(all.doc, message) }
+    if message is :warnings(all) { @is_new_list(all, old @published) }
   }
 
   claim @keeps_docs_of(old self)
@@ -133,29 +141,43 @@ pub fn Hub.take_for_editor(edit self) -> List<ToEditor> {
 }
 
 fn Hub.publish(edit self) -> List<ToEditor> {
-  claim every doc in old @unpublished {
-    any message in result { @publishes(doc, message) }
+  claim every doc in old @unpublished { @is_last_list_right(doc) }
+  claim every doc, last in @published {
+    (old @published).get(doc) == last or result.has(:warnings(last))
   }
 
-  claim every message in result { message is :warnings(all) and @publishes(all.doc, message) }
+  claim every message in result {
+    message is :warnings(all) and @is_new_list(all, old @published)
+  }
+
   claim @keeps_docs_of(old self)
 
   var due = List<ToEditor>()
   for doc in @unpublished {
     invariant @keeps_docs_of(old self)
     invariant every name, was in old @docs { not _rest.has(name) or @docs.get(name) == was }
-    invariant every message in due {
-      message is :warnings(all) and not _rest.has(all.doc) and @publishes(all.doc, message)
+    invariant every name in old @unpublished {
+      if _rest.has(name) {
+        @published.get(name) == (old @published).get(name)
+      } else {
+        @is_last_list_right(name)
+      }
     }
 
-    invariant every name in old @unpublished {
-      _rest.has(name) or any message in due { message is :warnings(all) and all.doc == name }
+    invariant every name, last in @published {
+      (old @published).get(name) == last or due.has(:warnings(last))
+    }
+
+    invariant every message in due {
+      message is :warnings(all) and not _rest.has(all.doc) and @is_new_list(all, old @published)
     }
 
     edit open = @docs[doc]
     open.board.follow(open.document)
-    merged = open.board.merged(open.document)
-    due.push(:warnings(AllWarnings { doc, version: open.version, warnings: merged }))
+    list = AllWarnings { doc, version: open.version, warnings: open.board.merged(open.document) }
+    if @published.get(doc) == list { continue }
+    @published[doc] = list
+    due.push(:warnings(list))
   }
 
   @unpublished.clear()
@@ -173,9 +195,13 @@ spec fn Hub.keeps_docs_of(self, earlier: Hub) -> Bool {
   }
 }
 
-// Whether the message has the document's warnings, and the editor's number for the text they're on.
-spec fn Hub.publishes(self, doc: Text, message: ToEditor) -> Bool {
-  message is :warnings(all)
+spec fn Hub.is_new_list(self, all: AllWarnings, earlier: Map<Text, AllWarnings>) -> Bool {
+  earlier.get(all.doc) != all and @published.get(all.doc) == all and @is_last_list_right(all.doc)
+}
+
+// Whether it has the document's warnings, and the editor's number for the text they're on.
+spec fn Hub.is_last_list_right(self, doc: Text) -> Bool {
+  @published.get(doc) is some(all)
     and @docs.get(doc) is some(open)
     and all.doc == doc
     and all.version == open.version
@@ -340,6 +366,7 @@ fn Hub.close(edit self, doc: Str) {
 
   @docs.swap_remove(doc)
   @unpublished.swap_remove(doc)
+  @published.swap_remove(doc)
   tell(edit @helpers, covered_by, :close(Close { doc }))
 }
 

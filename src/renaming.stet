@@ -107,6 +107,7 @@ fn Hub.move_doc(edit self, from: Text, to: Text, covered_by: [Bool], ids: Set<In
 
   var open = @docs.swap_remove(from) else panic("only an open document is renamed")
   @unpublished.swap_remove(from)
+  @published.swap_remove(from)
   tell(edit @helpers, open.covered_by, :close(Close { doc: from }))
 
   @last_stamp += 1
