@@ -256,6 +256,34 @@ def test_many_warnings_are_moved_through_many_changes_quickly():
         assert seconds < limit, (seconds, limit)
 
 
+def test_a_replace_all_floods_nobody():
+    count = 12_000
+    editor = Editor(deadline="2s", a=TYPOS, b=f"{WORDCHECK} --replace cat=dog")
+    editor.send("open", version=1, text="teh cat")
+    editor.send("open", doc="big", version=1, text="teh cat\n" * count)
+    editor.wait_for("warnings", lambda message: len(message["warnings"]) == 2 * count)
+    changes = [
+        {"type": "change", "doc": "big", "version": at + 2, "span": span(8 * at, 8 * at + 3), "text": "the"}
+        for at in range(count)
+    ]
+    started = time.monotonic()
+    editor.send_together(changes + [{"type": "ask", "id": 1, "topic": "fix"}])
+    editor.process.stdin.close()
+    messages = [json.loads(line) for line in editor.process.stdout]
+    assert editor.process.wait() == 0 and time.monotonic() - started < 10
+
+    [result] = [message["result"] for message in messages if message["type"] == "reply"]
+    assert result["answered"] == ["a", "b"], result
+    assert [offer["edits"] for offer in result["suggestions"]] == [
+        [{"span": span(0, 3), "text": "the"}],
+        [{"span": span(4, 7), "text": "dog"}],
+    ]
+    last = [message for message in messages if message.get("doc") == "big"][-1]
+    assert last["version"] == count + 1
+    shown = [(warning["span"], warning["from"]) for warning in last["warnings"]]
+    assert shown == [(span(8 * at + 4, 8 * at + 7), ["b"]) for at in range(count)]
+
+
 def test_a_helper_reads_nothing_of_a_document_while_it_does_not_cover_it():
     editor = Editor(a=shell(f"tee heard | {TYPOS}"), b=TYPOS)
     editor.send("open", version=1, text="teh")
