@@ -1,4 +1,6 @@
 import server/scenarios { run_command }
+import /src/messages { Change, Open }
+import /src/samples { span }
 
 test "it warns after each change, and offers the fixes that touch a span" with scenarios {
   input = [
@@ -16,5 +18,49 @@ test "it warns after each change, and offers the fixes that touch a span" with s
     expect lines[2].contains(`"version":2,"warnings":[{"span":{"start":3,"end":6}`)
     expect lines[3] == `{"type":"answer","id":1,"suggestions":[]}`
     expect run.exit_code == 1 and run.stderr == "wordcheck: that document isn't open\n"
+  })
+}
+
+type Doc = d | e
+type Step = open(Doc) | add_typo(Doc) | ask(Doc)
+type Steps = List<Step> where it.size <= 12
+
+fn summary(line: Str) -> Text {
+  match json.decode<FromHelper>(line) {
+    :hello(_) => "hello"
+    :warnings(found) => "{found.doc} v{found.version}: {found.warnings.size}"
+    :answer(advice) => "answer {advice.id}: {advice.suggestions.size}"
+  }
+}
+
+test "of all that's waiting, it answers each question but warns only of the latest texts" (
+  later: Steps,
+) with scenarios {
+  steps = [Step.open(:d), :open(:e)] + later
+  var input = List<ToHelper>(), expected: List<Text> = ["hello"], typos = Map<Doc, Int>()
+  for at, step in steps {
+    :open(doc) | :add_typo(doc) | :ask(doc) = step
+    match step {
+      :open(_) => {
+        typos[doc] = 0
+        input.push(:open(Open { doc: doc.name, version: at, text: "" }))
+      }
+      :add_typo(_) => {
+        typos[doc] += 1
+        input.push(:change(Change { doc: doc.name, version: at, span: span(0, 0), text: "teh" }))
+      }
+      :ask(_) => input.push(:ask(Question { id: at, doc: doc.name, topic: "fix" }))
+    }
+
+    if step is :ask(_) {
+      expected.push("answer {at}: {typos[doc]}")
+    } else if not steps[at + 1..].any(next => next == :open(doc) or next == :add_typo(doc)) {
+      expected.push("{doc} v{at}: {typos[doc]}")
+    }
+  }
+
+  scenarios.run(main, autostart: false, () => {
+    run = run_command("--replace teh=the", input: messages.to_lines(input))
+    expect run.exit_code == 0 and run.stdout.lines().map(line => summary(line)) == expected
   })
 }
