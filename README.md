@@ -84,6 +84,8 @@ A fresh list of warnings follows every `open`, `change` and `rename`, and an `as
 
 A helper may write any empty list as `null`, but can't leave `warnings` out. It gets the same messages that the editor sends, apart from `assign` and `rename`, but with the go-between's own versions and ids. It should exit when its input ends.
 
+**When several changes are waiting, a helper should report on just the latest version,** as `wordcheck` does, or a "replace all" will keep it and the go-between busy with outdated lists. It still has to answer each question for the text that it had at that point.
+
 **A question is still wanted after its document's `close`, unless it was canceled,** because the document may only have been renamed. Answer it for the text that you had when you read it. Warnings under the new name need the version in the new `open`, or a later one.
 
 ## What's proved

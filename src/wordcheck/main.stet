@@ -3,8 +3,8 @@
 // A small helper to try the go-between with, and to copy when writing another.
 import cli
 import io
-import json
 import tasks
+import ./inbox { Inbox }
 import /src/messages { Advice, Findings, FromHelper, Hello, Question, ToHelper }
 import /src/spans { Edit, Span }
 import /src/suggestions { Suggestion }
@@ -20,7 +20,11 @@ Options is cli.Cli { rules as "--replace OLD=NEW", delay as "--delay DURATION" }
 
 type Unwanted = Text where not it.is_empty(), "can't replace an empty text"
 
-type Checker { rules: List<(Unwanted, Text)>, texts: Map<Text, Text> = Map() }
+type Checker {
+  rules: List<(Unwanted, Text)>,
+  texts: Map<Text, Text> = Map(),
+  input: Inbox = Inbox.new(),
+}
 
 table Problem | message: LogLine {
   not_open    | "that document isn't open"
@@ -48,7 +52,7 @@ fn Checker.respond(edit self, message: ToHelper) -> FromHelper? {
       none
     }
     :ask(question) => @answer(question)
-    :cancel(_) => none  // Each question is answered before the next line is read.
+    :cancel(_) => none  // Each question is answered before the next message is taken.
   }
 }
 
@@ -66,7 +70,9 @@ fn Checker.corrections(self, text: Str) -> List<Edit> {
   found
 }
 
-fn Checker.check(self, doc: Text, version: Size) -> FromHelper {
+// It skips an outdated version, or a "replace all" would cost a whole list for each word.
+fn Checker.check(edit self, doc: Text, version: Size) -> FromHelper? {
+  if @input.has_new_text(doc) { return none }
   found =
     @corrections(@texts[doc]).map(fix => Warning { span: fix.span, message: "prefer {fix.text}" })
   :warnings(Findings { doc, version, warnings: found })
@@ -91,11 +97,11 @@ fn main() -> u8 {
   var checker = Checker { rules: options.rules }
   {
     say(:hello(Hello { topics: ["fix"] }))
-    io.each_stdin_line(line => {
-      response = checker.respond(json.decode<ToHelper>(line)) else return
+    while checker.input.next() is some(message) {
+      response = checker.respond(message) else continue
       _ = tasks.sleep(options.delay)
       say(response)
-    })
+    }
   } catch e {
     return io.report(1, "wordcheck: {e}")
   }

@@ -1,8 +1,9 @@
-import server/scenarios { run_command }
+import json
+import server/scenarios { run_command, start_command, wait }
 import /src/messages { Change, Open }
 import /src/samples { span }
 
-test "it warns after each change, and offers the fixes that touch a span" with scenarios {
+test "it warns after a change, and offers the fixes that touch a span" with scenarios {
   input = [
     `{"type":"open","doc":"d","version":1,"text":"teh"}`,
     `{"type":"change","doc":"d","version":2,"span":{"start":0,"end":0},"text":"é "}`,
@@ -14,9 +15,9 @@ test "it warns after each change, and offers the fixes that touch a span" with s
   scenarios.run(main, autostart: false, () => {
     run = run_command("--replace teh=the", input: input.join("\n"))
     lines = run.stdout.lines()
-    expect lines.size == 4
-    expect lines[2].contains(`"version":2,"warnings":[{"span":{"start":3,"end":6}`)
-    expect lines[3] == `{"type":"answer","id":1,"suggestions":[]}`
+    expect lines.size == 3
+    expect lines[1].contains(`"version":2,"warnings":[{"span":{"start":3,"end":6}`)
+    expect lines[2] == `{"type":"answer","id":1,"suggestions":[]}`
     expect run.exit_code == 1 and run.stderr == "wordcheck: that document isn't open\n"
   })
 }
@@ -62,5 +63,19 @@ test "of all that's waiting, it answers each question but warns only of the late
   scenarios.run(main, autostart: false, () => {
     run = run_command("--replace teh=the", input: messages.to_lines(input))
     expect run.exit_code == 0 and run.stdout.lines().map(line => summary(line)) == expected
+  })
+}
+
+test "it warns of each version at once if no later one is waiting" with scenarios {
+  scenarios.run(main, autostart: false, () => {
+    helper = start_command("--replace teh=the")
+    helper.type_text(`{"type":"open","doc":"d","version":0,"text":""}` + "\n")
+    for version in 0..3 {
+      // Half of a line doesn't make it wait for the rest.
+      helper.type_text(`{"type":"change","doc":"d","version":` + "{version + 1}")
+      wait(10ms)
+      expect summary(helper.stdout().lines()[version + 1]) == "d v{version}: {version}"
+      helper.type_text(`,"span":{"start":0,"end":0},"text":"teh"}` + "\n")
+    }
   })
 }
