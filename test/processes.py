@@ -7,6 +7,7 @@ import random
 import shlex
 import signal
 import subprocess
+import tempfile
 import time
 
 WORDCHECK = shlex.quote(os.path.join(os.environ["BIN"], "wordcheck"))
@@ -22,11 +23,16 @@ def span(start, end):
     return {"start": start, "end": end}
 
 
-def says_after(trigger, *messages):
-    """A helper that sends the messages, once it has read a line that contains `trigger`."""
-    with open("message.json", "w") as file:
+def save_lines(*messages):
+    with tempfile.NamedTemporaryFile("w", dir=".", delete=False) as file:
         file.writelines(json.dumps(message) + "\n" for message in messages)
-    return shell(f"{HELLO}; grep -q {shlex.quote(trigger)}; cat message.json; cat > /dev/null")
+    return shlex.quote(file.name)
+
+
+def says_after(trigger, *messages, delay=0):
+    """A helper that sends the messages, `delay` seconds after it reads a line that contains `trigger`."""
+    lines = save_lines(*messages)
+    return shell(f"{HELLO}; grep -q {shlex.quote(trigger)}; sleep {delay}; cat {lines}; cat > /dev/null")
 
 
 def read_pid(path):
@@ -40,9 +46,10 @@ def wait_until_gone(pid):
 
 
 class Editor:
-    def __init__(self, deadline="1m", **helpers):
+    def __init__(self, deadline="1m", docs=(), **helpers):
         command = [os.environ["PROGRAM"], "--deadline", deadline]
         command += [f"--helper={name}={line}" for name, line in helpers.items()]
+        command += [f"--docs={pattern}" for pattern in docs]
         self.process = subprocess.Popen(command, stdin=subprocess.PIPE, stdout=subprocess.PIPE)
 
     def send(self, kind, **fields):
