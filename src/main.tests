@@ -376,3 +376,73 @@ test "every request gets all of its answers, however its document's renames inte
     expect replies(editor).all(line => line.contains("write the") and line.contains("write dog"))
   })
 }
+
+// What a helper can be blamed for, and how long that takes.
+table Fault   | limit: Duration {
+  no_answer   | 1s
+  silence     | 30s
+  not_reading | 30s
+}
+
+table Length | time: Duration {
+  brief      | 100ms
+  long       | 33s
+  overnight  | 10h
+}
+
+// Each comes after that many tenths of the helper's time.
+type Tenths = Int where 0 <= it <= 8
+type Pauses = List<(Tenths, Length)> where it.size <= 3
+
+fn Fault.begin(self, editor: HostProcess) {
+  match self {
+    :no_answer => send(editor, ask_line)
+    :silence => {
+      for id in 0..2 { send(editor, ask_line.replace("7", "{id}")) }
+      wait(1s)
+    }
+    :not_reading => for _ in 0..2 {
+      send(editor, open_line.replace("teh cat", "x".repeat(1_100_000)))
+      wait(10ms)
+    }
+  }
+}
+
+fn Fault.is_blamed(self, editor: HostProcess) -> Bool {
+  if self is :no_answer { return replies(editor).size > 0 }
+  if self is :silence {
+    send(editor, ask_line)
+    wait(1050ms)
+  }
+
+  helper_news(editor).size > 1
+}
+
+test "a helper has its whole time and no more, however the go-between is paused" (
+  fault: Fault,
+  pauses: Pauses,
+) {
+  with_scripted_helpers(() => {
+    editor = start_command("--helper a=mute")
+    send(editor, open_line)
+    wait(1s)
+    fault.begin(editor)
+    tenth = fault.limit / 10
+    for done in 0..9 {
+      wait(tenth / 2)
+      for (when, length) in pauses {
+        if when != done { continue }
+        editor.signal(:stop)
+        wait(length.time)
+        editor.signal(:cont)
+        wait(1ms)
+      }
+
+      wait(tenth / 2)
+    }
+
+    expect not fault.is_blamed(editor)
+    wait(2 * tenth)
+    expect fault.is_blamed(editor)
+  })
+}
