@@ -9,7 +9,7 @@
 3. Fixes that overlap are never combined.
 4. One helper's new warnings never erase another's.
 5. A late warning points at the text that it was about.
-6. A helper that crashes comes back with my current text of the documents that it covers, and no helper keeps me waiting past the deadline. The deadline ends the wait for helpers, and merging comes on top.
+6. A helper that crashes comes back with my current text of the documents that it covers, and no helper can put my reply off for ever. Time in which the go-between is busy or paused never counts against a helper. The reply is late instead, by no more than README.md's limit.
 7. A helper's bad item never costs me its good ones, and I'm never offered part of a fix.
 8. A helper that's idle, or that keeps writing between its misses, is never taken for hung.
 9. A helper is sent a document's text, changes and questions only if it covers that document when they're queued for it. I'm given its warnings and suggestions only on documents that it covers when the list or the reply is made.
@@ -48,7 +48,8 @@
 - Only a pattern's first `!` is special, so `!!a` leaves out the name `!a`. A character, for `?`, is one Unicode code point.
 - A helper that ends, or can't be started, is tried again after 0.1 s. That doubles each time, up to 10 s, and starts over after a run of 10 s. The processes that it started are killed with it.
 - A helper is also restarted if a message finds that it has closed its input, or if it falls too far behind in reading it. It may take any time over its queue, which holds 1 MiB, or more if that's sent at once, as the open documents are after a hello. But once another 1 MiB is waiting, it has 30 s to empty the queue.
-- When a request reaches its deadline, each helper that it's still waiting for has a miss, even one that hasn't said hello. A canceled request gives none. A restart clears a helper's misses, and so does any line from it, even a blank or garbled one, but not part of a line.
+- When a request reaches its deadline, each helper that it's still waiting for has a miss, even one that hasn't said hello. A canceled request gives none, and nor does one that the limit on lateness cuts short. A restart clears a helper's misses, and so does any line from it, even a blank or garbled one, but not part of a line.
+- A deadline, the 30 s to catch up and the 30 s since a first miss count only the time that the go-between spends waiting. So during a flood, a helper that hangs or stops reading is restarted much later. The delays before a restart, and the graces before a signal, go by the real clock.
 - A helper is hung when it gets its third or later miss at least 30 s after its first. It's `down` at once, with "it stopped answering", and what it writes after that is ignored. It gets SIGTERM, and SIGKILL within 1 s, and is restarted as after a crash.
 - Each such restart doubles that helper's 30 s. It's 30 s again once the helper answers a request that's still waiting for it.
 - A malformed warning or suggestion is dropped, and the rest of its line is used, even if no item is left. A fix with a malformed edit goes whole. An item with bytes that aren't UTF-8 is malformed, and so is one whose severity isn't a string.

@@ -19,6 +19,13 @@ The reply offers three fixes for "so teh cat", and combines the two that don't o
 
 A helper's command is split into words as a shell would, but no shell runs it. Helpers that are listed first have priority. The deadline is 1s by default.
 
+## When the go-between is held up
+A helper's time runs only while the go-between is waiting. Time in which it's busy, or paused as by Ctrl-Z, doesn't count toward a deadline, a miss, being taken for hung or the 30 s to catch up on reading. The reply is late instead.
+
+**The limit is 10 s:** that's as long as the go-between's own work can put a reply off past its deadline, apart from the work that's in hand. It then reads from the helpers once more, and replies with the answers that it has. A helper that hasn't answered is `missing`, but gets no miss.
+
+A pause doesn't use that limit up, however long it is. One that begins in the middle of some work looks like more of it, so no unbroken stretch of work is counted as more than 5 s. One that begins during a wait costs a helper 20 ms at most.
+
 ## Which documents a helper covers
     tmp/advisers --helper acme=acme-lint --docs 'acme=acme/**' --docs 'acme=!**/*.env' \
       --helper globex=globex-lint --docs 'globex=globex/**'
@@ -96,7 +103,7 @@ A fix or a warning is in the right place only if its helper had the right text. 
 **Requests**
 - Each line that's read as a request, valid or not, has had exactly one reply handed out or queued, or is still waiting. No other line gets one. Deciding which lines are requests is only tested.
 - A request isn't refused if its document is open, its span fits and its id is free.
-- Its deadline is set when it's read, and is never put off. It doesn't wait on once it's canceled, or once that deadline is seen to have passed. Waking up in time to see that is only tested.
+- Its deadline on the helpers' clock, and its limit of 10 s of work, are set when it's read, and are never put off. It doesn't wait on once it's canceled, or once it's seen to be due by those. Keeping that clock, measuring the work and waking up in time are only tested.
 
 **Fixes**
 - The text that the hub keeps is the one that the editor opened, with each of its changes. A change that doesn't follow on, doesn't fit or is invalid closes its document, if the name can be read. A line about one document leaves the others' texts and warnings alone. Reading which document a line names is only tested.
@@ -123,7 +130,7 @@ A fix or a warning is in the right place only if its helper had the right text. 
 
 **Restarts**
 - When a helper's hello is accepted, the current text of every document that it covers is queued for it.
-- A helper is taken for hung only as it misses a deadline, and only if it has a miss from 30 s or more before. Each line that the hub gets from it clears its misses, but a line that's still unread doesn't, so a busy go-between can give a miss to a helper that answered in time (see REVIEWS.md). Counting to three, doubling the 30 s, and that a hung helper does get restarted are only tested.
+- A helper is taken for hung only as it misses a deadline, and only if it has a miss from 30 s or more before, both by the helpers' clock. A request that the limit cuts short gives no first miss and gets no helper taken for hung. Each line that the hub gets from it clears its misses. Counting to three, doubling the 30 s, and that a hung helper does get restarted are only tested.
 
 ## What's only tested
 Besides the jobs named above: reading and writing messages, dropping just the malformed items of a line, routing by topic, not replying or canceling too soon, removing duplicates, priority and order, naming the right helpers, and everything to do with the event loop and processes.
@@ -131,7 +138,8 @@ Besides the jobs named above: reading and writing messages, dropping just the ma
 - src/model.tests plays generated sessions, and compares every reply, question and list of warnings with a plain model's. They have two documents, three topics, characters of every width, empty spans, fixes with two edits, closes, renames, cancels, crashes, reassignments and an editor that stops reading.
 - src/coverage.tests compares the matching of patterns with a plain version's, on all short patterns and names made of a few pieces.
 - src/hangs.tests compares which helpers are taken for hung, and when, with another plain model. test/hangs.py hangs real ones.
-- src/main.tests and src/supervisor.tests run the event loop and the helpers on a simulated machine.
+- src/main.tests and src/supervisor.tests run the event loop and the helpers on a simulated machine, and pause it at any point.
+- test/held_up.py keeps the real program busy, pauses it and floods it from both sides.
 - test/processes.py uses real pipes, signals, broken helpers and large inputs. It checks that 100,000 fixes are combined quickly in any order, and that 100,000 fixes or warnings are moved quickly through 20,000 changes. It also reassigns 50,000 documents that have requests waiting, and renames a document with 100,000 warnings 20,000 times.
 
-The deadline ends the wait for helpers, but the go-between's own work comes on top, and holds up other replies meanwhile. On one machine, an answer of 100,000 fixes took about 0.1 s, and one of 700,000, near the limit for a line, took 1.5 s. A malformed item about doubles that. A change costs more in a longer text: a "replace all" of 100,000 in 10 MB took 6 s, and a request that's sent after it isn't read until then. An `assign` may try each of its patterns on each open document, and 1,000 wildcard patterns on 10,000 documents took about 1 s. A `rename`, like a `close`, looks through all the waiting requests: renaming 10,000 documents that each had one took 0.4 s, and 50,000 took 18 s.
+The go-between does one thing at a time, so its own work holds up other replies. On one machine, an answer of 100,000 fixes took about 0.1 s, and one of 700,000, near the limit for a line, took 1.5 s. A malformed item about doubles that. A change costs more in a longer text: a "replace all" of 100,000 in 10 MB took 6 s, and a request that's sent after it isn't read until then. An `assign` may try each of its patterns on each open document, and 1,000 wildcard patterns on 10,000 documents took about 1 s. A `rename`, like a `close`, looks through all the waiting requests: renaming 10,000 documents that each had one took 0.4 s, and 50,000 took 18 s.

@@ -9,6 +9,7 @@ const topics: List<List<Text>> = [["fix", "hover"], ["fix"]]
 const time_to_answer = 2s
 
 type Who = Int where 0 <= it <= 1
+type Work = Int where 0 <= it <= 14  // seconds
 type Times = Int where 1 <= it <= 7
 type Topic = fix | hover
 
@@ -29,6 +30,7 @@ table Chatter | line: Str {
 type Step =
   | ask(Topic, Pause)
   | keep_asking(Topic, Times, Pause)
+  | ask_while_busy(Topic, Work)
   | cancel_last
   | answer_last(Who)
   | chatter(Who, Chatter)
@@ -50,8 +52,17 @@ type FakeHelper {
   hangs: Int = 0,
 }
 
-// Ids count up from 1, so each is its request's ticket too.
-type Request { id: Int, topic: Topic, deadline: MonotonicTime, awaited: List<Int> }
+// Ids count up from 1, so each is its request's ticket too. `age` includes the go-between's work,
+// and `deadline` doesn't.
+type Request {
+  id: Int,
+  topic: Topic,
+  deadline: MonotonicTime,
+  awaited: List<Int>,
+  age: Duration = 0s,
+}
+
+fn Request.is_too_old(self) -> Bool { @age >= time_to_answer + 10s }
 
 // `owed` has what the editor should get next.
 type World {
@@ -76,6 +87,10 @@ fn World.play(edit self, step: Step) {
   match step {
     :ask(topic, pause) => @ask(topic, pause)
     :keep_asking(topic, times, pause) => for _ in 0..times { @ask(topic, pause) }
+    :ask_while_busy(topic, seconds) => {
+      @ask(topic, :no_time)
+      for _ in 0..seconds { @pass_a_second(is_busy: true) }
+    }
     :cancel_last => {
       if @waiting.last()?.id == @last_id {
         _ = @waiting.pop()
@@ -116,8 +131,9 @@ fn World.ask(edit self, topic: Topic, pause: Pause) {
   for _ in 0..pause.seconds { @pass_a_second() }
 }
 
-fn World.pass_a_second(edit self) {
-  @now += 1s
+fn World.pass_a_second(edit self, is_busy: Bool = false) {
+  if is_busy { @advisers.note_work(1s) } else { @now += 1s }
+  for edit request in @waiting { request.age += 1s }
   now = @now
   var hung = List<Size>()
   for who in 0..2 {
@@ -132,7 +148,7 @@ fn World.pass_a_second(edit self) {
       @go_down(who, "it stopped answering")
     }
 
-    @stop_awaiting(who, request => request.deadline == now)
+    @stop_awaiting(who, request => request.deadline == now or request.is_too_old())
   }
 
   expect @advisers.expire(now) == hung
@@ -201,6 +217,12 @@ fn World.check_output(edit self) {
   }
 
   expect got.sorted() == @owed.take().sorted()
+
+  // The go-between has to wake in time for each reply.
+  for request in @waiting {
+    expect @advisers.time_left(@now) is some(left)
+      and left <= min(request.deadline - @now, time_to_answer + 10s - request.age)
+  }
 }
 
 test "a helper is taken for hung just when the rule says, and every request has one reply" (

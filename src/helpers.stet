@@ -58,6 +58,9 @@ pub fn Helper.note_line(edit self) { @misses = none }
 
 pub fn Helper.note_answer_in_time(edit self) { @patience = first_patience }
 
+// From then on, enough misses make it hung. Returns none if it has had none.
+pub fn Helper.end_of_patience(self) -> MonotonicTime? { (try @misses).first + @patience }
+
 // Returns whether these misses make it hung. If so, it gets twice as long in its next run, so that
 // one that's only slow gets through in the end.
 pub fn Helper.note_misses(edit self, count: Size, now: MonotonicTime) -> Bool {

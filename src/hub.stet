@@ -1,5 +1,6 @@
 // The go-between's whole state, and what each event does to it. It uses no ports: the caller hands
-// it lines and events, and takes the messages that result.
+// it lines and events, and takes the messages that result. Each `now` is on the helpers' clock,
+// which stands still while the go-between is busy or paused.
 part assigning, renaming, routing
 
 import ./coverage { Coverage }
@@ -42,6 +43,7 @@ spec fn OpenDoc.is_stamped_like(self, was: OpenDoc) -> Bool {
 pub type Hub {
   helpers: List<Helper>,
   time_to_answer: Duration,
+  time_worked: Duration = 0s,
   docs: Map<Text, OpenDoc> = Map(),
   last_stamp: Stamp = 0,
   requests: Requests = Requests.new(),
@@ -65,6 +67,7 @@ pub type Hub {
 
   // Nothing can put a deadline off.
   claim every method except [hear_editor, ask] { @requests.keeps_deadlines_of(old @requests) }
+  claim every method { @time_worked >= old @time_worked }
 
   // Only a deadline gives a helper a miss.
   claim every method except [expire, note_misses] {
@@ -247,9 +250,7 @@ pub fn Hub.hear_editor(edit self, line: [u8], now: MonotonicTime) {
   }
 
   claim @keeps_coverage_of(old self) or messages.read_from_editor(line) returns :assign(_)
-  claim every id, poll in @requests.waiting {
-    poll.deadline == ((old @requests.waiting).get(id)?.deadline else now + @time_to_answer)
-  }
+  claim @keeps_or_sets_deadlines(old self, now)
 
   if line.trim().is_empty() { return }
   message = messages.read_from_editor(line) catch unreadable {

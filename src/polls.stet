@@ -15,17 +15,27 @@ pub data Part { helper: Text, progress: Progress }
 
 // Helpers know the request by its `ticket`. Unlike the editor's id, that's never used again, so a
 // late answer can't be taken for a later request's. `revision` is the one that the editor asked at.
+// The go-between's work doesn't count toward the deadline until its total passes `work_limit`.
 pub data Poll {
   ask: Ask,
   ticket: Int,
   revision: Revision,
   deadline: MonotonicTime,
+  work_limit: Duration,
   parts: List<Part>,
 }
 
 pub fn Progress.is_awaited(self) -> Bool { self is :held | :asked(_) }
 
 pub fn Poll.is_complete(self) -> Bool { not @parts.any(part => part.progress.is_awaited()) }
+
+// When it gets its reply at the latest, if the go-between has done that much work in all.
+pub fn Poll.due(self, time_worked: Duration) -> MonotonicTime {
+  claim result <= @deadline
+  claim if time_worked <= @work_limit { result == @deadline }
+
+  @deadline - max(time_worked - @work_limit, 0s)
+}
 
 pub spec fn Poll.moved_to(self, doc: Text) -> Poll { Poll { ..self, ask: Ask { ..@ask, doc } } }
 

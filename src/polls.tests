@@ -6,6 +6,7 @@ fn poll_of(progress: [Progress]) -> Poll {
     ticket: 1,
     revision: 0,
     deadline: Clock.monotonic(),
+    work_limit: 10s,
     parts: List.filled_by(progress.size, i => Part { helper: "h{i}", progress: progress[i] }),
   }
 }

@@ -22,9 +22,12 @@ spec fn replies_to(id: RequestId, replies: [Reply]) -> Int {
   replies.count(reply => reply.id == id)
 }
 
-// Whether each request that's waiting was waiting earlier too, with the same deadline.
+// Whether each request that's waiting was waiting earlier too, with the same deadline and limit.
 pub spec fn Requests.keeps_deadlines_of(self, earlier: Requests) -> Bool {
-  every id, poll in @waiting { earlier.waiting.get(id)?.deadline == poll.deadline }
+  every id, poll in @waiting {
+    earlier.waiting.get(id)?.deadline == poll.deadline
+      and earlier.waiting.get(id)?.work_limit == poll.work_limit
+  }
 }
 
 pub fn Requests.new() -> Requests { Requests {} }
@@ -110,9 +113,9 @@ pub fn Requests.take_replies(edit self) -> List<Reply> {
   @replies.take()
 }
 
-pub fn Requests.next_deadline(self) -> MonotonicTime? {
+pub fn Requests.next_deadline(self, time_worked: Duration) -> MonotonicTime? {
   claim (result is none) == @waiting.is_empty()
-  claim every _, poll in @waiting { result is some(next) and next <= poll.deadline }
+  claim every _, poll in @waiting { result is some(next) and next <= poll.due(time_worked) }
 
-  @waiting.map((_, poll) => poll.deadline).min()
+  @waiting.map((_, poll) => poll.due(time_worked)).min()
 }

@@ -1,6 +1,9 @@
 // Sends each request's question to the helpers that can answer it, and decides when to reply.
 part of hub
 
+// The go-between's own work can put a reply off by this much, so that no flood does so for ever.
+const longest_hold_up = 10s
+
 spec fn Hub.can_accept(self, ask: Ask) -> Bool {
   not @requests.waiting.has(ask.id)
     and @docs.get(ask.doc) is some(open)
@@ -15,12 +18,20 @@ spec fn Hub.has_accepted(self, ask: Ask, earlier: Hub) -> Bool {
     and id == ask.id
 }
 
+// Whether each request that was waiting has the deadline and the limit that it had, and a new one's
+// run from now.
+spec fn Hub.keeps_or_sets_deadlines(self, earlier: Hub, now: MonotonicTime) -> Bool {
+  every id, poll in @requests.waiting {
+    was = earlier.requests.waiting.get(id)
+    poll.deadline == (was?.deadline else now + @time_to_answer)
+      and poll.work_limit == (was?.work_limit else @time_worked + 10s)
+  }
+}
+
 fn Hub.ask(edit self, ask: Ask, now: MonotonicTime) {
   claim @requests.received == old @requests.received + [:valid(ask.id)]
   claim if (old self).can_accept(ask) { @has_accepted(ask, old self) }
-  claim every id, poll in @requests.waiting {
-    poll.deadline == ((old @requests.waiting).get(id)?.deadline else now + @time_to_answer)
-  }
+  claim @keeps_or_sets_deadlines(old self, now)
 
   open = @docs.get(ask.doc) else return @requests.refuse(:valid(ask.id), "the document isn't open")
   if ask.span is some(span) and not span.fits(open.document.text) {
@@ -33,6 +44,7 @@ fn Hub.ask(edit self, ask: Ask, now: MonotonicTime) {
     ticket: @last_ticket,
     revision: open.document.revision(),
     deadline: now + @time_to_answer,
+    work_limit: @time_worked + longest_hold_up,
     parts: List.filled_by(@helpers.size, helper => Part {
       helper: @helpers[helper].name,
       progress: if open.covered_by[helper] { :held } else { :not_needed },
@@ -151,18 +163,25 @@ fn withdraw(poll: Poll, edit team: List<Helper>) {
   }
 }
 
-// Replies to each request whose deadline has come, with the answers that it has. Returns the
-// helpers that turn out to be hung. They're down from now on, and the caller has to stop them.
+pub fn Hub.note_work(edit self, time: Duration) {
+  require time >= 0s
+
+  @time_worked += time
+}
+
+// Replies to each request that's due, with the answers that it has. Returns the helpers that turn
+// out to be hung. They're down from now on, and the caller has to stop them.
 pub fn Hub.expire(edit self, now: MonotonicTime) -> List<Size> {
-  claim every _, poll in @requests.waiting { now < poll.deadline }
+  claim every _, poll in @requests.waiting { now < poll.due(@time_worked) }
   claim every helper in result { (old self).is_late_and_long_silent(helper, now) }
   claim @has_true_first_misses(old self, now)
 
-  overdue = @requests.ids_where(poll => poll.deadline <= now)
-  hung = @note_misses(overdue, now)
-  for done, id in overdue {
+  // A request that a flood has cut short gives no miss, since its helpers haven't had their time.
+  due = @requests.ids_where(poll => poll.due(@time_worked) <= now)
+  hung = @note_misses(due.filter(id => @requests.waiting[id].deadline <= now), now)
+  for done, id in due {
     invariant every other, poll in @requests.waiting {
-      now < poll.deadline or overdue[done..].has(other)
+      now < poll.due(@time_worked) or due[done..].has(other)
     }
 
     @finish(id)
@@ -221,4 +240,12 @@ pub fn Hub.cancel_all(edit self, reason: Str) {
 }
 
 // Returns none if no request is waiting.
-pub fn Hub.next_deadline(self) -> MonotonicTime? { @requests.next_deadline() }
+pub fn Hub.next_deadline(self) -> MonotonicTime? { @requests.next_deadline(@time_worked) }
+
+// How long it is until a request is due, or a silent helper has had its time. Returns none if
+// nothing is being timed.
+pub fn Hub.time_left(self, now: MonotonicTime) -> Duration? {
+  var times = @helpers.filter_map(helper => helper.end_of_patience()).filter(end => end > now)
+  if @next_deadline() is some(due) { times.push(due) }
+  try times.min() - now
+}

@@ -7,6 +7,7 @@ import tasks
 import ./coverage { Coverage }
 import ./hub { Hub }
 import ./messages
+import ./stopwatch { Stopwatch }
 import ./supervisor { HelperCommand, Supervisor }
 
 // A second task writes to the editor, so that one that isn't reading holds nothing else up. It
@@ -27,6 +28,7 @@ type Input = open | ended | failed(system.FsError)
 type Session {
   advisers: Hub,
   supervisor: Supervisor,
+  watch: Stopwatch,
   lines: streams.LineReader = streams.LineReader.new(system.no_limit),
   input: Input = :open,
   is_writing: Bool = false,
@@ -38,6 +40,7 @@ pub fn run(commands: [HelperCommand], time_to_answer: Duration, assigned: Map<Te
   var session = Session {
     advisers: Hub.new(commands.map(command => command.name), time_to_answer, assigned),
     supervisor: Supervisor.new(commands),
+    watch: Stopwatch.new(),
   }
 
   // There's room for the batch that's being written, and for the last.
@@ -64,7 +67,7 @@ fn Session.serve(edit self) {
     // The editor's changes come first, so that this round's replies are for its latest text.
     @wait_and_hear_editor()
     @supervisor.deliver(edit @advisers)
-    for hung in @advisers.expire(Clock.monotonic()) { @supervisor.stop(hung) }
+    for hung in @advisers.expire(@watch.now) { @supervisor.stop(hung) }
   }
 
   @advisers.cancel_all("the go-between is stopping")
@@ -81,16 +84,21 @@ fn Session.send_to_editor(edit self) {
 }
 
 fn Session.wait_and_hear_editor(edit self) {
-  pause = min(time_until(@advisers.next_deadline()), time_until(@supervisor.next_start()))
+  until_start = time_until(@supervisor.next_start())
+  limit = [@advisers.time_left(@watch.now), @supervisor.time_left()].filter_map(time => time).min()
   is_open = @input is :open
   edit children = @supervisor
-  (_, input, receipt, _) = tasks.race(
+  (_, input, receipt, _, waited) = tasks.race(
     () => children.wait(),
     () => read_input(is_open),
     () => queue.pop(receipts),
-    () => tasks.sleep(pause),
+    () => tasks.sleep(until_start),
+    () => stopwatch.wait(limit),
   )
 
+  // Work is noted only after the next wait, so the helpers are read again before it ends a request.
+  @advisers.note_work(@watch.record(waited))
+  @supervisor.count_down(waited.counted)
   if receipt is :ok(_) { @is_writing = false }
   match take input {
     :ok(bytes) => @hear_editor(bytes)
@@ -116,13 +124,12 @@ fn read_input(is_open: Bool) -> Stdin.read {
 }
 
 fn Session.hear_editor(edit self, take bytes: List<u8>) {
-  now = Clock.monotonic()
   loop {
     has_line = @lines.next_from_buffer(edit bytes, @input is :ended) catch _ {
       panic("the editor's lines have no limit")
     }
 
     if not has_line { return }
-    @advisers.hear_editor(@lines.line(), now)
+    @advisers.hear_editor(@lines.line(), @watch.now)
   }
 }

@@ -26,13 +26,15 @@ const time_to_catch_up = 30s
 
 type Phase = due(MonotonicTime) | running(since: MonotonicTime)
 
-// `backlog` has the lines that the helper's input queue had no room for.
+// `backlog` has the lines that the helper's input queue had no room for, and `time_left` is how
+// long it has to catch up, if it's that far behind.
 type Slot {
   command: HelperCommand,
   phase: Phase,
   restart_delay: Duration = first_restart_delay,
   lines: streams.LineReader = streams.LineReader.new(max_line_bytes),
   backlog: Text = "",
+  time_left: Duration? = none,
 }
 
 // A helper has the same index in `slots`, in `running` and in the hub.
@@ -73,6 +75,17 @@ pub fn Supervisor.start_due(edit self, edit advisers: Hub) {
 // Doesn't wait for the helper to end. Once it has, it's restarted as after a crash.
 pub fn Supervisor.stop(edit self, helper: Size) { @running.stop(helper) }
 
+pub fn Supervisor.time_left(self) -> Duration? { @slots.filter_map(slot => slot.time_left).min() }
+
+// Takes a wait off the time that helpers have to catch up. The next `wait` stops any that has none.
+pub fn Supervisor.count_down(edit self, waited: Duration) {
+  for helper, edit slot in @slots {
+    left = slot.time_left else continue
+    slot.time_left = if left > waited { left - waited } else { none }
+    if slot.time_left is none { @running.set_time_limit(helper, 0s) }
+  }
+}
+
 // Moves bytes until there's something for `deliver`. Canceling it loses nothing.
 pub fn Supervisor.wait(edit self) { @running.wait() }
 
@@ -84,6 +97,7 @@ pub fn Supervisor.deliver(edit self, edit advisers: Hub) {
       :error(_, _) => panic("a helper's standard error isn't piped")
       :writable(helper) => {
         @running.set_time_limit(helper, forever)
+        @slots[helper].time_left = none
         backlog = replace(edit @slots[helper].backlog, "")
         @send(helper, backlog)
       }
@@ -135,7 +149,7 @@ fn describe(status: exec.ExitStatus) -> Text {
     :failed(cause) => "it couldn't be started: {cause}"
     :needs_terminal => "it tried to use the terminal"
     :too_large => "it wrote too much"
-    // Only `hold_back` sets a time limit, and only `send` stops a helper that isn't down already.
+    // Only `count_down` sets a time limit, and only `send` stops a helper that isn't down already.
     :timed_out => "it stopped reading its input"
     :canceled => "it closed its input"
   }
@@ -161,12 +175,12 @@ fn Supervisor.send(edit self, helper: Size, lines: Str) {
 // Only the backlog counts against a helper. Its queue may hold all of the open documents, which a
 // restart would just send again.
 fn Supervisor.hold_back(edit self, helper: Size, lines: Str) {
-  edit backlog = @slots[helper].backlog
-  if backlog.size <= max_backlog_bytes < backlog.size + lines.size {
-    @running.set_time_limit(helper, time_to_catch_up)
+  edit slot = @slots[helper]
+  if slot.backlog.size <= max_backlog_bytes < slot.backlog.size + lines.size {
+    slot.time_left = time_to_catch_up
   }
 
-  backlog.add(lines)
+  slot.backlog.add(lines)
 }
 
 // Ends the helpers' input, which asks them to exit, and stops those that don't.

@@ -20,8 +20,11 @@ fn Rig.run_for(edit self, time: Duration) -> List<Text> {
   while Clock.monotonic() < end {
     @supervisor.start_due(edit @advisers)
     @supervisor.send_all(edit @advisers)
+    start = Clock.monotonic()
     wake = min(@supervisor.next_start() else end, end)
-    tasks.limit_waits(wake - Clock.monotonic(), () => @supervisor.wait())
+    limit = min(wake - start, @supervisor.time_left() else forever)
+    tasks.limit_waits(limit, () => @supervisor.wait())
+    @supervisor.count_down(Clock.monotonic() - start)
     @supervisor.deliver(edit @advisers)
   }
 
