@@ -22,7 +22,7 @@ A helper's command is split into words as a shell would, but no shell runs it. H
 ## When the go-between is held up
 A helper's time runs only while the go-between is waiting. Time in which it's busy, or paused as by Ctrl-Z, doesn't count toward a deadline, a miss, being taken for hung or the 30 s to catch up on reading. The reply is late instead.
 
-**The limit is 10 s:** that's as long as the go-between's own work can put a reply off past its deadline, apart from the work that's in hand. It then reads from the helpers once more, and replies with the answers that it has. A helper that hasn't answered is `missing`, but gets no miss.
+**The limit is 10 s:** that's as long as the go-between's own work can put a reply off past its deadline, and it then replies with the answers that it has. First it finishes the work in hand and reads from the helpers once more, which takes up to a second more, or longer for a huge message. A helper that hasn't answered is `missing`, but gets no miss.
 
 A pause doesn't use that limit up, however long it is. One that begins in the middle of some work looks like more of it, so no unbroken stretch of work is counted as more than 5 s. One that begins during a wait costs a helper 20 ms at most.
 

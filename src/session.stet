@@ -23,6 +23,10 @@ fn receipts(take request: queue.Request<Receipt>) -> queue.Response<Receipt> {
   Receipts.handle(request)
 }
 
+// The editor's lines are handled for this long at a time, since one read can hold many seconds of
+// work, and the helpers and the limit on lateness would have to wait for all of it.
+const editors_turn = 500ms
+
 type Input = open | ended | failed(system.FsError)
 
 type Session {
@@ -30,6 +34,7 @@ type Session {
   supervisor: Supervisor,
   watch: Stopwatch,
   lines: streams.LineReader = streams.LineReader.new(system.no_limit),
+  unheard: List<u8>? = none,  // what's left of the last read, if its turn ran out
   input: Input = :open,
   is_writing: Bool = false,
 }
@@ -86,11 +91,11 @@ fn Session.send_to_editor(edit self) {
 fn Session.wait_and_hear_editor(edit self) {
   until_start = time_until(@supervisor.next_start())
   limit = [@advisers.time_left(@watch.now), @supervisor.time_left()].filter_map(time => time).min()
-  is_open = @input is :open
+  (is_open, unheard) = (@input is :open, @unheard.take())
   edit children = @supervisor
   (_, input, receipt, _, waited) = tasks.race(
     () => children.wait(),
-    () => read_input(is_open),
+    () => read_input(is_open, unheard),
     () => queue.pop(receipts),
     () => tasks.sleep(until_start),
     () => stopwatch.wait(limit),
@@ -117,13 +122,19 @@ fn time_until(time: MonotonicTime?) -> Duration {
 }
 
 // Input that has ended would win every race.
-fn read_input(is_open: Bool) -> Stdin.read {
+fn read_input(is_open: Bool, unheard: List<u8>?) -> Stdin.read {
+  if unheard is some(bytes) {
+    _ = tasks.sleep(0s)  // This lets the task that writes to the editor run.
+    return :ok(bytes)
+  }
+
   if is_open { return Stdin.read(64 << 10) }
   _ = tasks.sleep(forever)
   :canceled
 }
 
 fn Session.hear_editor(edit self, take bytes: List<u8>) {
+  end = Clock.monotonic() + editors_turn
   loop {
     has_line = @lines.next_from_buffer(edit bytes, @input is :ended) catch _ {
       panic("the editor's lines have no limit")
@@ -131,5 +142,8 @@ fn Session.hear_editor(edit self, take bytes: List<u8>) {
 
     if not has_line { return }
     @advisers.hear_editor(@lines.line(), @watch.now)
+    if Clock.monotonic() >= end { break }
   }
+
+  @unheard = bytes
 }

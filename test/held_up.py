@@ -1,6 +1,7 @@
 #!/usr/bin/env python3
 """Keeps the built program busy, or pauses it, and checks that no helper gets the blame."""
 import concurrent.futures
+import contextlib
 import itertools
 import json
 import signal
@@ -72,6 +73,16 @@ def ask_among_slow_changes(is_ask_last, misses):
 def test_slow_changes_cost_no_answer():
     for is_ask_last in (False, True):
         ask_among_slow_changes(is_ask_last, misses=0)
+
+
+def test_no_line_is_lost_when_the_input_ends_behind_slow_changes():
+    editor = start(["a=d"], a=TYPOS)
+    open_and_wait(editor, "big", "x" * 100_000_000)
+    editor.send_together(slow_changes(2, 150))
+    editor.process.stdin.write(json.dumps({**ASK, "doc": "big"}).encode())
+    editor.process.stdin.close()
+    assert editor.wait_for("reply")["result"]["version"] == 151
+    editor.finish()
 
 
 def long_test_slow_changes_give_no_third_miss():
@@ -146,14 +157,12 @@ def test_a_flood_from_a_helper_puts_a_reply_off_only_so_long():
 
 def test_a_flood_from_the_editor_puts_a_reply_off_only_so_long():
     editor = start(["a=d", "b=d"], a=TYPOS, b=MUTE)
-    open_and_wait(editor, "big", "x" * 1_000_000)
-    has_reply = threading.Event()
+    open_and_wait(editor, "big", "x" * 100_000_000)
 
     def flood():
-        for version in itertools.count(2, 1_000):
-            editor.send_together(slow_changes(version, 1_000))
-            if has_reply.is_set():
-                return
+        with contextlib.suppress(BrokenPipeError):
+            for version in itertools.count(2, 1_000):
+                editor.send_together(slow_changes(version, 1_000))
 
     started = time.monotonic()
     editor.send_together([ASK])
@@ -161,10 +170,11 @@ def test_a_flood_from_the_editor_puts_a_reply_off_only_so_long():
     flooder.start()
     expect_result(editor, ["a"], ["b"], [THE])
     seconds = time.monotonic() - started
-    has_reply.set()
+    editor.process.terminate()
+    assert b'"type":"reply"' not in editor.process.stdout.read()
+    assert editor.process.wait() == -signal.SIGTERM
     flooder.join()
-    assert 1 <= seconds < LATEST_REPLY + 1, seconds
-    editor.finish()
+    assert 1 <= seconds < LATEST_REPLY + 2, seconds
 
 
 def named(prefix):
