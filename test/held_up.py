@@ -146,7 +146,7 @@ def test_a_silent_helper_is_missing_at_the_deadline():
     editor.finish()
 
 
-def test_a_flood_from_a_helper_puts_a_reply_off_only_so_long():
+def long_test_a_flood_from_a_helper_puts_a_reply_off_only_so_long():
     warnings = [{"span": span(0, 1), "message": str(number)} for number in range(20_000)]
     lines = save_lines({"type": "warnings", "doc": "d", "version": 1, "warnings": warnings})
     editor = start(a=TYPOS, b=shell(f"{HELLO}; while cat {lines}; do :; done"))
@@ -155,7 +155,7 @@ def test_a_flood_from_a_helper_puts_a_reply_off_only_so_long():
     editor.finish()
 
 
-def test_a_flood_from_the_editor_puts_a_reply_off_only_so_long():
+def long_test_a_flood_from_the_editor_puts_a_reply_off_only_so_long():
     editor = start(["a=d", "b=d"], a=TYPOS, b=MUTE)
     open_and_wait(editor, "big", "x" * 100_000_000)
 
@@ -184,8 +184,8 @@ def named(prefix):
 if __name__ == "__main__":
     signal.alarm(240)  # A test that hangs ends the script.
 
-    # The long tests mostly sleep, so they run beside the others.
-    with concurrent.futures.ProcessPoolExecutor(2, initializer=signal.alarm, initargs=(240,)) as pool:
+    # The long tests wait for 10 s or 30 s to pass, so they run beside the others.
+    with concurrent.futures.ProcessPoolExecutor(4, initializer=signal.alarm, initargs=(240,)) as pool:
         sleepers = [pool.submit(test) for test in named("long_test_")]
         for test in named("test_"):
             print(test.__name__, flush=True)
