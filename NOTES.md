@@ -1,7 +1,7 @@
 # Notes
 
 ## Open questions
-- Should a helper keep a document that's renamed to a name that it doesn't cover? The ticket for `rename` says that every helper gets the new `open`, and that warnings and answers stay, but it doesn't mention `--docs`. That would break rule 9, and hand one client's text to another's helper. So rule 9 wins there, and the helper loses the document, as by an `assign`.
+None.
 
 ## Rules that must always hold
 1. Every request of mine gets exactly one reply, even if I cancel it, its id is refused, its document is renamed, however often, or a helper dies, hangs or is reassigned.
