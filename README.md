@@ -22,9 +22,9 @@ A helper's command is split into words as a shell would, but no shell runs it. H
 ## When the go-between is held up
 A helper's time runs only while the go-between is waiting. Time in which it's busy, or paused as by Ctrl-Z, doesn't count toward a deadline, a miss, being taken for hung or the 30 s to catch up on reading. The reply is late instead.
 
-**The limit is 10 s:** that's as long as the go-between's own work can put a reply off past its deadline, and it then replies with the answers that it has. First it finishes the work in hand and reads from the helpers once more, which takes up to a second more, or longer for a huge message. A helper that hasn't answered is `missing`, but gets no miss.
+**The limit is 10 s:** the go-between's own work can put a reply off by that much past its deadline. It then finishes the work in hand, reads from the helpers once more, and replies with the answers that it has. That takes up to about a second, or longer for a huge message. A helper that hasn't answered by then is `missing`, but gets no miss.
 
-A pause doesn't use that limit up, however long it is. One that begins in the middle of some work looks like more of it, so no unbroken stretch of work is counted as more than 5 s. One that begins during a wait costs a helper 20 ms at most.
+A pause can be of any length. One that begins during a wait costs a helper 20 ms at most, and takes nothing from the limit. One that begins in the middle of some work looks like more work, so no unbroken stretch takes more than 5 s from the limit.
 
 ## Which documents a helper covers
     tmp/advisers --helper acme=acme-lint --docs 'acme=acme/**' --docs 'acme=!**/*.env' \
@@ -103,7 +103,7 @@ A fix or a warning is in the right place only if its helper had the right text. 
 **Requests**
 - Each line that's read as a request, valid or not, has had exactly one reply handed out or queued, or is still waiting. No other line gets one. Deciding which lines are requests is only tested.
 - A request isn't refused if its document is open, its span fits and its id is free.
-- Its deadline on the helpers' clock, and its limit of 10 s of work, are set when it's read, and are never put off. It doesn't wait on once it's canceled, or once it's seen to be due by those. Keeping that clock, measuring the work and waking up in time are only tested.
+- Its deadline on the helpers' clock, and its limit of 10 s of work, are set when it's read, and are never put off. It doesn't wait on once it's canceled, or once that deadline is seen to have passed. That the limit ends the wait sooner, keeping that clock, measuring the work and waking up in time are only tested.
 
 **Fixes**
 - The text that the hub keeps is the one that the editor opened, with each of its changes. A change that doesn't follow on, doesn't fit or is invalid closes its document, if the name can be read. A line about one document leaves the others' texts and warnings alone. Reading which document a line names is only tested.
@@ -115,7 +115,7 @@ A fix or a warning is in the right place only if its helper had the right text. 
 - A ready helper's warnings on a document that it covers are stored, even if they're late. Their version can't be older than that of its last warnings, or from before it gained the document or the document got its name. A warning on the current version is dropped if it's outside the text or cuts a character in two.
 - Nothing that a helper says, and no crash or restart, changes another's warnings.
 - When warnings are sent, each stored one that was valid is shown if any of its own bytes are left, from the first of those to the last. An empty one is beside a byte that it was beside. Every warning that's shown is a stored one, placed in that way.
-- A list that's due is handed out unless it's just the one that's recorded as the last for its document, and a list is recorded only as it's handed out. That the editor's own messages bring one even so, and that its last list is right once things are quiet, are only tested.
+- A list that's due is handed out unless it's just the one that's recorded as the last for its document, and a list is recorded only as it's handed out. That the editor's own messages bring one even so, and that the editor's last list is right once things are quiet, are only tested.
 
 **Covering documents**
 - A document's text, changes and questions are queued for a helper only if it covers that document then. What's already queued is still sent after it loses the document. No warning or answer of its is kept on a document that it doesn't cover, and no request on one waits for it. Which names a list of patterns covers, and reading `--docs`, are only tested.
@@ -130,15 +130,15 @@ A fix or a warning is in the right place only if its helper had the right text. 
 
 **Restarts**
 - When a helper's hello is accepted, the current text of every document that it covers is queued for it.
-- A helper is taken for hung only as it misses a deadline, and only if it has a miss from 30 s or more before, both by the helpers' clock. A request that the limit cuts short gives no first miss and gets no helper taken for hung. Each line that the hub gets from it clears its misses. Counting to three, doubling the 30 s, and that a hung helper does get restarted are only tested.
+- A helper is taken for hung only as it misses a deadline, and only if it has a miss from 30 s or more before, both by the helpers' clock. Each line that the hub gets from it clears its misses. Counting to three, giving no miss when the limit ends a wait, doubling the 30 s, and that a hung helper does get restarted are only tested.
 
 ## What's only tested
 Besides the jobs named above: reading and writing messages, dropping just the malformed items of a line, routing by topic, not replying or canceling too soon, removing duplicates, priority and order, naming the right helpers, and everything to do with the event loop and processes.
 
-- src/model.tests plays generated sessions, and compares every reply, question and list of warnings with a plain model's. They have two documents, three topics, characters of every width, empty spans, fixes with two edits, closes, renames, cancels, crashes, reassignments and an editor that stops reading.
+- src/model.tests plays generated sessions, and compares every reply, question and list of warnings with a plain model's. They have two documents, three topics, characters of every width, empty spans, fixes with two edits, closes, renames, cancels, crashes, reassignments, and an editor that makes mistakes and stops reading.
 - src/coverage.tests compares the matching of patterns with a plain version's, on all short patterns and names made of a few pieces.
 - src/hangs.tests compares which helpers are taken for hung, and when, with another plain model. test/hangs.py hangs real ones.
-- src/main.tests and src/supervisor.tests run the event loop and the helpers on a simulated machine, and pause it at any point.
+- src/main.tests and src/supervisor.tests run the event loop and the helpers on a simulated machine, and pause the go-between at many points.
 - test/held_up.py keeps the real program busy, pauses it and floods it from both sides.
 - test/processes.py uses real pipes, signals, broken helpers and large inputs. It checks that 100,000 fixes are combined quickly in any order, and that 100,000 fixes or warnings are moved quickly through 20,000 changes. It also reassigns 50,000 documents that have requests waiting, and renames a document with 100,000 warnings 20,000 times.
 
