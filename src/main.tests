@@ -24,7 +24,7 @@ fn with_scripted_helpers(scene: fn()) {
     hello = says(`{"type":"hello","topics":["fix"]}`)
     answer = says(`{"type":"answer","id":1,"suggestions":[{"title":"relax"}]}`)
     Exec.register("quick", Script { steps: [hello, :read_until(`"ask"`), answer, :read_to_end] })
-    Exec.register("mute", Script { steps: [hello, :sleep(24h)], ignores_signals: true })
+    Exec.register("mute", Script { steps: [hello, :sleep(forever)], ignores_signals: true })
     scene()
   })
 }
