@@ -138,8 +138,13 @@ pub fn Hub.take_for_editor(edit self) -> List<ToEditor> {
 
   var taken = @notices.take()
   for reply in @requests.take_replies() { taken.push(:reply(reply)) }
-  prove every message in taken { message is not :warnings(_) }  // This makes the proof quicker.
-  taken.append(@publish())
+  lists = @publish()
+
+  // These make the proof quicker.
+  prove every message in taken { message is not :warnings(_) }
+  prove replies_in(taken) == old @requests.replies
+  prove replies_in(lists) == []
+  taken.append(lists)
   taken
 }
 
