@@ -1024,3 +1024,74 @@ test "a bad line closes a document just if it has a new text for that very name"
   expect hub.take_for_editor() is [:error(complaint)]
     and complaint.doc == if is_named { lookalike } else { none }
 }
+
+test "a helper's versions carry on through a rename and a restart" {
+  var hub = Hub.new(["a"], 1s)
+  hub.say_hello(0)
+  hub.editor_says(:open(Open { doc: "d", version: 1, text: "teh cat" }))
+  hub.discard_output()
+  for version in 2..=3 { hub.type_in(version, 0, 0, "x") }
+  hub.editor_says(:open(Open { doc: "e", version: 1, text: "" }))
+  hub.editor_renames("d", "f")
+  hub.editor_says(:change(Change { doc: "f", version: 4, span: span(0, 2), text: "" }))
+  expect hub.take_for_helper(0) == [
+    :change(Change { doc: "d", version: 2, span: span(0, 0), text: "x" }),
+    :change(Change { doc: "d", version: 3, span: span(0, 0), text: "x" }),
+    :open(Open { doc: "e", version: 4, text: "" }),
+    :close(Close { doc: "d" }),
+    :open(Open { doc: "f", version: 5, text: "xxteh cat" }),
+    :change(Change { doc: "f", version: 6, span: span(0, 2), text: "" }),
+  ]
+  hub.helper_ended(0, "crashed")
+  hub.helper_started(0)
+  hub.say_hello(0)
+  expect hub.take_for_helper(0) == [
+    :open(Open { doc: "e", version: 4, text: "" }),
+    :open(Open { doc: "f", version: 6, text: "teh cat" }),
+  ]
+  hub.discard_output()
+  typo: List<Warning> = [Warning { span: span(2, 5), message: "typo" }]
+  for version in [3, 7] {
+    hub.helper_says(0, :warnings(Findings { doc: "f", version, warnings: typo }))
+    expect hub.take_summaries() == []
+  }
+
+  hub.helper_says(0, :warnings(Findings { doc: "f", version: 5, warnings: typo }))
+  expect hub.take_summaries() == ["f v4 typo@0-3"]
+}
+
+test "a restarted helper has to say hello first, and is asked only its new topics" {
+  var hub = Hub.new(["a"], 1s)
+  hub.say_hello(0)
+  hub.editor_says(:open(Open { doc: "d", version: 1, text: "teh cat" }))
+  hub.helper_ended(0, "crashed")
+  hub.helper_started(0)
+  hub.discard_output()
+  hub.warn(0, 1, 0, 3, "typo")
+  expect hub.take_for_editor() is [:helper(HelperNews { name: "a", event: :garbled, .. })]
+  hub.helper_says(0, :hello(Hello { topics: ["hover"] }))
+  expect hub.take_for_editor() == [:helper(HelperNews { name: "a", event: :ready })]
+  expect hub.take_for_helper(0) == [:open(Open { doc: "d", version: 1, text: "teh cat" })]
+  hub.request(7, "fix")
+  expect hub.take_results() is Results { answered: [], missing: [], .. }
+  expect hub.take_for_helper(0).is_empty()
+  hub.request(8, "hover")
+  expect hub.take_for_helper(0) is [:ask(Question { topic: "hover", .. })]
+}
+
+test "half a surrogate pair in a fix is read as U+FFFD, but a bare NaN costs its whole line" {
+  var hub = ready_hub()
+  hub.warn(0, 1, 0, 3, "typo")
+  hub.request(7, "hover")
+  hub.discard_output()
+  fix = `{"title":"half","edits":[{"span":{"start":4,"end":7},"text":"\ud83d"}]}`
+  hub.hear_helper(0, `{"type":"answer","id":1,"suggestions":[` + fix + "]}")
+  expect hub.take_for_editor() is [:reply(Reply { result: some(results), .. })]
+    and results.suggestions
+      == [Offer { title: "half", edits: [put(4, 7, "\u{fffd}")], from: ["a"] }]
+  pet = `{"span":{"start":4,"end":7},"message":"pet"}`
+  hub.hear_helper(0, `{"type":"warnings","doc":"d","version":1,"warnings":[` + pet + ",NaN]}")
+  expect hub.take_for_editor() is [:helper(HelperNews { name: "a", event: :garbled, .. })]
+  hub.type_in(11, 7, 7, "s")
+  expect hub.take_summaries() == ["d v11 typo@0-3"]
+}

@@ -2,6 +2,7 @@
 import exec { Script, ScriptStep }
 import json
 import sim
+import unix { SignalKind }
 import server/scenarios { HostProcess, run_command, start_command, wait }
 import ./wordcheck/main as wordcheck
 
@@ -107,12 +108,13 @@ test "every request gets one reply, however the editor's and the helpers' work i
 }
 
 test "a signal cancels the requests that are waiting" {
+  (signal, exit_code) = each((SignalKind.term, 143), (:int, 130), (:hup, 129))
   with_scripted_helpers(() => {
     editor = start_command("--deadline 1h --helper b=mute")
     for line in [open_line, ask_line] { send(editor, line) }
     expect editor.wait_for_exit(1s) is none
-    editor.signal(:term)
-    expect editor.wait_for_exit(3s) == 143
+    editor.signal(signal)
+    expect editor.wait_for_exit(3s) == exit_code
     expect replies(editor)
       == [`{"type":"reply","id":7,"status":"canceled","reason":"the go-between is stopping"}`]
   })
@@ -133,6 +135,7 @@ test "a wrong command line is refused" {
     ("", "at least one"),
     ("--helper a=quick --helper a=mute", "a name of its own"),
     ("--helper a=", "is empty"),
+    (`--helper "a=lint 'x"`, "unfinished quote"),
     ("--helper a=quick --deadline 0s", "more than 0s"),
     ("--helper a=quick --docs 'c=*'", "isn't a helper"),
     ("--helper a=quick --docs a=", "can't be empty"),
@@ -350,6 +353,23 @@ test "a helper's patterns count in the order that they're given" {
     wait(1s)
     third = opens[2].replace(`"version":1`, `"version":3`)
     expect Exec.stdin_of(0) == "{opens[0]}\n{third}\n"
+  })
+}
+
+test "a pattern leaves a document out only if it matches the whole name" {
+  (pattern, is_covered) = each(
+    ("!acme/secret/", true),
+    ("!acme/secret", true),
+    ("!*.env", true),
+    ("!acme/secret/**", false),
+  )
+  scenarios.run(main, autostart: false, () => {
+    Exec.register("lint", silent())
+    editor = start_command("--helper a=lint --docs 'a=**' --docs 'a={pattern}'")
+    line = open_line.replace(`"d"`, `"acme/secret/k.env"`)
+    send(editor, line)
+    wait(1s)
+    expect Exec.stdin_of(0) == if is_covered { "{line}\n" } else { "" }
   })
 }
 

@@ -46,11 +46,11 @@ def wait_until_gone(pid):
 
 
 class Editor:
-    def __init__(self, deadline="1m", docs=(), **helpers):
+    def __init__(self, deadline="1m", docs=(), stdin=subprocess.PIPE, stderr=None, **helpers):
         command = [os.environ["PROGRAM"], "--deadline", deadline]
         command += [f"--helper={name}={line}" for name, line in helpers.items()]
         command += [f"--docs={pattern}" for pattern in docs]
-        self.process = subprocess.Popen(command, stdin=subprocess.PIPE, stdout=subprocess.PIPE)
+        self.process = subprocess.Popen(command, stdin=stdin, stdout=subprocess.PIPE, stderr=stderr)
 
     def send(self, kind, **fields):
         self.send_together([{"type": kind, **fields}])
@@ -132,6 +132,22 @@ def test_no_helper_outlives_the_program():
         editor.process.send_signal(ending)
         assert editor.process.wait() == -ending
         wait_until_gone(read_pid("child"))
+
+
+def test_input_that_cannot_be_read_ends_the_program():
+    folder = os.open(".", os.O_RDONLY)
+    editor = Editor(stdin=folder, stderr=subprocess.PIPE, a=TYPOS)
+    os.close(folder)
+    assert b"can't read from the editor" in editor.process.stderr.read()
+    assert editor.process.wait() == 1
+
+
+def test_a_helper_shares_the_standard_error():
+    editor = Editor(stderr=subprocess.PIPE, a=shell(f"echo loading >&2; exec {TYPOS}"))
+    assert editor.wait_for("helper")["event"] == "ready"
+    editor.process.stdin.close()
+    assert editor.process.stdout.read() == b"" and editor.process.stderr.read() == b"loading\n"
+    editor.finish()
 
 
 def test_an_editor_may_write_everything_before_it_reads():
