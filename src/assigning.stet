@@ -37,7 +37,7 @@ spec fn OpenDoc.follows(self, was: OpenDoc, helper: Int, is_covered: Bool) -> Bo
     and @keeps_text_and_others_warnings(helper, was)
     and @board.reports.get(helper) is some(report)
     and report.warnings.size == 0
-    and report.trail.from == @document.revision()
+    and report.trail.from == @document.version()
 }
 
 fn Hub.assign(edit self, assign: Assign) {
@@ -72,7 +72,7 @@ spec fn Hub.has_excused(self, id: Int, was: Poll, leaving: [Size]) -> Bool {
 
 spec fn Hub.has_finished(self, id: Int, poll: Poll, open: OpenDoc) -> Bool {
   not @requests.waiting.has(id) and any reply in @requests.replies {
-    reply.id == :valid(id) and reply.result == poll.results(open.document, open.version)
+    reply.id == :valid(id) and reply.result == poll.results(open.document)
   }
 }
 

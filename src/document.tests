@@ -1,10 +1,10 @@
 import ./samples { Near, between, put, span }
 
-test "a span moves through every change since its revision" {
+test "a span moves through every change since its version" {
   var document = Document.new("one teh two", 10)
   document.apply(put(0, 0, "zero "))
   document.apply(put(5, 9, ""))
-  expect document.text == "zero teh two" and document.revision() == 12
+  expect document.text == "zero teh two" and document.version() == 12
   expect document.carry(span(4, 7), 10) == span(5, 8)
   expect document.carry(span(9, 12), 11) == span(5, 8)
   expect document.carry(span(0, 7), 10) is none
@@ -31,21 +31,21 @@ test "text that was changed and then changed back counts as changed" {
 test "a span that was never in the document goes nowhere" {
   var document = Document.new("née", 10)
   document.apply(put(0, 0, "a much longer text "))
-  (place, revision) = each(
+  (place, version) = each(
     (span(0, 1), 9),
     (span(0, 1), 12),
     (span(0, 5), 10),
     (span(0, 2), 10),
     (span(0, 1 << 56), 10),
   )
-  expect document.carry(place, revision) is none
-  expect document.follow(place, revision) is none
+  expect document.carry(place, version) is none
+  expect document.follow(place, version) is none
 }
 
 test "a change past the end or inside a character is refused" {
   var document = Document.new("née", 0)
   expect document.apply(each(put(4, 5, ""), put(2, 2, "x"), put(0, 2, ""))) fails OutsideText {}
-  expect document.text == "née" and document.revision() == 0
+  expect document.text == "née" and document.version() == 0
 }
 
 type Typed = Int where 0 <= it <= 2

@@ -4,7 +4,7 @@
 part assigning, renaming, routing
 
 import ./coverage { Coverage }
-import ./document { Document }
+import ./document { Document, Version }
 import ./helpers { Helper }
 import ./messages {
   Advice, AllWarnings, Ask, Assign, Cancel, Change, Close, Complaint, Findings, FromEditor,
@@ -19,25 +19,34 @@ import ./warnings { Board }
 // result can't be mistaken for one about a document that has been given that name since.
 type Stamp = Size
 
-// `version` is the editor's number for the current text. `covered_by` says whether each helper
-// covers the document, so that no patterns are matched as the editor types.
+// `covered_by` says whether each helper covers the document, so that no patterns are matched as the
+// editor types.
 type OpenDoc {
   document: Document,
-  version: Size,
   board: Board,
   covered_by: List<Bool>,
-  first_stamp: Stamp,        // the one that it got along with its name
-  stamps_skipped: Size = 0,  // how far renames have put its stamps ahead of its revisions
+  // Its version and its stamp when it got its name. Each change since has added one to both.
+  named_at: Version,
+  first_stamp: Stamp,
 }
+  claim @document.has_had(@named_at)
   claim @board.is_about(@document)
   claim every i, report in @board.reports {
     report.warnings.is_empty() or @covered_by.get(i) == true
   }
 
-fn OpenDoc.stamp(self) -> Stamp { @document.revision() + @stamps_skipped }
+fn OpenDoc.stamp(self) -> Stamp { @first_stamp + (@document.version() - @named_at) }
+
+// Returns none unless the document has had that stamp under its present name.
+fn OpenDoc.version_of(self, stamp: Stamp) -> Version? {
+  if @first_stamp <= stamp <= @stamp() { @named_at + (stamp - @first_stamp) } else { none }
+}
+
+// The stamp that goes with a version, by counting back from the current text.
+spec fn OpenDoc.stamp_at(self, version: Int) -> Int { @stamp() - (@document.version() - version) }
 
 spec fn OpenDoc.is_stamped_like(self, was: OpenDoc) -> Bool {
-  @first_stamp == was.first_stamp and @stamps_skipped == was.stamps_skipped
+  @first_stamp == was.first_stamp and @named_at == was.named_at
 }
 
 pub type Hub {
@@ -182,7 +191,12 @@ fn Hub.publish(edit self) -> List<ToEditor> {
 
     edit open = @docs[doc]
     open.board.follow(open.document)
-    list = AllWarnings { doc, version: open.version, warnings: open.board.merged(open.document) }
+    list = AllWarnings {
+      doc,
+      version: open.document.version(),
+      warnings: open.board.merged(open.document),
+    }
+
     if @published.get(doc) == list { continue }
     @published[doc] = list
     due.push(:warnings(list))
@@ -197,7 +211,6 @@ spec fn Hub.keeps_docs_of(self, earlier: Hub) -> Bool {
   every doc, was in earlier.docs {
     @docs.get(doc) is some(open)
       and open.document == was.document
-      and open.version == was.version
       and open.is_stamped_like(was)
       and open.board.is_left_of(was.board, open.document)
   }
@@ -212,7 +225,7 @@ spec fn Hub.is_last_list_right(self, doc: Text) -> Bool {
   @published.get(doc) is some(all)
     and @docs.get(doc) is some(open)
     and all.doc == doc
-    and all.version == open.version
+    and all.version == open.document.version()
     and open.board.has_followed(open.document)
     and all.warnings == open.board.merged(open.document)
 }
@@ -282,7 +295,7 @@ pub fn Hub.hear_editor(edit self, line: [u8], now: MonotonicTime) {
 
 spec fn Hub.has_opened(self, open: Open, earlier: Hub) -> Bool {
   @docs.get(open.doc) is some(opened)
-    and opened.version == open.version
+    and opened.document.version() == open.version
     and opened.document.text == open.text
     and opened.first_stamp == opened.stamp() > earlier.last_stamp
 }
@@ -293,14 +306,14 @@ fn Hub.open(edit self, open: Open) {
 
   @close(open.doc)
   @last_stamp += 1
-  document = Document.new(open.text, @last_stamp)
+  document = Document.new(open.text, open.version)
   board = Board.new(@helpers.map(helper => helper.name), document)
   covered_by = @helpers.map(helper => helper.coverage.covers(open.doc))
   @docs[open.doc] = OpenDoc {
     document,
-    version: open.version,
     board,
     covered_by,
+    named_at: open.version,
     first_stamp: @last_stamp,
   }
 
@@ -311,11 +324,11 @@ fn Hub.open(edit self, open: Open) {
 // Whether a change that follows on and fits has been made, and any other has closed its document.
 spec fn Hub.has_applied_or_closed(self, change: Change, earlier: Hub) -> Bool {
   if earlier.docs.get(change.doc) is some(was)
-      and change.version == was.version + 1
+      and change.version == was.document.version() + 1
       and change.span.fits(was.document.text) {
     return @unpublished.has(change.doc)
       and @docs.get(change.doc) is some(open)
-      and open.version == change.version
+      and open.document.version() == change.version
       and open.is_stamped_like(was)
       and open.board == was.board
       and open.document.follows(was.document, Edit { span: change.span, text: change.text })
@@ -329,15 +342,15 @@ fn Hub.change(edit self, change: Change) {
   claim every other, was in old @docs { other == change.doc or @docs.get(other) == was }
 
   edit open = @docs.get(change.doc) else return @lose_track(change.doc, "the document isn't open")
-  if change.version - 1 != open.version {
-    return @lose_track(change.doc, "version {change.version} doesn't follow {open.version}")
+  last = open.document.version()
+  if change.version - 1 != last {
+    return @lose_track(change.doc, "version {change.version} doesn't follow {last}")
   }
 
   open.document.apply(Edit { span: change.span, text: change.text }) catch _ {
     return @lose_track(change.doc, "the span doesn't fit the text")
   }
 
-  open.version = change.version
   stamp = open.stamp()
   @last_stamp = max(@last_stamp, stamp)
   @unpublished.add(change.doc)
@@ -463,12 +476,9 @@ pub fn Hub.hear_helper(edit self, helper: Size, line: [u8]) {
 }
 
 spec fn OpenDoc.keeps_text_and_others_warnings(self, helper: Int, was: OpenDoc) -> Bool {
-  @document == was.document
-    and @version == was.version
-    and @is_stamped_like(was)
-    and every other, report in was.board.reports {
-      other == helper or @board.reports.get(other) == report
-    }
+  @document == was.document and @is_stamped_like(was) and every other, report in was.board.reports {
+    other == helper or @board.reports.get(other) == report
+  }
 }
 
 // Whether a helper that has said hello reports on a text that an open document has had since it got
@@ -479,7 +489,7 @@ spec fn Hub.is_news(self, helper: Size, findings: Findings) -> Bool {
     and open.covered_by.get(helper) == true
     and open.board.reports.get(helper) is some(last)
     and open.first_stamp <= findings.version <= open.stamp()
-    and last.trail.from + open.stamps_skipped <= findings.version
+    and open.stamp_at(last.trail.from) <= findings.version
 }
 
 spec fn Hub.has_stored(self, helper: Size, findings: Findings) -> Bool {
@@ -488,7 +498,7 @@ spec fn Hub.has_stored(self, helper: Size, findings: Findings) -> Bool {
     and open.board.reports.get(helper) is some(report)
     and report.warnings
       == warnings.worth_keeping(findings.warnings, report.trail.from, open.document)
-    and report.trail.from + open.stamps_skipped == findings.version
+    and open.stamp_at(report.trail.from) == findings.version
 }
 
 fn Hub.welcome(edit self, helper: Size, topics: [Text]) {
@@ -523,9 +533,8 @@ fn opening(doc: Text, open: OpenDoc) -> ToHelper {
 fn Hub.post(edit self, helper: Size, findings: Findings) {
   edit open = @docs.get(findings.doc) else return
   if not open.covered_by[helper] { return }
-  if findings.version >= open.first_stamp {
-    revision = findings.version - open.stamps_skipped
-    open.board.post(helper, findings.warnings, revision, open.document)
+  if open.version_of(findings.version) is some(version) {
+    open.board.post(helper, findings.warnings, version, open.document)
   }
 
   @unpublished.add(findings.doc)

@@ -27,7 +27,7 @@ fn Hub.discard_output(edit self) {
   for helper in 0..@helpers.size { _ = @take_for_helper(helper) }
 }
 
-// Two ready helpers, and the document "d" at the editor's version 10, which is revision 1.
+// Two ready helpers, and the document "d" at the editor's version 10, which has the stamp 1.
 fn ready_hub() -> Hub {
   var hub = Hub.new(["a", "b"], 1s)
   hub.helper_says(0, :hello(Hello { topics: ["fix", "hover"] }))
@@ -501,7 +501,7 @@ test "a warning that cuts a character in two isn't shown to an editor that's beh
   expect hub.take_warnings() == "v2 whole@1-2"
 }
 
-// Helper a has `--docs a=e` and is starting, and b is ready. "d" is at revision 1, and "e" at 2.
+// Helper a has `--docs a=e` and is starting, and b is ready. "d" has the stamp 1, and "e" has 2.
 fn divided_hub() -> Hub {
   var hub = Hub.new(["a", "b"], 5s, Map.of_pairs([("a", Coverage.new(["e"]))]))
   hub.say_hello(1)
@@ -1094,4 +1094,15 @@ test "half a surrogate pair in a fix is read as U+FFFD, but a bare NaN costs its
   expect hub.take_for_editor() is [:helper(HelperNews { name: "a", event: :garbled, .. })]
   hub.type_in(11, 7, 7, "s")
   expect hub.take_summaries() == ["d v11 typo@0-3"]
+}
+
+test "the largest versions work, from the editor and from a helper" {
+  largest = 1 << 56
+  var hub = ready_hub()
+  hub.editor_says(:open(Open { doc: "d", version: largest - 1, text: "teh cat" }))
+  hub.type_in(largest, 0, 0, "so ")
+  expect hub.take_for_helper(0).last() is some(:change(Change { version: 3, .. }))
+  hub.warn(0, 2, 0, 3, "typo")
+  hub.warn(0, largest, 0, 3, "unknown")
+  expect hub.take_summaries() == ["d v{largest} typo@3-6"]
 }

@@ -1,25 +1,25 @@
 // One of the editor's requests, and how far each helper has got with it.
 import ./combining
-import ./document { Document, Revision }
+import ./document { Document, Version }
 import ./messages { Ask, Question, Results }
 import ./suggestions { Answer, Suggestion }
 
 pub type Progress =
   | not_needed  // it doesn't know the topic, or doesn't cover the document
   | held        // it will be asked after its hello
-  | asked(Revision)
+  | asked(Version)
   | answered(Answer)
   | failed  // it can no longer answer
 
 pub data Part { helper: Text, progress: Progress }
 
 // Helpers know the request by its `ticket`. Unlike the editor's id, that's never used again, so a
-// late answer can't be taken for a later request's. `revision` is the one that the editor asked at.
+// late answer can't be taken for a later request's. `version` is the one that the editor asked at.
 // The go-between's work doesn't count toward the deadline until its total passes `work_limit`.
 pub data Poll {
   ask: Ask,
   ticket: Int,
-  revision: Revision,
+  version: Version,
   deadline: MonotonicTime,
   work_limit: Duration,
   parts: List<Part>,
@@ -42,31 +42,31 @@ pub spec fn Poll.moved_to(self, doc: Text) -> Poll { Poll { ..self, ask: Ask { .
 // Words the question for the current text. Returns none if what it was about has been deleted.
 pub fn Poll.question(self, document: Document) -> Question? {
   var question = Question { id: @ticket, doc: @ask.doc, topic: @ask.topic }
-  if @ask.span is some(span) { question.span = try document.follow(span, @revision) }
+  if @ask.span is some(span) { question.span = try document.follow(span, @version) }
   question
 }
 
 // Only the first answer from a helper that was asked counts.
 pub fn Poll.record(edit self, helper: Size, take suggested: List<Suggestion>) {
   spec was = (old @parts)[helper]
-  claim if was.progress is :asked(revision) {
-    answer = Answer { helper: was.helper, revision, suggestions: old suggested }
+  claim if was.progress is :asked(version) {
+    answer = Answer { helper: was.helper, version, suggestions: old suggested }
     @parts == (old @parts).with_item_at(helper, Part { ..was, progress: :answered(answer) })
   } else {
     @parts == old @parts
   }
 
   edit part = @parts[helper]
-  :asked(revision) = part.progress else return
-  part.progress = :answered(Answer { helper: part.helper, revision, suggestions: suggested })
+  :asked(version) = part.progress else return
+  part.progress = :answered(Answer { helper: part.helper, version, suggestions: suggested })
 }
 
 pub fn Poll.answers(self) -> List<Answer> {
   @parts.filter_map(part => if part.progress is :answered(answer) { answer } else { none })
 }
 
-// Merges the answers that have come so far. `version` is the editor's number for the current text.
-pub fn Poll.results(self, document: Document, version: Size) -> Results {
+// Merges the answers that have come so far.
+pub fn Poll.results(self, document: Document) -> Results {
   claim every offer in result.suggestions {
     suggestions.is_fresh(offer.edits, @answers(), document)
   }
@@ -75,7 +75,7 @@ pub fn Poll.results(self, document: Document, version: Size) -> Results {
     if part.progress is :answered(answer) { answer.is_offered(result.suggestions, document) }
   }
 
-  claim (result.combined is not none) == @ask.combine and result.version == version
+  claim (result.combined is not none) == @ask.combine and result.version == document.version()
   claim if result.combined is some(all) {
     all == combining.combine(result.suggestions.map(offer => offer.edits))
   }
@@ -84,7 +84,7 @@ pub fn Poll.results(self, document: Document, version: Size) -> Results {
   offers = suggestions.merge(answers, document)
   silent = @parts.filter(part => part.progress is :held | :asked(_) | :failed)
   Results {
-    version,
+    version: document.version(),
     answered: answers.map(answer => answer.helper),
     missing: silent.map(part => part.helper),
     combined: if @ask.combine { combining.combine(offers.map(offer => offer.edits)) } else { none },

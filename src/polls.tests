@@ -4,7 +4,7 @@ fn poll_of(progress: [Progress]) -> Poll {
   Poll {
     ask: Ask { id: 7, doc: "d", topic: "fix", span: span(4, 7), combine: true },
     ticket: 1,
-    revision: 0,
+    version: 0,
     deadline: Clock.monotonic(),
     work_limit: 10s,
     parts: List.filled_by(progress.size, i => Part { helper: "h{i}", progress: progress[i] }),
@@ -25,7 +25,7 @@ test "results go by the helpers' order, whichever answered first" {
   poll.record(1, [Suggestion { title: "ten", edits: [put(2, 3, "n")] }])
   poll.record(0, [Suggestion { title: "the", edits: [put(0, 3, "the")] }])
   for helper in 0..5 { poll.record(helper, [Suggestion { title: "unasked for" }]) }
-  results = poll.results(Document.new("teh cat", 0), 10)
+  results = poll.results(Document.new("teh cat", 0))
   expect not poll.is_complete()
   expect results.answered == ["h0", "h1"] and results.missing == ["h3", "h4"]
   expect results.suggestions.map(offer => offer.title) == ["the", "ten"]

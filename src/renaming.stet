@@ -44,7 +44,7 @@ spec fn Hub.has_moved(self, from: Text, to: Text, earlier: Hub) -> Bool {
 
 // Whether it has the same text and version, and the warnings of each helper that still covers it.
 spec fn OpenDoc.carries_on_from(self, was: OpenDoc) -> Bool {
-  @document == was.document and @version == was.version and every i, report in was.board.reports {
+  @document == was.document and every i, report in was.board.reports {
     if was.covered_by.get(i) == true and @covered_by.get(i) == true {
       @board.reports.get(i) == report
     }
@@ -121,8 +121,8 @@ fn Hub.move_doc(edit self, from: Text, to: Text, covered_by: [Bool], ids: Set<In
 
 // Gives the current text that stamp, and puts all of the earlier ones out of use.
 fn OpenDoc.restamp(edit self, stamp: Stamp) {
+  @named_at = @document.version()
   @first_stamp = stamp
-  @stamps_skipped = stamp - @document.revision()
 }
 
 fn OpenDoc.set_all_covered(edit self, covered_by: [Bool]) {

@@ -42,7 +42,7 @@ fn Hub.ask(edit self, ask: Ask, now: MonotonicTime) {
   poll = Poll {
     ask,
     ticket: @last_ticket,
-    revision: open.document.revision(),
+    version: open.document.version(),
     deadline: now + @time_to_answer,
     work_limit: @time_worked + longest_hold_up,
     parts: List.filled_by(@helpers.size, helper => Part {
@@ -65,10 +65,10 @@ fn Hub.route(edit self, id: Int, index: Size) {
   proved require if @requests.waiting.get(id) is some(poll) { @covers(index, poll.ask.doc) }
   claim have_only_gained_mail(@helpers, old @helpers)
 
-  // The revision that's noted for a helper is the one that's current when it's sent the question.
+  // The version that's noted for a helper is the one that's current when it's sent the question.
   claim if @requests.waiting.get(id) is some(routed)
-      and routed.parts[index].progress is :asked(revision) {
-    revision == @docs[routed.ask.doc].document.revision()
+      and routed.parts[index].progress is :asked(version) {
+    version == @docs[routed.ask.doc].document.version()
       and @helpers[index].outbox[(old @helpers)[index].outbox.size..] is [:ask(question)]
       and question.id == routed.ticket
       and question.doc == routed.ask.doc
@@ -84,7 +84,7 @@ fn Hub.route(edit self, id: Int, index: Size) {
     progress = :held
   } else if helper.state is :ready and poll.question(document) is some(question) {
     helper.send(:ask(question))
-    progress = :asked(document.revision())
+    progress = :asked(document.version())
   }
 
   @requests.update(id, (edit same) => same.parts[index].progress = progress)
@@ -133,14 +133,13 @@ fn Hub.finish(edit self, id: Int) {
   claim if (old @requests.waiting).get(id) is some(poll) {
     spec open = @docs[poll.ask.doc]
     @requests.replies
-      == old @requests.replies + [
-        Reply { id: :valid(id), status: :done, result: poll.results(open.document, open.version) },
-      ]
+      == old @requests.replies
+        + [Reply { id: :valid(id), status: :done, result: poll.results(open.document) }]
   }
 
   poll = @requests.waiting.get(id) else return
   open = @docs[poll.ask.doc]
-  results = poll.results(open.document, open.version)
+  results = poll.results(open.document)
   withdraw(poll, edit @helpers)
   @requests.finish(id, results)
 }

@@ -1,7 +1,7 @@
 // Merges the helpers' answers to one question, for the text as it is now.
 import json { Json }
 import ./combining
-import ./document { Document, Revision, Trail }
+import ./document { Document, Trail, Version }
 import ./spans { Edit }
 
 // With edits it's a fix, and they belong together. With none, it's plain advice.
@@ -13,34 +13,33 @@ pub data Offer { title: Text, edits: List<Edit>, from: List<Text> }
 pub Suggestion is Json
 pub Offer is Json
 
-// What a helper suggested for the text at that revision.
-pub data Answer { helper: Text, revision: Revision, suggestions: List<Suggestion> }
+// What a helper suggested for the text at that version.
+pub data Answer { helper: Text, version: Version, suggestions: List<Suggestion> }
 
 // Whether `now` is all of the edits in `then`, each in the very place where it was then.
-pub spec fn is_same_fix(then: [Edit], revision: Int, now: [Edit], document: Document) -> Bool {
+pub spec fn is_same_fix(then: [Edit], version: Int, now: [Edit], document: Document) -> Bool {
   now.size == then.size
-    and every i in 0..now.size { is_same_edit(then[i], revision, now[i], document) }
+    and every i in 0..now.size { is_same_edit(then[i], version, now[i], document) }
 }
 
-spec fn is_same_edit(then: Edit, revision: Int, now: Edit, document: Document) -> Bool {
+spec fn is_same_edit(then: Edit, version: Int, now: Edit, document: Document) -> Bool {
   now.text == then.text
-    and document.is_untouched(then.span, revision)
-    and document.still_covers(then.span, revision, now.span)
+    and document.is_untouched(then.span, version)
+    and document.still_covers(then.span, version, now.span)
 }
 
 // Whether a helper suggested this fix, for text that's still the same.
 pub spec fn is_fresh(edits: [Edit], answers: [Answer], document: Document) -> Bool {
   any answer in answers {
     any suggestion in answer.suggestions {
-      is_same_fix(suggestion.edits, answer.revision, edits, document)
+      is_same_fix(suggestion.edits, answer.version, edits, document)
     }
   }
 }
 
-// Whether its edits were valid at that revision, and no change has touched them since.
-pub spec fn Suggestion.is_still_good(self, revision: Int, document: Document) -> Bool {
-  combining.are_apart(@edits)
-    and every each in @edits { document.is_untouched(each.span, revision) }
+// Whether its edits were valid at that version, and no change has touched them since.
+pub spec fn Suggestion.is_still_good(self, version: Int, document: Document) -> Bool {
+  combining.are_apart(@edits) and every each in @edits { document.is_untouched(each.span, version) }
 }
 
 // Whether this is the helper's suggestion. A duplicate of a fix may have given it another title, or
@@ -55,30 +54,30 @@ pub spec fn Offer.presents(
     and @edits.size == suggestion.edits.size
     and (@edits.size > 0 or @title == suggestion.title)
     and every then in suggestion.edits {
-      any now in @edits { is_same_edit(then, answer.revision, now, document) }
+      any now in @edits { is_same_edit(then, answer.version, now, document) }
     }
 }
 
 // Whether each of the answer's suggestions that's still good is among the offers.
 pub spec fn Answer.is_offered(self, offers: [Offer], document: Document) -> Bool {
   every suggestion in @suggestions {
-    if suggestion.is_still_good(@revision, document) {
+    if suggestion.is_still_good(@version, document) {
       any offer in offers { offer.presents(suggestion, self, document) }
     }
   }
 }
 
 // Returns none if the text under any of the edits has changed, since half a fix may do harm.
-fn carry(edits: [Edit], revision: Revision, shortcut: Trail?, document: Document) -> List<Edit>? {
-  proved require document.is_shortcut(shortcut, revision)
-  claim if result is some(now) { is_same_fix(edits, revision, now, document) }
-  claim if every each in edits { document.is_untouched(each.span, revision) } { result is not none }
+fn carry(edits: [Edit], version: Version, shortcut: Trail?, document: Document) -> List<Edit>? {
+  proved require document.is_shortcut(shortcut, version)
+  claim if result is some(now) { is_same_fix(edits, version, now, document) }
+  claim if every each in edits { document.is_untouched(each.span, version) } { result is not none }
 
   var carried = List<Edit>()
   for each in edits {
     span = try match shortcut {
       some(trail) => document.carry_along(trail, each.span)
-      none => document.carry(each.span, revision)
+      none => document.carry(each.span, version)
     }
 
     carried.push(Edit { span, text: each.text })
@@ -105,7 +104,7 @@ pub fn merge(answers: [Answer], document: Document) -> List<Offer> {
     invariant are_filed_by_substance(offers)
 
     edit_count = answer.suggestions.sum(suggestion => suggestion.edits.size)
-    shortcut = document.shortcut(answer.revision, edit_count)
+    shortcut = document.shortcut(answer.version, edit_count)
     for next, suggestion in answer.suggestions {
       invariant every _, offer in offers { is_fresh(offer.edits, answers, document) }
       invariant every earlier in answers[..done] {
@@ -138,7 +137,7 @@ spec fn is_in_if_good(
   offers: Map<Substance, Offer>,
   document: Document,
 ) -> Bool {
-  if suggestion.is_still_good(answer.revision, document) {
+  if suggestion.is_still_good(answer.version, document) {
     any _, offer in offers { offer.presents(suggestion, answer, document) }
   }
 }
@@ -151,7 +150,7 @@ fn add(
   shortcut: Trail?,
   document: Document,
 ) {
-  proved require are_filed_by_substance(offers) and document.is_shortcut(shortcut, answer.revision)
+  proved require are_filed_by_substance(offers) and document.is_shortcut(shortcut, answer.version)
   claim are_filed_by_substance(offers)
   claim is_in_if_good(suggestion, answer, offers, document)
   claim every other: Suggestion, source: Answer {
@@ -162,12 +161,12 @@ fn add(
 
   claim every substance, offer in offers {
     (old offers).get(substance)?.edits == offer.edits
-      or is_same_fix(suggestion.edits, answer.revision, offer.edits, document)
+      or is_same_fix(suggestion.edits, answer.version, offer.edits, document)
   }
 
-  edits = carry(suggestion.edits, answer.revision, shortcut, document) else return
+  edits = carry(suggestion.edits, answer.version, shortcut, document) else return
   prove if combining.are_apart(suggestion.edits) { combining.are_apart(edits) } by {
-    moved_edits_stay_apart(suggestion.edits, answer.revision, edits, document)
+    moved_edits_stay_apart(suggestion.edits, answer.version, edits, document)
   }
 
   if not combining.is_consistent(edits) { return }
@@ -176,8 +175,8 @@ fn add(
   kept.from.push_unique(answer.helper)
 }
 
-proof fn moved_edits_stay_apart(then: [Edit], revision: Int, now: [Edit], document: Document) {
-  require is_same_fix(then, revision, now, document) and combining.are_apart(then)
+proof fn moved_edits_stay_apart(then: [Edit], version: Int, now: [Edit], document: Document) {
+  require is_same_fix(then, version, now, document) and combining.are_apart(then)
   claim combining.are_apart(now)
 
   prove every j in 0..now.size {
@@ -186,7 +185,7 @@ proof fn moved_edits_stay_apart(then: [Edit], revision: Int, now: [Edit], docume
     combining.moving_makes_no_overlap(
       then[i].span,
       then[j].span,
-      document.splices_since(revision),
+      document.splices_since(version),
       now[i].span,
       now[j].span,
     )

@@ -1,7 +1,7 @@
 import ./samples { put }
 
 fn answer(helper: Str, title: Str, take edits: List<Edit>) -> Answer {
-  Answer { helper, revision: 0, suggestions: [Suggestion { title, edits }] }
+  Answer { helper, version: 0, suggestions: [Suggestion { title, edits }] }
 }
 
 test "the same edits are one fix, whatever their title and order" {
@@ -21,10 +21,10 @@ test "plain advice is told apart by its title" {
   expect merge(answers, Document.new("", 0)).map(offer => offer.from.join("+")) == ["a+c", "b"]
 }
 
-test "answers for different revisions are compared after they've been moved" {
+test "answers for different versions are compared after they've been moved" {
   var document = Document.new("teh", 0)
   document.apply(put(0, 0, "so "))
-  later = Answer { ..answer("b", "the", [put(3, 6, "the")]), revision: 1 }
+  later = Answer { ..answer("b", "the", [put(3, 6, "the")]), version: 1 }
   expect merge([answer("a", "the", [put(0, 3, "the")]), later], document)
     == [Offer { title: "the", edits: [put(3, 6, "the")], from: ["a", "b"] }]
 }

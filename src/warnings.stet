@@ -1,6 +1,6 @@
 // The warnings on one document. Each helper's are kept apart, and merged only to be shown.
 import json { Json }
-import ./document { Document, Revision, Trail }
+import ./document { Document, Trail, Version }
 import ./spans { Span }
 
 // From the mildest to the gravest.
@@ -20,7 +20,7 @@ pub Severity is StandIn {
 pub Warning is Json
 pub MergedWarning is Json
 
-// The warnings are as the helper gave them, for the revision that the trail is from.
+// The warnings are as the helper gave them, for the version that the trail is from.
 pub data Report { helper: Text, warnings: List<Warning> = [], trail: Trail }
 
 // It has a report for each helper, in the helpers' order.
@@ -39,26 +39,20 @@ pub spec fn Board.has_followed(self, document: Document) -> Bool {
 pub fn Board.new(helpers: [Text], document: Document) -> Board {
   claim result.is_about(document)
 
-  trail = document.start_trail(document.first_revision)
+  trail = document.start_trail(document.first_version)
   Board { reports: helpers.map(helper => Report { helper, trail }) }
 }
 
 // Only the current text is at hand, so warnings on an older one are checked once they've been
 // moved.
-pub spec fn worth_keeping(found: [Warning], revision: Int, document: Document) -> [Warning] {
-  if revision != document.revision() { return found }
+pub spec fn worth_keeping(found: [Warning], version: Int, document: Document) -> [Warning] {
+  if version != document.version() { return found }
   found.filter(warning => warning.span.fits(document.text))
 }
 
-// Replaces one helper's warnings with those it found at that revision, unless it has already
+// Replaces one helper's warnings with those it found at that version, unless it has already
 // reported on a later one.
-pub fn Board.post(
-  edit self,
-  helper: Size,
-  found: [Warning],
-  revision: Revision,
-  document: Document,
-) {
+pub fn Board.post(edit self, helper: Size, found: [Warning], version: Version, document: Document) {
   require helper < @reports.size
   claim @reports.size == old @reports.size
   claim every other in 0..@reports.size {
@@ -66,10 +60,10 @@ pub fn Board.post(
   }
 
   spec was = (old @reports)[helper]
-  claim if was.trail.from <= revision and document.has_had(revision) {
+  claim if was.trail.from <= version and document.has_had(version) {
     @reports[helper].helper == was.helper
-      and @reports[helper].warnings == worth_keeping(found, revision, document)
-      and @reports[helper].trail.from == revision
+      and @reports[helper].warnings == worth_keeping(found, version, document)
+      and @reports[helper].trail.from == version
   } else {
     @reports[helper] == was
   }
@@ -77,20 +71,20 @@ pub fn Board.post(
   claim if (old self).is_about(document) { @is_about(document) }
 
   edit report = @reports[helper]
-  if revision < report.trail.from or not document.has_had(revision) { return }
+  if version < report.trail.from or not document.has_had(version) { return }
   report.warnings = found
-  if revision == document.revision() {
+  if version == document.version() {
     report.warnings.retain(warning => warning.span.fits(document.text))
   }
 
-  report.trail = document.start_trail(revision)
+  report.trail = document.start_trail(version)
 }
 
-// Drops one helper's warnings, and ignores any that it has yet to post on an earlier revision.
+// Drops one helper's warnings, and ignores any that it has yet to post on an earlier version.
 pub fn Board.reset(edit self, helper: Size, document: Document) {
   edit report = @reports[helper]
   report.warnings = []
-  report.trail = document.start_trail(document.revision())
+  report.trail = document.start_trail(document.version())
 }
 
 // Catches up with the changes to the text, however many there have been, and drops the warnings

@@ -43,7 +43,7 @@ test "a late warning lands on the same text as a prompt one" {
   expect board.summary(document) == "6-9 warning typo a+b"
 }
 
-test "a report on an older or unknown revision is ignored" {
+test "a report on an older or unknown version is ignored" {
   var document = Document.new("teh", 5)
   var board = Board.new(["a"], document)
   document.apply(put(3, 3, "!"))
