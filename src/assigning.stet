@@ -29,17 +29,6 @@ spec fn Hub.has_handed_over(self, helper: Int, earlier: Hub) -> Bool {
   }
 }
 
-// Whether it's as it was, except that a helper that has lost or gained it starts afresh.
-spec fn OpenDoc.follows(self, was: OpenDoc, helper: Int, is_covered: Bool) -> Bool {
-  was_covered = was.covered_by.get(helper) else return false
-  if was_covered == is_covered { return self == was }
-  @covered_by == was.covered_by.with_item_at(helper, is_covered)
-    and @keeps_text_and_others_warnings(helper, was)
-    and @board.reports.get(helper) is some(report)
-    and report.warnings.size == 0
-    and report.trail.from == @document.version()
-}
-
 fn Hub.assign(edit self, assign: Assign) {
   claim @has_assigned(assign, old self)
 
@@ -172,14 +161,7 @@ fn Hub.hand_over(edit self, index: Size, wanted: Coverage, covered: Set<Text>) {
 
     if not open.covered_by[index] and covered.has(doc) {
       open.set_covered(index, true)
-      helper.send(opening(doc, open))
+      helper.send(open.opening(doc))
     }
   }
-}
-
-fn OpenDoc.set_covered(edit self, helper: Size, is_covered: Bool) {
-  claim (old @covered_by)[helper] == is_covered or @follows(old self, helper, is_covered)
-
-  @covered_by[helper] = is_covered
-  @board.reset(helper, @document)
 }

@@ -4,50 +4,17 @@
 part assigning, renaming, routing
 
 import ./coverage { Coverage }
-import ./document { Document, Version }
+import ./document { Document }
 import ./helpers { Helper }
 import ./messages {
   Advice, AllWarnings, Ask, Assign, Cancel, Change, Close, Complaint, Findings, FromEditor,
   HelperEvent, HelperNews, Open, Reply, ToEditor, ToHelper,
 }
+import ./open_doc { OpenDoc, Stamp }
 import ./polls { Part, Poll, Progress }
 import ./requests { Requests }
 import ./spans { Edit }
-import ./warnings { Board }
-
-// Helpers get these in place of the editor's versions. A name never gets one twice, so a late
-// result can't be mistaken for one about a document that has been given that name since.
-type Stamp = Size
-
-// `covered_by` says whether each helper covers the document, so that no patterns are matched as the
-// editor types.
-type OpenDoc {
-  document: Document,
-  board: Board,
-  covered_by: List<Bool>,
-  // Its version and its stamp when it got its name. Each change since has added one to both.
-  named_at: Version,
-  first_stamp: Stamp,
-}
-  claim @document.has_had(@named_at)
-  claim @board.is_about(@document)
-  claim every i, report in @board.reports {
-    report.warnings.is_empty() or @covered_by.get(i) == true
-  }
-
-fn OpenDoc.stamp(self) -> Stamp { @first_stamp + (@document.version() - @named_at) }
-
-// Returns none unless the document has had that stamp under its present name.
-fn OpenDoc.version_of(self, stamp: Stamp) -> Version? {
-  if @first_stamp <= stamp <= @stamp() { @named_at + (stamp - @first_stamp) } else { none }
-}
-
-// The stamp that goes with a version, by counting back from the current text.
-spec fn OpenDoc.stamp_at(self, version: Int) -> Int { @stamp() - (@document.version() - version) }
-
-spec fn OpenDoc.is_stamped_like(self, was: OpenDoc) -> Bool {
-  @first_stamp == was.first_stamp and @named_at == was.named_at
-}
+import ./warnings
 
 pub type Hub {
   helpers: List<Helper>,
@@ -190,7 +157,7 @@ fn Hub.publish(edit self) -> List<ToEditor> {
     }
 
     edit open = @docs[doc]
-    open.board.follow(open.document)
+    open.move_warnings()
     list = AllWarnings {
       doc,
       version: open.document.version(),
@@ -306,17 +273,10 @@ fn Hub.open(edit self, open: Open) {
 
   @close(open.doc)
   @last_stamp += 1
-  document = Document.new(open.text, open.version)
-  board = Board.new(@helpers.map(helper => helper.name), document)
+  names = @helpers.map(helper => helper.name)
   covered_by = @helpers.map(helper => helper.coverage.covers(open.doc))
-  @docs[open.doc] = OpenDoc {
-    document,
-    board,
-    covered_by,
-    named_at: open.version,
-    first_stamp: @last_stamp,
-  }
-
+  document = Document.new(open.text, open.version)
+  @docs[open.doc] = OpenDoc.new(document, @last_stamp, names, covered_by)
   @unpublished.add(open.doc)
   tell(edit @helpers, covered_by, :open(Open { ..open, version: @last_stamp }))
 }
@@ -347,7 +307,7 @@ fn Hub.change(edit self, change: Change) {
     return @lose_track(change.doc, "version {change.version} doesn't follow {last}")
   }
 
-  open.document.apply(Edit { span: change.span, text: change.text }) catch _ {
+  open.apply(Edit { span: change.span, text: change.text }) catch _ {
     return @lose_track(change.doc, "the span doesn't fit the text")
   }
 
@@ -452,7 +412,7 @@ pub fn Hub.hear_helper(edit self, helper: Size, line: [u8]) {
   claim if messages.read_from_helper(line).message is some(:hello(_)) {
     if (old @helpers).get(helper)?.state == :starting {
       every doc, open in @docs {
-        if open.covered_by[helper] { @helpers[helper].outbox.has(opening(doc, open)) }
+        if open.covered_by[helper] { @helpers[helper].outbox.has(open.opening(doc)) }
       }
     }
   }
@@ -472,12 +432,6 @@ pub fn Hub.hear_helper(edit self, helper: Size, line: [u8]) {
     :hello(hello) => @welcome(helper, hello.topics)
     :warnings(findings) => @post(helper, findings)
     :answer(advice) => @record(helper, advice)
-  }
-}
-
-spec fn OpenDoc.keeps_text_and_others_warnings(self, helper: Int, was: OpenDoc) -> Bool {
-  @document == was.document and @is_stamped_like(was) and every other, report in was.board.reports {
-    other == helper or @board.reports.get(other) == report
   }
 }
 
@@ -503,7 +457,7 @@ spec fn Hub.has_stored(self, helper: Size, findings: Findings) -> Bool {
 
 fn Hub.welcome(edit self, helper: Size, topics: [Text]) {
   claim every doc, open in @docs {
-    if open.covered_by[helper] { @helpers[helper].outbox.has(opening(doc, open)) }
+    if open.covered_by[helper] { @helpers[helper].outbox.has(open.opening(doc)) }
   }
 
   @helpers[helper].greet(topics)
@@ -512,30 +466,18 @@ fn Hub.welcome(edit self, helper: Size, topics: [Text]) {
   for doc, open in @docs {
     invariant greeted.state == :ready
     invariant every name, each in @docs {
-      if each.covered_by[helper] and not _rest.has(name) { greeted.outbox.has(opening(name, each)) }
+      if each.covered_by[helper] and not _rest.has(name) { greeted.outbox.has(each.opening(name)) }
     }
 
-    if open.covered_by[helper] { greeted.send(opening(doc, open)) }
+    if open.covered_by[helper] { greeted.send(open.opening(doc)) }
   }
 
   @reroute_waiting(helper)
 }
 
-fn opening(doc: Text, open: OpenDoc) -> ToHelper {
-  claim result is :open(sent)
-    and sent.doc == doc
-    and sent.text == open.document.text
-    and sent.version == open.stamp()
-
-  :open(Open { doc, version: open.stamp(), text: open.document.text })
-}
-
 fn Hub.post(edit self, helper: Size, findings: Findings) {
   edit open = @docs.get(findings.doc) else return
   if not open.covered_by[helper] { return }
-  if open.version_of(findings.version) is some(version) {
-    open.board.post(helper, findings.warnings, version, open.document)
-  }
-
+  open.post(helper, findings.warnings, findings.version)
   @unpublished.add(findings.doc)
 }

@@ -42,15 +42,6 @@ spec fn Hub.has_moved(self, from: Text, to: Text, earlier: Hub) -> Bool {
     and open.first_stamp == open.stamp() > earlier.last_stamp
 }
 
-// Whether it has the same text and version, and the warnings of each helper that still covers it.
-spec fn OpenDoc.carries_on_from(self, was: OpenDoc) -> Bool {
-  @document == was.document and every i, report in was.board.reports {
-    if was.covered_by.get(i) == true and @covered_by.get(i) == true {
-      @board.reports.get(i) == report
-    }
-  }
-}
-
 // Whether the request waits on under the new name, less the helpers that don't cover that. If
 // there's nobody left to wait for, it has a reply from the others' parts instead.
 spec fn Hub.has_carried(self, id: Int, was: Poll, to: Text) -> Bool {
@@ -111,27 +102,9 @@ fn Hub.move_doc(edit self, from: Text, to: Text, covered_by: [Bool], ids: Set<In
   tell(edit @helpers, open.covered_by, :close(Close { doc: from }))
 
   @last_stamp += 1
-  open.restamp(@last_stamp)
-  open.set_all_covered(covered_by)
-  tell(edit @helpers, open.covered_by, opening(to, open))
+  open.rename(@last_stamp, covered_by)
+  tell(edit @helpers, open.covered_by, open.opening(to))
   @docs[to] = open
   @unpublished.add(to)
   @requests.set_doc(ids, to)
-}
-
-// Gives the current text that stamp, and puts all of the earlier ones out of use.
-fn OpenDoc.restamp(edit self, stamp: Stamp) {
-  @named_at = @document.version()
-  @first_stamp = stamp
-}
-
-fn OpenDoc.set_all_covered(edit self, covered_by: [Bool]) {
-  proved require covered_by.size == @covered_by.size
-  claim @covered_by == covered_by and @carries_on_from(old self)
-
-  for helper, is_covered in covered_by {
-    invariant @covered_by == covered_by[..helper] + (old @covered_by)[helper..]
-
-    if @covered_by[helper] != is_covered { @set_covered(helper, is_covered) }
-  }
 }
