@@ -142,8 +142,7 @@ fn Hub.hand_over(edit self, index: Size, wanted: Coverage, covered: Set<Text>) {
 
     if open.covered_by[index] and not covered.has(doc) {
       open.set_covered(index, false)
-      @unpublished.add(doc)
-      @published.swap_remove(doc)  // The editor gets a fresh list, even if it's the same.
+      @publisher.send_fresh(doc)
       helper.send(:close(Close { doc }))
     }
   }

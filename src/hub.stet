@@ -7,11 +7,12 @@ import ./coverage { Coverage }
 import ./document { Document }
 import ./helpers { Helper }
 import ./messages {
-  Advice, AllWarnings, Ask, Assign, Cancel, Change, Close, Complaint, Findings, FromEditor,
-  HelperEvent, HelperNews, Open, Reply, ToEditor, ToHelper,
+  Advice, Ask, Assign, Cancel, Change, Close, Complaint, Findings, FromEditor, HelperEvent,
+  HelperNews, Open, Reply, ToEditor, ToHelper,
 }
 import ./open_doc { OpenDoc, Stamp }
 import ./polls { Part, Poll, Progress }
+import ./publishing { Publisher }
 import ./requests { Requests }
 import ./spans { Edit }
 import ./warnings
@@ -25,11 +26,7 @@ pub type Hub {
   requests: Requests = Requests.new(),
   last_ticket: Int = 0,
   notices: List<ToEditor> = [],
-  // The documents whose warnings are due to be sent. They're moved and merged only when they're
-  // taken, so an editor that's slow to read gets just the latest.
-  unpublished: Set<Text> = Set(),
-  // The last list that was taken for each document, which isn't sent again while it's here.
-  published: Map<Text, AllWarnings> = Map(),
+  publisher: Publisher = Publisher.new(),
 }
   // Requests come in by one method and replies leave by one, so nothing gets around their ledger.
   claim every notice in @notices { notice is :helper(_) | :error(_) }
@@ -37,8 +34,8 @@ pub type Hub {
   claim every pub method except [take_for_editor] { @requests.taken == old @requests.taken }
 
   // A list counts as the editor's last only once it has been taken.
-  claim every method except [take_for_editor, publish] {
-    every doc, last in @published { (old @published).get(doc) == last }
+  claim every method except [take_for_editor] {
+    every doc, last in @publisher.last_lists { (old @publisher.last_lists).get(doc) == last }
   }
 
   // Nothing can put a deadline off.
@@ -101,20 +98,20 @@ pub fn Hub.take_for_helper(edit self, helper: Size) -> List<ToHelper> {
 pub fn Hub.take_for_editor(edit self) -> List<ToEditor> {
   claim replies_in(result) == old @requests.replies and @requests.replies.is_empty()
   claim @requests.taken == old @requests.taken + replies_in(result)
-  claim every doc in old @unpublished { @is_last_list_right(doc) }
-  claim every doc, last in @published {
-    (old @published).get(doc) == last or result.has(:warnings(last))
+  claim every doc in old @publisher.due { @publisher.is_last_list_right(doc, @docs) }
+  claim every doc, last in @publisher.last_lists {
+    (old @publisher.last_lists).get(doc) == last or result.has(:warnings(last))
   }
 
   claim every message in result {
-    if message is :warnings(all) { @is_new_list(all, old @published) }
+    if message is :warnings(all) { @publisher.is_new_list(all, old @publisher, @docs) }
   }
 
-  claim @keeps_docs_of(old self)
+  claim publishing.are_kept(@docs, old @docs)
 
   var taken = @notices.take()
   for reply in @requests.take_replies() { taken.push(:reply(reply)) }
-  lists = @publish()
+  lists = @publisher.publish(edit @docs)
 
   // These make the proof quicker.
   prove every message in taken { message is not :warnings(_) }
@@ -122,79 +119,6 @@ pub fn Hub.take_for_editor(edit self) -> List<ToEditor> {
   prove replies_in(lists) == []
   taken.append(lists)
   taken
-}
-
-fn Hub.publish(edit self) -> List<ToEditor> {
-  claim every doc in old @unpublished { @is_last_list_right(doc) }
-  claim every doc, last in @published {
-    (old @published).get(doc) == last or result.has(:warnings(last))
-  }
-
-  claim every message in result {
-    message is :warnings(all) and @is_new_list(all, old @published)
-  }
-
-  claim @keeps_docs_of(old self)
-
-  var due = List<ToEditor>()
-  for doc in @unpublished {
-    invariant @keeps_docs_of(old self)
-    invariant every name, was in old @docs { not _rest.has(name) or @docs.get(name) == was }
-    invariant every name in old @unpublished {
-      if _rest.has(name) {
-        @published.get(name) == (old @published).get(name)
-      } else {
-        @is_last_list_right(name)
-      }
-    }
-
-    invariant every name, last in @published {
-      (old @published).get(name) == last or due.has(:warnings(last))
-    }
-
-    invariant every message in due {
-      message is :warnings(all) and not _rest.has(all.doc) and @is_new_list(all, old @published)
-    }
-
-    edit open = @docs[doc]
-    open.move_warnings()
-    list = AllWarnings {
-      doc,
-      version: open.document.version(),
-      warnings: open.board.merged(open.document),
-    }
-
-    if @published.get(doc) == list { continue }
-    @published[doc] = list
-    due.push(:warnings(list))
-  }
-
-  @unpublished.clear()
-  due
-}
-
-// Whether no text has changed, and no warning has been lost that has some text left.
-spec fn Hub.keeps_docs_of(self, earlier: Hub) -> Bool {
-  every doc, was in earlier.docs {
-    @docs.get(doc) is some(open)
-      and open.document == was.document
-      and open.is_stamped_like(was)
-      and open.board.is_left_of(was.board, open.document)
-  }
-}
-
-spec fn Hub.is_new_list(self, all: AllWarnings, earlier: Map<Text, AllWarnings>) -> Bool {
-  earlier.get(all.doc) != all and @published.get(all.doc) == all and @is_last_list_right(all.doc)
-}
-
-// Whether it has the document's warnings, and the editor's number for the text they're on.
-spec fn Hub.is_last_list_right(self, doc: Text) -> Bool {
-  @published.get(doc) is some(all)
-    and @docs.get(doc) is some(open)
-    and all.doc == doc
-    and all.version == open.document.version()
-    and open.board.has_followed(open.document)
-    and all.warnings == open.board.merged(open.document)
 }
 
 spec fn replies_in(sent: [ToEditor]) -> [Reply] {
@@ -277,7 +201,7 @@ fn Hub.open(edit self, open: Open) {
   covered_by = @helpers.map(helper => helper.coverage.covers(open.doc))
   document = Document.new(open.text, open.version)
   @docs[open.doc] = OpenDoc.new(document, @last_stamp, names, covered_by)
-  @unpublished.add(open.doc)
+  @publisher.send_fresh(open.doc)
   tell(edit @helpers, covered_by, :open(Open { ..open, version: @last_stamp }))
 }
 
@@ -286,7 +210,7 @@ spec fn Hub.has_applied_or_closed(self, change: Change, earlier: Hub) -> Bool {
   if earlier.docs.get(change.doc) is some(was)
       and change.version == was.document.version() + 1
       and change.span.fits(was.document.text) {
-    return @unpublished.has(change.doc)
+    return @publisher.due.has(change.doc)
       and @docs.get(change.doc) is some(open)
       and open.document.version() == change.version
       and open.is_stamped_like(was)
@@ -313,7 +237,7 @@ fn Hub.change(edit self, change: Change) {
 
   stamp = open.stamp()
   @last_stamp = max(@last_stamp, stamp)
-  @unpublished.add(change.doc)
+  @publisher.send_fresh(change.doc)
   tell(edit @helpers, open.covered_by, :change(Change { ..change, version: stamp }))
 }
 
@@ -344,8 +268,7 @@ fn Hub.close(edit self, doc: Str) {
   }
 
   @docs.swap_remove(doc)
-  @unpublished.swap_remove(doc)
-  @published.swap_remove(doc)
+  @publisher.forget(doc)
   tell(edit @helpers, covered_by, :close(Close { doc }))
 }
 
@@ -447,7 +370,7 @@ spec fn Hub.is_news(self, helper: Size, findings: Findings) -> Bool {
 }
 
 spec fn Hub.has_stored(self, helper: Size, findings: Findings) -> Bool {
-  @unpublished.has(findings.doc)
+  @publisher.due.has(findings.doc)
     and @docs.get(findings.doc) is some(open)
     and open.board.reports.get(helper) is some(report)
     and report.warnings
@@ -479,5 +402,5 @@ fn Hub.post(edit self, helper: Size, findings: Findings) {
   edit open = @docs.get(findings.doc) else return
   if not open.covered_by[helper] { return }
   open.post(helper, findings.warnings, findings.version)
-  @unpublished.add(findings.doc)
+  @publisher.send_if_changed(findings.doc)
 }

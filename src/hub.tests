@@ -1,6 +1,6 @@
 import json
 import ./coverage { Pattern }
-import ./messages { FromHelper, Hello, Question, Rename, Reply, Results }
+import ./messages { AllWarnings, FromHelper, Hello, Question, Rename, Reply, Results }
 import ./samples { put, span }
 import ./suggestions { Offer, Suggestion }
 import ./warnings { MergedWarning, Warning }

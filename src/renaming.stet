@@ -35,7 +35,7 @@ spec fn Hub.has_refused_rename(self, to: Text, earlier: Hub) -> Bool {
 
 spec fn Hub.has_moved(self, from: Text, to: Text, earlier: Hub) -> Bool {
   not @docs.has(from)
-    and @unpublished.has(to)
+    and @publisher.due.has(to)
     and earlier.docs.get(from) is some(was)
     and @docs.get(to) is some(open)
     and open.carries_on_from(was)
@@ -97,14 +97,13 @@ fn Hub.move_doc(edit self, from: Text, to: Text, covered_by: [Bool], ids: Set<In
   }
 
   var open = @docs.swap_remove(from) else panic("only an open document is renamed")
-  @unpublished.swap_remove(from)
-  @published.swap_remove(from)
+  @publisher.forget(from)
   tell(edit @helpers, open.covered_by, :close(Close { doc: from }))
 
   @last_stamp += 1
   open.rename(@last_stamp, covered_by)
   tell(edit @helpers, open.covered_by, open.opening(to))
   @docs[to] = open
-  @unpublished.add(to)
+  @publisher.send_fresh(to)
   @requests.set_doc(ids, to)
 }
