@@ -239,5 +239,5 @@ test "a helper is taken for hung just when the rule says, and every request has 
     world.play(:all_come_up)
   }
 
-  expect world.advisers.next_deadline() is none
+  expect not world.advisers.has_waiting_requests()
 }

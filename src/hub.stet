@@ -3,7 +3,7 @@
 // Each `now` is on the helpers' clock, which stands still while the go-between is busy or paused.
 part hub/editor_lines, hub/editing, hub/renaming, hub/assigning
 part hub/helper_lines, hub/posting, hub/restarting
-part hub/routing
+part hub/routing, hub/deadlines
 
 import ./coverage { Coverage }
 import ./document { Document }

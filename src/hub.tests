@@ -171,7 +171,7 @@ test "the deadline ends the wait, and an answer after it is ignored" {
   hub.request(7, "fix")
   hub.discard_output()
   hub.suggest(0, 1, put(0, 3, "the"))
-  deadline = hub.next_deadline() else panic("a request is waiting")
+  deadline = Clock.monotonic() + 1s
   expect hub.expire(deadline - 1ms).is_empty()
   expect hub.take_replies().is_empty()
   expect hub.expire(deadline).is_empty()
@@ -179,7 +179,7 @@ test "the deadline ends the wait, and an answer after it is ignored" {
   expect hub.take_for_helper(0).is_empty()
   expect hub.take_for_helper(1) == [:cancel(Cancel { id: 1 })]
   hub.suggest(1, 1, put(0, 3, "the"))
-  expect hub.take_replies().is_empty() and hub.next_deadline() is none
+  expect hub.take_replies().is_empty() and not hub.has_waiting_requests()
 }
 
 test "a fix that goes stale while another helper is thinking is dropped" {

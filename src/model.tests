@@ -371,7 +371,7 @@ fn World.settle(edit self) {
     }
   }
 
-  expect @advisers.next_deadline() == @waiting.first()?.deadline
+  expect @advisers.time_until_due(@now) == @waiting.first().map(request => request.deadline - @now)
 }
 
 fn World.collect_mail(edit self, who: Who) {

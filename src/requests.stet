@@ -113,7 +113,7 @@ pub fn Requests.take_replies(edit self) -> List<Reply> {
   @replies.take()
 }
 
-pub fn Requests.next_deadline(self, time_worked: Duration) -> MonotonicTime? {
+pub fn Requests.next_due(self, time_worked: Duration) -> MonotonicTime? {
   claim (result is none) == @waiting.is_empty()
   claim every _, poll in @waiting { result is some(next) and next <= poll.due(time_worked) }
 

@@ -64,7 +64,7 @@ fn write_batches() {
 }
 
 fn Session.serve(edit self) {
-  while not tasks.is_canceled() and (@input is :open or @advisers.next_deadline() is not none) {
+  while not tasks.is_canceled() and (@input is :open or @advisers.has_waiting_requests()) {
     @supervisor.start_due(edit @advisers)
     @supervisor.send_all(edit @advisers)
     if not @is_writing { @send_to_editor() }

@@ -1,8 +1,7 @@
-// Sends each request's question to the helpers that can answer it, and decides when to reply.
+// Sends each request's question to the helpers that can answer it, and replies or cancels.
 part of hub
 
-// The go-between's own work can put a reply off by this much, so that no flood does so for ever.
-const longest_hold_up = 10s
+pub fn Hub.has_waiting_requests(self) -> Bool { not @requests.waiting.is_empty() }
 
 spec fn Hub.can_accept(self, ask: Ask) -> Bool {
   not @requests.waiting.has(ask.id)
@@ -16,16 +15,6 @@ spec fn Hub.has_accepted(self, ask: Ask, earlier: Hub) -> Bool {
   @requests.replies[earlier.requests.replies.size..]
       is [Reply { id: :valid(id), status: :done, .. }]
     and id == ask.id
-}
-
-// Whether each request that was waiting has the deadline and the limit that it had, and a new one's
-// run from now.
-spec fn Hub.keeps_or_sets_deadlines(self, earlier: Hub, now: MonotonicTime) -> Bool {
-  every id, poll in @requests.waiting {
-    was = earlier.requests.waiting.get(id)
-    poll.deadline == (was?.deadline else now + @time_to_answer)
-      and poll.work_limit == (was?.work_limit else @time_worked + 10s)
-  }
 }
 
 fn Hub.ask(edit self, ask: Ask, now: MonotonicTime) {
@@ -153,6 +142,12 @@ fn Hub.cancel(edit self, id: Int, reason: Str) {
   @requests.cancel(id, reason)
 }
 
+pub fn Hub.cancel_all(edit self, reason: Str) {
+  claim every id: Int { not @requests.waiting.has(id) }
+
+  for id in @requests.waiting.keys() { @cancel(id, reason) }
+}
+
 // Tells the helpers that are still working on a question that they can stop.
 fn withdraw(poll: Poll, edit team: List<Helper>) {
   claim have_only_gained_mail(team, old team)
@@ -160,91 +155,4 @@ fn withdraw(poll: Poll, edit team: List<Helper>) {
   for helper, part in poll.parts {
     if part.progress is :asked(_) { team[helper].send(:cancel(Cancel { id: poll.ticket })) }
   }
-}
-
-pub fn Hub.note_work(edit self, time: Duration) {
-  require time >= 0s
-
-  @time_worked += time
-}
-
-// Replies to each request that's due, with the answers that it has. Returns the helpers that turn
-// out to be hung. They're down from now on, and the caller has to stop them.
-pub fn Hub.expire(edit self, now: MonotonicTime) -> List<Size> {
-  claim every _, poll in @requests.waiting { now < poll.due(@time_worked) }
-  claim every helper in result { (old self).is_late_and_long_silent(helper, now) }
-  claim @has_true_first_misses(old self, now)
-
-  // A request that a flood has cut short gives no miss, since its helpers haven't had their time.
-  due = @requests.ids_where(poll => poll.due(@time_worked) <= now)
-  hung = @note_misses(due.filter(id => @requests.waiting[id].deadline <= now), now)
-  for done, id in due {
-    invariant every other, poll in @requests.waiting {
-      now < poll.due(@time_worked) or due[done..].has(other)
-    }
-
-    @finish(id)
-  }
-
-  for helper in hung { @helper_ended(helper, "it stopped answering") }
-
-  hung
-}
-
-spec fn Hub.is_late(self, helper: Int, now: MonotonicTime) -> Bool {
-  any _, poll in @requests.waiting {
-    poll.deadline <= now and poll.parts.get(helper)?.progress is some(:held | :asked(_))
-  }
-}
-
-spec fn Hub.first_miss(self, helper: Int) -> MonotonicTime? {
-  (try @helpers.get(helper)).misses?.first
-}
-
-spec fn Hub.is_late_and_long_silent(self, helper: Int, now: MonotonicTime) -> Bool {
-  @is_late(helper, now) and @first_miss(helper) is some(first) and now - first >= 30s
-}
-
-// Whether each helper's first miss is the one that it had, or else a real one that's dated now.
-spec fn Hub.has_true_first_misses(self, earlier: Hub, now: MonotonicTime) -> Bool {
-  every helper in 0..@helpers.size {
-    if @first_miss(helper) is some(first) {
-      earlier.first_miss(helper) == first or (first == now and earlier.is_late(helper, now))
-    }
-  }
-}
-
-// Returns the helpers that these requests' misses make hung.
-fn Hub.note_misses(edit self, overdue: [Int], now: MonotonicTime) -> List<Size> {
-  proved require every id in overdue {
-    @requests.waiting.get(id) is some(poll) and poll.deadline <= now
-  }
-
-  claim every helper in result { (old self).is_late_and_long_silent(helper, now) }
-  claim @has_true_first_misses(old self, now)
-
-  var hung = List<Size>()
-  for helper in 0..@helpers.size {
-    count = overdue.count(id => @requests.waiting[id].parts[helper].progress.is_awaited())
-    if @helpers[helper].note_misses(count, now) { hung.push(helper) }
-  }
-
-  hung
-}
-
-pub fn Hub.cancel_all(edit self, reason: Str) {
-  claim every id: Int { not @requests.waiting.has(id) }
-
-  for id in @requests.waiting.keys() { @cancel(id, reason) }
-}
-
-// Returns none if no request is waiting.
-pub fn Hub.next_deadline(self) -> MonotonicTime? { @requests.next_deadline(@time_worked) }
-
-// How long it is until a request is due, or a silent helper has had its time. Returns none if
-// nothing is being timed.
-pub fn Hub.time_left(self, now: MonotonicTime) -> Duration? {
-  var times = @helpers.filter_map(helper => helper.end_of_patience()).filter(end => end > now)
-  if @next_deadline() is some(due) { times.push(due) }
-  try times.min() - now
 }
