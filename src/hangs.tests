@@ -48,35 +48,27 @@ type FakeHelper {
   state: State = :starting,
   has_ever_greeted: Bool = false,
   covers: Bool = true,
-  misses: List<MonotonicTime> = [],
+  misses: List<Duration> = [],
   hangs: Int = 0,
 }
 
 // Ids count up from 1, so each is its request's ticket too. `age` includes the go-between's work,
 // and `deadline` doesn't.
-type Request {
-  id: Int,
-  topic: Topic,
-  deadline: MonotonicTime,
-  awaited: List<Int>,
-  age: Duration = 0s,
-}
+type Request { id: Int, topic: Topic, deadline: Duration, awaited: List<Int>, age: Duration = 0s }
 
 fn Request.is_too_old(self) -> Bool { @age >= time_to_answer + 10s }
 
 // `owed` has what the editor should get next.
 type World {
   advisers: Hub,
-  now: MonotonicTime,
+  now: Duration = 0s,
   helpers: List<FakeHelper> = [FakeHelper {}, FakeHelper {}],
   last_id: Int = 0,
   waiting: List<Request> = [],
   owed: List<Text> = [],
 }
 
-fn World.editor_says(edit self, message: FromEditor) {
-  @advisers.hear_editor(json.encode(message), @now)
-}
+fn World.editor_says(edit self, message: FromEditor) { @advisers.hear_editor(json.encode(message)) }
 
 fn World.helper_writes(edit self, who: Who, line: Str) {
   @helpers[who].misses.clear()
@@ -132,7 +124,8 @@ fn World.ask(edit self, topic: Topic, pause: Pause) {
 }
 
 fn World.pass_a_second(edit self, is_busy: Bool = false) {
-  if is_busy { @advisers.note_work(1s) } else { @now += 1s }
+  if is_busy { @advisers.note_work(1s) } else { @advisers.note_wait(1s) }
+  if not is_busy { @now += 1s }
   for edit request in @waiting { request.age += 1s }
   now = @now
   var hung = List<Size>()
@@ -151,7 +144,7 @@ fn World.pass_a_second(edit self, is_busy: Bool = false) {
     @stop_awaiting(who, request => request.deadline == now or request.is_too_old())
   }
 
-  expect @advisers.expire(now) == hung
+  expect @advisers.expire() == hung
   @check_output()
 }
 
@@ -220,7 +213,7 @@ fn World.check_output(edit self) {
 
   // The go-between has to wake in time for each reply.
   for request in @waiting {
-    expect @advisers.time_left(@now) is some(left)
+    expect @advisers.time_left() is some(left)
       and left <= min(request.deadline - @now, time_to_answer + 10s - request.age)
   }
 }
@@ -228,7 +221,7 @@ fn World.check_output(edit self) {
 test "a helper is taken for hung just when the rule says, and every request has one reply" (
   steps: Steps,
 ) {
-  var world = World { advisers: Hub.new(names, time_to_answer), now: Clock.monotonic() }
+  var world = World { advisers: Hub.new(names, time_to_answer) }
   world.editor_says(:open(Open { doc: "d", version: 1, text: "" }))
   for step in steps { world.play(step) }
   for who in 0..2 { world.play(:assign(who, true)) }

@@ -1,6 +1,7 @@
 // What's known of one helper, and what's waiting to be sent to it.
 import ./coverage { Coverage }
 import ./messages { ToHelper }
+import ./stopwatch { HelperTime }
 
 // A helper is `starting` from when it's run until it says hello.
 pub type State = starting | ready | down
@@ -11,7 +12,7 @@ const misses_to_hang = 3
 const first_patience = 30s
 
 // The deadlines that a helper has missed in this run, since its last line.
-pub data Misses { count: Size, first: MonotonicTime }
+pub data Misses { count: Size, first: HelperTime }
 
 pub type Helper {
   pub readonly name: Text,
@@ -58,12 +59,16 @@ pub fn Helper.note_line(edit self) { @misses = none }
 
 pub fn Helper.note_answer_in_time(edit self) { @patience = first_patience }
 
-// From then on, enough misses make it hung. Returns none if it has had none.
-pub fn Helper.end_of_patience(self) -> MonotonicTime? { (try @misses).first + @patience }
+// How long it is until enough misses make it hung. Returns none if it has had no miss, or if that
+// time has come.
+pub fn Helper.patience_left(self, now: HelperTime) -> Duration? {
+  left = (try @misses).first + @patience - now
+  if left > 0s { left } else { none }
+}
 
 // Returns whether these misses make it hung. If so, it gets twice as long in its next run, so that
 // one that's only slow gets through in the end.
-pub fn Helper.note_misses(edit self, count: Size, now: MonotonicTime) -> Bool {
+pub fn Helper.note_misses(edit self, count: Size, now: HelperTime) -> Bool {
   if count == 0 { return false }
   misses = Misses { count: (@misses?.count else 0) + count, first: @misses?.first else now }
   @misses = misses

@@ -1,6 +1,5 @@
 // The go-between's whole state. Its parts, in hub/, say what each event does to it. It uses no
 // ports: the caller hands it lines and events, and takes the messages that result.
-// Each `now` is on the helpers' clock, which stands still while the go-between is busy or paused.
 part hub/editor_lines, hub/editing, hub/renaming, hub/assigning
 part hub/helper_lines, hub/posting, hub/restarting
 part hub/routing, hub/deadlines
@@ -17,11 +16,13 @@ import ./polls { Part, Poll, Progress }
 import ./publishing { Publisher }
 import ./requests { Requests }
 import ./spans { Edit }
+import ./stopwatch { HelperTime }
 import ./warnings
 
 pub type Hub {
   helpers: List<Helper>,
   time_to_answer: Duration,
+  time_waited: HelperTime = 0s,
   time_worked: Duration = 0s,
   docs: Map<Text, OpenDoc> = Map(),
   last_stamp: Stamp = 0,
@@ -43,6 +44,10 @@ pub type Hub {
   // Nothing can put a deadline off.
   claim every method except [hear_editor, ask] { @requests.keeps_deadlines_of(old @requests) }
   claim every method { @time_worked >= old @time_worked }
+  claim every method { @time_waited >= old @time_waited }
+
+  // Only a wait counts against a helper.
+  claim every method except [note_wait] { @time_waited == old @time_waited }
 
   // Only a deadline gives a helper a miss.
   claim every method except [expire, note_misses] {

@@ -5,9 +5,7 @@ import ./samples { put, span }
 import ./suggestions { Offer, Suggestion }
 import ./warnings { MergedWarning, Warning }
 
-fn Hub.editor_says(edit self, message: FromEditor) {
-  @hear_editor(json.encode(message), Clock.monotonic())
-}
+fn Hub.editor_says(edit self, message: FromEditor) { @hear_editor(json.encode(message)) }
 
 fn Hub.helper_says(edit self, helper: Size, message: FromHelper) {
   @hear_helper(helper, json.encode(message))
@@ -20,6 +18,12 @@ fn Hub.type_in(edit self, version: Size, start: Size, end: Size, text: Str) {
 fn Hub.warn(edit self, helper: Size, version: Size, start: Size, end: Size, message: Str) {
   found: List<Warning> = [Warning { span: span(start, end), message }]
   @helper_says(helper, :warnings(Findings { doc: "d", version, warnings: found }))
+}
+
+// No helper may be taken for hung.
+fn Hub.wait(edit self, time: Duration) {
+  @note_wait(time)
+  expect @expire().is_empty()
 }
 
 fn Hub.discard_output(edit self) {
@@ -119,7 +123,7 @@ test "a change that can't be applied closes its document" {
   match each(0..3) {
     0 => hub.type_in(12, 0, 0, "a version was skipped")
     1 => hub.type_in(11, 7, 8, "past the end")
-    else => hub.hear_editor(`{"type":"change","doc":"d"}`, Clock.monotonic())
+    else => hub.hear_editor(`{"type":"change","doc":"d"}`)
   }
 
   expect hub.take_for_editor() is [:error(Complaint { doc: some("d"), .. })]
@@ -171,10 +175,9 @@ test "the deadline ends the wait, and an answer after it is ignored" {
   hub.request(7, "fix")
   hub.discard_output()
   hub.suggest(0, 1, put(0, 3, "the"))
-  deadline = Clock.monotonic() + 1s
-  expect hub.expire(deadline - 1ms).is_empty()
+  hub.wait(999ms)
   expect hub.take_replies().is_empty()
-  expect hub.expire(deadline).is_empty()
+  hub.wait(1ms)
   expect hub.take_results() is Results { answered: ["a"], missing: ["b"], suggestions: [_], .. }
   expect hub.take_for_helper(0).is_empty()
   expect hub.take_for_helper(1) == [:cancel(Cancel { id: 1 })]
@@ -218,7 +221,7 @@ test "a request that makes no sense is refused, and no helper hears of it" {
     `{"type":"ask","id":7,"doc":"other","topic":"fix"}`,
     `{"type":"ask","id":7,"doc":"d","topic":"fix","span":{"start":0,"end":8}}`,
   )
-  hub.hear_editor(line, Clock.monotonic())
+  hub.hear_editor(line)
   expect hub.take_replies() is [Reply { id: :valid(7), status: :refused, .. }]
   expect hub.take_for_helper(0).is_empty()
 }
@@ -258,7 +261,7 @@ test "after a close, a change gets an error and late warnings are ignored" {
 
 test "a line that isn't JSON gets an error, and the session carries on" {
   var hub = ready_hub()
-  for line in [" ", "hello?"] { hub.hear_editor(line, Clock.monotonic()) }
+  for line in [" ", "hello?"] { hub.hear_editor(line) }
   hub.type_in(11, 0, 0, "x")
   expect hub.take_for_editor() is [:error(Complaint { doc: none, .. }), :warnings(_)]
 }
@@ -274,7 +277,7 @@ test "two documents whose names differ only in half a character aren't taken for
     `{"type":"close","doc":"caf\udce9"}`,
     `{"type":"ask","id":7,"doc":"caf\udce9","topic":"fix"}`,
   )
-  hub.hear_editor(line, Clock.monotonic())
+  hub.hear_editor(line)
   expect hub.take_for_helper(0).is_empty()
   expect hub.take_for_editor()
     is [:error(Complaint { doc: none, .. }) | :reply(Reply { id: :valid(7), status: :refused, .. })]
@@ -442,8 +445,8 @@ test "any string is a severity, and nothing else is" (sample: json.Sample) {
 // The lines that the editor gets for one with these members, once any deadline has passed.
 fn answer_to(members: Str) -> List<Text> {
   var hub = ready_hub()
-  hub.hear_editor("\{{members}}", Clock.monotonic())
-  expect hub.expire(Clock.monotonic() + 1s).is_empty()
+  hub.hear_editor("\{{members}}")
+  hub.wait(1s)
   hub.take_for_editor().map(message => json.encode(message))
 }
 
@@ -482,7 +485,7 @@ test "any other line whose id isn't valid gets just an error" (id: json.Sample) 
 test "a cancel whose id is a string gets an error, and cancels nothing" {
   var hub = ready_hub()
   hub.request(9007199254740992, "hover")
-  hub.hear_editor(`{"type":"cancel","id":"9007199254740992"}`, Clock.monotonic())
+  hub.hear_editor(`{"type":"cancel","id":"9007199254740992"}`)
   expect hub.take_for_editor() is [:error(Complaint { doc: none, .. })]
   expect hub.take_for_helper(0) is [:ask(_)]
   hub.helper_says(0, :answer(Advice { id: 1 }))
@@ -551,7 +554,7 @@ test "a request leaves out a helper that doesn't cover its document, whatever st
   hub.suggest(1, 1, put(0, 3, "ten"))
   expect hub.take_results() is Results { answered: ["b"], missing: [], .. }
   hub.request(8, "fix")
-  expect hub.expire(Clock.monotonic() + 5s).is_empty()
+  hub.wait(5s)
   expect hub.take_results() is Results { answered: [], missing: ["b"], .. }
   expect hub.helpers[0].misses is none
 }
@@ -684,7 +687,7 @@ test "an invalid assign gets just an error, and changes nothing" {
     `"name":"a","doc":"d"`,
     `"name":"a","id":5`,
   )
-  hub.hear_editor(`{"type":"assign",` + members + "}", Clock.monotonic())
+  hub.hear_editor(`{"type":"assign",` + members + "}")
   expect hub.take_for_editor() is [:error(Complaint { doc: none, .. })]
   hub.type_in(11, 0, 0, "x")
   expect hub.take_for_helper(0) is [:change(_)]
@@ -803,13 +806,14 @@ test "a helper that says hello after a rename hears only of the new name" {
 
 test "a request keeps its deadline through renames" {
   var hub = warned_hub(1s)
-  start = Clock.monotonic()
-  hub.hear_editor(`{"type":"ask","id":7,"doc":"d","topic":"fix"}`, start)
+  hub.request(7, "fix")
   hub.suggest(0, 1, put(0, 3, "the"))
-  hub.hear_editor(`{"type":"rename","doc":"d","to":"e"}`, start + 600ms)
-  hub.hear_editor(`{"type":"rename","doc":"e","to":"f"}`, start + 600ms)
-  expect hub.expire(start + 999ms).is_empty() and hub.take_replies().is_empty()
-  expect hub.expire(start + 1s).is_empty()
+  hub.wait(600ms)
+  hub.editor_renames("d", "e")
+  hub.editor_renames("e", "f")
+  hub.wait(399ms)
+  expect hub.take_replies().is_empty()
+  hub.wait(1ms)
   expect hub.take_results() is Results { answered: ["a"], missing: ["b"], suggestions: [_], .. }
 }
 
@@ -837,8 +841,7 @@ fn hub_with_name_in_use() -> Hub {
 test "a rename of a document that a bad change has closed closes the one that it would replace" {
   var hub = hub_with_name_in_use()
   hub.hear_editor(
-    `{"type":"change","doc":"d","version":2,"span":{"start":0,"end":0},"text":"\ud83d"}`,
-    Clock.monotonic(),
+    `{"type":"change","doc":"d","version":2,"span":{"start":0,"end":0},"text":"\ud83d"}`
   )
   hub.editor_renames("d", "e")
   hub.editor_says(:ask(Ask { id: 8, doc: "e", topic: "fix" }))
@@ -862,7 +865,7 @@ test "a rename that fails closes just the document that it would replace" {
     `"doc":"d","doc":"d","to":"e","id":5`,
     `"to":"e"`,
   )
-  hub.hear_editor(`{"type":"rename",` + members + "}", Clock.monotonic())
+  hub.hear_editor(`{"type":"rename",` + members + "}")
   expect hub.take_for_editor() is [
     :error(Complaint { doc: some("e"), .. }),
     :reply(Reply { id: :valid(7), status: :canceled, .. }),
@@ -885,7 +888,7 @@ test "any other rename that fails gets just an error, and changes nothing" {
     `"doc":"d","id":5`,
     `"to":"y"`,
   )
-  hub.hear_editor(`{"type":"rename",` + members + "}", Clock.monotonic())
+  hub.hear_editor(`{"type":"rename",` + members + "}")
   expect hub.take_for_editor() is [:error(Complaint { doc: none, .. })]
   expect hub.take_for_helper(each(0, 1)).is_empty()
   hub.put_so_at_top("d", 2)
@@ -970,7 +973,7 @@ test "a name that isn't UTF-8 closes nothing, but a text that isn't closes its d
   ]
 
   for start in starts {
-    hub.hear_editor(concat([start, `"caf`, [0xe9], `"}`]), Clock.monotonic())
+    hub.hear_editor(concat([start, `"caf`, [0xe9], `"}`]))
     expect hub.take_for_editor() is [:error(Complaint { doc: none, .. })]
     expect hub.take_for_helper(0).is_empty()
   }
@@ -978,7 +981,7 @@ test "a name that isn't UTF-8 closes nothing, but a text that isn't closes its d
   hub.helper_says(0, :answer(Advice { id: 1 }))
   expect hub.take_summaries() == ["7 done"]
   name = each(`"caf\ufffd"`, "\"caf\u{fffd}\"")
-  hub.hear_editor(concat([change, `"doc":`, name, `,"text":"`, [0xe9], `"}`]), Clock.monotonic())
+  hub.hear_editor(concat([change, `"doc":`, name, `,"text":"`, [0xe9], `"}`]))
   expect hub.take_for_editor() is [:error(Complaint { doc: some("caf\u{fffd}"), .. })]
   expect hub.take_for_helper(0) == [:close(Close { doc: "caf\u{fffd}" })]
 }
@@ -1017,7 +1020,7 @@ test "a bad line closes a document just if it has a new text for that very name"
   )
   extra = if is_damaged_elsewhere { Piece.latin1 } else { :replacement }
   name = pieces.flat_map(piece => piece.written)
-  hub.hear_editor(concat([start, name, `","text":"`, extra.written, `"}`]), Clock.monotonic())
+  hub.hear_editor(concat([start, name, `","text":"`, extra.written, `"}`]))
 
   is_named = gives_new_text and pieces.all(piece => piece.is_whole)
   expect hub.docs.has("d") and hub.docs.has(lookalike) != is_named

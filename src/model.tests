@@ -120,19 +120,13 @@ type Share =
 
 // `texts` has each text that its document has had while it waited, under any name. A share's
 // `sent_at` is an index in it.
-type Request {
-  ask: Ask,
-  about: Mark?,
-  deadline: MonotonicTime,
-  shares: List<Share>,
-  texts: List<Text>,
-}
+type Request { ask: Ask, about: Mark?, deadline: Duration, shares: List<Share>, texts: List<Text> }
 
 // `owed` has the replies that the editor should get when it next reads, without their reasons, and
 // `owed_errors` the document that each error should name.
 type World {
   advisers: Hub,
-  now: MonotonicTime,
+  now: Duration = 0s,
   assignments: List<Assignment> = [:both, :both],
   helpers: List<FakeHelper> = [FakeHelper {}, FakeHelper {}],
   buffers: Map<Doc, Buffer> = Map.of(Doc.all, doc => (doc, Buffer {})),
@@ -159,9 +153,7 @@ fn World.fresh_text(edit self, char_count: Size) -> Text {
   text
 }
 
-fn World.editor_says(edit self, message: FromEditor) {
-  @advisers.hear_editor(json.encode(message), @now)
-}
+fn World.editor_says(edit self, message: FromEditor) { @advisers.hear_editor(json.encode(message)) }
 
 fn World.helper_says(edit self, who: Who, message: FromHelper) {
   @advisers.hear_helper(who, json.encode(message))
@@ -194,7 +186,8 @@ fn World.play(edit self, step: Step) {
     :assign(who, assignment) => @assign(who, assignment)
     :half_deadline_passes => {
       @now += 1s
-      for hung in @advisers.expire(@now) { @crash(hung) }  // hangs.tests checks which are hung.
+      @advisers.note_wait(1s)
+      for hung in @advisers.expire() { @crash(hung) }  // hangs.tests checks which are hung.
     }
     :editor_stops_or_resumes_reading => @is_reading = not @is_reading
   }
@@ -214,7 +207,7 @@ fn World.make_mistake(edit self, doc: Doc, mistake: Mistake) {
   if mistake is not :bad_rename {
     @owed_errors.push(doc.name)
     @forget(doc)
-    @advisers.hear_editor(json.object().text("type", "change").text("doc", doc.name).finish(), @now)
+    @advisers.hear_editor(json.object().text("type", "change").text("doc", doc.name).finish())
     if mistake is :bad_change { return }
   }
 
@@ -222,7 +215,7 @@ fn World.make_mistake(edit self, doc: Doc, mistake: Mistake) {
   @owed_errors.push(if @buffers[to].is_open { to.name } else { none })
   @forget(to)
   if mistake is :bad_rename {
-    @advisers.hear_editor(json.object().text("type", "rename").text("to", to.name).finish(), @now)
+    @advisers.hear_editor(json.object().text("type", "rename").text("to", to.name).finish())
   } else {
     @editor_says(:rename(Rename { doc: doc.name, to: to.name }))
   }
@@ -371,7 +364,7 @@ fn World.settle(edit self) {
     }
   }
 
-  expect @advisers.time_until_due(@now) == @waiting.first().map(request => request.deadline - @now)
+  expect @advisers.time_until_due() == @waiting.first().map(request => request.deadline - @now)
 }
 
 fn World.collect_mail(edit self, who: Who) {
@@ -614,7 +607,7 @@ fn check_no_byte_is_edited_twice(edits: [Edit]) {
 }
 
 test "the rules hold in whatever order things happen" (steps: Steps) {
-  var world = World { advisers: Hub.new(names, 2s), now: Clock.monotonic() }
+  var world = World { advisers: Hub.new(names, 2s) }
   for step in [Step.open(:d), :open(:e), :work(0, 0), :ask(:d, 0, true)] { world.play(step) }
   for step in steps { world.play(step) }
   world.is_reading = true
@@ -642,7 +635,7 @@ test "results are right however much is typed while they're on their way" (
   after: Typing,
   place: (Near, Near)?,
 ) {
-  var world = World { advisers: Hub.new(names, 2s), now: Clock.monotonic() }
+  var world = World { advisers: Hub.new(names, 2s) }
   for step in [Step.open(:d), :work(0, 0), :ask_about(:d, 0, :fix, place)] { world.play(step) }
   world.type_all(before)
   for step in [Step.work(0, 1), :work(1, 0)] { world.play(step) }
@@ -652,7 +645,7 @@ test "results are right however much is typed while they're on their way" (
 }
 
 test "results are right however much is typed while the editor isn't reading" (typing: Typing) {
-  var world = World { advisers: Hub.new(names, 2s), now: Clock.monotonic() }
+  var world = World { advisers: Hub.new(names, 2s) }
   for step in [Step.open(:d), :editor_stops_or_resumes_reading, :catch_up(0)] { world.play(step) }
   world.type_all(typing)
   world.play(:editor_stops_or_resumes_reading)
@@ -662,7 +655,7 @@ test "results are right however much is typed while the editor isn't reading" (t
 test "results are right whatever a helper does before and between two reassignments" {
   first = each(Assignment.both, :just_e)
   advisers = Hub.new(names, 2s, Map.of_pairs([("a", Coverage.new(first.patterns))]))
-  var world = World { advisers, now: Clock.monotonic(), assignments: [first, :both] }
+  var world = World { advisers, assignments: [first, :both] }
   for step in [Step.open(:d), :open(:e), :ask(:d, 0, true), :ask(:e, 1, true)] { world.play(step) }
   for assignment in [each(Assignment.just_d, :just_e, :neither), :both] {
     world.play(each(Step.type_at(:d, 1, 0, 1), :work(0, 0), :catch_up(0), :catch_up(1), :crash(0)))
@@ -675,7 +668,7 @@ test "results are right whatever a helper does before and between two reassignme
 
 // Steps in any order seldom rename a document twice during a request.
 test "results are right whatever happens before and between two renames" {
-  var world = World { advisers: Hub.new(names, 2s), now: Clock.monotonic() }
+  var world = World { advisers: Hub.new(names, 2s) }
   world.play(:assign(0, each(Assignment.both, :just_d, :just_e)))
   world.play(:assign(1, each(Assignment.both, :just_d)))
   for step in [Step.open(:d), :open(:e), :work(0, 0), :ask(:d, 0, true), :ask(:e, 1, true)] {

@@ -2,6 +2,7 @@
 import ./combining
 import ./document { Document, Version }
 import ./messages { Ask, Question, Results }
+import ./stopwatch { HelperTime }
 import ./suggestions { Answer, Suggestion }
 
 pub type Progress =
@@ -20,7 +21,7 @@ pub data Poll {
   ask: Ask,
   ticket: Int,
   version: Version,
-  deadline: MonotonicTime,
+  deadline: HelperTime,
   work_limit: Duration,
   parts: List<Part>,
 }
@@ -30,7 +31,7 @@ pub fn Progress.is_awaited(self) -> Bool { self is :held | :asked(_) }
 pub fn Poll.is_complete(self) -> Bool { not @parts.any(part => part.progress.is_awaited()) }
 
 // When it gets its reply at the latest, if the go-between has done that much work in all.
-pub fn Poll.due(self, time_worked: Duration) -> MonotonicTime {
+pub fn Poll.due(self, time_worked: Duration) -> HelperTime {
   claim result <= @deadline
   claim if time_worked <= @work_limit { result == @deadline }
 

@@ -5,7 +5,7 @@ fn poll_of(progress: [Progress]) -> Poll {
     ask: Ask { id: 7, doc: "d", topic: "fix", span: span(4, 7), combine: true },
     ticket: 1,
     version: 0,
-    deadline: Clock.monotonic(),
+    deadline: 1s,
     work_limit: 10s,
     parts: List.filled_by(progress.size, i => Part { helper: "h{i}", progress: progress[i] }),
   }

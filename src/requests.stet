@@ -1,6 +1,7 @@
 // The requests that are owed a reply. No other module makes replies.
 import ./messages { Reply, RequestId, Results }
 import ./polls { Poll }
+import ./stopwatch { HelperTime }
 
 // `received` has the id of every request so far, and `taken` every reply that has been handed on.
 pub type Requests {
@@ -113,7 +114,7 @@ pub fn Requests.take_replies(edit self) -> List<Reply> {
   @replies.take()
 }
 
-pub fn Requests.next_due(self, time_worked: Duration) -> MonotonicTime? {
+pub fn Requests.next_due(self, time_worked: Duration) -> HelperTime? {
   claim (result is none) == @waiting.is_empty()
   claim every _, poll in @waiting { result is some(next) and next <= poll.due(time_worked) }
 

@@ -72,7 +72,7 @@ fn Session.serve(edit self) {
     // The editor's changes come first, so that this round's replies are for its latest text.
     @wait_and_hear_editor()
     @supervisor.deliver(edit @advisers)
-    for hung in @advisers.expire(@watch.now) { @supervisor.stop(hung) }
+    for hung in @advisers.expire() { @supervisor.stop(hung) }
   }
 
   @advisers.cancel_all("the go-between is stopping")
@@ -90,7 +90,7 @@ fn Session.send_to_editor(edit self) {
 
 fn Session.wait_and_hear_editor(edit self) {
   until_start = time_until(@supervisor.next_start())
-  limit = [@advisers.time_left(@watch.now), @supervisor.time_left()].filter_map(time => time).min()
+  limit = [@advisers.time_left(), @supervisor.time_left()].filter_map(time => time).min()
   (is_open, unheard) = (@input is :open, @unheard.take())
   edit children = @supervisor
   (_, input, receipt, _, waited) = tasks.race(
@@ -102,8 +102,10 @@ fn Session.wait_and_hear_editor(edit self) {
   )
 
   // Work is noted only after the next wait, so the helpers are read again before it ends a request.
-  @advisers.note_work(@watch.record(waited))
-  @supervisor.count_down(waited.counted)
+  lap = @watch.end_lap(waited)
+  @advisers.note_work(lap.worked)
+  @advisers.note_wait(lap.waited)
+  @supervisor.count_down(lap.waited)
   if receipt is :ok(_) { @is_writing = false }
   match take input {
     :ok(bytes) => @hear_editor(bytes)
@@ -141,7 +143,7 @@ fn Session.hear_editor(edit self, take bytes: List<u8>) {
     }
 
     if not has_line { return }
-    @advisers.hear_editor(@lines.line(), @watch.now)
+    @advisers.hear_editor(@lines.line())
     if Clock.monotonic() >= end { break }
   }
 

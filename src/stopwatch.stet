@@ -8,16 +8,19 @@ const tick = 10ms
 // A pause in the middle of some work looks like more work, and mustn't use up a request's limit.
 const longest_stretch_of_work = 5s
 
-// `now` is the time on the helpers' clock, which stands still except during a wait.
-pub type Stopwatch { pub readonly now: MonotonicTime, last_woke: MonotonicTime }
+// A time on the helpers' clock, which starts at 0s and runs only while the go-between is waiting.
+// A time on the real clock is a MonotonicTime, so neither can be passed for the other.
+pub type HelperTime = Duration
+
+pub type Stopwatch { last_woke: MonotonicTime }
+
+// One stretch of work, and the wait that followed it.
+pub data Lap { worked: Duration, waited: Duration }
 
 // `start` and `end` are on the real clock, and `counted` leaves out any pause between them.
-pub type Wait { start: MonotonicTime, end: MonotonicTime, pub readonly counted: Duration }
+pub type Wait { start: MonotonicTime, end: MonotonicTime, counted: Duration }
 
-pub fn Stopwatch.new() -> Stopwatch {
-  now = Clock.monotonic()
-  Stopwatch { now, last_woke: now }
-}
+pub fn Stopwatch.new() -> Stopwatch { Stopwatch { last_woke: Clock.monotonic() } }
 
 // Waits until that much time has counted, or the task is canceled. If there's no limit then nothing
 // is being timed, so it counts nothing, and an idle go-between isn't woken.
@@ -37,10 +40,9 @@ pub fn wait(limit: Duration?) -> Wait {
   }
 }
 
-// Moves the helpers' clock on by a wait. Returns how long the go-between worked before it.
-pub fn Stopwatch.record(edit self, waited: Wait) -> Duration {
-  worked = min(waited.start - @last_woke, longest_stretch_of_work)
-  @now += waited.counted
-  @last_woke = waited.end
-  worked
+// Call this after every wait, since all the time between two of them is taken for work.
+pub fn Stopwatch.end_lap(edit self, last: Wait) -> Lap {
+  worked = min(last.start - @last_woke, longest_stretch_of_work)
+  @last_woke = last.end
+  Lap { worked, waited: last.counted }
 }

@@ -1,13 +1,10 @@
 test "work leaves the helpers' clock alone, and no stretch of it is taken for more than 5 s" {
   (work, expected) = each((0s, 0s), (3s, 3s), (1h, 5s))
   var watch = Stopwatch.new()
-  start = watch.now
   for _ in 0..2 {
     _ = tasks.sleep(work)
-    expect watch.record(wait(25ms)) == expected
+    expect watch.end_lap(wait(25ms)) == Lap { worked: expected, waited: 25ms }
   }
-
-  expect watch.now - start == 50ms
 }
 
 test "a wait that's cut short counts for as long as it lasted, if anything is being timed" {

@@ -1,5 +1,5 @@
 // Runs the helpers as child processes, carries lines between them and the hub, and restarts those
-// that end.
+// that end. Restarts and graces go by the real clock, and the time to catch up by the helpers'.
 import children
 import exec
 import streams
@@ -129,14 +129,14 @@ fn Supervisor.read_lines(
   }
 }
 
-fn Slot.schedule_restart(edit self, now: MonotonicTime) {
-  if @phase is :running(since) and now - since >= steady_run {
+fn Slot.schedule_restart(edit self, ended_at: MonotonicTime) {
+  if @phase is :running(since) and ended_at - since >= steady_run {
     @restart_delay = first_restart_delay
   }
 
   self = Slot {
     command: @command,
-    phase: :due(now + @restart_delay),
+    phase: :due(ended_at + @restart_delay),
     restart_delay: min(@restart_delay * 2, longest_restart_delay),
   }
 }

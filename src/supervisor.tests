@@ -35,7 +35,7 @@ fn Rig.run_for(edit self, time: Duration) -> List<Text> {
 
 fn Rig.open_large(edit self, doc: Str) {
   open = FromEditor.open(Open { doc, version: 0, text: "x".repeat(max_unread_bytes) })
-  @advisers.hear_editor(json.encode(open), Clock.monotonic())
+  @advisers.hear_editor(json.encode(open))
   @supervisor.send_all(edit @advisers)
 }
 
@@ -84,10 +84,7 @@ test "a helper that catches up gets every line, in order" {
 }
 
 fn Rig.open_small(edit self, doc: Str) {
-  @advisers.hear_editor(
-    json.encode(FromEditor.open(Open { doc, version: 0, text: "" })),
-    Clock.monotonic(),
-  )
+  @advisers.hear_editor(json.encode(FromEditor.open(Open { doc, version: 0, text: "" })))
 }
 
 test "a helper that takes a while over the open documents isn't restarted for one more message" {

@@ -1,7 +1,7 @@
 // Hands each of the editor's lines to the code for its message, or deals with one that's invalid.
 part of hub
 
-pub fn Hub.hear_editor(edit self, line: [u8], now: MonotonicTime) {
+pub fn Hub.hear_editor(edit self, line: [u8]) {
   // A request is owed a reply whether or not it's valid, and no other line is.
   claim @requests.received == old @requests.received + messages.ids_requested(line)
 
@@ -35,7 +35,7 @@ pub fn Hub.hear_editor(edit self, line: [u8], now: MonotonicTime) {
   }
 
   claim @keeps_coverage_of(old self) or messages.read_from_editor(line) returns :assign(_)
-  claim @keeps_or_sets_deadlines(old self, now)
+  claim @keeps_or_sets_deadlines(old self)
 
   if line.trim().is_empty() { return }
   message = messages.read_from_editor(line) catch unreadable {
@@ -54,7 +54,7 @@ pub fn Hub.hear_editor(edit self, line: [u8], now: MonotonicTime) {
     :change(change) => @change(change)
     :close(close) => @close(close.doc)
     :rename(rename) => @rename(rename.doc, rename.to)
-    :ask(ask) => @ask(ask, now)
+    :ask(ask) => @ask(ask)
     :cancel(cancel) => @cancel(cancel.id, "the editor canceled it")
     :assign(assign) => @assign(assign)
   }

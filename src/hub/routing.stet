@@ -17,10 +17,10 @@ spec fn Hub.has_accepted(self, ask: Ask, earlier: Hub) -> Bool {
     and id == ask.id
 }
 
-fn Hub.ask(edit self, ask: Ask, now: MonotonicTime) {
+fn Hub.ask(edit self, ask: Ask) {
   claim @requests.received == old @requests.received + [:valid(ask.id)]
   claim if (old self).can_accept(ask) { @has_accepted(ask, old self) }
-  claim @keeps_or_sets_deadlines(old self, now)
+  claim @keeps_or_sets_deadlines(old self)
 
   open = @docs.get(ask.doc) else return @requests.refuse(:valid(ask.id), "the document isn't open")
   if ask.span is some(span) and not span.fits(open.document.text) {
@@ -32,7 +32,7 @@ fn Hub.ask(edit self, ask: Ask, now: MonotonicTime) {
     ask,
     ticket: @last_ticket,
     version: open.document.version(),
-    deadline: now + @time_to_answer,
+    deadline: @time_waited + @time_to_answer,
     work_limit: @time_worked + longest_hold_up,
     parts: List.filled_by(@helpers.size, helper => Part {
       helper: @helpers[helper].name,
