@@ -7,7 +7,7 @@ import tasks
 import ./coverage { Coverage }
 import ./hub { Hub }
 import ./messages
-import ./stopwatch { Stopwatch }
+import ./stopwatch { Stopwatch, Wait }
 import ./supervisor { HelperCommand, Supervisor }
 
 // A second task writes to the editor, so that one that isn't reading holds nothing else up. It
@@ -34,7 +34,7 @@ type Session {
   supervisor: Supervisor,
   watch: Stopwatch,
   lines: streams.LineReader = streams.LineReader.new(system.no_limit),
-  unheard: List<u8>? = none,  // what's left of the last read, if its turn ran out
+  unheard: List<u8>? = none,  // the last read, until all of its lines have been handled
   input: Input = :open,
   is_writing: Bool = false,
 }
@@ -68,9 +68,11 @@ fn Session.serve(edit self) {
     @supervisor.start_due(edit @advisers)
     @supervisor.send_all(edit @advisers)
     if not @is_writing { @send_to_editor() }
+    waited = @wait()
+    @count_time(waited)
 
     // The editor's changes come first, so that this round's replies are for its latest text.
-    @wait_and_hear_editor()
+    @hear_editor()
     @supervisor.deliver(edit @advisers)
     for hung in @advisers.expire() { @supervisor.stop(hung) }
   }
@@ -88,30 +90,40 @@ fn Session.send_to_editor(edit self) {
   @is_writing = true
 }
 
-fn Session.wait_and_hear_editor(edit self) {
-  until_start = time_until(@supervisor.next_start())
+// Waits until there's something to do, and notes what has come from the editor.
+fn Session.wait(edit self) -> Wait {
+  may_read = @input is :open and @unheard is none
+
+  // If the editor has lines left over, this sleep just lets the other tasks run.
+  longest = if @unheard is none { @supervisor.time_until_start() } else { 0s }
   limit = [@advisers.time_left(), @supervisor.time_left()].filter_map(time => time).min()
-  (is_open, unheard) = (@input is :open, @unheard.take())
   edit children = @supervisor
-  (_, input, receipt, _, waited) = tasks.race(
+  (_, _, input, receipt, waited) = tasks.race(
     () => children.wait(),
-    () => read_input(is_open, unheard),
+    () => tasks.sleep(longest),
+    () => read_input(may_read),
     () => queue.pop(receipts),
-    () => tasks.sleep(until_start),
     () => stopwatch.wait(limit),
   )
 
-  // Work is noted only after the next wait, so the helpers are read again before it ends a request.
-  lap = @watch.end_lap(waited)
-  @advisers.note_work(lap.worked)
-  @advisers.note_wait(lap.waited)
-  @supervisor.count_down(lap.waited)
   if receipt is :ok(_) { @is_writing = false }
+  @note_input(input)
+  waited
+}
+
+// If it may not read, it waits to be canceled, since it would otherwise win every race.
+fn read_input(may_read: Bool) -> Stdin.read {
+  if may_read { return Stdin.read(64 << 10) }
+  _ = tasks.sleep(forever)
+  :canceled
+}
+
+fn Session.note_input(edit self, take input: Stdin.read) {
   match take input {
-    :ok(bytes) => @hear_editor(bytes)
+    :ok(bytes) => @unheard = bytes
     :closed => {
       @input = :ended
-      @hear_editor([])
+      @unheard = []  // The last line may have had no line break.
     }
     :failed(cause) => @input = :failed(cause)
     :malformed => @input = :failed(:other)
@@ -119,23 +131,17 @@ fn Session.wait_and_hear_editor(edit self) {
   }
 }
 
-fn time_until(time: MonotonicTime?) -> Duration {
-  if time is some(due) { max(due - Clock.monotonic(), 0s) } else { forever }
+// Work is counted only after the next wait, so the helpers are read again before it ends a request.
+fn Session.count_time(edit self, waited: Wait) {
+  lap = @watch.end_lap(waited)
+  @advisers.note_work(lap.worked)
+  @advisers.note_wait(lap.waited)
+  @supervisor.count_down(lap.waited)
 }
 
-// Input that has ended would win every race.
-fn read_input(is_open: Bool, unheard: List<u8>?) -> Stdin.read {
-  if unheard is some(bytes) {
-    _ = tasks.sleep(0s)  // This lets the task that writes to the editor run.
-    return :ok(bytes)
-  }
-
-  if is_open { return Stdin.read(64 << 10) }
-  _ = tasks.sleep(forever)
-  :canceled
-}
-
-fn Session.hear_editor(edit self, take bytes: List<u8>) {
+// Handles the editor's lines until there are none left, or its turn is over.
+fn Session.hear_editor(edit self) {
+  var bytes = @unheard.take() else return
   end = Clock.monotonic() + editors_turn
   loop {
     has_line = @lines.next_from_buffer(edit bytes, @input is :ended) catch _ {

@@ -47,8 +47,9 @@ pub fn Supervisor.new(commands: [HelperCommand]) -> Supervisor {
   }
 }
 
-pub fn Supervisor.next_start(self) -> MonotonicTime? {
-  @slots.filter_map(slot => if slot.phase is :due(time) { time } else { none }).min()
+pub fn Supervisor.time_until_start(self) -> Duration {
+  starts = @slots.filter_map(slot => if slot.phase is :due(time) { time } else { none })
+  if starts.min() is some(next) { max(next - Clock.monotonic(), 0s) } else { forever }
 }
 
 pub fn Supervisor.start_due(edit self, edit advisers: Hub) {
@@ -75,6 +76,7 @@ pub fn Supervisor.start_due(edit self, edit advisers: Hub) {
 // Doesn't wait for the helper to end. Once it has, it's restarted as after a crash.
 pub fn Supervisor.stop(edit self, helper: Size) { @running.stop(helper) }
 
+// How long the caller may wait before a helper's time to catch up is over, if any is behind.
 pub fn Supervisor.time_left(self) -> Duration? { @slots.filter_map(slot => slot.time_left).min() }
 
 // Takes a wait off the time that helpers have to catch up. The next `wait` stops any that has none.

@@ -21,8 +21,8 @@ fn Rig.run_for(edit self, time: Duration) -> List<Text> {
     @supervisor.start_due(edit @advisers)
     @supervisor.send_all(edit @advisers)
     start = Clock.monotonic()
-    wake = min(@supervisor.next_start() else end, end)
-    limit = min(wake - start, @supervisor.time_left() else forever)
+    longest = min(@supervisor.time_until_start(), end - start)
+    limit = min(longest, @supervisor.time_left() else forever)
     tasks.limit_waits(limit, () => @supervisor.wait())
     @supervisor.count_down(Clock.monotonic() - start)
     @supervisor.deliver(edit @advisers)
