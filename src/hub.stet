@@ -6,6 +6,8 @@ part hub/routing, hub/deadlines
 
 import ./coverage { Coverage }
 import ./document { Document }
+import ./from_editor
+import ./from_helper
 import ./helpers { Helper }
 import ./messages {
   Advice, Ask, Assign, Cancel, Change, Close, Complaint, Findings, FromEditor, HelperEvent,

@@ -3,10 +3,10 @@ part of hub
 
 pub fn Hub.hear_editor(edit self, line: [u8]) {
   // A request is owed a reply whether or not it's valid, and no other line is.
-  claim @requests.received == old @requests.received + messages.ids_requested(line)
+  claim @requests.received == old @requests.received + from_editor.ids_requested(line)
 
   // A valid message has its effect.
-  claim if not line.trim().is_empty() and messages.read_from_editor(line) returns message {
+  claim if not line.trim().is_empty() and from_editor.read_line(line) returns message {
     match message {
       :ask(ask) => if (old self).can_accept(ask) { @has_accepted(ask, old self) }
       :cancel(cancel) => not @requests.waiting.has(cancel.id)
@@ -19,26 +19,26 @@ pub fn Hub.hear_editor(edit self, line: [u8]) {
   }
 
   // An open, a change or a rename that can't be read leaves no outdated text to give advice on.
-  claim if not line.trim().is_empty() and messages.read_from_editor(line) fails :new_text(doc, _) {
+  claim if not line.trim().is_empty() and from_editor.read_line(line) fails :new_text(doc, _) {
     not @docs.has(doc)
   }
 
-  claim if not line.trim().is_empty() and messages.read_from_editor(line) fails :new_name(to, _) {
+  claim if not line.trim().is_empty() and from_editor.read_line(line) fails :new_name(to, _) {
     @has_refused_rename(to, old self)
   }
 
   // Every other document keeps its text and its warnings. `has_assigned` says what an assign keeps.
   claim every doc, was in old @docs {
     @docs.get(doc) == was
-      or messages.is_about_text_of(line, doc)
-      or messages.read_from_editor(line) returns :assign(_)
+      or from_editor.is_about_text_of(line, doc)
+      or from_editor.read_line(line) returns :assign(_)
   }
 
-  claim @keeps_coverage_of(old self) or messages.read_from_editor(line) returns :assign(_)
+  claim @keeps_coverage_of(old self) or from_editor.read_line(line) returns :assign(_)
   claim @keeps_or_sets_deadlines(old self)
 
   if line.trim().is_empty() { return }
-  message = messages.read_from_editor(line) catch unreadable {
+  message = from_editor.read_line(line) catch unreadable {
     match unreadable {
       :new_text(doc, reason) => @lose_track(doc, reason)
       :new_name(to, reason) => @refuse_rename(to, reason)

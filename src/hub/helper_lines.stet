@@ -7,26 +7,26 @@ pub fn Hub.hear_helper(edit self, helper: Size, line: [u8]) {
     @docs.get(doc) is some(open) and open.keeps_text_and_others_warnings(helper, was)
   }
 
-  claim if messages.read_from_helper(line).message is some(:warnings(findings)) {
+  claim if from_helper.read_line(line).message is some(:warnings(findings)) {
     if (old self).is_news(helper, findings) { @has_stored(helper, findings) }
   }
 
   // Warnings on whatever had a document's name before it never land on its text.
-  claim if messages.read_from_helper(line).message is some(:warnings(findings))
+  claim if from_helper.read_line(line).message is some(:warnings(findings))
       and (old @docs).get(findings.doc) is some(was)
       and findings.version < was.first_stamp {
     @docs.get(findings.doc) == was
   }
 
   // A warning that doesn't fit the current text isn't kept, so no change can bring it to light.
-  claim if messages.read_from_helper(line).message is some(:warnings(findings))
+  claim if from_helper.read_line(line).message is some(:warnings(findings))
       and (old self).is_news(helper, findings)
       and @docs.get(findings.doc) is some(open)
       and findings.version == open.stamp() {
     every warning in open.board.reports[helper].warnings { warning.span.fits(open.document.text) }
   }
 
-  claim if messages.read_from_helper(line).message is some(:hello(_)) {
+  claim if from_helper.read_line(line).message is some(:hello(_)) {
     if (old @helpers).get(helper)?.state == :starting {
       every doc, open in @docs {
         if open.covered_by[helper] { @helpers[helper].outbox.has(open.opening(doc)) }
@@ -38,7 +38,7 @@ pub fn Hub.hear_helper(edit self, helper: Size, line: [u8]) {
 
   @helpers[helper].note_line()
   if @helpers[helper].state is :down { return }  // It hung, and is being stopped.
-  reading = messages.read_from_helper(line)
+  reading = from_helper.read_line(line)
   if reading.flaw is some(reason) { @helper_garbled(helper, reason) }
   message = reading.message else return
   if (message is :hello(_)) != (@helpers[helper].state is :starting) {

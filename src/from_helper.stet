@@ -1,0 +1,58 @@
+// Reads a helper's lines. A malformed warning or suggestion doesn't cost the others in its line.
+import json { Json, RawJson }
+import ./messages { Advice, Findings, FromHelper }
+import ./raw_lines { damage, with_damage_marked }
+import ./suggestions { Suggestion }
+import ./warnings { Warning }
+
+// What can be used of a helper's line, and what's wrong with it. A blank line has neither.
+pub data Reading { message: FromHelper? = none, flaw: Text? = none }
+
+pub fn read_line(line: [u8]) -> Reading {
+  if line.trim().is_empty() { return Reading {} }
+  {
+    message = json.decode<FromHelper>(line)
+    if message is :warnings(Findings { warnings: [], .. }) { _ = json.decode<WithWarnings>(line) }
+    Reading { message }
+  } catch e {
+    Reading { message: without_malformed_items(line), flaw: "{e}" }
+  }
+}
+
+// The default that lets a list of warnings be null would also let it be left out.
+data WithWarnings is Json { warnings: RawJson }
+
+// A helper's message, with its list of items left unread.
+type Envelope = warnings(RawFindings) | answer(RawAdvice)
+
+Envelope is Json { tag = :member("type") }
+
+data RawFindings { doc: Text, version: Size, warnings: RawJson }
+
+data RawAdvice { id: Int, suggestions: RawJson }
+
+// Returns none if the line is invalid outside its items.
+fn without_malformed_items(line: [u8]) -> FromHelper? {
+  _ = json.decode<RawJson>(line.utf8_lossy()) catch _ { return none }
+  text = with_damage_marked(line)
+  envelope = json.decode<Envelope>(text) catch _ { return none }
+  match envelope {
+    :warnings(RawFindings { doc, version, warnings: list }) =>
+      :warnings(Findings { doc, version, warnings: try good_items<Warning>(list.text(), text) })
+    :answer(RawAdvice { id, suggestions: list }) =>
+      :answer(Advice { id, suggestions: try good_items<Suggestion>(list.text(), text) })
+  }
+}
+
+// Returns none if `list` isn't a list, or if the line that it's part of is damaged elsewhere.
+fn good_items<T: Json + Owned>(list: Str, line: Str) -> List<T>? {
+  if not list.starts_with("[") or list.count(damage) < line.count(damage) { return none }
+  var items = json.Parts.of(list), good = List<T>()
+  while items.next_item() is some(written) {
+    if not written.contains(damage) and json.try_decode<T>(written) is some(item) {
+      good.push(item)
+    }
+  }
+
+  good
+}
