@@ -1,20 +1,20 @@
 // Reads the editor's lines. Even one that's invalid may be owed a reply, or leave a text outdated.
 import json { Json }
 import ./messages { FromEditor, RequestId }
-import ./raw_lines { damage, with_damage_marked }
+import ./raw_lines { damage, member }
 
-// What can be made of a line from the editor that isn't a valid message.
-pub type Unreadable =
-  | request(id: RequestId, reason: Text)
-  | new_text(doc: Text, reason: Text)
-  | new_name(to: Text, reason: Text)
-  | other(reason: Text)
+// Why a line isn't a valid message, and what it was meant to be.
+pub type Invalid =
+  | bad_request(id: RequestId, reason: Text)
+  | bad_open_or_change(doc: Text, reason: Text)
+  | bad_rename(to: Text, reason: Text)
+  | other(reason: Text)  // it's none of those, or its id or name can't be read
 
 // The id that's owed a reply because of this line, whether or not it's a valid message.
 pub spec fn ids_requested(line: [u8]) -> [RequestId] {
   if line.trim().is_empty() { return [] }
   if read_line(line) returns :ask(ask) { return [:valid(ask.id)] }
-  if read_line(line) fails :request(id, _) { return [id] }
+  if read_line(line) fails :bad_request(id, _) { return [id] }
   []
 }
 
@@ -31,7 +31,7 @@ pub spec fn is_about_text_of(line: [u8], name: Text) -> Bool {
     }
   }
 
-  read_line(line) fails :new_text(doc, _) | :new_name(doc, _) and doc == name
+  read_line(line) fails :bad_open_or_change(doc, _) | :bad_rename(doc, _) and doc == name
 }
 
 // Plain `decode` reads half a surrogate pair as U+FFFD, which would make two names one, and give
@@ -42,41 +42,35 @@ pub fn read_line(line: [u8]) -> FromEditor {
     if message is :ask(_) | :cancel(_) { _ = json.decode<UnquotedId>(line) }
     message
   } catch e {
-    fail salvage(line, "{e}")
+    fail salvage(line, "{e}") else :other("{e}")
   }
 }
 
 // An Int of 2^53 or more is read from a string too, which would then pass for that number's id.
 data UnquotedId is Json { id: json.Number }
 
-fn salvage(line: [u8], reason: Str) -> Unreadable {
-  lenient = json.Options { allow_duplicates: true, keep_deeper_raw: true }
-  message = json.parse_with(line.utf8_lossy(), lenient) catch _ { return :other(reason) }
-  kind = message.at("type").as_text()
-  if kind is some("open" | "change") {
-    if read_name(line, "doc") is some(doc) { return :new_text(doc, reason) }
-  } else if kind is some("rename") {
-    if read_name(line, "to") is some(to) { return :new_name(to, reason) }
-  } else if kind is some("ask") and message.at("id").value() is :number(_) | :text(_) {
-    return :request(RequestId.of(message.at("id").json()), reason)
-  } else if kind is not some("close" | "cancel" | "assign")
-      and message.at("id").value() is :number(_) {
-    // Unlike `as_int`, this takes every id that a valid request may have, such as 7.0.
-    id = message.at("id").decode<Int>() catch _ { return :other(reason) }
-    return :request(:valid(id), reason)
+// Reads the one member that matters to each type of line, whatever is wrong with the rest.
+fn salvage(line: [u8], reason: Str) -> Invalid? {
+  text = try raw_lines.json_with_damage_marked(line)
+  match read_name(text, "type") {
+    some("open" | "change") => :bad_open_or_change(try read_name(text, "doc"), reason)
+    some("rename") => :bad_rename(try read_name(text, "to"), reason)
+    some("ask") => :bad_request(try read_id(text), reason)
+    some("close" | "cancel" | "assign") => none
+    // It may be a kind of request that only the editor knows.
+    else => if read_id(text) is some(:valid(id)) { :bad_request(:valid(id), reason) } else { none }
   }
-
-  :other(reason)
 }
 
-// Reads the last such member of a JSON object. Returns none unless it's all whole characters.
-fn read_name(line: [u8], member: Str) -> Text? {
-  text = with_damage_marked(line[line.find_or_end('{')..])
-  var members = json.Parts.of(text), written: Str = ""
-  while members.next_member() is some((name, value)) {
-    if name == member { written = value }
-  }
-
+// Returns none unless that member is a string of whole characters.
+fn read_name(text: Str, name: Str) -> Text? {
+  written = try member(text, name)
   if written.contains(damage) { return none }
   json.decode_strict<Text>(written) catch _ { none }
+}
+
+// Returns none unless the id is a number or a string.
+fn read_id(text: Str) -> RequestId? {
+  id = json.parse(try member(text, "id")) catch _ { return none }
+  if id.root().value() is :number(_) | :text(_) { RequestId.of(id.json()) } else { none }
 }

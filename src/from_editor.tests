@@ -23,12 +23,12 @@ test "a request keeps its id however wrong the rest of it is" {
     `{"type":"ask","id":7,"doc":"a","topic":"fix","span":{"start":2,"end":1}}`,
     `{"type":"ask","id":7,"doc":"a","doc":"b","topic":"fix"}`,
   )
-  expect read_line(line) fails :request(:valid(7), _)
+  expect read_line(line) fails :bad_request(:valid(7), _)
 }
 
 test "a change that can't be read still names its document" {
   line = `{"type":"change","doc":"a","version":2,"span":{"start":-1,"end":1},"text":""}`
-  expect read_line(line) fails :new_text("a", _)
+  expect read_line(line) fails :bad_open_or_change("a", _)
 }
 
 test "a name is found in an invalid line, however that's laid out" {
@@ -39,7 +39,7 @@ test "a name is found in an invalid line, however that's laid out" {
     `"type":"open","\ud800":{"doc":"b"},"doc":"a","text":"\"doc\":\"b\""`,
     `"type":"open","text":` + "[".repeat(20_000) + "]".repeat(20_000) + `,"doc":"a"`,
   )
-  expect read_line(each("", " ", "\u{feff}") + "\{{members}} ") fails :new_text("a", _)
+  expect read_line(each("", " ", "\u{feff}") + "\{{members}} ") fails :bad_open_or_change("a", _)
 }
 
 test "other lines are only complained of" {
@@ -49,24 +49,23 @@ test "other lines are only complained of" {
 
 test "a request that isn't UTF-8 keeps its id" {
   line = concat([`{"type":"ask","id":7,"topic":"fix","doc":"`, [0xff], `"}`])
-  expect read_line(line) fails :request(:valid(7), _)
+  expect read_line(line) fails :bad_request(:valid(7), _)
 }
 
 test "a request keeps its id whatever one of its fields holds" (id: Int, sample: json.Sample) {
   name = each("doc", "topic", "span", "combine", "extra")
   line = `{"type":"ask","id":` + "{id},\"{name}\":{json.encode(sample.tree())}}"
-  expect read_line(line) fails :request(:valid(found), _) and found == id
+  expect read_line(line) fails :bad_request(:valid(found), _) and found == id
 }
 
 test "a text or a topic with half a surrogate pair is refused, and not altered" {
   half = each(`\udce9`, `\ud83d`, `\ude00\ud83d`)
-  expect read_line(`{"type":"open","doc":"a","version":1,"text":"` + half + `"}`) fails :new_text(
-    "a",
-    _,
-  )
+  expect read_line(
+    `{"type":"open","doc":"a","version":1,"text":"` + half + `"}`
+  ) fails :bad_open_or_change("a", _)
   change = `{"type":"change","doc":"a","version":2,"span":{"start":0,"end":0},"text":"`
-  expect read_line(change + half + `"}`) fails :new_text("a", _)
-  expect read_line(`{"type":"ask","id":7,"doc":"a","topic":"` + half + `"}`) fails :request(
+  expect read_line(change + half + `"}`) fails :bad_open_or_change("a", _)
+  expect read_line(`{"type":"ask","id":7,"doc":"a","topic":"` + half + `"}`) fails :bad_request(
     :valid(7),
     _,
   )
@@ -80,7 +79,7 @@ test "every whole character is read as itself, however it's written" {
 test "an ask's id isn't valid in quotes, however large it is" {
   id = each(`"7"`, `"9007199254740992"`, `"-9223372036854775808"`)
   line = `{"type":"ask","doc":"a","topic":"fix","id":` + id + "}"
-  expect read_line(line) fails :request(:invalid(written), _) and written == id
+  expect read_line(line) fails :bad_request(:invalid(written), _) and written == id
 }
 
 test "a string isn't an integer id on any other line either" {

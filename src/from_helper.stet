@@ -1,7 +1,7 @@
 // Reads a helper's lines. A malformed warning or suggestion doesn't cost the others in its line.
 import json { Json, RawJson }
 import ./messages { Advice, Findings, FromHelper }
-import ./raw_lines { damage, with_damage_marked }
+import ./raw_lines { damage }
 import ./suggestions { Suggestion }
 import ./warnings { Warning }
 
@@ -33,8 +33,7 @@ data RawAdvice { id: Int, suggestions: RawJson }
 
 // Returns none if the line is invalid outside its items.
 fn without_malformed_items(line: [u8]) -> FromHelper? {
-  _ = json.decode<RawJson>(line.utf8_lossy()) catch _ { return none }
-  text = with_damage_marked(line)
+  text = try raw_lines.json_with_damage_marked(line)
   envelope = json.decode<Envelope>(text) catch _ { return none }
   match envelope {
     :warnings(RawFindings { doc, version, warnings: list }) =>

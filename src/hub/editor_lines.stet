@@ -19,11 +19,12 @@ pub fn Hub.hear_editor(edit self, line: [u8]) {
   }
 
   // An open, a change or a rename that can't be read leaves no outdated text to give advice on.
-  claim if not line.trim().is_empty() and from_editor.read_line(line) fails :new_text(doc, _) {
+  claim if not line.trim().is_empty()
+      and from_editor.read_line(line) fails :bad_open_or_change(doc, _) {
     not @docs.has(doc)
   }
 
-  claim if not line.trim().is_empty() and from_editor.read_line(line) fails :new_name(to, _) {
+  claim if not line.trim().is_empty() and from_editor.read_line(line) fails :bad_rename(to, _) {
     @has_refused_rename(to, old self)
   }
 
@@ -40,9 +41,9 @@ pub fn Hub.hear_editor(edit self, line: [u8]) {
   if line.trim().is_empty() { return }
   message = from_editor.read_line(line) catch unreadable {
     match unreadable {
-      :new_text(doc, reason) => @lose_track(doc, reason)
-      :new_name(to, reason) => @refuse_rename(to, reason)
-      :request(id, reason) => @requests.refuse(id, reason)
+      :bad_open_or_change(doc, reason) => @lose_track(doc, reason)
+      :bad_rename(to, reason) => @refuse_rename(to, reason)
+      :bad_request(id, reason) => @requests.refuse(id, reason)
       :other(reason) => @notices.push(:error(Complaint { reason }))
     }
 
