@@ -1,6 +1,6 @@
 // Reads the editor's lines. Even one that's invalid may be owed a reply, or leave a text outdated.
-import json { Json }
-import ./messages { FromEditor, RequestId }
+import json
+import ./messages { Ask, Cancel, FromEditor, RequestId }
 import ./raw_lines { damage, member }
 
 // Why a line isn't a valid message, and what it was meant to be.
@@ -37,17 +37,27 @@ pub spec fn is_about_text_of(line: [u8], name: Text) -> Bool {
 // Plain `decode` reads half a surrogate pair as U+FFFD, which would make two names one, and give
 // the helpers a text that isn't the editor's.
 pub fn read_line(line: [u8]) -> FromEditor {
-  {
-    message = json.decode_strict<FromEditor>(line, ignores_unknown_names: true)
-    if message is :ask(_) | :cancel(_) { _ = json.decode<UnquotedId>(line) }
-    message
-  } catch e {
-    fail salvage(line, "{e}") else :other("{e}")
+  message = json.decode_strict<FromEditor>(line, ignores_unknown_names: true) catch e {
+    fail diagnose(line, "{e}")
   }
+
+  if message is :ask(Ask { id, .. }) | :cancel(Cancel { id }) and was_quoted(id, line) {
+    fail diagnose(line, `"id": isn't valid`)
+  }
+
+  message
 }
 
-// An Int of 2^53 or more is read from a string too, which would then pass for that number's id.
-data UnquotedId is Json { id: json.Number }
+// From this size up, the decoder reads an Int from a string too, but a string is never a valid id.
+const least_quotable = 1 << 53
+
+fn was_quoted(id: Int, line: [u8]) -> Bool {
+  if -least_quotable < id < least_quotable { return false }
+  text = line.utf8() else panic("a valid message is UTF-8")
+  member(text, "id") is some(written) and written.starts_with(`"`)
+}
+
+fn diagnose(line: [u8], reason: Str) -> Invalid { salvage(line, reason) else :other(reason) }
 
 // Reads the one member that matters to each type of line, whatever is wrong with the rest.
 fn salvage(line: [u8], reason: Str) -> Invalid? {

@@ -77,13 +77,25 @@ test "every whole character is read as itself, however it's written" {
 }
 
 test "an ask's id isn't valid in quotes, however large it is" {
-  id = each(`"7"`, `"9007199254740992"`, `"-9223372036854775808"`)
+  id = each(
+    `"7"`,
+    `"9007199254740991"`,
+    `"9007199254740992"`,
+    `"-9007199254740992"`,
+    `"-9223372036854775808"`,
+  )
   line = `{"type":"ask","doc":"a","topic":"fix","id":` + id + "}"
   expect read_line(line) fails :bad_request(:invalid(written), _) and written == id
 }
 
 test "a string isn't an integer id on any other line either" {
-  id = each(`"7"`, `"9007199254740992"`, `"-9223372036854775808"`)
+  id = each(
+    `"7"`,
+    `"9007199254740991"`,
+    `"9007199254740992"`,
+    `"-9007199254740992"`,
+    `"-9223372036854775808"`,
+  )
   kind = each(`"type":"cancel",`, `"type":"hover",`, `"type":7,`, "")
   expect read_line(`{` + kind + `"id":` + id + "}") fails :other(_)
 }

@@ -1,6 +1,6 @@
 // Reads a helper's lines. A malformed warning or suggestion doesn't cost the others in its line.
 import json { Json, RawJson }
-import ./messages { Advice, Findings, FromHelper }
+import ./messages { Advice, Findings, FromHelper, WarningList }
 import ./raw_lines { damage }
 import ./suggestions { Suggestion }
 import ./warnings { Warning }
@@ -10,17 +10,12 @@ pub data Reading { message: FromHelper? = none, flaw: Text? = none }
 
 pub fn read_line(line: [u8]) -> Reading {
   if line.trim().is_empty() { return Reading {} }
-  {
-    message = json.decode<FromHelper>(line)
-    if message is :warnings(Findings { warnings: [], .. }) { _ = json.decode<WithWarnings>(line) }
-    Reading { message }
-  } catch e {
-    Reading { message: without_malformed_items(line), flaw: "{e}" }
+  message = json.decode<FromHelper>(line) catch e {
+    return Reading { message: without_malformed_items(line), flaw: "{e}" }
   }
-}
 
-// The default that lets a list of warnings be null would also let it be left out.
-data WithWarnings is Json { warnings: RawJson }
+  Reading { message }
+}
 
 // A helper's message, with its list of items left unread.
 type Envelope = warnings(RawFindings) | answer(RawAdvice)
@@ -36,8 +31,11 @@ fn without_malformed_items(line: [u8]) -> FromHelper? {
   text = try raw_lines.json_with_damage_marked(line)
   envelope = json.decode<Envelope>(text) catch _ { return none }
   match envelope {
-    :warnings(RawFindings { doc, version, warnings: list }) =>
-      :warnings(Findings { doc, version, warnings: try good_items<Warning>(list.text(), text) })
+    :warnings(RawFindings { doc, version, warnings: list }) => :warnings(Findings {
+      doc,
+      version,
+      warnings: WarningList(try good_items<Warning>(list.text(), text)),
+    })
     :answer(RawAdvice { id, suggestions: list }) =>
       :answer(Advice { id, suggestions: try good_items<Suggestion>(list.text(), text) })
   }

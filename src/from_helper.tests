@@ -19,7 +19,7 @@ test "a helper may write any empty list as null" (words: List<Text>, ideas: List
 
   message = each(
     FromHelper.hello(Hello { topics: words }),
-    :warnings(Findings { doc: "d\u{fffd}", version: id, warnings: found }),
+    :warnings(Findings { doc: "d\u{fffd}", version: id, warnings: WarningList(found) }),
     :answer(Advice { id, suggestions: suggested }),
   )
   var line = json.encode(message)

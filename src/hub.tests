@@ -1,6 +1,6 @@
 import json
 import ./coverage { Pattern }
-import ./messages { AllWarnings, FromHelper, Hello, Question, Rename, Reply, Results }
+import ./messages { AllWarnings, FromHelper, Hello, Question, Rename, Reply, Results, WarningList }
 import ./samples { put, span }
 import ./suggestions { Offer, Suggestion }
 import ./warnings { MergedWarning, Warning }
@@ -17,7 +17,7 @@ fn Hub.type_in(edit self, version: Size, start: Size, end: Size, text: Str) {
 
 fn Hub.warn(edit self, helper: Size, version: Size, start: Size, end: Size, message: Str) {
   found: List<Warning> = [Warning { span: span(start, end), message }]
-  @helper_says(helper, :warnings(Findings { doc: "d", version, warnings: found }))
+  @helper_says(helper, :warnings(Findings { doc: "d", version, warnings: WarningList(found) }))
 }
 
 // No helper may be taken for hung.
@@ -499,7 +499,7 @@ test "a warning that cuts a character in two isn't shown to an editor that's beh
     Warning { span: span(1, 3), message: "cut" },
     Warning { span: span(3, 4), message: "whole" },
   ]
-  hub.helper_says(0, :warnings(Findings { doc: "d", version: 2, warnings: found }))
+  hub.helper_says(0, :warnings(Findings { doc: "d", version: 2, warnings: WarningList(found) }))
   hub.type_in(2, 0, 2, "")
   expect hub.take_warnings() == "v2 whole@1-2"
 }
@@ -585,8 +585,8 @@ test "a helper's warnings stay if it keeps their document, and go if it loses it
     Warning { ..typo, severity: :error },
     Warning { span: span(4, 7), message: "pet" },
   ]
-  hub.helper_says(0, :warnings(Findings { doc: "d", version: 1, warnings: from_a }))
-  hub.helper_says(1, :warnings(Findings { doc: "d", version: 1, warnings: [typo] }))
+  hub.helper_says(0, :warnings(Findings { doc: "d", version: 1, warnings: WarningList(from_a) }))
+  hub.helper_says(1, :warnings(Findings { doc: "d", version: 1, warnings: WarningList([typo]) }))
   hub.assign_a(["d"])
   expect hub.take_for_helper(0).is_empty()
   expect hub.take_for_editor() is [news, :warnings(all)]
@@ -599,7 +599,7 @@ test "a helper's warnings stay if it keeps their document, and go if it loses it
   left = MergedWarning { span: span(0, 3), message: "typo", severity: :hint, from: ["b"] }
   expect hub.take_for_editor()
     == [a_is_assigned, :warnings(AllWarnings { doc: "d", version: 10, warnings: [left] })]
-  hub.helper_says(0, :warnings(Findings { doc: "d", version: 1, warnings: from_a }))
+  hub.helper_says(0, :warnings(Findings { doc: "d", version: 1, warnings: WarningList(from_a) }))
   expect hub.take_for_editor().is_empty() and hub.take_for_helper(1).is_empty()
 }
 
@@ -706,7 +706,7 @@ fn Hub.put_so_at_top(edit self, doc: Str, version: Size) {
 
 fn Hub.warn_of_first_word(edit self, helper: Size, doc: Str, version: Size, message: Str) {
   found: List<Warning> = [Warning { span: span(0, 3), message }]
-  @helper_says(helper, :warnings(Findings { doc, version, warnings: found }))
+  @helper_says(helper, :warnings(Findings { doc, version, warnings: WarningList(found) }))
 }
 
 // What the editor gets, in short.
@@ -738,7 +738,7 @@ test "a renamed document's warnings follow its text until they're replaced" {
   expect hub.take_summaries() == ["e v1 typo@0-3 pet@4-7"]
   hub.put_so_at_top("e", 2)
   expect hub.take_summaries() == ["e v2 typo@3-6 pet@7-10"]
-  hub.helper_says(0, :warnings(Findings { doc: "e", version: 2, warnings: [] }))
+  hub.helper_says(0, :warnings(Findings { doc: "e", version: 2, warnings: WarningList([]) }))
   expect hub.take_summaries() == ["e v2 pet@7-10"]
   hub.warn_of_first_word(0, "e", 2, "teh")
   hub.warn_of_first_word(1, "e", 3, "so")
@@ -1055,11 +1055,11 @@ test "a helper's versions carry on through a rename and a restart" {
   hub.discard_output()
   typo: List<Warning> = [Warning { span: span(2, 5), message: "typo" }]
   for version in [3, 7] {
-    hub.helper_says(0, :warnings(Findings { doc: "f", version, warnings: typo }))
+    hub.helper_says(0, :warnings(Findings { doc: "f", version, warnings: WarningList(typo) }))
     expect hub.take_summaries() == []
   }
 
-  hub.helper_says(0, :warnings(Findings { doc: "f", version: 5, warnings: typo }))
+  hub.helper_says(0, :warnings(Findings { doc: "f", version: 5, warnings: WarningList(typo) }))
   expect hub.take_summaries() == ["f v4 typo@0-3"]
 }
 

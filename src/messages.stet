@@ -36,8 +36,16 @@ pub data Ask { id: Int, doc: Text, topic: Text, span: Span? = none, combine: Boo
 pub data Question { id: Int, doc: Text, topic: Text, span: Span? = none }
 
 pub data Hello { topics: List<Text> = [] }
-pub data Findings { doc: Text, version: Size, warnings: List<Warning> = [] }
+pub data Findings { doc: Text, version: Size, warnings: WarningList }
 pub data Advice { id: Int, suggestions: List<Suggestion> = [] }
+
+// It may be written as null, like any empty list. A default would also let it be left out.
+pub type WarningList = distinct List<Warning>
+
+pub WarningList is StandIn {
+  fn stand_in(self) -> List<Warning>? { @value }
+  fn from_stand_in(take list: List<Warning>?) -> WarningList? { WarningList(take list else []) }
+}
 
 pub type Status = done | canceled | refused
 

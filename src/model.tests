@@ -7,7 +7,7 @@ import ./hub { Hub }
 import ./marks { Mark }
 import ./messages {
   Advice, AllWarnings, Ask, Assign, Cancel, Change, Close, Findings, FromEditor, FromHelper, Hello,
-  Open, Question, Rename, Reply, Results, ToHelper,
+  Open, Question, Rename, Reply, Results, ToHelper, WarningList,
 }
 import ./samples { Near, between, put }
 import ./spans { Edit, Span }
@@ -540,7 +540,11 @@ fn World.report(edit self, who: Who, mail: Mail, version: Size) {
   })
 
   if mail.sent_at == buffer.latest() { found.append(broken_warnings(text)) }
-  @helper_says(who, :warnings(Findings { doc: mail.doc.name, version, warnings: found }))
+  @helper_says(who, :warnings(Findings {
+    doc: mail.doc.name,
+    version,
+    warnings: WarningList(found),
+  }))
 }
 
 fn broken_warnings(text: Str) -> List<Warning> {

@@ -17,7 +17,7 @@ spec fn Hub.has_stored(self, helper: Size, findings: Findings) -> Bool {
     and @docs.get(findings.doc) is some(open)
     and open.board.reports.get(helper) is some(report)
     and report.warnings
-      == warnings.worth_keeping(findings.warnings, report.trail.from, open.document)
+      == warnings.worth_keeping(findings.warnings.value, report.trail.from, open.document)
     and open.stamp_at(report.trail.from) == findings.version
 }
 
@@ -28,6 +28,6 @@ fn Hub.post(edit self, helper: Size, findings: Findings) {
 
   edit open = @docs.get(findings.doc) else return
   if not open.covered_by[helper] { return }
-  open.post(helper, findings.warnings, findings.version)
+  open.post(helper, findings.warnings.value, findings.version)
   @publisher.send_if_changed(findings.doc)
 }

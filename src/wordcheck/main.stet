@@ -5,7 +5,7 @@ import cli
 import io
 import tasks
 import ./inbox { Inbox }
-import /src/messages { Advice, Findings, FromHelper, Hello, Question, ToHelper }
+import /src/messages { Advice, Findings, FromHelper, Hello, Question, ToHelper, WarningList }
 import /src/spans { Edit, Span }
 import /src/suggestions { Suggestion }
 import /src/warnings { Warning }
@@ -75,7 +75,7 @@ fn Checker.check(edit self, doc: Text, version: Size) -> FromHelper? {
   if @input.has_new_text(doc) { return none }
   found =
     @corrections(@texts[doc]).map(fix => Warning { span: fix.span, message: "prefer {fix.text}" })
-  :warnings(Findings { doc, version, warnings: found })
+  :warnings(Findings { doc, version, warnings: WarningList(found) })
 }
 
 fn Checker.answer(self, question: Question) -> FromHelper {

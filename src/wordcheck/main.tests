@@ -29,7 +29,7 @@ type Steps = List<Step> where it.size <= 12
 fn summary(line: Str) -> Text {
   match json.decode<FromHelper>(line) {
     :hello(_) => "hello"
-    :warnings(found) => "{found.doc} v{found.version}: {found.warnings.size}"
+    :warnings(found) => "{found.doc} v{found.version}: {found.warnings.value.size}"
     :answer(advice) => "answer {advice.id}: {advice.suggestions.size}"
   }
 }
