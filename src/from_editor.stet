@@ -1,7 +1,7 @@
 // Reads the editor's lines. Even one that's invalid may be owed a reply, or leave a text outdated.
 import json
 import ./messages { Ask, Cancel, FromEditor, RequestId }
-import ./raw_lines { damage, member }
+import ./raw_lines { Members, damage }
 
 // Why a line isn't a valid message, and what it was meant to be.
 pub type Invalid =
@@ -54,7 +54,7 @@ const least_quotable = 1 << 53
 fn was_quoted(id: Int, line: [u8]) -> Bool {
   if -least_quotable < id < least_quotable { return false }
   text = line.utf8() else panic("a valid message is UTF-8")
-  member(text, "id") is some(written) and written.starts_with(`"`)
+  Members.of(text).get("id") is some(written) and written.starts_with(`"`)
 }
 
 fn diagnose(line: [u8], reason: Str) -> Invalid { salvage(line, reason) else :other(reason) }
@@ -62,25 +62,33 @@ fn diagnose(line: [u8], reason: Str) -> Invalid { salvage(line, reason) else :ot
 // Reads the one member that matters to each type of line, whatever is wrong with the rest.
 fn salvage(line: [u8], reason: Str) -> Invalid? {
   text = try raw_lines.json_with_damage_marked(line)
-  match read_name(text, "type") {
-    some("open" | "change") => :bad_open_or_change(try read_name(text, "doc"), reason)
-    some("rename") => :bad_rename(try read_name(text, "to"), reason)
-    some("ask") => :bad_request(try read_id(text), reason)
+  members = Members.of(text)
+  match read_name(members, "type") {
+    some("open" | "change") => :bad_open_or_change(try read_name(members, "doc"), reason)
+    some("rename") => :bad_rename(try read_name(members, "to"), reason)
+    some("ask") => :bad_request(try read_id(members), reason)
     some("close" | "cancel" | "assign") => none
-    // It may be a kind of request that only the editor knows.
-    else => if read_id(text) is some(:valid(id)) { :bad_request(:valid(id), reason) } else { none }
+    // With an integer id, it may be a kind of request that only the editor knows.
+    else => {
+      :valid(id) = try read_id(members) else return none
+      :bad_request(:valid(id), reason)
+    }
   }
 }
 
 // Returns none unless that member is a string of whole characters.
-fn read_name(text: Str, name: Str) -> Text? {
-  written = try member(text, name)
+fn read_name(members: Members, member: Str) -> Text? {
+  written = try members.get(member)
   if written.contains(damage) { return none }
   json.decode_strict<Text>(written) catch _ { none }
 }
 
-// Returns none unless the id is a number or a string.
-fn read_id(text: Str) -> RequestId? {
-  id = json.parse(try member(text, "id")) catch _ { return none }
-  if id.root().value() is :number(_) | :text(_) { RequestId.of(id.json()) } else { none }
+// Returns none unless the id is a number or a string. A string loses any needless escapes.
+fn read_id(members: Members) -> RequestId? {
+  written = try members.get("id")
+  match written[0] {
+    '-' | '0'..='9' => RequestId.of(written)
+    '"' => :invalid(json.normalize(written) catch _ { return none })
+    else => none
+  }
 }

@@ -88,6 +88,11 @@ test "an ask's id isn't valid in quotes, however large it is" {
   expect read_line(line) fails :bad_request(:invalid(written), _) and written == id
 }
 
+test "a string id comes back as the same string, however it was escaped" {
+  line = concat([`{"type":"ask","id":"\u00e9\/\ud800`, [0xff], `"}`])
+  expect read_line(line) fails :bad_request(:invalid("\"é/\\ud800\u{fffd}\""), _)
+}
+
 test "a string isn't an integer id on any other line either" {
   id = each(
     `"7"`,

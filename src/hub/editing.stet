@@ -54,7 +54,7 @@ fn Hub.change(edit self, change: Change) {
 
   stamp = open.stamp()
   @last_stamp = max(@last_stamp, stamp)
-  @publisher.send_fresh(change.doc)
+  @publisher.send_if_changed(change.doc)  // It has, since a list includes its version.
   tell(edit @helpers, open.covered_by, :change(Change { ..change, version: stamp }))
 }
 
