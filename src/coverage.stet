@@ -4,9 +4,9 @@ import glob
 pub type Pattern = Text where it != "" and it != "!", "a pattern can't be empty or a lone !"
 
 // What's between two slashes of a pattern. A wildcard is in the syntax of `glob.matches_wildcard`.
-type Part = any_parts | literal(Text) | wildcard(Text)
+type PatternPart = any_parts | literal(Text) | wildcard(Text)
 
-data Rule { includes: Bool, parts: List<Part> }
+data Rule { includes: Bool, parts: List<PatternPart> }
 
 pub type Coverage { rules: List<Rule> }
 
@@ -24,11 +24,11 @@ pub fn Coverage.covers(self, doc: Str) -> Bool {
 fn Rule.new(pattern: Str) -> Rule {
   Rule {
     includes: not pattern.starts_with("!"),
-    parts: pattern.trim_prefix("!").split('/').map(part => Part.new(part)),
+    parts: pattern.trim_prefix("!").split('/').map(part => PatternPart.new(part)),
   }
 }
 
-fn Part.new(written: Str) -> Part {
+fn PatternPart.new(written: Str) -> PatternPart {
   if written == "**" { return :any_parts }
   if not written.has('*') and not written.has('?') { return :literal(written) }
   :wildcard(written.replace(`\`, `\\`))

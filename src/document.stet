@@ -84,7 +84,7 @@ pub spec fn Document.has_rest_at(self, then: Span, version: Int, now: Span) -> B
 }
 
 // Whether this is the earlier document with one more version, which that change made.
-pub spec fn Document.follows(self, earlier: Document, change: Edit) -> Bool {
+pub spec fn Document.is_edited_from(self, earlier: Document, change: Edit) -> Bool {
   before = earlier.text.bytes
   change.span.end <= before.size
     and @text.bytes == before[..change.span.start] + change.text.bytes + before[change.span.end..]
@@ -98,7 +98,7 @@ pub spec fn Document.follows(self, earlier: Document, change: Edit) -> Bool {
 pub fn Document.apply(edit self, change: Edit) {
   claim fails == not change.span.fits(old @text)
   claim if fails { identical(self, old self) }
-  claim if succeeds { @follows(old self, change) }
+  claim if succeeds { @is_edited_from(old self, change) }
   claim every trail: Trail {
     if (old self).owns(trail) { @owns(trail) }
   }

@@ -1,6 +1,6 @@
 // Reads a helper's lines. A malformed warning or suggestion doesn't cost the others in its line.
 import json { Json, RawJson }
-import ./messages { Advice, Findings, FromHelper, WarningList }
+import ./messages { FromHelper, HelperAnswer, HelperWarnings, WarningList }
 import ./raw_lines { damage }
 import ./suggestions { Suggestion }
 import ./warnings { Warning }
@@ -18,26 +18,25 @@ pub fn read_line(line: [u8]) -> Reading {
 }
 
 // A helper's message, with its list of items left unread.
-type Envelope = warnings(RawFindings) | answer(RawAdvice)
+type Envelope = warnings(RawWarnings) | answer(RawAnswer)
 
 Envelope is Json { tag = :member("type") }
 
-data RawFindings { doc: Text, version: Size, warnings: RawJson }
+data RawWarnings { doc: Text, version: Size, warnings: RawJson }
 
-data RawAdvice { id: Int, suggestions: RawJson }
+data RawAnswer { id: Int, suggestions: RawJson }
 
 // Returns none if the line is invalid outside its items.
 fn without_malformed_items(line: [u8]) -> FromHelper? {
   text = try raw_lines.json_with_damage_marked(line)
   envelope = json.decode<Envelope>(text) catch _ { return none }
   match envelope {
-    :warnings(RawFindings { doc, version, warnings: list }) => :warnings(Findings {
-      doc,
-      version,
-      warnings: WarningList(try good_items<Warning>(list.text(), text)),
-    })
-    :answer(RawAdvice { id, suggestions: list }) =>
-      :answer(Advice { id, suggestions: try good_items<Suggestion>(list.text(), text) })
+    :warnings(RawWarnings { doc, version, warnings: list }) => {
+      good = try good_items<Warning>(list.text(), text)
+      :warnings(HelperWarnings { doc, version, warnings: WarningList(good) })
+    }
+    :answer(RawAnswer { id, suggestions: list }) =>
+      :answer(HelperAnswer { id, suggestions: try good_items<Suggestion>(list.text(), text) })
   }
 }
 

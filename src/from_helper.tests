@@ -5,7 +5,7 @@ test "an item is read as leniently beside a malformed one as it is alone" {
   line =
     `{"suggestions":[{"title":"t","edits":null}` + each("", ",7") + `],"id":1.0,"type":"answer"}`
   expect read_line(each("", "\u{feff}") + line).message
-    == :answer(Advice { id: 1, suggestions: [Suggestion { title: "t" }] })
+    == :answer(HelperAnswer { id: 1, suggestions: [Suggestion { title: "t" }] })
 }
 
 // A title, and whether it's a fix.
@@ -19,8 +19,8 @@ test "a helper may write any empty list as null" (words: List<Text>, ideas: List
 
   message = each(
     FromHelper.hello(Hello { topics: words }),
-    :warnings(Findings { doc: "d\u{fffd}", version: id, warnings: WarningList(found) }),
-    :answer(Advice { id, suggestions: suggested }),
+    :warnings(HelperWarnings { doc: "d\u{fffd}", version: id, warnings: WarningList(found) }),
+    :answer(HelperAnswer { id, suggestions: suggested }),
   )
   var line = json.encode(message)
   for name in ["topics", "warnings", "suggestions", "edits"] {

@@ -2,7 +2,7 @@
 // NOTES.md when each is hung, and when each request gets its reply.
 import json
 import ./hub { Hub }
-import ./messages { Advice, Ask, Assign, Cancel, FromEditor, FromHelper, Hello, Open }
+import ./messages { Ask, Assign, Cancel, FromEditor, FromHelper, Hello, HelperAnswer, Open }
 
 const names: List<Text> = ["a", "b"]
 const topics: List<List<Text>> = [["fix", "hover"], ["fix"]]
@@ -156,7 +156,7 @@ fn World.answer_last(edit self, who: Who) {
     @stop_awaiting(who, request => request.id == id)
   }
 
-  @helper_writes(who, json.encode(FromHelper.answer(Advice { id })))
+  @helper_writes(who, json.encode(FromHelper.answer(HelperAnswer { id })))
 }
 
 fn World.assign(edit self, who: Who, covers: Bool) {

@@ -10,11 +10,11 @@ import ./from_editor
 import ./from_helper
 import ./helpers { Helper }
 import ./messages {
-  Advice, Ask, Assign, Cancel, Change, Close, Complaint, Findings, FromEditor, HelperEvent,
-  HelperNews, Open, Reply, ToEditor, ToHelper,
+  Ask, Assign, Cancel, Change, Close, Complaint, FromEditor, HelperAnswer, HelperEvent, HelperNews,
+  HelperWarnings, Open, Reply, ToEditor, ToHelper,
 }
 import ./open_doc { OpenDoc, Stamp }
-import ./polls { Part, Poll, Progress }
+import ./polls { Participant, Poll, Progress }
 import ./publishing { Publisher }
 import ./requests { Requests }
 import ./spans { Edit }
@@ -70,7 +70,9 @@ pub type Hub {
   // A request is on an open document, and only helpers that cover that have a part in it.
   claim every _, poll in @requests.waiting { @docs.has(poll.ask.doc) }
   claim every _, poll in @requests.waiting {
-    every i, part in poll.parts { part.progress is :not_needed or @covers(i, poll.ask.doc) }
+    every i, participant in poll.participants {
+      participant.progress is :not_needed or @covers(i, poll.ask.doc)
+    }
   }
 
   // Only the editor changes what a helper covers.

@@ -17,7 +17,11 @@ fn Hub.type_in(edit self, version: Size, start: Size, end: Size, text: Str) {
 
 fn Hub.warn(edit self, helper: Size, version: Size, start: Size, end: Size, message: Str) {
   found: List<Warning> = [Warning { span: span(start, end), message }]
-  @helper_says(helper, :warnings(Findings { doc: "d", version, warnings: WarningList(found) }))
+  @helper_says(helper, :warnings(HelperWarnings {
+    doc: "d",
+    version,
+    warnings: WarningList(found),
+  }))
 }
 
 // No helper may be taken for hung.
@@ -147,7 +151,7 @@ fn Hub.request(edit self, id: Int, topic: Str) {
 
 fn Hub.suggest(edit self, helper: Size, ticket: Int, change: Edit) {
   fix = Suggestion { title: change.text, edits: [change] }
-  @helper_says(helper, :answer(Advice { id: ticket, suggestions: [fix] }))
+  @helper_says(helper, :answer(HelperAnswer { id: ticket, suggestions: [fix] }))
 }
 
 fn Hub.take_replies(edit self) -> List<Reply> {
@@ -164,7 +168,7 @@ test "a question goes only to the helpers that know its topic" {
   hub.request(7, "hover")
   expect hub.take_for_helper(0) == [:ask(Question { id: 1, doc: "d", topic: "hover" })]
   expect hub.take_for_helper(1).is_empty()
-  hub.helper_says(0, :answer(Advice { id: 1 }))
+  hub.helper_says(0, :answer(HelperAnswer { id: 1 }))
   expect hub.take_results().answered == ["a"]
   hub.request(8, "weather")
   expect hub.take_results() is Results { answered: [], missing: [], .. }
@@ -286,7 +290,7 @@ test "two documents whose names differ only in half a character aren't taken for
 test "a good fix is used at once, whatever malformed items are beside it" {
   var hub = ready_hub()
   hub.request(7, "fix")
-  hub.helper_says(1, :answer(Advice { id: 1 }))
+  hub.helper_says(1, :answer(HelperAnswer { id: 1 }))
   items = [
     `{"title":"early","edits":[{"span":{"start":-1,"end":2},"text":"x"}]}`,
     `{"title":"the","edits":[{"span":{"start":0,"end":3},"text":"the"}]}`,
@@ -488,7 +492,7 @@ test "a cancel whose id is a string gets an error, and cancels nothing" {
   hub.hear_editor(`{"type":"cancel","id":"9007199254740992"}`)
   expect hub.take_for_editor() is [:error(Complaint { doc: none, .. })]
   expect hub.take_for_helper(0) is [:ask(_)]
-  hub.helper_says(0, :answer(Advice { id: 1 }))
+  hub.helper_says(0, :answer(HelperAnswer { id: 1 }))
   expect hub.take_replies() is [Reply { id: :valid(9007199254740992), status: :done, .. }]
 }
 
@@ -499,7 +503,12 @@ test "a warning that cuts a character in two isn't shown to an editor that's beh
     Warning { span: span(1, 3), message: "cut" },
     Warning { span: span(3, 4), message: "whole" },
   ]
-  hub.helper_says(0, :warnings(Findings { doc: "d", version: 2, warnings: WarningList(found) }))
+  hub.helper_says(0, :warnings(HelperWarnings {
+    doc: "d",
+    version: 2,
+    warnings: WarningList(found),
+  }))
+
   hub.type_in(2, 0, 2, "")
   expect hub.take_warnings() == "v2 whole@1-2"
 }
@@ -585,8 +594,18 @@ test "a helper's warnings stay if it keeps their document, and go if it loses it
     Warning { ..typo, severity: :error },
     Warning { span: span(4, 7), message: "pet" },
   ]
-  hub.helper_says(0, :warnings(Findings { doc: "d", version: 1, warnings: WarningList(from_a) }))
-  hub.helper_says(1, :warnings(Findings { doc: "d", version: 1, warnings: WarningList([typo]) }))
+  hub.helper_says(0, :warnings(HelperWarnings {
+    doc: "d",
+    version: 1,
+    warnings: WarningList(from_a),
+  }))
+
+  hub.helper_says(1, :warnings(HelperWarnings {
+    doc: "d",
+    version: 1,
+    warnings: WarningList([typo]),
+  }))
+
   hub.assign_a(["d"])
   expect hub.take_for_helper(0).is_empty()
   expect hub.take_for_editor() is [news, :warnings(all)]
@@ -599,7 +618,12 @@ test "a helper's warnings stay if it keeps their document, and go if it loses it
   left = MergedWarning { span: span(0, 3), message: "typo", severity: :hint, from: ["b"] }
   expect hub.take_for_editor()
     == [a_is_assigned, :warnings(AllWarnings { doc: "d", version: 10, warnings: [left] })]
-  hub.helper_says(0, :warnings(Findings { doc: "d", version: 1, warnings: WarningList(from_a) }))
+  hub.helper_says(0, :warnings(HelperWarnings {
+    doc: "d",
+    version: 1,
+    warnings: WarningList(from_a),
+  }))
+
   expect hub.take_for_editor().is_empty() and hub.take_for_helper(1).is_empty()
 }
 
@@ -668,7 +692,7 @@ test "a helper that gets a document back doesn't get its old work back" {
   hub.warn(0, 1, 0, 3, "old")
   expect hub.take_for_editor()
     is [:helper(_), :helper(_), :warnings(AllWarnings { warnings: [], .. })]
-  hub.helper_says(1, :answer(Advice { id: 1 }))
+  hub.helper_says(1, :answer(HelperAnswer { id: 1 }))
   expect hub.take_results() is Results { answered: ["b"], missing: [], suggestions: [], .. }
   hub.warn(0, 2, 3, 6, "new")
   expect hub.take_warnings() == "v11 new@3-6"
@@ -706,7 +730,7 @@ fn Hub.put_so_at_top(edit self, doc: Str, version: Size) {
 
 fn Hub.warn_of_first_word(edit self, helper: Size, doc: Str, version: Size, message: Str) {
   found: List<Warning> = [Warning { span: span(0, 3), message }]
-  @helper_says(helper, :warnings(Findings { doc, version, warnings: WarningList(found) }))
+  @helper_says(helper, :warnings(HelperWarnings { doc, version, warnings: WarningList(found) }))
 }
 
 // What the editor gets, in short.
@@ -738,7 +762,7 @@ test "a renamed document's warnings follow its text until they're replaced" {
   expect hub.take_summaries() == ["e v1 typo@0-3 pet@4-7"]
   hub.put_so_at_top("e", 2)
   expect hub.take_summaries() == ["e v2 typo@3-6 pet@7-10"]
-  hub.helper_says(0, :warnings(Findings { doc: "e", version: 2, warnings: WarningList([]) }))
+  hub.helper_says(0, :warnings(HelperWarnings { doc: "e", version: 2, warnings: WarningList([]) }))
   expect hub.take_summaries() == ["e v2 pet@7-10"]
   hub.warn_of_first_word(0, "e", 2, "teh")
   hub.warn_of_first_word(1, "e", 3, "so")
@@ -978,7 +1002,7 @@ test "a name that isn't UTF-8 closes nothing, but a text that isn't closes its d
     expect hub.take_for_helper(0).is_empty()
   }
 
-  hub.helper_says(0, :answer(Advice { id: 1 }))
+  hub.helper_says(0, :answer(HelperAnswer { id: 1 }))
   expect hub.take_summaries() == ["7 done"]
   name = each(`"caf\ufffd"`, "\"caf\u{fffd}\"")
   hub.hear_editor(concat([change, `"doc":`, name, `,"text":"`, [0xe9], `"}`]))
@@ -1055,11 +1079,16 @@ test "a helper's versions carry on through a rename and a restart" {
   hub.discard_output()
   typo: List<Warning> = [Warning { span: span(2, 5), message: "typo" }]
   for version in [3, 7] {
-    hub.helper_says(0, :warnings(Findings { doc: "f", version, warnings: WarningList(typo) }))
+    hub.helper_says(0, :warnings(HelperWarnings { doc: "f", version, warnings: WarningList(typo) }))
     expect hub.take_summaries() == []
   }
 
-  hub.helper_says(0, :warnings(Findings { doc: "f", version: 5, warnings: WarningList(typo) }))
+  hub.helper_says(0, :warnings(HelperWarnings {
+    doc: "f",
+    version: 5,
+    warnings: WarningList(typo),
+  }))
+
   expect hub.take_summaries() == ["f v4 typo@0-3"]
 }
 

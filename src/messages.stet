@@ -16,7 +16,7 @@ pub type FromEditor =
   | assign(Assign)
 
 pub type ToHelper = open(Open) | change(Change) | close(Close) | ask(Question) | cancel(Cancel)
-pub type FromHelper = hello(Hello) | warnings(Findings) | answer(Advice)
+pub type FromHelper = hello(Hello) | warnings(HelperWarnings) | answer(HelperAnswer)
 pub type ToEditor = reply(Reply) | warnings(AllWarnings) | helper(HelperNews) | error(Complaint)
 
 pub FromEditor is Json { tag = :member("type") }
@@ -36,8 +36,8 @@ pub data Ask { id: Int, doc: Text, topic: Text, span: Span? = none, combine: Boo
 pub data Question { id: Int, doc: Text, topic: Text, span: Span? = none }
 
 pub data Hello { topics: List<Text> = [] }
-pub data Findings { doc: Text, version: Size, warnings: WarningList }
-pub data Advice { id: Int, suggestions: List<Suggestion> = [] }
+pub data HelperWarnings { doc: Text, version: Size, warnings: WarningList }
+pub data HelperAnswer { id: Int, suggestions: List<Suggestion> = [] }
 
 // It may be written as null, like any empty list. A default would also let it be left out.
 pub type WarningList = distinct List<Warning>

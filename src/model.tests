@@ -6,8 +6,8 @@ import ./coverage { Coverage, Pattern }
 import ./hub { Hub }
 import ./marks { Mark }
 import ./messages {
-  Advice, AllWarnings, Ask, Assign, Cancel, Change, Close, Findings, FromEditor, FromHelper, Hello,
-  Open, Question, Rename, Reply, Results, ToHelper, WarningList,
+  AllWarnings, Ask, Assign, Cancel, Change, Close, FromEditor, FromHelper, Hello, HelperAnswer,
+  HelperWarnings, Open, Question, Rename, Reply, Results, ToHelper, WarningList,
 }
 import ./samples { Near, between, put }
 import ./spans { Edit, Span }
@@ -449,7 +449,7 @@ fn World.answer(edit self, who: Who, mail: Mail, ticket: Int) {
     }
   }
 
-  @helper_says(who, :answer(Advice { id: ticket, suggestions: bad_suggestions(text) + good }))
+  @helper_says(who, :answer(HelperAnswer { id: ticket, suggestions: bad_suggestions(text) + good }))
 }
 
 // Both helpers make the same ones, but with other titles, and in the opposite order.
@@ -540,7 +540,7 @@ fn World.report(edit self, who: Who, mail: Mail, version: Size) {
   })
 
   if mail.sent_at == buffer.latest() { found.append(broken_warnings(text)) }
-  @helper_says(who, :warnings(Findings {
+  @helper_says(who, :warnings(HelperWarnings {
     doc: mail.doc.name,
     version,
     warnings: WarningList(found),

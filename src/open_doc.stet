@@ -83,7 +83,7 @@ pub spec fn OpenDoc.keeps_text_and_others_warnings(self, helper: Int, was: OpenD
 }
 
 // Whether it's as it was, except that a helper that has lost or gained it starts afresh.
-pub spec fn OpenDoc.follows(self, was: OpenDoc, helper: Int, is_covered: Bool) -> Bool {
+pub spec fn OpenDoc.is_reassigned_from(self, was: OpenDoc, helper: Int, is_covered: Bool) -> Bool {
   was_covered = was.covered_by.get(helper) else return false
   if was_covered == is_covered { return self == was }
   @covered_by == was.covered_by.with_item_at(helper, is_covered)
@@ -94,7 +94,7 @@ pub spec fn OpenDoc.follows(self, was: OpenDoc, helper: Int, is_covered: Bool) -
 }
 
 pub fn OpenDoc.set_covered(edit self, helper: Size, is_covered: Bool) {
-  claim (old @covered_by)[helper] == is_covered or @follows(old self, helper, is_covered)
+  claim (old @covered_by)[helper] == is_covered or @is_reassigned_from(old self, helper, is_covered)
 
   @covered_by[helper] = is_covered
   @board.reset(helper, @document)

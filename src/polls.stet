@@ -12,7 +12,7 @@ pub type Progress =
   | answered(Answer)
   | failed  // it can no longer answer
 
-pub data Part { helper: Text, progress: Progress }
+pub data Participant { helper: Text, progress: Progress }
 
 // Helpers know the request by its `ticket`. Unlike the editor's id, that's never used again, so a
 // late answer can't be taken for a later request's. `version` is the one that the editor asked at.
@@ -23,12 +23,14 @@ pub data Poll {
   version: Version,
   deadline: HelperTime,
   work_limit: Duration,
-  parts: List<Part>,
+  participants: List<Participant>,
 }
 
 pub fn Progress.is_awaited(self) -> Bool { self is :held | :asked(_) }
 
-pub fn Poll.is_complete(self) -> Bool { not @parts.any(part => part.progress.is_awaited()) }
+pub fn Poll.is_complete(self) -> Bool {
+  not @participants.any(participant => participant.progress.is_awaited())
+}
 
 // When it gets its reply at the latest, if the go-between has done that much work in all.
 pub fn Poll.due(self, time_worked: Duration) -> HelperTime {
@@ -40,6 +42,15 @@ pub fn Poll.due(self, time_worked: Duration) -> HelperTime {
 
 pub spec fn Poll.moved_to(self, doc: Text) -> Poll { Poll { ..self, ask: Ask { ..@ask, doc } } }
 
+pub spec fn Poll.without_helpers(self, leaving: [Size]) -> Poll {
+  participants = List.filled_by(@participants.size, i => {
+    was = @participants[i]
+    if leaving.has(i) { Participant { ..was, progress: :not_needed } } else { was }
+  })
+
+  Poll { ..self, participants }
+}
+
 // Words the question for the current text. Returns none if what it was about has been deleted.
 pub fn Poll.question(self, document: Document) -> Question? {
   var question = Question { id: @ticket, doc: @ask.doc, topic: @ask.topic }
@@ -49,21 +60,29 @@ pub fn Poll.question(self, document: Document) -> Question? {
 
 // Only the first answer from a helper that was asked counts.
 pub fn Poll.record(edit self, helper: Size, take suggested: List<Suggestion>) {
-  spec was = (old @parts)[helper]
+  spec was = (old @participants)[helper]
   claim if was.progress is :asked(version) {
     answer = Answer { helper: was.helper, version, suggestions: old suggested }
-    @parts == (old @parts).with_item_at(helper, Part { ..was, progress: :answered(answer) })
+    @participants == (old @participants).with_item_at(helper, Participant {
+      ..was,
+      progress: :answered(answer),
+    })
   } else {
-    @parts == old @parts
+    @participants == old @participants
   }
 
-  edit part = @parts[helper]
-  :asked(version) = part.progress else return
-  part.progress = :answered(Answer { helper: part.helper, version, suggestions: suggested })
+  edit participant = @participants[helper]
+  :asked(version) = participant.progress else return
+  participant.progress =
+    :answered(Answer { helper: participant.helper, version, suggestions: suggested })
 }
 
 pub fn Poll.answers(self) -> List<Answer> {
-  @parts.filter_map(part => if part.progress is :answered(answer) { answer } else { none })
+  @participants.filter_map(participant => if participant.progress is :answered(answer) {
+    answer
+  } else {
+    none
+  })
 }
 
 // Merges the answers that have come so far.
@@ -72,8 +91,8 @@ pub fn Poll.results(self, document: Document) -> Results {
     suggestions.is_fresh(offer.edits, @answers(), document)
   }
 
-  claim every part in @parts {
-    if part.progress is :answered(answer) { answer.is_offered(result.suggestions, document) }
+  claim every participant in @participants {
+    if participant.progress is :answered(answer) { answer.is_offered(result.suggestions, document) }
   }
 
   claim (result.combined is not none) == @ask.combine and result.version == document.version()
@@ -83,11 +102,11 @@ pub fn Poll.results(self, document: Document) -> Results {
 
   answers = @answers()
   offers = suggestions.merge(answers, document)
-  silent = @parts.filter(part => part.progress is :held | :asked(_) | :failed)
+  silent = @participants.filter(participant => participant.progress is :held | :asked(_) | :failed)
   Results {
     version: document.version(),
     answered: answers.map(answer => answer.helper),
-    missing: silent.map(part => part.helper),
+    missing: silent.map(participant => participant.helper),
     combined: if @ask.combine { combining.combine(offers.map(offer => offer.edits)) } else { none },
     suggestions: offers,
   }

@@ -7,7 +7,10 @@ fn poll_of(progress: [Progress]) -> Poll {
     version: 0,
     deadline: 1s,
     work_limit: 10s,
-    parts: List.filled_by(progress.size, i => Part { helper: "h{i}", progress: progress[i] }),
+    participants: List.filled_by(progress.size, i => Participant {
+      helper: "h{i}",
+      progress: progress[i],
+    }),
   }
 }
 

@@ -2,7 +2,7 @@ import ./messages { Ask }
 
 fn poll(id: Int, ticket: Int) -> Poll {
   ask = Ask { id, doc: "d", topic: "fix" }
-  Poll { ask, ticket, version: 0, deadline: 1s, work_limit: 10s, parts: [] }
+  Poll { ask, ticket, version: 0, deadline: 1s, work_limit: 10s, participants: [] }
 }
 
 test "a request that's canceled twice has one reply, and its id can be used again" {

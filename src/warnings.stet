@@ -157,24 +157,24 @@ pub fn Board.merged(self, document: Document) -> List<MergedWarning> {
     }
   }
 
-  var merged = Map<Finding, Support>()
+  var merged = Map<Gist, Support>()
   for done, report in @reports {
     invariant every earlier in @reports[..done] {
       every warning in earlier.warnings { includes(merged, warning, earlier, document) }
     }
 
-    invariant every finding, support in merged {
+    invariant every gist, support in merged {
       any earlier in @reports {
-        any warning in earlier.warnings { finding.stands_for(support, warning, earlier, document) }
+        any warning in earlier.warnings { gist.stands_for(support, warning, earlier, document) }
       }
     }
 
     merge_report(edit merged, report, document)
   }
 
-  var listed = merged.map((finding, support) => MergedWarning {
-    span: finding.span,
-    message: finding.message,
+  var listed = merged.map((gist, support) => MergedWarning {
+    span: gist.span,
+    message: gist.message,
     severity: support.severity,
     from: support.from,
   })
@@ -184,10 +184,10 @@ pub fn Board.merged(self, document: Document) -> List<MergedWarning> {
 }
 
 // The part of a warning that its duplicates share, and the part that they add up.
-data Finding { span: Span, message: Text }
+data Gist { span: Span, message: Text }
 data Support { severity: Severity, from: List<Text> = [] }
 
-spec fn Finding.stands_for(
+spec fn Gist.stands_for(
   self,
   support: Support,
   warning: Warning,
@@ -201,32 +201,32 @@ spec fn Finding.stands_for(
 }
 
 spec fn includes(
-  merged: Map<Finding, Support>,
+  merged: Map<Gist, Support>,
   warning: Warning,
   report: Report,
   document: Document,
 ) -> Bool {
   if document.has_some_of(warning.span, report.trail.from) {
-    any finding, support in merged { finding.stands_for(support, warning, report, document) }
+    any gist, support in merged { gist.stands_for(support, warning, report, document) }
   }
 }
 
-// Whether `merged` has every finding that `earlier` does, with at least the same support.
-spec fn extends(merged: Map<Finding, Support>, earlier: Map<Finding, Support>) -> Bool {
-  every finding, was in earlier {
-    merged.get(finding) is some(support)
+// Whether `merged` has every warning that `earlier` does, with at least the same support.
+spec fn extends(merged: Map<Gist, Support>, earlier: Map<Gist, Support>) -> Bool {
+  every gist, was in earlier {
+    merged.get(gist) is some(support)
       and Int(support.severity) >= Int(was.severity)
       and every helper in was.from { support.from.has(helper) }
   }
 }
 
-fn merge_report(edit merged: Map<Finding, Support>, report: Report, document: Document) {
+fn merge_report(edit merged: Map<Gist, Support>, report: Report, document: Document) {
   proved require report.warnings.size == 0 or document.is_end_of(report.trail)
   claim every warning in report.warnings { includes(merged, warning, report, document) }
   claim extends(merged, old merged)
-  claim every finding, support in merged {
-    (old merged).has(finding)
-      or any warning in report.warnings { finding.stands_for(support, warning, report, document) }
+  claim every gist, support in merged {
+    (old merged).has(gist)
+      or any warning in report.warnings { gist.stands_for(support, warning, report, document) }
   }
 
   for done, warning in report.warnings {
@@ -238,7 +238,7 @@ fn merge_report(edit merged: Map<Finding, Support>, report: Report, document: Do
 
     Warning { message, severity, .. } = warning
     span = document.follow_along(report.trail, warning.span) else continue
-    edit support = merged.get_or_insert(Finding { span, message }, Support { severity })
+    edit support = merged.get_or_insert(Gist { span, message }, Support { severity })
     if Int(severity) > Int(support.severity) { support.severity = severity }
     support.from.push_unique(report.helper)
   }

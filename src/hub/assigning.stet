@@ -25,7 +25,7 @@ spec fn Hub.has_new_coverage(self, helper: Int, wanted: Coverage, earlier: Hub) 
 
 spec fn Hub.has_handed_over(self, helper: Int, earlier: Hub) -> Bool {
   every doc, was in earlier.docs {
-    @docs.get(doc) is some(open) and open.follows(was, helper, @covers(helper, doc))
+    @docs.get(doc) is some(open) and open.is_reassigned_from(was, helper, @covers(helper, doc))
   }
 }
 
@@ -44,17 +44,9 @@ fn Hub.assign(edit self, assign: Assign) {
   @announce(helper, :assigned, none)
 }
 
-spec fn without(poll: Poll, leaving: [Size]) -> Poll {
-  parts = List.filled_by(poll.parts.size, i => {
-    if leaving.has(i) { Part { ..poll.parts[i], progress: :not_needed } } else { poll.parts[i] }
-  })
-
-  Poll { ..poll, parts }
-}
-
 // Whether the request has every other helper's part as it was, or a reply that was made from those.
 spec fn Hub.has_excused(self, id: Int, was: Poll, leaving: [Size]) -> Bool {
-  rest = without(was, leaving)
+  rest = was.without_helpers(leaving)
   if not rest.is_complete() { return @requests.waiting.get(id) == rest }
   @docs.get(was.ask.doc) is some(open) and @has_finished(id, rest, open)
 }
@@ -71,8 +63,8 @@ fn Hub.excuse_all(edit self, ids: Set<Int>, leaving: [Size]) {
   }
 
   claim every id, poll in @requests.waiting {
-    (old @requests.waiting).get(id)?.ask == poll.ask and every i, part in poll.parts {
-      if ids.has(id) and leaving.has(i) { part.progress is :not_needed }
+    (old @requests.waiting).get(id)?.ask == poll.ask and every i, participant in poll.participants {
+      if ids.has(id) and leaving.has(i) { participant.progress is :not_needed }
     }
   }
 
@@ -101,17 +93,17 @@ fn Hub.excuse(edit self, id: Int, leaving: [Size]) {
   for done, helper in leaving {
     invariant @requests.replies == old @requests.replies
     invariant @requests.waiting.get(id)
-      == (old @requests.waiting).get(id).map(was => without(was, leaving[..done]))
+      == (old @requests.waiting).get(id).map(was => was.without_helpers(leaving[..done]))
     invariant every other: Int {
       other == id or @requests.waiting.get(other) == (old @requests.waiting).get(other)
     }
 
     poll = @requests.waiting[id]
-    if poll.parts[helper].progress is :asked(_) {
+    if poll.participants[helper].progress is :asked(_) {
       @helpers[helper].send(:cancel(Cancel { id: poll.ticket }))
     }
 
-    @requests.update(id, (edit same) => same.parts[helper].progress = :not_needed)
+    @requests.update(id, (edit same) => same.participants[helper].progress = :not_needed)
   }
 
   @finish_if_complete(id)
@@ -121,7 +113,8 @@ fn Hub.excuse(edit self, id: Int, leaving: [Size]) {
 fn Hub.hand_over(edit self, index: Size, wanted: Coverage, covered: Set<Text>) {
   proved require every doc, _ in @docs { covered.has(doc) == wanted.covers(doc) }
   proved require every _, poll in @requests.waiting {
-    wanted.covers(poll.ask.doc) or poll.parts.get(index)?.progress is none | some(:not_needed)
+    wanted.covers(poll.ask.doc)
+      or poll.participants.get(index)?.progress is none | some(:not_needed)
   }
 
   claim @has_handed_over(index, old self)
@@ -133,7 +126,7 @@ fn Hub.hand_over(edit self, index: Size, wanted: Coverage, covered: Set<Text>) {
     invariant helper.coverage == wanted
     invariant every name, was in old @docs {
       @docs.get(name) is some(now)
-        and now.follows(
+        and now.is_reassigned_from(
           was,
           index,
           was.covered_by[index] and (_rest.has(name) or covered.has(name)),
@@ -151,7 +144,7 @@ fn Hub.hand_over(edit self, index: Size, wanted: Coverage, covered: Set<Text>) {
     invariant helper.coverage == wanted
     invariant every name, was in old @docs {
       @docs.get(name) is some(now)
-        and now.follows(
+        and now.is_reassigned_from(
           was,
           index,
           covered.has(name) and (was.covered_by[index] or not _rest.has(name)),

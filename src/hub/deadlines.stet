@@ -63,7 +63,8 @@ pub fn Hub.expire(edit self) -> List<Size> {
 
 spec fn Hub.is_late(self, helper: Int) -> Bool {
   any _, poll in @requests.waiting {
-    poll.deadline <= @time_waited and poll.parts.get(helper)?.progress is some(:held | :asked(_))
+    poll.deadline <= @time_waited
+      and poll.participants.get(helper)?.progress is some(:held | :asked(_))
   }
 }
 
@@ -95,7 +96,7 @@ fn Hub.note_misses(edit self, overdue: [Int]) -> List<Size> {
 
   var hung = List<Size>()
   for helper in 0..@helpers.size {
-    count = overdue.count(id => @requests.waiting[id].parts[helper].progress.is_awaited())
+    count = overdue.count(id => @requests.waiting[id].participants[helper].progress.is_awaited())
     if @helpers[helper].note_misses(count, @time_waited) { hung.push(helper) }
   }
 

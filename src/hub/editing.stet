@@ -32,7 +32,7 @@ spec fn Hub.has_applied_or_closed(self, change: Change, earlier: Hub) -> Bool {
       and open.document.version() == change.version
       and open.is_stamped_like(was)
       and open.board == was.board
-      and open.document.follows(was.document, Edit { span: change.span, text: change.text })
+      and open.document.is_edited_from(was.document, Edit { span: change.span, text: change.text })
   }
 
   not @docs.has(change.doc)
@@ -89,7 +89,7 @@ fn Hub.close(edit self, doc: Str) {
   tell(edit @helpers, covered_by, :close(Close { doc }))
 }
 
-// After a change that can't be applied, this text isn't the editor's, and advice on it would
+// After a change that can't be applied, this text isn't the editor's, and results on it would
 // mislead.
 fn Hub.lose_track(edit self, doc: Str, reason: Str) {
   @close(doc)

@@ -18,7 +18,7 @@ pub fn Hub.hear_editor(edit self, line: [u8]) {
     }
   }
 
-  // An open, a change or a rename that can't be read leaves no outdated text to give advice on.
+  // An open, a change or a rename that can't be read leaves no outdated text to give results on.
   claim if not line.trim().is_empty()
       and from_editor.read_line(line) fails :bad_open_or_change(doc, _) {
     not @docs.has(doc)

@@ -7,22 +7,22 @@ pub fn Hub.hear_helper(edit self, helper: Size, line: [u8]) {
     @docs.get(doc) is some(open) and open.keeps_text_and_others_warnings(helper, was)
   }
 
-  claim if from_helper.read_line(line).message is some(:warnings(findings)) {
-    if (old self).is_news(helper, findings) { @has_stored(helper, findings) }
+  claim if from_helper.read_line(line).message is some(:warnings(posted)) {
+    if (old self).is_news(helper, posted) { @has_stored(helper, posted) }
   }
 
   // Warnings on whatever had a document's name before it never land on its text.
-  claim if from_helper.read_line(line).message is some(:warnings(findings))
-      and (old @docs).get(findings.doc) is some(was)
-      and findings.version < was.first_stamp {
-    @docs.get(findings.doc) == was
+  claim if from_helper.read_line(line).message is some(:warnings(posted))
+      and (old @docs).get(posted.doc) is some(was)
+      and posted.version < was.first_stamp {
+    @docs.get(posted.doc) == was
   }
 
   // A warning that doesn't fit the current text isn't kept, so no change can bring it to light.
-  claim if from_helper.read_line(line).message is some(:warnings(findings))
-      and (old self).is_news(helper, findings)
-      and @docs.get(findings.doc) is some(open)
-      and findings.version == open.stamp() {
+  claim if from_helper.read_line(line).message is some(:warnings(posted))
+      and (old self).is_news(helper, posted)
+      and @docs.get(posted.doc) is some(open)
+      and posted.version == open.stamp() {
     every warning in open.board.reports[helper].warnings { warning.span.fits(open.document.text) }
   }
 
@@ -47,8 +47,8 @@ pub fn Hub.hear_helper(edit self, helper: Size, line: [u8]) {
 
   match message {
     :hello(hello) => @welcome(helper, hello.topics)
-    :warnings(findings) => @post(helper, findings)
-    :answer(advice) => @record(helper, advice)
+    :warnings(posted) => @post(helper, posted)
+    :answer(answer) => @record(helper, answer)
   }
 }
 

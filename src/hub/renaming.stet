@@ -46,7 +46,7 @@ spec fn Hub.has_moved(self, from: Text, to: Text, earlier: Hub) -> Bool {
 // there's nobody left to wait for, it has a reply from the others' parts instead.
 spec fn Hub.has_carried(self, id: Int, was: Poll, to: Text) -> Bool {
   open = @docs.get(to) else return false
-  rest = without(was, helpers_outside(open.covered_by))
+  rest = was.without_helpers(helpers_outside(open.covered_by))
   if not rest.is_complete() { return @requests.waiting.get(id) == rest.moved_to(to) }
   @has_finished(id, rest, open)
 }
@@ -68,7 +68,7 @@ fn Hub.rename(edit self, from: Text, to: Text) {
   @move_doc(from, to, covered_by, ids)
 }
 
-// The editor now has another text under that name, so advice on the one that's here would mislead.
+// The editor now has another text under that name, so results on the one that's here would mislead.
 fn Hub.refuse_rename(edit self, to: Text, reason: Str) {
   claim @has_refused_rename(to, old self)
 
@@ -85,8 +85,8 @@ fn Hub.move_doc(edit self, from: Text, to: Text, covered_by: [Bool], ids: Set<In
   proved require from != to and covered_by == @helpers.map(helper => helper.coverage.covers(to))
   proved require every id, poll in @requests.waiting { ids.has(id) == (poll.ask.doc == from) }
   proved require every id, poll in @requests.waiting {
-    every i, part in poll.parts {
-      not ids.has(id) or part.progress is :not_needed or covered_by.get(i) == true
+    every i, participant in poll.participants {
+      not ids.has(id) or participant.progress is :not_needed or covered_by.get(i) == true
     }
   }
 

@@ -34,7 +34,7 @@ fn Hub.ask(edit self, ask: Ask) {
     version: open.document.version(),
     deadline: @time_waited + @time_to_answer,
     work_limit: @time_worked + longest_hold_up,
-    parts: List.filled_by(@helpers.size, helper => Part {
+    participants: List.filled_by(@helpers.size, helper => Participant {
       helper: @helpers[helper].name,
       progress: if open.covered_by[helper] { :held } else { :not_needed },
     }),
@@ -42,7 +42,7 @@ fn Hub.ask(edit self, ask: Ask) {
 
   if not @requests.admit(poll) { return }
   for helper in 0..@helpers.size {
-    if @requests.waiting[ask.id].parts[helper].progress is :held { @route(ask.id, helper) }
+    if @requests.waiting[ask.id].participants[helper].progress is :held { @route(ask.id, helper) }
   }
 
   @finish_if_complete(ask.id)
@@ -56,7 +56,7 @@ fn Hub.route(edit self, id: Int, index: Size) {
 
   // The version that's noted for a helper is the one that's current when it's sent the question.
   claim if @requests.waiting.get(id) is some(routed)
-      and routed.parts[index].progress is :asked(version) {
+      and routed.participants[index].progress is :asked(version) {
     version == @docs[routed.ask.doc].document.version()
       and @helpers[index].outbox[(old @helpers)[index].outbox.size..] is [:ask(question)]
       and question.id == routed.ticket
@@ -76,7 +76,7 @@ fn Hub.route(edit self, id: Int, index: Size) {
     progress = :asked(document.version())
   }
 
-  @requests.update(id, (edit same) => same.parts[index].progress = progress)
+  @requests.update(id, (edit same) => same.participants[index].progress = progress)
 }
 
 spec fn have_only_gained_mail(team: [Helper], earlier: [Helper]) -> Bool {
@@ -87,7 +87,7 @@ spec fn have_only_gained_mail(team: [Helper], earlier: [Helper]) -> Bool {
 fn Hub.reroute_waiting(edit self, helper: Size) {
   claim have_only_gained_mail(@helpers, old @helpers)
 
-  for id in @requests.ids_where(poll => poll.parts[helper].progress.is_awaited()) {
+  for id in @requests.ids_where(poll => poll.participants[helper].progress.is_awaited()) {
     invariant every other, poll in @requests.waiting {
       (old @requests.waiting).get(other)?.ask == poll.ask
     }
@@ -97,13 +97,13 @@ fn Hub.reroute_waiting(edit self, helper: Size) {
   }
 }
 
-fn Hub.record(edit self, helper: Size, advice: Advice) {
-  id = @requests.id_of(advice.id) else return
-  if @requests.waiting[id].parts[helper].progress is :asked(_) {
+fn Hub.record(edit self, helper: Size, answer: HelperAnswer) {
+  id = @requests.id_of(answer.id) else return
+  if @requests.waiting[id].participants[helper].progress is :asked(_) {
     @helpers[helper].note_answer_in_time()
   }
 
-  @requests.update(id, (edit poll) => poll.record(helper, advice.suggestions))
+  @requests.update(id, (edit poll) => poll.record(helper, answer.suggestions))
   @finish_if_complete(id)
 }
 
@@ -152,7 +152,7 @@ pub fn Hub.cancel_all(edit self, reason: Str) {
 fn withdraw(poll: Poll, edit team: List<Helper>) {
   claim have_only_gained_mail(team, old team)
 
-  for helper, part in poll.parts {
-    if part.progress is :asked(_) { team[helper].send(:cancel(Cancel { id: poll.ticket })) }
+  for helper, participant in poll.participants {
+    if participant.progress is :asked(_) { team[helper].send(:cancel(Cancel { id: poll.ticket })) }
   }
 }

@@ -5,7 +5,9 @@ import cli
 import io
 import tasks
 import ./inbox { Inbox }
-import /src/messages { Advice, Findings, FromHelper, Hello, Question, ToHelper, WarningList }
+import /src/messages {
+  FromHelper, Hello, HelperAnswer, HelperWarnings, Question, ToHelper, WarningList,
+}
 import /src/spans { Edit, Span }
 import /src/suggestions { Suggestion }
 import /src/warnings { Warning }
@@ -75,7 +77,7 @@ fn Checker.check(edit self, doc: Text, version: Size) -> FromHelper? {
   if @input.has_new_text(doc) { return none }
   found =
     @corrections(@texts[doc]).map(fix => Warning { span: fix.span, message: "prefer {fix.text}" })
-  :warnings(Findings { doc, version, warnings: WarningList(found) })
+  :warnings(HelperWarnings { doc, version, warnings: WarningList(found) })
 }
 
 fn Checker.answer(self, question: Question) -> FromHelper {
@@ -84,7 +86,7 @@ fn Checker.answer(self, question: Question) -> FromHelper {
     fixes.retain(fix => fix.span.start <= asked.end and asked.start <= fix.span.end)
   }
 
-  :answer(Advice {
+  :answer(HelperAnswer {
     id: question.id,
     suggestions: fixes.map(fix => Suggestion { title: "write {fix.text}", edits: [fix] }),
   })
