@@ -2,26 +2,67 @@ import json
 import ./coverage { Pattern }
 import ./messages { AllWarnings, FromHelper, Hello, Question, Rename, Reply, Results, WarningList }
 import ./samples { put, span }
+import ./spans { Span }
 import ./suggestions { Offer, Suggestion }
 import ./warnings { MergedWarning, Warning }
 
+// Two ready helpers, and the document "d" at the editor's version 10, which has the stamp 1.
+fn ready_hub() -> Hub {
+  var hub = Hub.new(["a", "b"], 1s)
+  hub.helper_says(0, :hello(Hello { topics: ["fix", "hover"] }))
+  hub.helper_says(1, :hello(Hello { topics: ["fix"] }))
+  hub.editor_opens("d", 10, "teh cat")
+  hub.discard_output()
+  hub
+}
+
+// A ready hub in which each helper has a warning on "d".
+fn warned_hub() -> Hub {
+  var hub = ready_hub()
+  hub.warn(0, "d", 1, span(0, 3), "typo")
+  hub.warn(1, "d", 1, span(4, 7), "pet")
+  hub.discard_output()
+  hub
+}
+
 fn Hub.editor_says(edit self, message: FromEditor) { @hear_editor(json.encode(message)) }
+
+fn Hub.editor_opens(edit self, doc: Str, version: Size, text: Str) {
+  @editor_says(:open(Open { doc, version, text }))
+}
+
+fn Hub.type_in(edit self, doc: Str, version: Size, change: Edit) {
+  @editor_says(:change(Change { doc, version, span: change.span, text: change.text }))
+}
+
+fn Hub.request(edit self, id: Int, topic: Str) {
+  @editor_says(:ask(Ask { id, doc: "d", topic, combine: true }))
+}
+
+fn Hub.editor_renames(edit self, doc: Str, to: Str) { @editor_says(:rename(Rename { doc, to })) }
+
+fn Hub.assign_a(edit self, docs: [Pattern]) { @editor_says(:assign(Assign { name: "a", docs })) }
 
 fn Hub.helper_says(edit self, helper: Size, message: FromHelper) {
   @hear_helper(helper, json.encode(message))
 }
 
-fn Hub.type_in(edit self, version: Size, start: Size, end: Size, text: Str) {
-  @editor_says(:change(Change { doc: "d", version, span: span(start, end), text }))
+fn Hub.say_hello(edit self, helper: Size) {
+  @helper_says(helper, :hello(Hello { topics: ["fix"] }))
 }
 
-fn Hub.warn(edit self, helper: Size, version: Size, start: Size, end: Size, message: Str) {
-  found: List<Warning> = [Warning { span: span(start, end), message }]
-  @helper_says(helper, :warnings(HelperWarnings {
-    doc: "d",
-    version,
-    warnings: WarningList(found),
-  }))
+fn Hub.warn_of_all(edit self, helper: Size, doc: Str, stamp: Stamp, take found: List<Warning>) {
+  posted = HelperWarnings { doc, version: stamp, warnings: WarningList(found) }
+  @helper_says(helper, :warnings(posted))
+}
+
+fn Hub.warn(edit self, helper: Size, doc: Str, stamp: Stamp, place: Span, message: Str) {
+  @warn_of_all(helper, doc, stamp, [Warning { span: place, message }])
+}
+
+fn Hub.suggest(edit self, helper: Size, ticket: Int, change: Edit) {
+  fix = Suggestion { title: change.text, edits: [change] }
+  @helper_says(helper, :answer(HelperAnswer { id: ticket, suggestions: [fix] }))
 }
 
 // No helper may be taken for hung.
@@ -35,24 +76,36 @@ fn Hub.discard_output(edit self) {
   for helper in 0..@helpers.size { _ = @take_for_helper(helper) }
 }
 
-// Two ready helpers, and the document "d" at the editor's version 10, which has the stamp 1.
-fn ready_hub() -> Hub {
-  var hub = Hub.new(["a", "b"], 1s)
-  hub.helper_says(0, :hello(Hello { topics: ["fix", "hover"] }))
-  hub.helper_says(1, :hello(Hello { topics: ["fix"] }))
-  hub.editor_says(:open(Open { doc: "d", version: 10, text: "teh cat" }))
-  hub.discard_output()
-  hub
+// What the editor gets, in short.
+fn Hub.take_summaries(edit self) -> List<Text> {
+  @take_for_editor().map(message => match message {
+    :warnings(all) => "{all.doc} v{all.version}"
+      + all.warnings.map(w => " {w.message}@{w.span.start}-{w.span.end}").join("")
+    :reply(reply) => "{json.encode(reply.id)} {reply.status}"
+    :helper(_) | :error(_) => json.encode(message)
+  })
 }
 
-fn Hub.take_warnings(edit self) -> Text {
-  [:warnings(all)] = @take_for_editor() else panic("expected just warnings")
-  "v{all.version}" + all.warnings.map(w => " {w.message}@{w.span.start}-{w.span.end}").join("")
+fn Hub.take_replies(edit self) -> List<Reply> {
+  @take_for_editor().filter_map(message => if message is :reply(reply) { reply } else { none })
+}
+
+fn Hub.take_results(edit self) -> Results {
+  [reply] = @take_replies() else panic("expected one reply")
+  reply.result else panic("expected a result")
+}
+
+// The lines that the editor gets for one with these members, once any deadline has passed.
+fn answer_to(members: Str) -> List<Text> {
+  var hub = ready_hub()
+  hub.hear_editor("\{{members}}")
+  hub.wait(1s)
+  hub.take_for_editor().map(message => json.encode(message))
 }
 
 test "every helper hears of every change" {
   var hub = ready_hub()
-  hub.type_in(11, 0, 0, "x")
+  hub.type_in("d", 11, put(0, 0, "x"))
   hub.editor_says(:close(Close { doc: "d" }))
   expect hub.take_for_helper(each(0, 1)) == [
     :change(Change { doc: "d", version: 2, span: span(0, 0), text: "x" }),
@@ -63,30 +116,30 @@ test "every helper hears of every change" {
 
 test "late warnings are moved, merged and sent once, with the editor's version" {
   var hub = ready_hub()
-  hub.warn(0, 1, 0, 3, "typo")
-  hub.type_in(11, 0, 0, "so ")
-  hub.type_in(12, 7, 7, "big ")
-  hub.warn(1, 1, 4, 7, "animal")
-  expect hub.take_warnings() == "v12 typo@3-6 animal@11-14"
+  hub.warn(0, "d", 1, span(0, 3), "typo")
+  hub.type_in("d", 11, put(0, 0, "so "))
+  hub.type_in("d", 12, put(7, 7, "big "))
+  hub.warn(1, "d", 1, span(4, 7), "animal")
+  expect hub.take_summaries() == ["d v12 typo@3-6 animal@11-14"]
 }
 
 test "warnings from before a document was opened again are ignored" {
   var hub = ready_hub()
-  hub.type_in(11, 0, 0, "x")
-  hub.editor_says(:open(Open { doc: "d", version: 10, text: "the dog" }))
-  hub.warn(0, each(1, 2), 0, 3, "typo")
-  expect hub.take_warnings() == "v10"
+  hub.type_in("d", 11, put(0, 0, "x"))
+  hub.editor_opens("d", 10, "the dog")
+  hub.warn(0, "d", each(1, 2), span(0, 3), "typo")
+  expect hub.take_summaries() == ["d v10"]
 }
 
 test "a helper's line brings no list if the editor has just that one" {
   var hub = ready_hub()
-  hub.warn(0, 1, 0, 3, "typo")
+  hub.warn(0, "d", 1, span(0, 3), "typo")
   expect hub.take_summaries() == ["d v10 typo@0-3"]
-  hub.warn(0, 1, 0, 3, "typo")
+  hub.warn(0, "d", 1, span(0, 3), "typo")
   expect hub.take_summaries() == []
-  hub.type_in(11, 7, 7, "s")
+  hub.type_in("d", 11, put(7, 7, "s"))
   expect hub.take_summaries() == ["d v11 typo@0-3"]
-  hub.warn(0, 2, 0, 3, "typo")
+  hub.warn(0, "d", 2, span(0, 3), "typo")
   expect hub.take_summaries() == []
   hub.hear_helper(0, `{"type":"warnings","doc":"d","version":2,"warnings":null}`)
   expect hub.take_summaries() == ["d v11"]
@@ -95,11 +148,11 @@ test "a helper's line brings no list if the editor has just that one" {
 test "the editor's own messages bring a fresh list, even if it has just that one" {
   var hub = ready_hub()
   match each(0..4) {
-    0 => hub.editor_says(:open(Open { doc: "d", version: 10, text: "teh cat" }))
+    0 => hub.editor_opens("d", 10, "teh cat")
     1 => hub.assign_a([])
     2 => for (doc, to) in [("d", "e"), ("e", "d")] { hub.editor_renames(doc, to) }
     else => {
-      hub.editor_says(:open(Open { doc: "e", version: 10, text: "dog" }))
+      hub.editor_opens("e", 10, "dog")
       _ = hub.take_for_editor()
       hub.editor_renames("e", "d")
     }
@@ -110,14 +163,14 @@ test "the editor's own messages bring a fresh list, even if it has just that one
 
 test "a restarted helper gets the current text, and its warnings last until it sends new ones" {
   var hub = ready_hub()
-  hub.warn(0, 1, 0, 3, "typo")
-  hub.type_in(11, 7, 7, "s")
+  hub.warn(0, "d", 1, span(0, 3), "typo")
+  hub.type_in("d", 11, put(7, 7, "s"))
   hub.helper_ended(0, "crashed")
-  hub.type_in(12, 0, 0, "o ")
+  hub.type_in("d", 12, put(0, 0, "o "))
   hub.helper_started(0)
   _ = hub.take_for_editor()
-  hub.type_in(13, 0, 0, "s")
-  expect hub.take_warnings() == "v13 typo@3-6"
+  hub.type_in("d", 13, put(0, 0, "s"))
+  expect hub.take_summaries() == ["d v13 typo@3-6"]
   hub.helper_says(0, :hello(Hello {}))
   expect hub.take_for_helper(0) == [:open(Open { doc: "d", version: 4, text: "so teh cats" })]
 }
@@ -125,8 +178,8 @@ test "a restarted helper gets the current text, and its warnings last until it s
 test "a change that can't be applied closes its document" {
   var hub = ready_hub()
   match each(0..3) {
-    0 => hub.type_in(12, 0, 0, "a version was skipped")
-    1 => hub.type_in(11, 7, 8, "past the end")
+    0 => hub.type_in("d", 12, put(0, 0, "a version was skipped"))
+    1 => hub.type_in("d", 11, put(7, 8, "past the end"))
     else => hub.hear_editor(`{"type":"change","doc":"d"}`)
   }
 
@@ -143,24 +196,6 @@ test "a helper's nonsense is reported once in each run" {
   hub.helper_started(0)
   hub.hear_helper(0, "Segmentation fault")
   expect hub.take_for_editor() is [_, :helper(HelperNews { name: "a", event: :garbled, .. })]
-}
-
-fn Hub.request(edit self, id: Int, topic: Str) {
-  @editor_says(:ask(Ask { id, doc: "d", topic, combine: true }))
-}
-
-fn Hub.suggest(edit self, helper: Size, ticket: Int, change: Edit) {
-  fix = Suggestion { title: change.text, edits: [change] }
-  @helper_says(helper, :answer(HelperAnswer { id: ticket, suggestions: [fix] }))
-}
-
-fn Hub.take_replies(edit self) -> List<Reply> {
-  @take_for_editor().filter_map(message => if message is :reply(reply) { reply } else { none })
-}
-
-fn Hub.take_results(edit self) -> Results {
-  [reply] = @take_replies() else panic("expected one reply")
-  reply.result else panic("expected a result")
 }
 
 test "a question goes only to the helpers that know its topic" {
@@ -193,7 +228,7 @@ test "a fix that goes stale while another helper is thinking is dropped" {
   var hub = ready_hub()
   hub.request(7, "fix")
   hub.suggest(0, 1, put(0, 3, "the"))
-  hub.type_in(11, 2, 2, "c")
+  hub.type_in("d", 11, put(2, 2, "c"))
   hub.suggest(1, 1, put(4, 7, "dog"))
   results = hub.take_results()
   expect results.version == 11
@@ -242,9 +277,9 @@ test "no request waits for a helper that's down, but an answer outlives its help
 
 test "a helper that's starting is asked once it has the text" {
   var hub = Hub.new(["a", "b"], 1s)
-  hub.editor_says(:open(Open { doc: "d", version: 10, text: "teh" }))
+  hub.editor_opens("d", 10, "teh")
   hub.request(7, "fix")
-  hub.type_in(11, 0, 0, "so ")
+  hub.type_in("d", 11, put(0, 0, "so "))
   hub.helper_says(0, :hello(Hello { topics: ["fix"] }))
   expect hub.take_for_helper(0) is [:open(Open { text: "so teh", .. }), :ask(_)]
   hub.suggest(0, 1, put(3, 6, "the"))
@@ -257,8 +292,8 @@ test "a helper that's starting is asked once it has the text" {
 test "after a close, a change gets an error and late warnings are ignored" {
   var hub = ready_hub()
   hub.editor_says(:close(Close { doc: "d" }))
-  hub.warn(0, 1, 0, 3, "typo")
-  hub.type_in(11, 0, 0, "x")
+  hub.warn(0, "d", 1, span(0, 3), "typo")
+  hub.type_in("d", 11, put(0, 0, "x"))
   expect hub.take_for_editor()
     == [:error(Complaint { doc: "d", reason: "the document isn't open" })]
 }
@@ -266,14 +301,14 @@ test "after a close, a change gets an error and late warnings are ignored" {
 test "a line that isn't JSON gets an error, and the session carries on" {
   var hub = ready_hub()
   for line in [" ", "hello?"] { hub.hear_editor(line) }
-  hub.type_in(11, 0, 0, "x")
+  hub.type_in("d", 11, put(0, 0, "x"))
   expect hub.take_for_editor() is [:error(Complaint { doc: none, .. }), :warnings(_)]
 }
 
 // Python writes the bytes of a file's name or text that aren't UTF-8 as halves of surrogate pairs.
 test "two documents whose names differ only in half a character aren't taken for one" {
   var hub = ready_hub()
-  hub.editor_says(:open(Open { doc: "caf\u{fffd}", version: 1, text: "teh" }))
+  hub.editor_opens("caf\u{fffd}", 1, "teh")
   hub.discard_output()
   line = each(
     `{"type":"open","doc":"caf\udce9","version":1,"text":"other"}`,
@@ -311,8 +346,8 @@ test "a good fix is used at once, whatever malformed items are beside it" {
 
 test "warnings with a malformed one among them replace their helper's last" {
   var hub = ready_hub()
-  hub.warn(0, 1, 0, 3, "old")
-  hub.warn(1, 1, 0, 7, "other")
+  hub.warn(0, "d", 1, span(0, 3), "old")
+  hub.warn(1, "d", 1, span(0, 7), "other")
   hub.discard_output()
   start = `{"type":"warnings","doc":"d","version":1,"warnings":`
   new = `{"span":{"start":4,"end":7},"message":"new","severity":"info"}`
@@ -323,7 +358,7 @@ test "warnings with a malformed one among them replace their helper's last" {
   hub.hear_helper(0, start + `"none"}`)
   expect hub.take_for_editor().is_empty()
   hub.hear_helper(0, start + `[{"span":{"start":-1,"end":3},"message":"early"}]}`)
-  expect hub.take_warnings() == "v10 other@0-7"
+  expect hub.take_summaries() == ["d v10 other@0-7"]
 }
 
 // Each of these but `good` makes an item malformed.
@@ -375,7 +410,7 @@ fn Item.written(self, is_fix: Bool) -> List<u8> {
 // What the editor gets when a helper that has a warning showing, and a question, sends the line.
 fn output_after(line: [u8]) -> List<ToEditor> {
   var hub = ready_hub()
-  hub.warn(0, 1, 4, 7, "old")
+  hub.warn(0, "d", 1, span(4, 7), "old")
   hub.request(7, "hover")
   hub.discard_output()
   hub.hear_helper(0, line)
@@ -446,14 +481,6 @@ test "any string is a severity, and nothing else is" (sample: json.Sample) {
   }
 }
 
-// The lines that the editor gets for one with these members, once any deadline has passed.
-fn answer_to(members: Str) -> List<Text> {
-  var hub = ready_hub()
-  hub.hear_editor("\{{members}}")
-  hub.wait(1s)
-  hub.take_for_editor().map(message => json.encode(message))
-}
-
 test "an ask with any string or number for its id gets one reply with that very id" (
   number: Int,
   digits: u64,
@@ -498,45 +525,35 @@ test "a cancel whose id is a string gets an error, and cancels nothing" {
 
 test "a warning that cuts a character in two isn't shown to an editor that's behind" {
   var hub = ready_hub()
-  hub.editor_says(:open(Open { doc: "d", version: 1, text: "éab" }))
+  hub.editor_opens("d", 1, "éab")
   found: List<Warning> = [
     Warning { span: span(1, 3), message: "cut" },
     Warning { span: span(3, 4), message: "whole" },
   ]
-  hub.helper_says(0, :warnings(HelperWarnings {
-    doc: "d",
-    version: 2,
-    warnings: WarningList(found),
-  }))
+  hub.warn_of_all(0, "d", 2, found)
 
-  hub.type_in(2, 0, 2, "")
-  expect hub.take_warnings() == "v2 whole@1-2"
+  hub.type_in("d", 2, put(0, 2, ""))
+  expect hub.take_summaries() == ["d v2 whole@1-2"]
 }
 
 // Helper a has `--docs a=e` and is starting, and b is ready. "d" has the stamp 1, and "e" has 2.
 fn divided_hub() -> Hub {
   var hub = Hub.new(["a", "b"], 5s, Map.of_pairs([("a", Coverage.new(["e"]))]))
   hub.say_hello(1)
-  for doc in ["d", "e"] {
-    hub.editor_says(:open(Open { doc, version: 1, text: "teh cat" }))
-  }
+  for doc in ["d", "e"] { hub.editor_opens(doc, 1, "teh cat") }
 
   hub.discard_output()
   hub
-}
-
-fn Hub.say_hello(edit self, helper: Size) {
-  @helper_says(helper, :hello(Hello { topics: ["fix"] }))
 }
 
 test "a helper is sent nothing about a document that it doesn't cover" {
   var hub = divided_hub()
   hub.request(7, "fix")
   hub.say_hello(0)
-  hub.type_in(2, 0, 0, "so ")
+  hub.type_in("d", 2, put(0, 0, "so "))
   hub.request(8, "fix")
   hub.editor_says(:cancel(Cancel { id: 8 }))
-  hub.editor_says(:open(Open { doc: "d", version: 3, text: "secret" }))
+  hub.editor_opens("d", 3, "secret")
   hub.editor_says(:close(Close { doc: "d" }))
   expect hub.take_for_helper(0) == [:open(Open { doc: "e", version: 2, text: "teh cat" })]
 }
@@ -545,10 +562,10 @@ test "warnings on a document that their helper doesn't cover are silently ignore
   var hub = divided_hub()
   hub.say_hello(0)
   hub.discard_output()
-  hub.warn(0, 1, 0, 3, "guess")
+  hub.warn(0, "d", 1, span(0, 3), "guess")
   expect hub.take_for_editor().is_empty()
-  hub.warn(1, 1, 4, 7, "pet")
-  expect hub.take_warnings() == "v1 pet@4-7"
+  hub.warn(1, "d", 1, span(4, 7), "pet")
+  expect hub.take_summaries() == ["d v1 pet@4-7"]
 }
 
 test "a request leaves out a helper that doesn't cover its document, whatever state that's in" {
@@ -567,8 +584,6 @@ test "a request leaves out a helper that doesn't cover its document, whatever st
   expect hub.take_results() is Results { answered: [], missing: ["b"], .. }
   expect hub.helpers[0].misses is none
 }
-
-fn Hub.assign_a(edit self, docs: [Pattern]) { @editor_says(:assign(Assign { name: "a", docs })) }
 
 const a_is_assigned: ToEditor = :helper(HelperNews { name: "a", event: :assigned })
 
@@ -594,17 +609,9 @@ test "a helper's warnings stay if it keeps their document, and go if it loses it
     Warning { ..typo, severity: :error },
     Warning { span: span(4, 7), message: "pet" },
   ]
-  hub.helper_says(0, :warnings(HelperWarnings {
-    doc: "d",
-    version: 1,
-    warnings: WarningList(from_a),
-  }))
+  hub.warn_of_all(0, "d", 1, from_a)
 
-  hub.helper_says(1, :warnings(HelperWarnings {
-    doc: "d",
-    version: 1,
-    warnings: WarningList([typo]),
-  }))
+  hub.warn_of_all(1, "d", 1, [typo])
 
   hub.assign_a(["d"])
   expect hub.take_for_helper(0).is_empty()
@@ -618,18 +625,14 @@ test "a helper's warnings stay if it keeps their document, and go if it loses it
   left = MergedWarning { span: span(0, 3), message: "typo", severity: :hint, from: ["b"] }
   expect hub.take_for_editor()
     == [a_is_assigned, :warnings(AllWarnings { doc: "d", version: 10, warnings: [left] })]
-  hub.helper_says(0, :warnings(HelperWarnings {
-    doc: "d",
-    version: 1,
-    warnings: WarningList(from_a),
-  }))
+  hub.warn_of_all(0, "d", 1, from_a)
 
   expect hub.take_for_editor().is_empty() and hub.take_for_helper(1).is_empty()
 }
 
 test "a helper that's down loses its warnings with their document" {
   var hub = ready_hub()
-  hub.warn(0, 1, 0, 3, "typo")
+  hub.warn(0, "d", 1, span(0, 3), "typo")
   hub.helper_ended(0, "crashed")
   hub.discard_output()
   hub.assign_a([])
@@ -668,7 +671,7 @@ test "a reply that's already made isn't revised by an assign" {
 test "a helper that gains a document gets its text, but only later questions" {
   var hub = divided_hub()
   hub.say_hello(0)
-  hub.type_in(2, 0, 0, "so ")
+  hub.type_in("d", 2, put(0, 0, "so "))
   hub.request(7, "fix")
   hub.discard_output()
   hub.assign_a(["**"])
@@ -684,18 +687,18 @@ test "a helper that gets a document back doesn't get its old work back" {
   var hub = ready_hub()
   hub.request(7, "fix")
   hub.assign_a([])
-  hub.type_in(11, 0, 0, "so ")
+  hub.type_in("d", 11, put(0, 0, "so "))
   hub.assign_a(["d"])
   expect hub.take_for_helper(0)
     is [:ask(_), :cancel(_), :close(_), :open(Open { version: 2, text: "so teh cat", .. })]
   hub.suggest(0, 1, put(0, 3, "the"))
-  hub.warn(0, 1, 0, 3, "old")
+  hub.warn(0, "d", 1, span(0, 3), "old")
   expect hub.take_for_editor()
     is [:helper(_), :helper(_), :warnings(AllWarnings { warnings: [], .. })]
   hub.helper_says(1, :answer(HelperAnswer { id: 1 }))
   expect hub.take_results() is Results { answered: ["b"], missing: [], suggestions: [], .. }
-  hub.warn(0, 2, 3, 6, "new")
-  expect hub.take_warnings() == "v11 new@3-6"
+  hub.warn(0, "d", 2, span(3, 6), "new")
+  expect hub.take_summaries() == ["d v11 new@3-6"]
 }
 
 test "an invalid assign gets just an error, and changes nothing" {
@@ -713,7 +716,7 @@ test "an invalid assign gets just an error, and changes nothing" {
   )
   hub.hear_editor(`{"type":"assign",` + members + "}")
   expect hub.take_for_editor() is [:error(Complaint { doc: none, .. })]
-  hub.type_in(11, 0, 0, "x")
+  hub.type_in("d", 11, put(0, 0, "x"))
   expect hub.take_for_helper(0) is [:change(_)]
 }
 
@@ -722,51 +725,19 @@ test "a valid assign with an id isn't a request either" {
     == [`{"type":"helper","name":"a","event":"assigned"}`]
 }
 
-fn Hub.editor_renames(edit self, doc: Str, to: Str) { @editor_says(:rename(Rename { doc, to })) }
-
-fn Hub.put_so_at_top(edit self, doc: Str, version: Size) {
-  @editor_says(:change(Change { doc, version, span: span(0, 0), text: "so " }))
-}
-
-fn Hub.warn_of_first_word(edit self, helper: Size, doc: Str, version: Size, message: Str) {
-  found: List<Warning> = [Warning { span: span(0, 3), message }]
-  @helper_says(helper, :warnings(HelperWarnings { doc, version, warnings: WarningList(found) }))
-}
-
-// What the editor gets, in short.
-fn Hub.take_summaries(edit self) -> List<Text> {
-  @take_for_editor().map(message => match message {
-    :warnings(all) => "{all.doc} v{all.version}"
-      + all.warnings.map(w => " {w.message}@{w.span.start}-{w.span.end}").join("")
-    :reply(reply) => "{json.encode(reply.id)} {reply.status}"
-    :helper(_) | :error(_) => json.encode(message)
-  })
-}
-
-// Two ready helpers, each with a warning on "d", which is at version 1.
-fn warned_hub(deadline: Duration = 5s) -> Hub {
-  var hub = Hub.new(["a", "b"], deadline)
-  for helper in 0..2 { hub.say_hello(helper) }
-  hub.editor_says(:open(Open { doc: "d", version: 1, text: "teh cat" }))
-  hub.warn(0, 1, 0, 3, "typo")
-  hub.warn(1, 1, 4, 7, "pet")
-  hub.discard_output()
-  hub
-}
-
 test "a renamed document's warnings follow its text until they're replaced" {
   var hub = warned_hub()
   hub.editor_renames("d", "e")
   expect hub.take_for_helper(each(0, 1))
     == [:close(Close { doc: "d" }), :open(Open { doc: "e", version: 2, text: "teh cat" })]
-  expect hub.take_summaries() == ["e v1 typo@0-3 pet@4-7"]
-  hub.put_so_at_top("e", 2)
-  expect hub.take_summaries() == ["e v2 typo@3-6 pet@7-10"]
-  hub.helper_says(0, :warnings(HelperWarnings { doc: "e", version: 2, warnings: WarningList([]) }))
-  expect hub.take_summaries() == ["e v2 pet@7-10"]
-  hub.warn_of_first_word(0, "e", 2, "teh")
-  hub.warn_of_first_word(1, "e", 3, "so")
-  expect hub.take_summaries() == ["e v2 so@0-3 teh@3-6"]
+  expect hub.take_summaries() == ["e v10 typo@0-3 pet@4-7"]
+  hub.type_in("e", 11, put(0, 0, "so "))
+  expect hub.take_summaries() == ["e v11 typo@3-6 pet@7-10"]
+  hub.warn_of_all(0, "e", 2, [])
+  expect hub.take_summaries() == ["e v11 pet@7-10"]
+  hub.warn(0, "e", 2, span(0, 3), "teh")
+  hub.warn(1, "e", 3, span(0, 3), "so")
+  expect hub.take_summaries() == ["e v11 so@0-3 teh@3-6"]
 }
 
 test "answers from before and after a rename make one reply" {
@@ -774,12 +745,12 @@ test "answers from before and after a rename make one reply" {
   hub.request(7, "fix")
   hub.suggest(0, 1, put(0, 3, "the"))
   hub.editor_renames("d", "e")
-  hub.put_so_at_top("e", 2)
+  hub.type_in("e", 11, put(0, 0, "so "))
   expect hub.take_for_helper(1)
     is [:ask(Question { doc: "d", .. }), :close(_), :open(_), :change(_)]
   hub.suggest(1, 1, put(4, 7, "dog"))
   results = hub.take_results()
-  expect results is Results { version: 2, answered: ["a", "b"], missing: [], .. }
+  expect results is Results { version: 11, answered: ["a", "b"], missing: [], .. }
   expect results.combined?.edits == [put(3, 6, "the"), put(7, 10, "dog")]
 }
 
@@ -787,24 +758,24 @@ test "a renamed document's old name is closed, and free for another" {
   var hub = warned_hub()
   hub.editor_renames("d", "e")
   hub.discard_output()
-  hub.warn(0, each(1, 2), 0, 3, "late")
+  hub.warn(0, "d", each(1, 2), span(0, 3), "late")
   hub.request(7, "fix")
-  hub.editor_says(:open(Open { doc: "d", version: 1, text: "new" }))
-  expect hub.take_summaries() == ["7 refused", "d v1"]
+  hub.editor_opens("d", 10, "new")
+  expect hub.take_summaries() == ["7 refused", "d v10"]
   expect hub.docs["e"].document.text == "teh cat"
-  hub.put_so_at_top("e", 2)
-  expect hub.take_summaries() == ["e v2 typo@3-6 pet@7-10"]
+  hub.type_in("e", 11, put(0, 0, "so "))
+  expect hub.take_summaries() == ["e v11 typo@3-6 pet@7-10"]
 }
 
 test "a rename first closes the document that has the new name" {
   var hub = warned_hub()
-  hub.editor_says(:open(Open { doc: "e", version: 7, text: "dog" }))
-  hub.warn_of_first_word(1, "e", 2, "bark")
+  hub.editor_opens("e", 7, "dog")
+  hub.warn(1, "e", 2, span(0, 3), "bark")
   hub.editor_says(:ask(Ask { id: 1, doc: "e", topic: "fix" }))
   hub.request(2, "fix")
   hub.discard_output()
   hub.editor_renames("d", "e")
-  expect hub.take_summaries() == ["1 canceled", "e v1 typo@0-3 pet@4-7"]
+  expect hub.take_summaries() == ["1 canceled", "e v10 typo@0-3 pet@4-7"]
   expect hub.take_for_helper(each(0, 1)) == [
     :cancel(Cancel { id: 1 }),
     :close(Close { doc: "e" }),
@@ -818,7 +789,7 @@ test "a rename first closes the document that has the new name" {
 test "a helper that says hello after a rename hears only of the new name" {
   var hub = Hub.new(["a", "b"], 5s)
   hub.say_hello(0)
-  hub.editor_says(:open(Open { doc: "d", version: 1, text: "teh cat" }))
+  hub.editor_opens("d", 1, "teh cat")
   hub.editor_says(:ask(Ask { id: 7, doc: "d", topic: "fix", span: span(4, 7) }))
   hub.editor_renames("d", "e")
   hub.say_hello(1)
@@ -829,7 +800,7 @@ test "a helper that says hello after a rename hears only of the new name" {
 }
 
 test "a request keeps its deadline through renames" {
-  var hub = warned_hub(1s)
+  var hub = warned_hub()
   hub.request(7, "fix")
   hub.suggest(0, 1, put(0, 3, "the"))
   hub.wait(600ms)
@@ -847,16 +818,16 @@ test "renaming a document to its own name sends nothing to anybody" {
   hub.discard_output()
   hub.editor_renames("d", "d")
   expect hub.take_for_editor().is_empty() and hub.take_for_helper(each(0, 1)).is_empty()
-  hub.put_so_at_top("d", 2)
-  expect hub.take_summaries() == ["d v2 typo@3-6 pet@7-10"]
+  hub.type_in("d", 11, put(0, 0, "so "))
+  expect hub.take_summaries() == ["d v11 typo@3-6 pet@7-10"]
 }
 
 // "d" is "keep this", and "e" is "teh cat" at version 2, with request 7 waiting.
 fn hub_with_name_in_use() -> Hub {
   var hub = Hub.new(["a"], 1s)
   hub.say_hello(0)
-  hub.editor_says(:open(Open { doc: "d", version: 1, text: "keep this" }))
-  hub.editor_says(:open(Open { doc: "e", version: 2, text: "teh cat" }))
+  hub.editor_opens("d", 1, "keep this")
+  hub.editor_opens("e", 2, "teh cat")
   hub.editor_says(:ask(Ask { id: 7, doc: "e", topic: "fix" }))
   hub.discard_output()
   hub
@@ -895,7 +866,7 @@ test "a rename that fails closes just the document that it would replace" {
     :reply(Reply { id: :valid(7), status: :canceled, .. }),
   ]
   expect hub.take_for_helper(0) == [:cancel(Cancel { id: 1 }), :close(Close { doc: "e" })]
-  hub.put_so_at_top("d", 2)
+  hub.type_in("d", 2, put(0, 0, "so "))
   expect hub.take_summaries() == ["d v2"]
 }
 
@@ -915,8 +886,8 @@ test "any other rename that fails gets just an error, and changes nothing" {
   hub.hear_editor(`{"type":"rename",` + members + "}")
   expect hub.take_for_editor() is [:error(Complaint { doc: none, .. })]
   expect hub.take_for_helper(each(0, 1)).is_empty()
-  hub.put_so_at_top("d", 2)
-  expect hub.take_summaries() == ["d v2 typo@3-6 pet@7-10"]
+  hub.type_in("d", 11, put(0, 0, "so "))
+  expect hub.take_summaries() == ["d v11 typo@3-6 pet@7-10"]
 }
 
 test "a valid rename with an id isn't a request either" {
@@ -926,26 +897,28 @@ test "a valid rename with an id isn't a request either" {
 
 test "a list that's due when its document is renamed is sent only under the new name" {
   var hub = warned_hub()
-  hub.put_so_at_top("d", 2)
+  hub.type_in("d", 11, put(0, 0, "so "))
   hub.editor_renames("d", "e")
-  expect hub.take_summaries() == ["e v2 typo@3-6 pet@7-10"]
+  expect hub.take_summaries() == ["e v11 typo@3-6 pet@7-10"]
 }
 
 test "late warnings on a document that a rename replaced don't land on the renamed one" {
   var hub = warned_hub()
-  hub.editor_says(:open(Open { doc: "e", version: 1, text: "dog" }))
-  for doc in ["d", "e"] { hub.put_so_at_top(doc, 2) }  // Both have now had the stamp 2.
+  hub.editor_opens("e", 10, "dog")
+
+  // Both have now had the stamp 2.
+  for doc in ["d", "e"] { hub.type_in(doc, 11, put(0, 0, "so ")) }
   hub.editor_renames("d", "e")
-  hub.warn_of_first_word(1, "e", each(0..=3), "bark")
-  expect hub.take_summaries() == ["e v2 typo@3-6 pet@7-10"]
+  hub.warn(1, "e", each(0..=3), span(0, 3), "bark")
+  expect hub.take_summaries() == ["e v11 typo@3-6 pet@7-10"]
 }
 
 test "late warnings are ignored even if their document has its old name back" {
   var hub = warned_hub()
   hub.editor_renames("d", "e")
   hub.editor_renames("e", "d")
-  hub.warn(0, 1, 0, 3, "late")
-  expect hub.take_summaries() == ["d v1 typo@0-3 pet@4-7"]
+  hub.warn(0, "d", 1, span(0, 3), "late")
+  expect hub.take_summaries() == ["d v10 typo@0-3 pet@4-7"]
 }
 
 test "a helper loses a document that's renamed to a name that it doesn't cover" {
@@ -954,9 +927,9 @@ test "a helper loses a document that's renamed to a name that it doesn't cover" 
   hub.request(7, "fix")
   hub.discard_output()
   hub.editor_renames("d", "e")
-  hub.put_so_at_top("e", 2)
+  hub.type_in("e", 11, put(0, 0, "so "))
   expect hub.take_for_helper(0) == [:cancel(Cancel { id: 1 }), :close(Close { doc: "d" })]
-  expect hub.take_summaries() == ["e v2 pet@7-10"]
+  expect hub.take_summaries() == ["e v11 pet@7-10"]
   hub.suggest(0, 1, put(0, 3, "the"))
   hub.suggest(1, 1, put(4, 7, "dog"))
   expect hub.take_results() is Results { answered: ["b"], missing: [], suggestions: [_], .. }
@@ -978,15 +951,15 @@ test "a helper that gains a document by a rename gets its text, but not its wait
   hub.discard_output()
   hub.editor_renames("d", "e")
   expect hub.take_for_helper(0) == [:open(Open { doc: "e", version: 2, text: "teh cat" })]
-  hub.warn_of_first_word(0, "e", 2, "new")
-  expect hub.take_summaries() == ["e v1 new@0-3 pet@4-7"]
+  hub.warn(0, "e", 2, span(0, 3), "new")
+  expect hub.take_summaries() == ["e v10 new@0-3 pet@4-7"]
   hub.suggest(1, 1, put(4, 7, "dog"))
   expect hub.take_results() is Results { answered: ["b"], missing: [], .. }
 }
 
 test "a name that isn't UTF-8 closes nothing, but a text that isn't closes its document" {
   var hub = ready_hub()
-  hub.editor_says(:open(Open { doc: "caf\u{fffd}", version: 1, text: "teh" }))
+  hub.editor_opens("caf\u{fffd}", 1, "teh")
   hub.editor_says(:ask(Ask { id: 7, doc: "caf\u{fffd}", topic: "hover" }))
   hub.discard_output()
   change = `{"type":"change","version":2,"span":{"start":0,"end":0},`
@@ -1031,7 +1004,7 @@ test "a bad line closes a document just if it has a new text for that very name"
 ) {
   lookalike = pieces.map(piece => piece.read).join("")
   var hub = ready_hub()
-  hub.editor_says(:open(Open { doc: lookalike, version: 1, text: "teh" }))
+  hub.editor_opens(lookalike, 1, "teh")
   hub.discard_output()
 
   // None of these can succeed, since each lacks a field or is about a document that isn't open.
@@ -1055,12 +1028,12 @@ test "a bad line closes a document just if it has a new text for that very name"
 test "a helper's versions carry on through a rename and a restart" {
   var hub = Hub.new(["a"], 1s)
   hub.say_hello(0)
-  hub.editor_says(:open(Open { doc: "d", version: 1, text: "teh cat" }))
+  hub.editor_opens("d", 1, "teh cat")
   hub.discard_output()
-  for version in 2..=3 { hub.type_in(version, 0, 0, "x") }
-  hub.editor_says(:open(Open { doc: "e", version: 1, text: "" }))
+  for version in 2..=3 { hub.type_in("d", version, put(0, 0, "x")) }
+  hub.editor_opens("e", 1, "")
   hub.editor_renames("d", "f")
-  hub.editor_says(:change(Change { doc: "f", version: 4, span: span(0, 2), text: "" }))
+  hub.type_in("f", 4, put(0, 2, ""))
   expect hub.take_for_helper(0) == [
     :change(Change { doc: "d", version: 2, span: span(0, 0), text: "x" }),
     :change(Change { doc: "d", version: 3, span: span(0, 0), text: "x" }),
@@ -1077,17 +1050,12 @@ test "a helper's versions carry on through a rename and a restart" {
     :open(Open { doc: "f", version: 6, text: "teh cat" }),
   ]
   hub.discard_output()
-  typo: List<Warning> = [Warning { span: span(2, 5), message: "typo" }]
   for version in [3, 7] {
-    hub.helper_says(0, :warnings(HelperWarnings { doc: "f", version, warnings: WarningList(typo) }))
+    hub.warn(0, "f", version, span(2, 5), "typo")
     expect hub.take_summaries() == []
   }
 
-  hub.helper_says(0, :warnings(HelperWarnings {
-    doc: "f",
-    version: 5,
-    warnings: WarningList(typo),
-  }))
+  hub.warn(0, "f", 5, span(2, 5), "typo")
 
   expect hub.take_summaries() == ["f v4 typo@0-3"]
 }
@@ -1095,11 +1063,11 @@ test "a helper's versions carry on through a rename and a restart" {
 test "a restarted helper has to say hello first, and is asked only its new topics" {
   var hub = Hub.new(["a"], 1s)
   hub.say_hello(0)
-  hub.editor_says(:open(Open { doc: "d", version: 1, text: "teh cat" }))
+  hub.editor_opens("d", 1, "teh cat")
   hub.helper_ended(0, "crashed")
   hub.helper_started(0)
   hub.discard_output()
-  hub.warn(0, 1, 0, 3, "typo")
+  hub.warn(0, "d", 1, span(0, 3), "typo")
   expect hub.take_for_editor() is [:helper(HelperNews { name: "a", event: :garbled, .. })]
   hub.helper_says(0, :hello(Hello { topics: ["hover"] }))
   expect hub.take_for_editor() == [:helper(HelperNews { name: "a", event: :ready })]
@@ -1113,7 +1081,7 @@ test "a restarted helper has to say hello first, and is asked only its new topic
 
 test "half a surrogate pair in a fix is read as U+FFFD, but a bare NaN costs its whole line" {
   var hub = ready_hub()
-  hub.warn(0, 1, 0, 3, "typo")
+  hub.warn(0, "d", 1, span(0, 3), "typo")
   hub.request(7, "hover")
   hub.discard_output()
   fix = `{"title":"half","edits":[{"span":{"start":4,"end":7},"text":"\ud83d"}]}`
@@ -1124,17 +1092,17 @@ test "half a surrogate pair in a fix is read as U+FFFD, but a bare NaN costs its
   pet = `{"span":{"start":4,"end":7},"message":"pet"}`
   hub.hear_helper(0, `{"type":"warnings","doc":"d","version":1,"warnings":[` + pet + ",NaN]}")
   expect hub.take_for_editor() is [:helper(HelperNews { name: "a", event: :garbled, .. })]
-  hub.type_in(11, 7, 7, "s")
+  hub.type_in("d", 11, put(7, 7, "s"))
   expect hub.take_summaries() == ["d v11 typo@0-3"]
 }
 
 test "the largest versions work, from the editor and from a helper" {
   largest = 1 << 56
   var hub = ready_hub()
-  hub.editor_says(:open(Open { doc: "d", version: largest - 1, text: "teh cat" }))
-  hub.type_in(largest, 0, 0, "so ")
+  hub.editor_opens("d", largest - 1, "teh cat")
+  hub.type_in("d", largest, put(0, 0, "so "))
   expect hub.take_for_helper(0).last() is some(:change(Change { version: 3, .. }))
-  hub.warn(0, 2, 0, 3, "typo")
-  hub.warn(0, largest, 0, 3, "unknown")
+  hub.warn(0, "d", 2, span(0, 3), "typo")
+  hub.warn(0, "d", largest, span(0, 3), "unknown")
   expect hub.take_summaries() == ["d v{largest} typo@3-6"]
 }
