@@ -2,7 +2,7 @@
 // ports: the caller hands it lines and events, and takes the messages that result.
 part hub/editor_lines, hub/editing, hub/renaming, hub/assigning
 part hub/helper_lines, hub/posting, hub/restarting
-part hub/routing, hub/deadlines
+part hub/routing, hub/deadlines, hub/output
 
 import ./coverage { Coverage }
 import ./document { Document }
@@ -100,42 +100,4 @@ spec fn Hub.covers(self, index: Int, doc: Text) -> Bool {
 spec fn Hub.keeps_coverage_of(self, earlier: Hub) -> Bool {
   @helpers.size == earlier.helpers.size
     and every i, was in earlier.helpers { @helpers[i].coverage == was.coverage }
-}
-
-pub fn Hub.take_for_helper(edit self, helper: Size) -> List<ToHelper> {
-  @helpers[helper].take_messages()
-}
-
-pub fn Hub.take_for_editor(edit self) -> List<ToEditor> {
-  claim replies_in(result) == old @requests.replies and @requests.replies.is_empty()
-  claim @requests.taken == old @requests.taken + replies_in(result)
-  claim every doc in old @publisher.due { @publisher.is_last_list_right(doc, @docs) }
-  claim every doc, last in @publisher.last_lists {
-    (old @publisher.last_lists).get(doc) == last or result.has(:warnings(last))
-  }
-
-  claim every message in result {
-    if message is :warnings(all) { @publisher.is_new_list(all, old @publisher, @docs) }
-  }
-
-  claim publishing.are_kept(@docs, old @docs)
-
-  var taken = @notices.take()
-  for reply in @requests.take_replies() { taken.push(:reply(reply)) }
-  lists = @publisher.publish(edit @docs)
-
-  // These make the proof quicker.
-  prove every message in taken { message is not :warnings(_) }
-  prove replies_in(taken) == old @requests.replies
-  prove replies_in(lists) == []
-  taken.append(lists)
-  taken
-}
-
-spec fn replies_in(sent: [ToEditor]) -> [Reply] {
-  sent.filter_map(message => if message is :reply(reply) { reply } else { none })
-}
-
-fn Hub.announce(edit self, helper: Size, event: HelperEvent, reason: Str?) {
-  @notices.push(:helper(HelperNews { name: @helpers[helper].name, event, reason }))
 }
