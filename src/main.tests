@@ -8,8 +8,21 @@ import ./wordcheck/main as wordcheck
 
 with scenarios
 
-const open_line = `{"type":"open","doc":"d","version":1,"text":"teh cat"}`
-const ask_line = `{"type":"ask","id":7,"doc":"d","topic":"fix"}`
+const hello_line = `{"type":"hello","topics":["fix"]}`
+
+fn open_line(doc: Str = "d", version: Int = 1, text: Str = "teh cat") -> Text {
+  json.object()
+    .put("type", "open")
+    .put("doc", doc)
+    .put("version", version)
+    .put("text", text)
+    .finish()
+}
+
+// An id is given as JSON, so that a test can send one that isn't valid.
+fn ask_line(id: Str = "7") -> Text { `{"type":"ask","id":` + id + `,"doc":"d","topic":"fix"}` }
+
+fn cancel_line(id: Str) -> Text { `{"type":"cancel","id":` + id + "}" }
 
 fn says(line: Str) -> ScriptStep { :stdout("{line}\n") }
 
@@ -22,7 +35,7 @@ fn replies(editor: HostProcess) -> List<Text> {
 // "quick" answers one question, and "mute" answers none.
 fn with_scripted_helpers(scene: fn()) {
   scenarios.run(main, autostart: false, () => {
-    hello = says(`{"type":"hello","topics":["fix"]}`)
+    hello = says(hello_line)
     answer = says(`{"type":"answer","id":1,"suggestions":[{"title":"relax"}]}`)
     Exec.register("quick", Script { steps: [hello, :read_until(`"ask"`), answer, :read_to_end] })
     Exec.register("mute", Script { steps: [hello, :sleep(forever)], ignores_signals: true })
@@ -33,7 +46,7 @@ fn with_scripted_helpers(scene: fn()) {
 test "a request that's waiting when the input ends gets its reply at the deadline" {
   with_scripted_helpers(() => {
     editor = start_command("--deadline 5s --helper a=quick --helper b=mute")
-    editor.type_text("{open_line}\n{ask_line}")
+    editor.type_text("{open_line()}\n{ask_line()}")
     editor.close_input()
     wait(4900ms)
     expect replies(editor).is_empty()
@@ -51,9 +64,9 @@ test "each request gets its reply at its own deadline, with nothing else to wake
   ends_input = each(false, true)
   with_scripted_helpers(() => {
     editor = start_command("--deadline 5s --helper b=mute")
-    send(editor, open_line)
+    send(editor, open_line())
     for id in 0..3 {
-      send(editor, ask_line.replace("7", "{id}"))
+      send(editor, ask_line("{id}"))
       wait(1s)
     }
 
@@ -74,7 +87,7 @@ test "a crashed helper comes back with the current text while the editor is sile
     Exec.register_once("lint", Script { steps: [hello, :read_until(`"change"`)], code: 1 })
     Exec.register("lint", Script { steps: [hello, :read_to_end] })
     editor = start_command("--helper a=lint")
-    send(editor, open_line)
+    send(editor, open_line())
     wait(1s)
     send(editor, `{"type":"change","doc":"d","version":2,"span":{"start":0,"end":3},"text":"a"}`)
     wait(200ms)
@@ -88,12 +101,10 @@ test "every request gets one reply, however the editor's and the helpers' work i
       `--helper "a=wordcheck --replace teh=the" --helper "b=wordcheck --delay 150ms --replace c=r"`
     )
     simulate(only: [], () => {
-      send(editor, open_line)
+      send(editor, open_line())
       for id in 0..8 {
-        send(editor, ask_line.replace("7", "{id}"))
-        if Sim.below(3) == 0 {
-          send(editor, `{"type":"cancel","id":` + "{Sim.below(id + 1)}}")
-        }
+        send(editor, ask_line("{id}"))
+        if Sim.below(3) == 0 { send(editor, cancel_line("{Sim.below(id + 1)}")) }
 
         wait(50ms * Sim.below(4))
       }
@@ -111,7 +122,7 @@ test "a signal cancels the requests that are waiting" {
   (signal, exit_code) = each((SignalKind.term, 143), (:int, 130), (:hup, 129))
   with_scripted_helpers(() => {
     editor = start_command("--deadline 1h --helper b=mute")
-    for line in [open_line, ask_line] { send(editor, line) }
+    for line in [open_line(), ask_line()] { send(editor, line) }
     expect editor.wait_for_exit(1s) is none
     editor.signal(signal)
     expect editor.wait_for_exit(3s) == exit_code
@@ -124,7 +135,7 @@ test "an editor that closes its end of the output ends the session" {
   with_scripted_helpers(() => {
     editor = start_command("--helper b=mute")
     editor.close_output()
-    send(editor, open_line)
+    send(editor, open_line())
     expect editor.wait_for_exit(3s) == 1
     expect editor.stderr().contains("can't write to the editor")
   })
@@ -153,7 +164,7 @@ test "two real helpers' late fixes are moved, merged and combined" {
       + ` --helper "b=wordcheck --delay 200ms --replace teh=the --replace h=H --replace cat=dog"`
     editor = start_command(arguments)
     wait(1s)
-    send(editor, open_line)
+    send(editor, open_line())
     send(editor, `{"type":"ask","id":7,"doc":"d","topic":"fix","combine":true}`)
     wait(100ms)
     send(editor, `{"type":"change","doc":"d","version":2,"span":{"start":5,"end":6},"text":"o"}`)
@@ -183,7 +194,6 @@ fn helper_news(editor: HostProcess) -> List<Text> {
     })
 }
 
-const hello_line = `{"type":"hello","topics":["fix"]}`
 const hung = "it stopped answering"
 
 // Helper a runs "lint", and b answers at once.
@@ -194,7 +204,7 @@ fn with_timeline(first_run: Script, later_runs: Script, scene: fn(Timeline)) {
     Exec.register_once("lint", first_run)
     Exec.register("lint", later_runs)
     editor = start_command("--helper a=lint --helper b=wordcheck")
-    send(editor, open_line)
+    send(editor, open_line())
     scene(Timeline { editor, start: Clock.monotonic() })
   })
 }
@@ -206,7 +216,7 @@ fn Timeline.ask_in_vain(self, times: [Duration]) {
   for time in times {
     @wait_until(time)
     count = replies(@editor).size
-    send(@editor, ask_line)
+    send(@editor, ask_line())
     wait(950ms)
     expect replies(@editor).size == count
     wait(100ms)
@@ -229,7 +239,7 @@ test "a helper that says nothing is restarted with the text, after three misses 
     wait(2s)
     expect helper_news(timeline.editor).join(", ")
       == if says_hello { "ready, {hung}, ready" } else { "{hung}, ready" }
-    expect Exec.stdin_of(2) == "{open_line}\n"
+    expect Exec.stdin_of(2) == "{open_line()}\n"
   })
 }
 
@@ -240,7 +250,7 @@ test "a helper that hung gets twice as long, until it answers in time" {
   with_timeline(silent(), if answers { answers_once } else { silent() }, timeline => {
     timeline.ask_in_vain([0s, 10s, 20s, 35s])
     timeline.wait_until(90s)
-    if answers { send(timeline.editor, ask_line) }
+    if answers { send(timeline.editor, ask_line()) }
     timeline.ask_in_vain([100s, 110s, 135s])
     expect timeline.hangs() == if answers { 2 } else { 1 }
     timeline.ask_in_vain([165s])
@@ -270,9 +280,9 @@ test "a silent helper is left running if its requests are canceled, or there are
     if each(true, false) {
       for time in [0s, 10s, 20s, 35s] {
         timeline.wait_until(time)
-        send(timeline.editor, ask_line)
+        send(timeline.editor, ask_line())
         wait(500ms)
-        send(timeline.editor, `{"type":"cancel","id":7}`)
+        send(timeline.editor, cancel_line("7"))
       }
     } else {
       timeline.ask_in_vain([0s, 100s])
@@ -286,17 +296,17 @@ test "a silent helper is left running if its requests are canceled, or there are
 test "an ask whose id isn't valid is refused with that id, and disturbs no other request" {
   with_scripted_helpers(() => {
     editor = start_command("--helper a=mute")
-    for line in [open_line, ask_line] { send(editor, line) }
+    for line in [open_line(), ask_line()] { send(editor, line) }
     ids = [`"7"`, "9223372036854775808", "1.5"]
-    for id in ids { send(editor, ask_line.replace("7", id)) }
+    for id in ids { send(editor, ask_line(id)) }
     wait(100ms)
     expect replies(editor).size == 3 and editor.stdout().count(`"type":"error"`) == 0
     for at, id in ids {
       expect replies(editor)[at].starts_with(`{"type":"reply","id":` + id + `,"status":"refused"`)
     }
 
-    send(editor, ask_line.replace("7", "null"))
-    send(editor, `{"type":"cancel","id":"7"}`)
+    send(editor, ask_line("null"))
+    send(editor, cancel_line(`"7"`))
     wait(2s)
     expect editor.stdout().count(`"type":"error"`) == 2
     expect replies(editor)[3..] is [reply] and reply.contains(`"id":7,"status":"done"`)
@@ -348,11 +358,10 @@ test "a helper's patterns count in the order that they're given" {
   scenarios.run(main, autostart: false, () => {
     Exec.register("lint", silent())
     editor = start_command("--docs 'a=*' --helper a=lint --docs 'a=!*.env' --docs a=x=y.env")
-    opens = ["a.py", "a.env", "x=y.env", "x/a.py"].map(doc => open_line.replace(`"d"`, "\"{doc}\""))
-    for line in opens { send(editor, line) }
+    for doc in ["a.py", "a.env", "x=y.env", "x/a.py"] { send(editor, open_line(doc)) }
     wait(1s)
-    third = opens[2].replace(`"version":1`, `"version":3`)
-    expect Exec.stdin_of(0) == "{opens[0]}\n{third}\n"
+    (first, third) = (open_line("a.py"), open_line("x=y.env", version: 3))
+    expect Exec.stdin_of(0) == "{first}\n{third}\n"
   })
 }
 
@@ -366,7 +375,7 @@ test "a pattern leaves a document out only if it matches the whole name" {
   scenarios.run(main, autostart: false, () => {
     Exec.register("lint", silent())
     editor = start_command("--helper a=lint --docs 'a=**' --docs 'a={pattern}'")
-    line = open_line.replace(`"d"`, `"acme/secret/k.env"`)
+    line = open_line("acme/secret/k.env")
     send(editor, line)
     wait(1s)
     expect Exec.stdin_of(0) == if is_covered { "{line}\n" } else { "" }
@@ -379,9 +388,9 @@ test "every request gets all of its answers, however its document's renames inte
       + ` --helper "b=wordcheck --delay 150ms --replace cat=dog"`
     editor = start_command(arguments)
     simulate(only: [], () => {
-      send(editor, open_line)
+      send(editor, open_line())
       for id in 0..4 {
-        send(editor, ask_line.replace("7", "{id}"))
+        send(editor, ask_line("{id}"))
         for names in [`"doc":"d","to":"e"}`, `"doc":"e","to":"d"}`] {
           wait(50ms * Sim.below(4))
           send(editor, `{"type":"rename",` + names)
@@ -416,13 +425,13 @@ type Pauses = List<(Tenths, Length)> where it.size <= 3
 
 fn Fault.begin(self, editor: HostProcess) {
   match self {
-    :no_answer => send(editor, ask_line)
+    :no_answer => send(editor, ask_line())
     :silence => {
-      for id in 0..2 { send(editor, ask_line.replace("7", "{id}")) }
+      for id in 0..2 { send(editor, ask_line("{id}")) }
       wait(1s)
     }
     :not_reading => for _ in 0..2 {
-      send(editor, open_line.replace("teh cat", "x".repeat(1_100_000)))
+      send(editor, open_line(text: "x".repeat(1_100_000)))
       wait(10ms)
     }
   }
@@ -431,7 +440,7 @@ fn Fault.begin(self, editor: HostProcess) {
 fn Fault.is_blamed(self, editor: HostProcess) -> Bool {
   if self is :no_answer { return replies(editor).size > 0 }
   if self is :silence {
-    send(editor, ask_line)
+    send(editor, ask_line())
     wait(1050ms)
   }
 
@@ -444,7 +453,7 @@ test "a helper has its whole time and no more, however the go-between is paused"
 ) {
   with_scripted_helpers(() => {
     editor = start_command("--helper a=mute")
-    send(editor, open_line)
+    send(editor, open_line())
     wait(1s)
     fault.begin(editor)
     tenth = fault.limit / 10

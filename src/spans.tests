@@ -1,9 +1,5 @@
-import ./samples { between, span }
+import ./samples { between, span, splice }
 import ./survivors { Survivors }
-
-fn splice(start: Size, end: Size, added_size: Size) -> Splice {
-  Splice { removed: span(start, end), added_size }
-}
 
 test "typing beside a span doesn't change its text, and typing inside it does" {
   expect splice(4, 4, 2).carry(span(4, 7)) == span(6, 9)

@@ -1,10 +1,6 @@
-import ./samples { Near, between, span }
+import ./samples { Near, between, span, splice }
 
 type Few = Int where 0 <= it <= 2
-
-fn splice(start: Size, end: Size, added_size: Size) -> Splice {
-  Splice { removed: span(start, end), added_size }
-}
 
 fn after(splices: [Splice], size: Size) -> Survivors {
   if splices.is_empty() { return Survivors.all(size) }
