@@ -1,6 +1,5 @@
 #!/usr/bin/env python3
 """Keeps the built program busy, or pauses it, and checks that no helper gets the blame."""
-import concurrent.futures
 import contextlib
 import itertools
 import json
@@ -10,9 +9,8 @@ import threading
 import time
 
 sys.dont_write_bytecode = True
-from processes import HELLO, TYPOS, Editor, save_lines, says_after, shell, span
+from tools import HELLO, MUTE, TYPOS, Editor, run_tests, save_lines, says_after, shell, span
 
-MUTE = shell(f"{HELLO}; cat > /dev/null")
 THE = [{"span": span(0, 3), "text": "the"}]
 ASK = {"type": "ask", "id": 1, "topic": "fix"}
 LATEST_REPLY = 1 + 10  # the deadline, and README.md's limit
@@ -177,18 +175,5 @@ def long_test_a_flood_from_the_editor_puts_a_reply_off_only_so_long():
     assert 1 <= seconds < LATEST_REPLY + 2, seconds
 
 
-def named(prefix):
-    return [test for name, test in globals().items() if name.startswith(prefix)]
-
-
 if __name__ == "__main__":
-    signal.alarm(240)  # A test that hangs ends the script.
-
-    # The long tests wait for 10 s or 30 s to pass, so they run beside the others.
-    with concurrent.futures.ProcessPoolExecutor(4, initializer=signal.alarm, initargs=(240,)) as pool:
-        sleepers = [pool.submit(test) for test in named("long_test_")]
-        for test in named("test_"):
-            print(test.__name__, flush=True)
-            test()
-        for sleeper in sleepers:
-            sleeper.result()
+    run_tests(globals())

@@ -4,87 +4,13 @@ import bisect
 import json
 import os
 import random
-import shlex
 import signal
 import subprocess
-import tempfile
+import sys
 import time
 
-WORDCHECK = shlex.quote(os.path.join(os.environ["BIN"], "wordcheck"))
-TYPOS = f"{WORDCHECK} --replace teh=the"
-HELLO = "echo " + shlex.quote('{"type":"hello","topics":["fix"]}')
-
-
-def shell(script):
-    return "sh -c " + shlex.quote(script)
-
-
-def span(start, end):
-    return {"start": start, "end": end}
-
-
-def save_lines(*messages):
-    with tempfile.NamedTemporaryFile("w", dir=".", delete=False) as file:
-        file.writelines(json.dumps(message) + "\n" for message in messages)
-    return shlex.quote(file.name)
-
-
-def says_after(trigger, *messages, delay=0):
-    """A helper that sends the messages, `delay` seconds after it reads a line that contains `trigger`."""
-    lines = save_lines(*messages)
-    return shell(f"{HELLO}; grep -q {shlex.quote(trigger)}; sleep {delay}; cat {lines}; cat > /dev/null")
-
-
-def read_pid(path):
-    with open(path) as file:
-        return int(file.read())
-
-
-def wait_until_gone(pid):
-    while os.path.exists(f"/proc/{pid}"):
-        time.sleep(0.01)
-
-
-class Editor:
-    def __init__(self, deadline="1m", docs=(), stdin=subprocess.PIPE, stderr=None, **helpers):
-        command = [os.environ["PROGRAM"], "--deadline", deadline]
-        command += [f"--helper={name}={line}" for name, line in helpers.items()]
-        command += [f"--docs={pattern}" for pattern in docs]
-        self.process = subprocess.Popen(command, stdin=stdin, stdout=subprocess.PIPE, stderr=stderr)
-
-    def send(self, kind, **fields):
-        self.send_together([{"type": kind, **fields}])
-
-    def send_together(self, messages):
-        lines = [json.dumps({"doc": "d", **message}) + "\n" for message in messages]
-        self.process.stdin.write("".join(lines).encode())
-        self.process.stdin.flush()
-
-    def wait_for(self, kind, test=lambda message: True):
-        for line in self.process.stdout:
-            message = json.loads(line)
-            if message["type"] == kind and test(message):
-                return message
-            assert message["type"] not in ("reply", "error"), message
-        raise AssertionError(f"the output ended with no {kind}")
-
-    def wait_for_event(self, event):
-        return self.wait_for("helper", lambda message: message["event"] == event)
-
-    def ask(self, **fields):
-        self.send("ask", id=1, topic="fix", **fields)
-        return self.wait_for("reply")["result"]
-
-    def seconds_worked(self):
-        """The program's CPU time so far, which a busy machine affects less than the clock."""
-        with open(f"/proc/{self.process.pid}/stat") as file:
-            user, system = file.read().rpartition(")")[2].split()[11:13]
-        return (int(user) + int(system)) / os.sysconf("SC_CLK_TCK")
-
-    def finish(self):
-        self.process.stdin.close()
-        assert b'"type":"reply"' not in self.process.stdout.read()
-        assert self.process.wait() == 0
+sys.dont_write_bytecode = True
+from tools import HELLO, MUTE, TYPOS, WORDCHECK, Editor, read_pid, run_tests, says_after, shell, span, wait_until_gone
 
 
 def test_a_killed_helper_comes_back_with_the_current_text():
@@ -325,7 +251,7 @@ def test_a_helper_reads_nothing_of_a_document_while_it_does_not_cover_it():
 
 def seconds_to_end_requests(count, endings):
     """Each request is on a document of its own, and waits for a helper that never answers."""
-    editor = Editor(a=shell(f"{HELLO}; cat > /dev/null"))
+    editor = Editor(a=MUTE)
     editor.wait_for_event("ready")
     editor.send_together({"type": "open", "doc": f"x/{at}.py", "version": 1, "text": ""} for at in range(count))
     editor.send_together({"type": "ask", "doc": f"x/{at}.py", "id": at, "topic": "fix"} for at in range(count))
@@ -391,10 +317,4 @@ def test_a_document_with_a_long_history_is_renamed_quickly():
 
 
 if __name__ == "__main__":
-    for name, test in list(globals().items()):
-        if name.startswith("test_"):
-            signal.alarm(60)  # A test that hangs ends the script.
-            started = time.monotonic()
-            print(name, end=": ", flush=True)
-            test()
-            print(f"{time.monotonic() - started:.1f} s")
+    run_tests(globals())
