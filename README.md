@@ -115,6 +115,14 @@ A helper that hasn't answered by the deadline has a **miss**. It's restarted if 
 
 A pause can be of any length. One that begins during a wait costs a helper 20 ms at most, and takes nothing from the limit. One that begins in the middle of some work looks like more work, so no unbroken stretch takes more than 5 s from the limit.
 
+## Known limits
+- Patterns aren't .gitignore's. After `**`, `!acme/secret/**` leaves out `acme/secret/k.env`, but `!acme/secret/`, `!acme/secret` and `!*.env` don't. A list of just `!` patterns covers nothing, and a rename to `.env.bak` gets past `!**/*.env`.
+- A helper can still read text that was queued for it before the editor was told `assigned`, and `assigned` can overtake an older reply.
+- Fixes that only touch are both combined, even if two that each add a semicolon make `f();;`. Half a surrogate pair in a fix becomes U+FFFD, and a bare `NaN` costs a helper its whole line.
+- A frozen helper isn't restarted if each request is canceled before its deadline. A slow one that obeys `cancel` and writes nothing can be taken for hung.
+- One text that crashes a helper keeps it down for all documents. Renaming a large folder can get a slow helper restarted.
+- During a flood of messages, a request that waits on a silent helper can take 10 s longer, and a broken helper is restarted much later.
+
 ## What's proved, and what's only tested
 `stet prove` checks the proofs. They're about the hub (src/hub.stet), which is the part of the go-between that takes lines and events in and gives messages out. They're for calls that return, so they don't rule out a panic, and they say nothing of real time.
 
