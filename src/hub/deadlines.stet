@@ -17,6 +17,7 @@ spec fn Hub.keeps_or_sets_deadlines(self, earlier: Hub) -> Bool {
 
 pub fn Hub.note_wait(edit self, time: Duration) {
   require time >= 0s
+  claim @time_waited == old @time_waited + time
 
   @time_waited += time
 }
