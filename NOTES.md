@@ -24,7 +24,7 @@ None.
 - Warnings are duplicates if they have the same span and message, and the gravest severity wins. Fixes are duplicates if they make the same edits, and the first title wins. Plain advice goes by its title.
 - Text that's replaced counts as changed, even if the same text is put back. A change that removes nothing and adds nothing touches no fix. Typing beside a fix keeps it, so one for `teh` survives the word growing into `tehran`, but a fix that only inserts is dropped by any change that touches its place.
 - Two insertions at one place overlap. A fix is dropped whole if two of its edits overlap, or if one is stale, malformed, outside the text or cuts a character in two.
-- A late warning that cuts a character in two is dropped, unless that character has gone before it's first shown. It then stays on the rest of its text.
+- A warning that was outside its text, or cut a character in two, is dropped. But a late one stays on the rest of its text if that character has gone before it's first shown.
 - A warning with an empty span stays with the character after it, or else with the one before, and goes when both have. The top and the end of the text never go.
 - A helper's warnings are ignored if their version is older than that of its last, or isn't one that the document has had since it was last opened, renamed or gained by that helper. Getting an old name back is a rename too.
 - A crashed helper's warnings stay, and follow the text, until it replaces them or loses the document.

@@ -90,7 +90,7 @@ The pattern and the whole name are compared part by part, split at each `/`. A p
 
 A helper is sent nothing about a document that it doesn't cover. Its warnings on it are ignored, and it has no part in requests on it. A document that nobody covers can still be opened, changed and asked about.
 
-The editor can replace a helper's list at any time, with `{"type":"assign","name":"acme","docs":["acme/**"]}`. That doesn't restart the helper, and lasts through its restarts.
+The editor can replace a helper's list at any time, with `{"type":"assign","name":"acme","docs":["acme/**"]}`. That lasts through the helper's restarts, and leaves its process, its priority and its missed deadlines alone.
 - For each open document that it **loses**, it gets a `cancel` for each unanswered question, and then a `close`. Its warnings go, and it leaves the waiting requests for good, along with any answers that it gave them.
 - For each that it **gains**, it gets an `open`. It has no part in requests that were already waiting, and its warnings on earlier versions are ignored.
 

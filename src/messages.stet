@@ -1,4 +1,5 @@
-// The message format. Each message is a line of JSON, whose "type" names its case.
+// The message format. Each message is a line of JSON, whose "type" names its case. A `version` that
+// goes to or comes from a helper is a stamp (see open_doc.stet), and not the editor's.
 import json { Json, RawJson }
 import ./combining { Combined }
 import ./coverage { Pattern }
