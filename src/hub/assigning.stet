@@ -104,6 +104,11 @@ fn Hub.excuse(edit self, id: Int, leaving: [Size]) {
     }
 
     @requests.update(id, (edit same) => same.participants[helper].progress = :not_needed)
+
+    // This makes the proof quicker.
+    prove every i: Size {
+      leaving[..done + 1].has(i) == (leaving[..done].has(i) or i == helper)
+    }
   }
 
   @finish_if_complete(id)
