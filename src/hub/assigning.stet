@@ -91,7 +91,6 @@ fn Hub.excuse(edit self, id: Int, leaving: [Size]) {
   }
 
   for done, helper in leaving {
-    invariant @requests.replies == old @requests.replies
     invariant @requests.waiting.get(id)
       == (old @requests.waiting).get(id).map(was => was.without_helpers(leaving[..done]))
     invariant every other: Int {
